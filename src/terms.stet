@@ -1,0 +1,77 @@
+// Terms, their abbreviations, and when two of them are the same word.
+import unicode
+
+// A longer run of capitals is taken for an ordinary word.
+const max_abbreviation_letters = 8
+
+// `text` is what a list wrote, and `key` is what's compared.
+pub data Spelling { text: Text, key: Text }
+
+// A term that's only known by its abbreviation has that as its name.
+pub data Term { name: Spelling, abbreviations: List<Spelling> = [] }
+
+// Trims the text, and makes each run of whitespace one space.
+pub fn tidy(text: Str) -> Text { unicode.words(text).join(" ") }
+
+// Removes the differences that a reader can't see, or wouldn't notice. Case is left alone.
+pub fn normalize(text: Str) -> Text {
+  var plain = ""
+  for c in text.chars {
+    match c {
+      '’' | '‘' | 'ʼ' => plain.push('\'')
+      '\u{2010}' | '\u{2011}' => plain.push('-')
+      else => if not unicode.is_default_ignorable(c) { plain.push_char(c) }
+    }
+  }
+
+  unicode.nfc(tidy(plain))
+}
+
+// Says whether this is one short word that's mostly capitals, such as ECB, MiFID or G20.
+pub fn is_in_capitals(text: Str) -> Bool {
+  chars = text.char_list()
+  upper = chars.count(c => unicode.is_upper(c))
+  lower = chars.count(c => unicode.is_lower(c))
+  digits = chars.count(c => c.is_digit())
+
+  not chars.any(c => c.is_space())
+    and upper >= max(lower, 1)
+    and upper + digits >= 2
+    and upper + lower <= max_abbreviation_letters
+}
+
+// An abbreviation keeps its case, since the CAP isn't a cap, and AIDS isn't state aids.
+pub fn Spelling.of(written: Str) -> Spelling {
+  plain = normalize(written)
+  key = if is_in_capitals(plain) { plain.replace(".", "") } else { unicode.name_key(plain) }
+  Spelling { text: tidy(written), key }
+}
+
+// Two terms are the same word if they have one name, or if one is just the other's abbreviation.
+// A shared abbreviation isn't enough, since EC is both the Commission and the Community.
+pub spec fn is_same_word(a: Term, b: Term) -> Bool {
+  a.name.key == b.name.key
+    or (any short in a.abbreviations { short.key == b.name.key })
+    or (any short in b.abbreviations { short.key == a.name.key })
+}
+
+// Returns the spelling that makes the two terms the same word.
+pub fn shared_spelling(a: Term, b: Term) -> Spelling? {
+  claim (result is not none) == is_same_word(a, b)
+
+  if a.name.key == b.name.key or b.has_abbreviation(a.name.key) { return a.name }
+  if a.has_abbreviation(b.name.key) { b.name } else { none }
+}
+
+fn Term.has_abbreviation(self, key: Str) -> Bool { @abbreviations.any(short => short.key == key) }
+
+pub fn Term.add_abbreviation(edit self, short: Spelling) {
+  claim @name == old @name
+
+  if short.key != @name.key and not @has_abbreviation(short.key) { @abbreviations.push(short) }
+}
+
+pub fn Term.text(self) -> Text {
+  if @abbreviations.is_empty() { return @name.text }
+  "{@name.text} ({@abbreviations.map(short => short.text).join(", ")})"
+}
