@@ -1,0 +1,252 @@
+// Takes a cell apart into its synonyms, their abbreviations and their subject notes.
+import text_search
+import unicode
+import ./labels { Labels }
+import ./terms { Spelling, Term }
+
+// Notes that say how a word is used in a sentence, and not what it's about.
+const grammar_marks: List<Text> = [
+  "m", "f", "n", "nt", "mf", "sg", "pl", "mpl", "fpl", "v", "vt", "vi", "adj", "adv", "noun",
+  "verb", "to", "the", "se",
+]
+
+// The "(s)" of "member(s)" is part of the word.
+const max_ending_size = 2
+
+pub data UnbalancedBrackets {}
+
+// The synonyms in a cell that have the same labels.
+pub data Meaning { labels: Labels, terms: List<Term> }
+
+// What stands between two separators. It has no term if it's only a note, as in "bank; [finance]".
+type Synonym { term: Term?, labels: Labels }
+
+// A synonym's words, and the notes that have been taken out of them.
+type Parts { words: Text = "", square_notes: List<Text> = [], round_notes: List<Text> = [] }
+
+// Returns the cell's meanings, which are none if it has no term.
+pub fn unpack(cell: Str) -> List<Meaning> {
+  var synonyms = split(cell).map(parts => interpret(parts))
+
+  // A label covers the unlabeled synonyms before it, or after it if this cell puts labels first.
+  has_labels_first = unicode.trim(cell).get(0) is some('[' | '(') and synonyms[0].labels.size > 0
+  if has_labels_first { carry_labels(edit synonyms) }
+  synonyms.reverse()
+  carry_labels(edit synonyms)
+  synonyms.reverse()
+  carry_labels(edit synonyms)
+
+  var by_labels = Map<Labels, List<Term>>()
+  for synonym in synonyms {
+    term = synonym.term else continue
+    by_labels.get_or_insert(synonym.labels, []).push(term)
+  }
+
+  by_labels.map((labels, terms) => Meaning { labels, terms: attach_abbreviations(terms) })
+}
+
+// Reads a cell that has only subjects, such as "law, tax".
+pub fn read_labels(cell: Str) -> Labels { labels.of(note_items(cell).map(item => label_key(item))) }
+
+// Splits the cell at each separator that's outside brackets.
+fn split(cell: Str) -> List<Parts> {
+  var synonyms = List<Parts>(), current = Parts {}, start = 0, at = 0
+  while at < cell.size {
+    if cell[at] is ')' | ']' { fail UnbalancedBrackets {} }
+    if cell[at] is '(' | '[' {
+      end = closing_bracket(cell, at) else fail UnbalancedBrackets {}
+      if cell[at] == '[' {
+        current.words.add("{cell[start..at]} ")
+        current.square_notes.push(cell[at + 1..end])
+        start = end + 1
+      }
+
+      at = end
+    } else if is_separator(cell, at) {
+      current.words.add(cell[start..at])
+      synonyms.push(replace(edit current, Parts {}))
+      start = at + 1
+    }
+
+    at += 1
+  }
+
+  current.words.add(cell[start..])
+  synonyms.push(current)
+  for edit parts in synonyms { parts.take_round_notes() }
+  synonyms
+}
+
+// Commas and slashes are common inside terms, so they only separate where that's plain.
+fn is_separator(cell: Str, at: Int) -> Bool {
+  match cell[at] {
+    ';' | '|' | '\n' => true
+    '/' => cell.get(at - 1) == ' ' and cell.get(at + 1) == ' '
+    ',' => cell.get(at - 1) is some(')' | ']')
+    else => false
+  }
+}
+
+fn closing_bracket(text: Str, open_at: Int) -> Int? {
+  var awaited = List<u8>()
+  for at in open_at..text.size {
+    match text[at] {
+      '(' => awaited.push(')')
+      '[' => awaited.push(']')
+      ')' | ']' => if awaited.pop() != text[at] { return none }
+      else => {}
+    }
+
+    if awaited.is_empty() { return at }
+  }
+
+  none
+}
+
+// Returns the position of the "(" that the text's last byte closes.
+fn opening_bracket(text: Str) -> Int? {
+  var depth = 0
+  for at in reverse 0..text.size {
+    if text[at] == ')' { depth += 1 } else if text[at] == '(' { depth -= 1 }
+    if depth == 0 {
+      return if text[at] == '(' { at } else { none }
+    }
+  }
+
+  none
+}
+
+// Takes the notes in round brackets off both ends of the words. Those in the middle stay, as in
+// "Regulation (EU) 2016/679", and so do those of "Article 5 (2)" and "(re)insurance".
+fn Parts.take_round_notes(edit self) {
+  tidied = terms.tidy(@words)
+  var rest = tidied[..]
+  while opening_bracket(rest) is some(open) {
+    note = rest[open + 1..rest.size - 1]
+    is_ending = open > 0 and rest[open - 1] != ' ' and note.size <= max_ending_size
+    if is_ending or not has_letter(note) { break }
+    @round_notes.push(note)
+    rest = rest[..open].trim()
+  }
+
+  @round_notes.reverse()
+  while rest.starts_with("(") and closing_bracket(rest, 0) is some(close) {
+    if rest.get(close + 1) != ' ' or not has_letter(rest[1..close]) { break }
+    @round_notes.push(rest[1..close])
+    rest = rest[close + 1..].trim()
+  }
+
+  @words = rest
+}
+
+// Decides what each note is. One that could be a subject is taken for one, since a wrong label only
+// keeps entries apart, where a missed one could join two meanings.
+fn interpret(parts: Parts) -> Synonym {
+  var name = parts.words, abbreviations = List<Text>(), others = List<Text>()
+  for note in parts.round_notes {
+    if terms.is_in_capitals(name) and spells(name, note) {
+      abbreviations.push(replace(edit name, terms.tidy(note)))
+      continue
+    }
+
+    for item in note_items(note) {
+      if item.strip_prefix("abbr. ") is some(short) {
+        abbreviations.push(short)
+      } else if is_abbreviation_of(item, name) {
+        abbreviations.push(item)
+      } else {
+        others.push(item)
+      }
+    }
+  }
+
+  for note in parts.square_notes { others.append(note_items(note)) }
+  var spelling = Spelling.of(name), subjects = List<Text>()
+  for item in others {
+    key = label_key(item)
+    if grammar_marks.has(key) { spelling.text.add(" ({item})") } else { subjects.push(key) }
+  }
+
+  if not has_letter_or_digit(spelling.key) {
+    return Synonym { term: none, labels: labels.of(subjects) }
+  }
+
+  var term = Term { name: spelling }
+  for short in abbreviations { term.add_abbreviation(Spelling.of(short)) }
+  Synonym { term, labels: labels.of(subjects) }
+}
+
+// Capitals after a short term have to spell it, so that "bill (LAW)" has a subject. A long name
+// often borrows its abbreviation from another language, as "Pohjois-Atlantin liitto (NATO)" does.
+fn is_abbreviation_of(note: Str, name: Str) -> Bool {
+  terms.is_in_capitals(note) and (words_of(name).size >= 3 or spells(note, name))
+}
+
+// Says whether the short form's letters come in order in the name, from the start of a word. The
+// start of a single word doesn't count, since subjects are clipped that way, as in "financing
+// (FIN)".
+fn spells(short: Str, name: Str) -> Bool {
+  letters = words_of(short).join("")
+  words = words_of(name)
+  if words.size == 1 and words[0].starts_with(letters) { return false }
+
+  wanted = letters.char_list()
+  var found = 0
+  for word in words {
+    for at, c in word.char_list() {
+      if wanted.get(found) == c and (found > 0 or at == 0) { found += 1 }
+    }
+  }
+
+  found == wanted.size
+}
+
+// Returns the runs of letters and digits, in lower case and without accents.
+fn words_of(text: Str) -> List<Text> {
+  folded = text_search.fold(terms.normalize(text))
+  unicode
+    .split_where(folded, c => not is_letter_or_digit(c))
+    .filter(word => not word.is_empty())
+    .map(word => copy word)
+}
+
+fn note_items(note: Str) -> List<Text> {
+  unicode
+    .split_where(note, c => c is ',' | ';' | '/' | '|' | '\n' | '[' | ']' | '(' | ')')
+    .filter(item => has_letter_or_digit(item))
+    .map(item => terms.tidy(item))
+}
+
+// "Fin." and "FIN" are one label.
+fn label_key(item: Str) -> Text { unicode.name_key(terms.normalize(item).trim_suffix(".")) }
+
+// Gives each unlabeled synonym the labels of the one before it.
+fn carry_labels(edit synonyms: [Synonym]) {
+  for at in 1..synonyms.size {
+    if synonyms[at].labels.is_empty() { synonyms[at].labels = synonyms[at - 1].labels }
+  }
+}
+
+// Reads "European Commission; EC" as "European Commission (EC)".
+fn attach_abbreviations(synonyms: [Term]) -> List<Term> {
+  first_full = synonyms.find_where(term => not is_bare_abbreviation(term)) else return copy synonyms
+
+  var attached: List<Term> = [synonyms[first_full]]
+  for at, term in synonyms {
+    if is_bare_abbreviation(term) {
+      attached[attached.size - 1].add_abbreviation(term.name)
+    } else if at > first_full {
+      attached.push(term)
+    }
+  }
+
+  attached
+}
+
+fn is_bare_abbreviation(term: Term) -> Bool {
+  term.abbreviations.is_empty() and terms.is_in_capitals(term.name.key)
+}
+
+fn is_letter_or_digit(c: Char) -> Bool { unicode.is_letter(c) or unicode.is_digit(c) }
+fn has_letter(text: Str) -> Bool { text.char_list().any(c => unicode.is_letter(c)) }
+fn has_letter_or_digit(text: Str) -> Bool { text.char_list().any(c => is_letter_or_digit(c)) }

@@ -1,0 +1,101 @@
+// Shows each meaning as its terms' keys, with an = before each abbreviation, and then its labels.
+fn unpacked(cell: Str) -> Text {
+  unpack(cell)
+    .map(meaning => {
+      keys = meaning.terms.map(term => {
+        term.name.key + term.abbreviations.map(short => "={short.key}").join("")
+      })
+
+      keys.join(" + ") + meaning.labels.map(label => " #{label}").join("")
+    })
+    .join(" || ")
+}
+
+// Synonyms
+test unpacked {
+  "bank; lender | credit institution" => "bank + lender + credit institution"
+  "bank / lender"                     => "bank + lender"
+  "bank\nlender;;"                    => "bank + lender"
+  "health, safety and/or hygiene"     => "health, safety and/or hygiene"
+  ""                                  => ""
+  " - "                               => ""
+  "[finance]"                         => ""
+}
+
+// Subject notes
+test unpacked {
+  "bank [Finance]"            => "bank #finance"
+  "bank (fin.)"               => "bank #fin"
+  "bank(finance)"             => "bank #finance"
+  "(law) bill"                => "bill #law"
+  "bill (LAW)"                => "bill #law"
+  "financing (FIN)"           => "financing #fin"
+  "duty [tax; law] (customs)" => "duty #customs #law #tax"
+  "bank; lender [finance]"    => "bank + lender #finance"
+  "bank [finance]; lender"    => "bank + lender #finance"
+  "bank; [finance]"           => "bank #finance"
+}
+
+// Several meanings
+test unpacked {
+  "banco [finance], margem [river]"              => "banco #finance || margem #river"
+  "banco; caixa [finance]; margem; orla [river]" => "banco + caixa #finance || margem + orla #river"
+  "[finance] banco; caixa; [river] margem; orla" => "banco + caixa #finance || margem + orla #river"
+}
+
+// Abbreviations
+test unpacked {
+  "European Central Bank (ECB) [finance]" => "european central bank=ECB #finance"
+  "ECB (European Central Bank)"           => "european central bank=ECB"
+  "ECB; European Central Bank; the Bank"  => "european central bank=ECB + the bank"
+  "arvonlisävero (ALV)"                   => "arvonlisävero=ALV"
+  "arvonlisävero (abbr. alv)"             => "arvonlisävero=alv"
+  "Pohjois-Atlantin liitto (NATO)"        => "pohjois-atlantin liitto=NATO"
+  "CAP (agriculture)"                     => "CAP #agriculture"
+  "EKP; ECB"                              => "EKP + ECB"
+}
+
+// Brackets that aren't notes
+test unpacked {
+  "Regulation (EU) 2016/679" => "regulation (eu) 2016/679"
+  "Article 5 (2)"            => "article 5 (2)"
+  "member(s)"                => "member(s)"
+  "(re)insurance"            => "(re)insurance"
+}
+
+test "a grammar mark is shown, but is neither compared nor a subject" {
+  expect unpack("banco (m)") == [
+    Meaning { labels: [], terms: [Term { name: Spelling { text: "banco (m)", key: "banco" } }] },
+  ]
+}
+
+test "brackets have to balance" {
+  expect unpack(
+    each("bank [finance", "bank)", "bank (finance]", "a ([b)]")
+  ) fails UnbalancedBrackets {}
+}
+
+test read_labels {
+  "Tax, law." => ["law", "tax"]
+  "[law]"     => ["law"]
+  "-"         => []
+}
+
+table Piece    | text: Str {
+  word         | "bänk"
+  capitals     | "BK"
+  space        | " "
+  semicolon    | ";"
+  comma        | ","
+  open_round   | "("
+  close_round  | ")"
+  open_square  | "["
+  close_square | "]"
+  round_note   | " (law)"
+  square_note  | "[tax]"
+}
+
+test "any cell is refused or gives meanings that have terms" (pieces: List<Piece>) {
+  meanings = unpack(pieces.map(piece => piece.text).join("")) catch _ { [] }
+  expect meanings.all(meaning => meaning.terms.size > 0)
+}
