@@ -1,0 +1,81 @@
+// Reads tab-separated files, as people type them and as spreadsheets save them.
+//
+// lib/csv isn't used, because there a quote that's never closed takes the rows after it, and lists
+// that were typed by hand have such quotes.
+
+pub data UnknownEncoding {}
+
+// `line` is where the row starts, counting from 1 as an editor does.
+pub data Row { line: Int, cells: List<Text> }
+
+// Returns the rows, apart from blank ones and comments.
+pub fn read(bytes: [u8]) -> List<Row> {
+  decoded = decode(bytes) else fail UnknownEncoding {}
+  text = decoded.trim_prefix("\u{feff}").replace("\r\n", "\n").replace("\r", "\n")
+
+  var rows = List<Row>(), row = Row { line: 1, cells: [] }, line = 1, at = 0
+  while at <= text.size {
+    (cell, size) = first_cell(text[at..])
+    line += cell.count("\n")
+    row.cells.push(cell)
+    at += size
+    if text.get(at) != '\t' {
+      line += 1
+      finished = replace(edit row, Row { line, cells: [] })
+      if not finished.is_blank_or_comment() { rows.push(finished) }
+    }
+
+    at += 1
+  }
+
+  rows
+}
+
+// Excel saves "Unicode Text" as UTF-16 with a byte-order mark.
+fn decode(bytes: [u8]) -> Text? {
+  mark = bytes.be16(0)
+  if mark != 0xfffe and mark != 0xfeff { return copy try bytes.utf8() }
+
+  var units = List<u16>()
+  for at in 0..bytes.size by 2 {
+    units.push(try if mark == 0xfffe { bytes.le16(at) } else { bytes.be16(at) })
+  }
+
+  // Half of a surrogate pair comes out as U+FFFD.
+  text = Text.from_utf16(units)
+  if text.count("\u{fffd}") == units.count(unit => unit == 0xfffd) { text } else { none }
+}
+
+// Returns the cell that the text starts with, and how many bytes it takes there.
+fn first_cell(text: Str) -> (Text, Int) {
+  if closing_quote(text) is some(end) { return (text[1..end].replace("\"\"", "\""), end + 1) }
+
+  end = text.bytes.find_where(c => c is '\t' | '\n') else text.size
+  (copy text[..end], end)
+}
+
+// Returns none unless a whole cell is in quotes. Those may hold a line break, but never a tab.
+fn closing_quote(text: Str) -> Int? {
+  if not text.starts_with("\"") { return none }
+
+  var at = 1
+  while at < text.size and text[at] != '\t' {
+    if text[at] == '"' {
+      next = text.get(at + 1)
+      if next != '"' {
+        return if next is none | some('\t' | '\n') { at } else { none }
+      }
+
+      at += 1
+    }
+
+    at += 1
+  }
+
+  none
+}
+
+// A row such as "#MeToo<tab>#MeToo" is an entry, so a comment has only one cell.
+fn Row.is_blank_or_comment(self) -> Bool {
+  @cells[1..].all(cell => cell.is_blank()) and (@cells[0].is_blank() or @cells[0].starts_with("#"))
+}
