@@ -1,0 +1,150 @@
+// Reads a colleague's term list into entries.
+import unicode
+import ./cells { Meaning }
+import ./labels { Labels }
+import ./languages { Language }
+import ./terms { Term }
+import ./tsv { Row }
+
+const subject_headings: List<Text> = ["subject", "subjects", "domain", "field", "topic", "label"]
+const note_headings: List<Text> = ["note", "notes", "comment", "comments", "definition", "source"]
+
+pub data Citation { file: Text, line: Int }
+
+pub Citation is Shown {
+  fn text(self) -> Text { "{@file}:{@line}" }
+}
+
+// An entry's synonyms in one of its languages.
+pub data Side { language: Language, terms: List<Term> }
+
+// One meaning on one line of a list.
+pub data Entry { citation: Citation, labels: Labels, from: Side, to: Side }
+
+pub data TermList {
+  file: Text,
+  from: Language,
+  to: Language,
+  entries: List<Entry> = [],
+  skipped: List<SkippedLine> = [],
+  unknown_columns: List<Text> = [],
+}
+
+pub data SkippedLine { citation: Citation, problem: LineProblem }
+
+pub table LineProblem | message: Str {
+  missing_term        | "it needs a term in each of the first two columns"
+  extra_cell          | "it has a cell in a column with no heading"
+  unbalanced_brackets | "its brackets don't balance"
+  control_character   | "it has a control character"
+  unmatched_meaning   | "one of its meanings has no counterpart with the same subject"
+}
+
+pub table ListProblem | message: Str {
+  unknown_encoding    | "it isn't UTF-8 or UTF-16 text"
+  no_header           | "its first line has to name two languages with a tab between them, such as fi and en"
+  one_language        | "its first two columns are in the same language"
+}
+
+type Column = subject | note | unknown | unnamed
+
+// Fails if the file isn't a term list. A line that can't be used is only skipped.
+pub fn read(file: Str, bytes: [u8]) -> TermList {
+  rows = tsv.read(bytes) catch _ { fail ListProblem.unknown_encoding }
+  header = rows.first() else fail ListProblem.no_header
+  [first, second, ..] = header.cells else fail ListProblem.no_header
+  from = languages.parse(first) else fail ListProblem.no_header
+  to = languages.parse(second) else fail ListProblem.no_header
+  if from == to { fail ListProblem.one_language }
+
+  var list = TermList { file, from, to }
+  headings = header.cells[2..]
+  columns = headings.map(heading => column_for(heading))
+  list.unknown_columns = headings.filter(heading => column_for(heading) == :unknown)
+
+  for row in rows[1..] {
+    citation = Citation { file, line: row.line }
+    entries = list.read_row(row, columns, citation) catch problem {
+      list.skipped.push(SkippedLine { citation, problem })
+      continue
+    }
+
+    list.entries.append(entries)
+  }
+
+  list
+}
+
+fn column_for(heading: Str) -> Column {
+  key = unicode.name_key(heading)
+  if key.is_empty() { return :unnamed }
+  if subject_headings.has(key) {
+    :subject
+  } else if note_headings.has(key) {
+    :note
+  } else {
+    :unknown
+  }
+}
+
+fn TermList.read_row(self, row: Row, columns: [Column], citation: Citation) -> List<Entry> {
+  [from_cell, to_cell, ..] = row.cells else fail LineProblem.missing_term
+  from_meanings = read_cell(from_cell)
+  to_meanings = read_cell(to_cell)
+  row_labels = read_subject_columns(row.cells[2..], columns)
+
+  match_meanings(from_meanings, to_meanings).map(((from, to)) => Entry {
+    citation,
+    labels: labels.of(row_labels + from.labels + to.labels),
+    from: Side { language: @from, terms: from.terms },
+    to: Side { language: @to, terms: to.terms },
+  })
+}
+
+fn read_cell(cell: Str) -> List<Meaning> {
+  check_characters(cell)
+  meanings = cells.unpack(cell) catch _ { fail LineProblem.unbalanced_brackets }
+  if meanings.is_empty() { fail LineProblem.missing_term }
+  meanings
+}
+
+fn read_subject_columns(row_cells: [Text], columns: [Column]) -> Labels {
+  var found = List<Text>()
+  for at, cell in row_cells {
+    match columns.get(at) {
+      some(:subject) => {
+        check_characters(cell)
+        found.append(cells.read_labels(cell))
+      }
+      some(:note | :unknown) => {}
+      // It may be a subject, and the entry could join the wrong meaning without it.
+      some(:unnamed) | none => if not cell.is_blank() { fail LineProblem.extra_cell }
+    }
+  }
+
+  labels.of(found)
+}
+
+// Whitespace becomes a space and invisible marks are harmless, but the rest could upset a terminal.
+fn check_characters(cell: Str) {
+  for c in cell.chars {
+    if c is '\0'..='\u{1f}' | '\u{7f}'..='\u{9f}' and not c.is_space() {
+      fail LineProblem.control_character
+    }
+  }
+}
+
+// Two cells that each have one meaning translate each other, whatever their labels. Where a cell
+// has several, the labels say which goes with which.
+fn match_meanings(from: [Meaning], to: [Meaning]) -> List<(Meaning, Meaning)> {
+  if from.size == 1 and to.size == 1 { return [(from[0], to[0])] }
+  if not all_have_counterparts(from, to) or not all_have_counterparts(to, from) {
+    fail LineProblem.unmatched_meaning
+  }
+
+  from.flat_map(a => to.filter(b => not labels.conflict(a.labels, b.labels)).map(b => (a, b)))
+}
+
+fn all_have_counterparts(meanings: [Meaning], others: [Meaning]) -> Bool {
+  meanings.all(a => others.any(b => not labels.conflict(a.labels, b.labels)))
+}

@@ -1,0 +1,48 @@
+fn shown(side: Side) -> Text { side.terms.map(term => term.text()).join("; ") }
+
+// Reads these lines under a header with every kind of column.
+fn entries(lines: Str) -> Text {
+  read("a.tsv", "en\tpt\tSubject\tnote\n{lines}").entries
+    .map(
+      entry => "{entry.citation} {shown(entry.from)} = {shown(entry.to)} {entry.labels.join("+")}"
+    )
+    .join(" | ")
+}
+
+test "an entry has its line, and the labels of both cells and of the subject column" {
+  expect entries("\nduty [tax]\tdireito (customs)\tLaw\tsee [finance")
+    == "a.tsv:3 duty = direito customs+law+tax"
+}
+
+test "a line that packs two meanings is two entries" {
+  expect entries("bank\tbanco [finance]; margem [river]")
+    == "a.tsv:2 bank = banco finance | a.tsv:2 bank = margem river"
+  expect entries("shore [river]; lender [finance]\tbanco [finance]; margem [river]")
+    == "a.tsv:2 shore = margem river | a.tsv:2 lender = banco finance"
+}
+
+fn problem(line: Str) -> LineProblem? {
+  list = read("a.tsv", "en\tpt\n{line}\ntax\timposto\t\n") catch _ { panic("the header is valid") }
+  expect list.entries.size + list.skipped.size == 2
+  list.skipped.first()?.problem
+}
+
+test problem {
+  "bank\tbanco"          => none
+  "bank"                 => :missing_term
+  "bank\t[finance]"      => :missing_term
+  "bank\tbanco\tfinance" => :extra_cell
+  "bank [finance\tbanco" => :unbalanced_brackets
+  "bank\u{1b}c\tbanco"   => :control_character
+  "bank [finance]\tbanco [finance]; margem [river]" => :unmatched_meaning
+}
+
+test "a column that isn't understood is reported" {
+  expect read("a.tsv", "fi\ten\taihe\tnote\t\n").unknown_columns == ["aihe"]
+}
+
+test "a file that isn't a term list is refused" {
+  expect read("a.tsv", each("", "fi,en\n", "pankki\tbank\n")) fails ListProblem.no_header
+  expect read("a.tsv", "pt-PT\tpt-BR\n") fails ListProblem.one_language
+  expect read("a.tsv", [0xe4]) fails ListProblem.unknown_encoding
+}
