@@ -1,0 +1,121 @@
+// A source term and a target term in one meaning, with the links that say so.
+import ./labels { Agreement }
+import ./links { Link }
+import ./lists { Side }
+import ./terms { Term }
+
+// From the surest to the least sure.
+pub type Status = direct | confirmed | tentative
+
+// `source` and `target` are the keys of the two terms.
+pub type Pair {
+  pub readonly source: Text,
+  pub readonly target: Text,
+  pub readonly links: List<Link>,
+  pub readonly agreement: Agreement,
+}
+  claim @links.size > 0
+  claim every link in @links { translates(link, @source, @target) }
+  claim every link in @links { covers(@agreement, link) }
+
+pub spec fn translates(link: Link, source: Str, target: Str) -> Bool {
+  (any term in link.first().from.terms { term.name.key == source })
+    and (any term in link.last().to.terms { term.name.key == target })
+}
+
+pub spec fn covers(agreement: Agreement, link: Link) -> Bool {
+  agreement.members.has(link.first().labels) and agreement.members.has(link.last().labels)
+}
+
+// No two of the lines that a pair cites have conflicting labels.
+pub proof fn cites_no_conflict(pair: Pair, a: Link, b: Link) {
+  require pair.links.has(a), pair.links.has(b)
+  claim not labels.conflict(a.first().labels, b.first().labels)
+  claim not labels.conflict(a.first().labels, b.last().labels)
+  claim not labels.conflict(a.last().labels, b.last().labels)
+}
+
+fn Pair.new(source: Str, target: Str, link: Link) -> Pair {
+  proved require translates(link, source, target), not link.has_conflict()
+
+  var agreement = Agreement.new()
+  agreement.add(link.first().labels)
+  agreement.add(link.last().labels)
+  Pair { source, target, links: [link], agreement }
+}
+
+fn Pair.admits(self, link: Link) -> Bool {
+  not link.has_conflict()
+    and @agreement.admits(link.first().labels)
+    and @agreement.admits(link.last().labels)
+}
+
+fn Pair.add(edit self, link: Link) {
+  proved require translates(link, @source, @target), @admits(link)
+
+  @agreement.add(link.first().labels)
+  @agreement.add(link.last().labels)
+  @links.push(link)
+}
+
+pub fn Pair.status(self) -> Status {
+  claim (result == :direct) == any link in @links { link is :direct(_) }
+  claim if result != :direct {
+    (result == :confirmed) == any a in @links {
+      any b in @links { a.pivot() != b.pivot() }
+    }
+  }
+
+  if @links.any(link => link is :direct(_)) { return :direct }
+  if @links.any(link => link.pivot() != @links[0].pivot()) { :confirmed } else { :tentative }
+}
+
+pub fn Pair.source_term(self) -> Term { merged(@source, @links.map(link => link.first().from)) }
+pub fn Pair.target_term(self) -> Term { merged(@target, @links.map(link => link.last().to)) }
+
+// Returns the term as the first line spells it, with the abbreviations that any line gives it.
+fn merged(key: Str, sides: [Side]) -> Term {
+  written = sides.flat_map(side => side.terms.filter(term => term.name.key == key))
+  var term = written[0]
+  for short in written.flat_map(other => other.abbreviations) { term.add_abbreviation(short) }
+  term
+}
+
+// Returns the pairs that the links give. A link whose own two entries conflict gives none.
+pub fn gather(all_links: [Link]) -> List<Pair> {
+  var by_terms = Map<(Text, Text), List<Link>>()
+  for link in all_links {
+    for source in link.first().from.terms {
+      for target in link.last().to.terms {
+        edit found = by_terms.get_or_insert((source.name.key, target.name.key), [])
+
+        // A cell may have the same term twice.
+        if found.last() != link { found.push(link) }
+      }
+    }
+  }
+
+  var pairs = List<Pair>()
+  for (source, target), found in by_terms { pairs.append(separate_meanings(source, target, found)) }
+  pairs
+}
+
+// Two terms may translate each other in several subjects, as "virus" does. Each subject is a pair
+// of its own, and an unlabeled link supports them all.
+fn separate_meanings(source: Str, target: Str, found: [Link]) -> List<Pair> {
+  proved require every link in found { translates(link, source, target) }
+
+  var pairs = List<Pair>()
+  for start, seed in found {
+    if seed.has_conflict() or pairs.any(pair => pair.admits(seed)) { continue }
+
+    var pair = Pair.new(source, target, seed)
+    for at, link in found {
+      if at != start and pair.admits(link) { pair.add(link) }
+    }
+
+    pairs.push(pair)
+  }
+
+  pairs
+}

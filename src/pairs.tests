@@ -1,0 +1,57 @@
+import ./samples { fi_to_pt, lists_of }
+
+fn gathered(texts: [Str]) -> List<Text> {
+  gather(links.find(lists_of(texts), fi_to_pt())).map(pair => {
+    subjects = pair.agreement.all().map(label => " #{label}").join("")
+    "{pair.source_term().text()} = {pair.target_term().text()} {pair.status()}{subjects}"
+  })
+}
+
+test "one line makes a pair direct, whatever else supports it" {
+  expect gathered(["fi=en, vero=tax", "en=pt, tax=imposto; taxa", "fi=pt, Vero=imposto"])
+    == ["Vero = imposto direct", "vero = taxa tentative"]
+}
+
+test "routes through two languages confirm a pair" {
+  expect gathered([
+    "fi=en, vero=tax",
+    "en=pt, tax=imposto",
+    "fi=fr, vero=impôt",
+    "fr=pt, impôt=imposto",
+  ]) == ["vero = imposto confirmed"]
+}
+
+test "two routes through one language don't" {
+  expect gathered([
+    "fi=en, vero=tax",
+    "en=pt, tax=imposto",
+    "fi=en, vero=levy",
+    "en=pt, levy=imposto",
+  ]) == ["vero = imposto tentative"]
+}
+
+test "conflicting labels keep a shared word's meanings apart" {
+  expect gathered([
+    "fi=en, pankki=bank [finance], ranta [river]=bank",
+    "en=pt, bank=banco [finance]; margem [river]",
+  ]) == ["pankki = banco tentative #finance", "ranta = margem tentative #river"]
+}
+
+test "routes in different subjects don't confirm each other, but an unlabeled one supports both" {
+  labeled: List<Str> = [
+    "fi=en, virus=virus [health]",
+    "en=pt, virus=vírus",
+    "fi=fr, virus=virus",
+    "fr=pt, virus [computing]=vírus",
+  ]
+
+  expect gathered(labeled)
+    == ["virus = vírus tentative #health", "virus = vírus tentative #computing"]
+  expect gathered(labeled + ["fi=de, virus=Virus", "de=pt, Virus=vírus"])
+    == ["virus = vírus confirmed #health", "virus = vírus confirmed #computing"]
+}
+
+test "a term has the abbreviations of all its lines" {
+  expect gathered(["fi=pt, arvonlisävero (ALV)=IVA, arvonlisävero (abbr. alv); arvonlisävero=IVA"])
+    == ["arvonlisävero (ALV, alv) = IVA direct"]
+}
