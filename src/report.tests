@@ -1,0 +1,28 @@
+import ./samples { fi_to_pt, lists_of }
+
+fn written(texts: [Str]) -> Text {
+  tab_separated(glossary_table(glossary.build(lists_of(texts), fi_to_pt())))
+}
+
+test "each pair has its mark, its subjects and its lines" {
+  expect written([
+    "fi=en, vero=tax [finance], arvonlisävero (ALV)=VAT",
+    "en=pt, value added tax (VAT)=IVA, tax=imposto (m)",
+    "fi=pt, vero=imposto (m)",
+  ]).lines()
+    == [
+      "fi\tpt\tstatus\tsubject\tevidence",
+      "arvonlisävero (ALV)\tIVA\ttentative\t\tfi-en:3 + en-pt:2 via en: VAT",
+      "vero\timposto (m)\tdirect\tfinance\tfi-pt:2 | fi-en:2 + en-pt:3 via en: tax",
+    ]
+}
+
+test "a spreadsheet reads each term back, and runs none" {
+  table: Table = [["=1+1", "\"green\" deal", "health, safety"]]
+  expect csv.rows(tab_separated(table), '\t') == [["'=1+1", "\"green\" deal", "health, safety"]]
+}
+
+test "the summary counts each kind of pair" {
+  lists = lists_of(["fi=en, vero=tax", "en=pt, tax=imposto; taxa", "fi=pt, vero=tributo"])
+  expect summary(glossary.build(lists, fi_to_pt())) == "3 pairs: 1 direct, 0 confirmed, 2 tentative"
+}
