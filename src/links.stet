@@ -109,3 +109,18 @@ pub fn find(term_lists: [TermList], direction: Direction) -> List<Link> {
 fn spelling_keys(side: Side) -> List<Text> {
   side.terms.flat_map(term => [term.name.key] + term.abbreviations.map(short => short.key))
 }
+
+// Says whether a list's languages let it be part of a link, given the other lists.
+pub fn is_usable(list: TermList, term_lists: [TermList], direction: Direction) -> Bool {
+  if is_between(list, direction.from, direction.to) { return true }
+
+  [list.from, list.to].any(pivot => {
+    (is_between(list, direction.from, pivot) or is_between(list, pivot, direction.to))
+      and term_lists.any(other => is_between(other, direction.from, pivot))
+      and term_lists.any(other => is_between(other, pivot, direction.to))
+  })
+}
+
+fn is_between(list: TermList, a: Language, b: Language) -> Bool {
+  (list.from == a and list.to == b) or (list.from == b and list.to == a)
+}

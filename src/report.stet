@@ -1,7 +1,8 @@
 // Writes a glossary out for people.
 import csv
 import ./glossary { Glossary }
-import ./links { Link }
+import ./links { Direction, Link }
+import ./lists { TermList }
 import ./pairs { Status }
 
 // The first row is the header.
@@ -61,4 +62,29 @@ pub fn summary(glossary: Glossary) -> Text {
   })
 
   "{glossary.rows.size.with_noun("pair", "pairs")}: {counts.join(", ")}"
+}
+
+// Returns a message for each list, column and line that the glossary doesn't use.
+pub fn warnings(term_lists: [TermList], direction: Direction) -> List<Text> {
+  var messages = List<Text>()
+  for list in term_lists {
+    if not links.is_usable(list, term_lists, direction) {
+      messages.push(
+        "{list.file}: not used, as no route from {direction.from} to {direction.to} has a step"
+          + " between {list.from} and {list.to}"
+      )
+    }
+
+    for heading in list.unknown_columns {
+      messages.push(
+        "{list.file}: the column \"{heading}\" is ignored. If it has subjects, call it \"subject\""
+      )
+    }
+
+    for line in list.skipped {
+      messages.push("{line.citation}: skipped, as {line.problem.message}")
+    }
+  }
+
+  messages
 }

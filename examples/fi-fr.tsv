@@ -1,0 +1,3 @@
+fi	fr
+pankki	banque
+ranta	rive

@@ -1,0 +1,2 @@
+fi	pt
+esittelijä	relator

@@ -1,0 +1,3 @@
+fr	pt
+banque	banco
+rive	margem
