@@ -46,5 +46,17 @@ pub fn Agreement.add(edit self, labels: Labels) {
   if not @members.has(labels) { @members.push(labels) }
 }
 
+pub fn Agreement.admits_all(self, other: Agreement) -> Bool {
+  other.members.all(member => @admits(member))
+}
+
+pub fn Agreement.add_all(edit self, other: Agreement) {
+  proved require @admits_all(other)
+  claim every member in old @members { @members.has(member) }
+  claim every member in other.members { @members.has(member) }
+
+  for member in other.members { @add(member) }
+}
+
 // Returns every label that a member has.
 pub fn Agreement.all(self) -> Labels { of(@members.flat_map(member => copy member)) }

@@ -1,0 +1,150 @@
+// Links pairs into concepts, and uses those to tell a shared word's meanings apart.
+//
+// Direct and confirmed pairs are settled. They form the concepts, and show which meaning a shared
+// word has on each of their lines. A tentative pair may join a concept, but never merges two.
+import ./labels { Agreement, Labels }
+import ./links { Link, Route }
+import ./lists { Citation, Entry }
+import ./pairs { Pair }
+import ./terms { Spelling }
+
+pub type Concept { pub readonly pairs: List<Pair>, pub readonly agreement: Agreement }
+  claim every pair in @pairs {
+    every member in pair.agreement.members { @agreement.members.has(member) }
+  }
+
+// `crossed` has the tentative pairs that lead from one meaning of a shared word to another.
+pub data Grouping { concepts: List<Concept> = [], crossed: List<Pair> = [] }
+
+// No two of the lines that a concept's pairs cite have conflicting labels.
+pub proof fn joins_no_conflict(concept: Concept, a: Pair, b: Pair, x: Link, y: Link) {
+  require concept.pairs.has(a), concept.pairs.has(b), a.links.has(x), b.links.has(y)
+  claim not labels.conflict(x.first().labels, y.first().labels)
+  claim not labels.conflict(x.first().labels, y.last().labels)
+  claim not labels.conflict(x.last().labels, y.last().labels)
+}
+
+fn Concept.new(pair: Pair) -> Concept { Concept { pairs: [pair], agreement: pair.agreement } }
+
+fn Concept.admits(self, pair: Pair) -> Bool { @agreement.admits_all(pair.agreement) }
+
+fn Concept.add(edit self, pair: Pair) {
+  proved require @admits(pair)
+
+  @agreement.add_all(pair.agreement)
+  @pairs.push(pair)
+}
+
+// The meanings on one line differ in their labels.
+type EntryId { citation: Citation, labels: Labels }
+
+// Something that two pairs of one concept can have in common.
+type Tie =
+  | same_entries(EntryId, EntryId)
+  | source_step(EntryId, term: Text, word: Text)  // from a source term to a shared word
+  | target_step(EntryId, term: Text, word: Text)  // from a shared word to a target term
+
+fn id(entry: Entry) -> EntryId { EntryId { citation: entry.citation, labels: entry.labels } }
+
+fn entry_ties(pair: Pair) -> List<Tie> {
+  pair.links.map(link => Tie.same_entries(id(link.first()), id(link.last())))
+}
+
+fn steps(pair: Pair, route: Route, word: Spelling) -> (Tie, Tie) {
+  (
+    :source_step(id(route.first.value), pair.source, word.key),
+    :target_step(id(route.second.value), pair.target, word.key),
+  )
+}
+
+fn settled_ties(pair: Pair) -> List<Tie> {
+  var ties = entry_ties(pair)
+  for link in pair.links {
+    :route(route) = link else continue
+    for word in route.via {
+      (into, out_of) = steps(pair, route, word)
+      ties.extend([into, out_of])
+    }
+  }
+
+  ties
+}
+
+// `concepts_at` has the positions of the concepts that have each tie.
+type Builder { grouping: Grouping = Grouping {}, concepts_at: Map<Tie, List<Int>> = Map() }
+
+pub fn group(all_pairs: [Pair]) -> Grouping {
+  var builder = Builder {}
+  builder.add_settled(all_pairs.filter(pair => pair.status() != :tentative))
+  for pair in all_pairs {
+    if pair.status() == :tentative { builder.add_tentative(pair) }
+  }
+
+  builder.grouping
+}
+
+// Grows each concept from one pair, along its ties, as far as the labels allow.
+fn Builder.add_settled(edit self, settled: [Pair]) {
+  var pairs_at = Map<Tie, List<Int>>()
+  for at, pair in settled {
+    for tie in settled_ties(pair) { pairs_at.get_or_insert(tie, []).push(at) }
+  }
+
+  var is_placed = List.filled(settled.size, false)
+  for start, seed in settled {
+    if replace(edit is_placed[start], true) { continue }
+
+    var concept = Concept.new(seed), waiting = settled_ties(seed)
+    while waiting.pop() is some(tie) {
+      if not @record(tie, @grouping.concepts.size) { continue }
+      for at in pairs_at.get(tie) else panic("every tie of a settled pair is listed") {
+        if is_placed[at] or not concept.admits(settled[at]) { continue }
+        is_placed[at] = true
+        concept.add(settled[at])
+        waiting.append(settled_ties(settled[at]))
+      }
+    }
+
+    @grouping.concepts.push(concept)
+  }
+}
+
+fn Builder.add_tentative(edit self, pair: Pair) {
+  if pair.links.all(link => link is :route(route) and @is_crossed(pair, route)) {
+    @grouping.crossed.push(pair)
+    return
+  }
+
+  ties = entry_ties(pair)
+  for tie in ties {
+    for at in @concepts_with(tie) {
+      if @grouping.concepts[at].admits(pair) {
+        @grouping.concepts[at].add(pair)
+        return
+      }
+    }
+  }
+
+  for tie in ties { _ = @record(tie, @grouping.concepts.size) }
+  @grouping.concepts.push(Concept.new(pair))
+}
+
+// Says whether each shared word is settled on both of the route's lines, and in different concepts.
+fn Builder.is_crossed(self, pair: Pair, route: Route) -> Bool {
+  route.via.all(word => {
+    (into, out_of) = steps(pair, route, word)
+    before = @concepts_with(into)
+    after = @concepts_with(out_of)
+    before.size > 0 and after.size > 0 and not before.any(concept => after.has(concept))
+  })
+}
+
+fn Builder.concepts_with(self, tie: Tie) -> List<Int> { @concepts_at.get(tie) else [] }
+
+// Notes that a concept has a tie. Returns false if that was known.
+fn Builder.record(edit self, tie: Tie, concept: Int) -> Bool {
+  edit known = @concepts_at.get_or_insert(tie, [])
+  if known.has(concept) { return false }
+  known.push(concept)
+  true
+}
