@@ -1,10 +1,12 @@
 // Builds the glossary from the lists, and puts it in order.
 import text_search
+import ./concepts
 import ./links { Direction }
 import ./lists { TermList }
 import ./pairs { Pair }
 
-pub data Row { pair: Pair }
+// Concepts are numbered from 1, in the order of their first rows.
+pub data Row { pair: Pair, concept: Int }
 
 pub data Glossary { direction: Direction, rows: List<Row> }
 
@@ -21,9 +23,25 @@ pub spec fn is_ranked(rows: [Row]) -> Bool {
 pub fn build(term_lists: [TermList], direction: Direction) -> Glossary {
   claim is_ranked(result.rows)
 
-  var rows = pairs.gather(links.find(term_lists, direction)).map(pair => Row { pair })
+  grouping = concepts.group(pairs.gather(links.find(term_lists, direction)))
+
+  var rows = List<Row>()
+  for at, concept in grouping.concepts {
+    for pair in concept.pairs { rows.push(Row { pair, concept: at }) }
+  }
+
   rank(edit rows)
+  renumber_concepts(edit rows)
   Glossary { direction, rows }
+}
+
+fn renumber_concepts(edit rows: [Row]) {
+  claim every at in 0..rows.size { rows[at].pair == (old rows)[at].pair }
+
+  var numbers = Map<Int, Int>()
+  for edit row in rows {
+    row.concept = numbers.get_or_insert(row.concept, numbers.size + 1)
+  }
 }
 
 // Sorts by source term, whatever its case and accents, and then puts the surest translation first.

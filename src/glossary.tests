@@ -19,3 +19,17 @@ test "source terms are in order, whatever their case and accents" {
   expect rows(["fi=pt, vero=imposto, EKP=BCE, ääni=voto, direktiivi=diretiva"])
     == ["ääni voto direct", "direktiivi diretiva direct", "EKP BCE direct", "vero imposto direct"]
 }
+
+test "concepts are numbered in order, and a pair that crosses meanings has no row" {
+  built = build(
+    lists_of([
+      "fi=en, ranta=bank, pankki; luottolaitos=bank, ankka=duck",
+      "en=pt, bank=banco, bank=margem, duck=pato",
+      "fi=pt, ranta=margem, pankki; luottolaitos=banco",
+    ]),
+    fi_to_pt(),
+  )
+
+  expect built.rows.map(row => "{row.concept} {row.pair.source} {row.pair.target}")
+    == ["1 ankka pato", "2 luottolaitos banco", "2 pankki banco", "3 ranta margem"]
+}

@@ -1,8 +1,8 @@
 // These tests run the real main on a simulated machine.
 import server/scenarios { CommandResult, run_command, start_command, write_file }
 
-const header = "fi\tpt\tstatus\tsubject\tevidence\n"
-const tax_row = "vero\timposto\ttentative\tfinance\ta:2 + b:2 via en: tax\n"
+const header = "fi\tpt\tstatus\tsubject\tconcept\tevidence\n"
+const tax_row = "vero\timposto\ttentative\tfinance\t1\ta:2 + b:2 via en: tax\n"
 const tax_summary = "glossary-bridge: 1 pair: 0 direct, 0 confirmed, 1 tentative\n"
 
 // Runs a test's commands on a machine that has the lists a and b.
@@ -31,8 +31,8 @@ test "it writes the glossary, however the lists and languages are named" with sc
 test "the same lists work in the other direction" with scenarios {
   with_lists(() => {
     expect run_command("-f pt -t fi a b").stdout.lines() == [
-      "pt\tfi\tstatus\tsubject\tevidence",
-      "imposto\tvero\ttentative\tfinance\tb:2 + a:2 via en: tax",
+      "pt\tfi\tstatus\tsubject\tconcept\tevidence",
+      "imposto\tvero\ttentative\tfinance\t1\tb:2 + a:2 via en: tax",
     ]
   })
 }

@@ -10,7 +10,14 @@ pub type Table = List<List<Text>>
 
 pub fn glossary_table(glossary: Glossary) -> Table {
   var table: Table = [
-    ["{glossary.direction.from}", "{glossary.direction.to}", "status", "subject", "evidence"],
+    [
+      "{glossary.direction.from}",
+      "{glossary.direction.to}",
+      "status",
+      "subject",
+      "concept",
+      "evidence",
+    ],
   ]
 
   for row in glossary.rows {
@@ -19,6 +26,7 @@ pub fn glossary_table(glossary: Glossary) -> Table {
       row.pair.target_term().text(),
       row.pair.status().name,
       row.pair.agreement.all().join(", "),
+      "{row.concept}",
       evidence(row.pair.links),
     ])
   }

@@ -11,9 +11,9 @@ test "each pair has its mark, its subjects and its lines" {
     "fi=pt, vero=imposto (m)",
   ]).lines()
     == [
-      "fi\tpt\tstatus\tsubject\tevidence",
-      "arvonlisävero (ALV)\tIVA\ttentative\t\tfi-en:3 + en-pt:2 via en: VAT",
-      "vero\timposto (m)\tdirect\tfinance\tfi-pt:2 | fi-en:2 + en-pt:3 via en: tax",
+      "fi\tpt\tstatus\tsubject\tconcept\tevidence",
+      "arvonlisävero (ALV)\tIVA\ttentative\t\t1\tfi-en:3 + en-pt:2 via en: VAT",
+      "vero\timposto (m)\tdirect\tfinance\t2\tfi-pt:2 | fi-en:2 + en-pt:3 via en: tax",
     ]
 }
 
