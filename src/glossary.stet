@@ -3,12 +3,13 @@ import text_search
 import ./concepts
 import ./links { Direction }
 import ./lists { TermList }
+import ./omissions { Omission }
 import ./pairs { Pair }
 
 // Concepts are numbered from 1, in the order of their first rows.
 pub data Row { pair: Pair, concept: Int }
 
-pub data Glossary { direction: Direction, rows: List<Row> }
+pub data Glossary { direction: Direction, rows: List<Row>, left_out: List<Omission> }
 
 pub spec fn is_ranked(rows: [Row]) -> Bool {
   every later in 0..rows.size {
@@ -23,7 +24,9 @@ pub spec fn is_ranked(rows: [Row]) -> Bool {
 pub fn build(term_lists: [TermList], direction: Direction) -> Glossary {
   claim is_ranked(result.rows)
 
-  grouping = concepts.group(pairs.gather(links.find(term_lists, direction)))
+  all_links = links.find(term_lists, direction)
+  grouping = concepts.group(pairs.gather(all_links))
+  left_out = omissions.find(term_lists, direction, all_links, grouping)
 
   var rows = List<Row>()
   for at, concept in grouping.concepts {
@@ -32,7 +35,7 @@ pub fn build(term_lists: [TermList], direction: Direction) -> Glossary {
 
   rank(edit rows)
   renumber_concepts(edit rows)
-  Glossary { direction, rows }
+  Glossary { direction, rows, left_out }
 }
 
 fn renumber_concepts(edit rows: [Row]) {

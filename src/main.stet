@@ -13,8 +13,9 @@ import ./report
 
 // Joins two-language term lists through a shared language, and writes a glossary.
 data Options {
-  from: Text,  // the language to look terms up in, such as fi or Finnish
-  to: Text,    // the language to translate them into
+  from: Text,      // the language to look terms up in, such as fi or Finnish
+  to: Text,        // the language to translate them into
+  left_out: Bool,  // list what the glossary leaves out, and why, in its place
   lists: Files,
 }
 
@@ -68,7 +69,8 @@ fn run(options: Options) -> Exit {
   }
 
   built = glossary.build(term_lists, direction)
-  text = report.tab_separated(report.glossary_table(built))
+  table = if options.left_out { report.left_out_table(built) } else { report.glossary_table(built) }
+  text = report.tab_separated(table)
   io.with_stdout(add => add(text)) catch e {
     fail Failure { exit: :write_failed, message: "the glossary wasn't written: {e.unquoted()}" }
   }

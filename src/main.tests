@@ -37,6 +37,16 @@ test "the same lists work in the other direction" with scenarios {
   })
 }
 
+test "--left-out lists what the summary counts" with scenarios {
+  with_lists(() => {
+    write_file("c", "fi\ten\nranta\tshore\n")
+    expect run_command("-f fi -t pt --left-out a b c") == CommandResult {
+      stdout: "fi\tpt\treason\tsubject\tevidence\nranta\t\tno translation\t\tc:2\n",
+      stderr: tax_summary.replace("\n", "; 1 left out (see --left-out)\n"),
+    }
+  })
+}
+
 test "a line that can't be used is reported, and the rest is written" with scenarios {
   with_lists(() => {
     write_file("c", "fi\tpt\npankki\n")

@@ -2,7 +2,8 @@
 import csv
 import ./glossary { Glossary }
 import ./links { Direction, Link }
-import ./lists { TermList }
+import ./lists { Side, TermList }
+import ./omissions { Omission }
 import ./pairs { Status }
 
 // The first row is the header.
@@ -33,6 +34,45 @@ pub fn glossary_table(glossary: Glossary) -> Table {
 
   table
 }
+
+pub fn left_out_table(glossary: Glossary) -> Table {
+  header: List<Text> = [
+    "{glossary.direction.from}",
+    "{glossary.direction.to}",
+    "reason",
+    "subject",
+    "evidence",
+  ]
+  [header] + glossary.left_out.map(omission => left_out_row(omission))
+}
+
+fn left_out_row(omission: Omission) -> List<Text> {
+  match omission {
+    :no_translation(term, entry) => [
+      term.text(),
+      "",
+      "no translation",
+      entry.labels.join(", "),
+      "{entry.citation}",
+    ]
+    :conflicting_subjects(route) => [
+      synonyms(route.first.from),
+      synonyms(route.second.to),
+      "conflicting subjects",
+      "{route.first.labels.join(", ")} vs {route.second.labels.join(", ")}",
+      cite(:route(route)),
+    ]
+    :another_meaning(pair) => [
+      pair.source_term().text(),
+      pair.target_term().text(),
+      "another meaning",
+      pair.agreement.all().join(", "),
+      evidence(pair.links),
+    ]
+  }
+}
+
+fn synonyms(side: Side) -> Text { side.terms.map(term => term.text()).join("; ") }
 
 // Cites each link's lines, the direct ones first.
 fn evidence(cited: [Link]) -> Text {
@@ -69,7 +109,9 @@ pub fn summary(glossary: Glossary) -> Text {
     "{glossary.rows.count(row => row.pair.status() == status)} {status.name}"
   })
 
-  "{glossary.rows.size.with_noun("pair", "pairs")}: {counts.join(", ")}"
+  kept = "{glossary.rows.size.with_noun("pair", "pairs")}: {counts.join(", ")}"
+  if glossary.left_out.is_empty() { return kept }
+  "{kept}; {glossary.left_out.size} left out (see --left-out)"
 }
 
 // Returns a message for each list, column and line that the glossary doesn't use.

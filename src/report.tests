@@ -17,6 +17,23 @@ test "each pair has its mark, its subjects and its lines" {
     ]
 }
 
+test "each omission has its reason and its lines" {
+  term_lists = lists_of([
+    "fi=en, kurssi=rate [finance], kurssi=course [education], pankki=bank, ranta=bank",
+    "en=pt, rate=taxa, course=rumo; rota [shipping], bank=banco, bank=margem",
+    "fi=pt, pankki=banco, ranta=margem",
+    "fi=de, vero=Steuer",
+  ])
+
+  expect left_out_table(glossary.build(term_lists, fi_to_pt())).map(row => row.join("|")) == [
+    "fi|pt|reason|subject|evidence",
+    "kurssi||no translation|education|fi-en:3",
+    "kurssi|rumo; rota|conflicting subjects|education vs shipping|fi-en:3 + en-pt:3 via en: course",
+    "pankki|margem|another meaning||fi-en:4 + en-pt:5 via en: bank",
+    "ranta|banco|another meaning||fi-en:5 + en-pt:4 via en: bank",
+  ]
+}
+
 test "a spreadsheet reads each term back, and runs none" {
   table: Table = [["=1+1", "\"green\" deal", "health, safety"]]
   expect csv.rows(tab_separated(table), '\t') == [["'=1+1", "\"green\" deal", "health, safety"]]
