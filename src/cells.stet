@@ -2,6 +2,7 @@
 import text_search
 import unicode
 import ./labels { Labels }
+import ./subjects { Subjects }
 import ./terms { Spelling, Term }
 
 // Notes that say how a word is used in a sentence, and not what it's about.
@@ -25,8 +26,8 @@ type Synonym { term: Term?, labels: Labels }
 type Parts { words: Text = "", square_notes: List<Text> = [], round_notes: List<Text> = [] }
 
 // Returns the cell's meanings, which are none if it has no term.
-pub fn unpack(cell: Str) -> List<Meaning> {
-  var synonyms = split(cell).map(parts => interpret(parts))
+pub fn unpack(cell: Str, known: Subjects) -> List<Meaning> {
+  var synonyms = split(cell).map(parts => interpret(parts, known))
 
   // A label covers the unlabeled synonyms before it, or after it if this cell puts labels first.
   has_labels_first = unicode.trim(cell).get(0) is some('[' | '(') and synonyms[0].labels.size > 0
@@ -44,9 +45,6 @@ pub fn unpack(cell: Str) -> List<Meaning> {
 
   by_labels.map((labels, terms) => Meaning { labels, terms: attach_abbreviations(terms) })
 }
-
-// Reads a cell that has only subjects, such as "law, tax".
-pub fn read_labels(cell: Str) -> Labels { labels.of(note_items(cell).map(item => label_key(item))) }
 
 // Splits the cell at each separator that's outside brackets.
 fn split(cell: Str) -> List<Parts> {
@@ -124,14 +122,14 @@ fn Parts.take_round_notes(edit self) {
   while opening_bracket(rest) is some(open) {
     note = rest[open + 1..rest.size - 1]
     is_ending = open > 0 and rest[open - 1] != ' ' and note.size <= max_ending_size
-    if is_ending or not has_letter(note) { break }
+    if is_ending or not terms.has_letter(note) { break }
     @round_notes.push(note)
     rest = rest[..open].trim()
   }
 
   @round_notes.reverse()
   while rest.starts_with("(") and closing_bracket(rest, 0) is some(close) {
-    if rest.get(close + 1) != ' ' or not has_letter(rest[1..close]) { break }
+    if rest.get(close + 1) != ' ' or not terms.has_letter(rest[1..close]) { break }
     @round_notes.push(rest[1..close])
     rest = rest[close + 1..].trim()
   }
@@ -141,18 +139,18 @@ fn Parts.take_round_notes(edit self) {
 
 // Decides what each note is. One that could be a subject is taken for one, since a wrong label only
 // keeps entries apart, where a missed one could join two meanings.
-fn interpret(parts: Parts) -> Synonym {
+fn interpret(parts: Parts, known: Subjects) -> Synonym {
   var name = parts.words, abbreviations = List<Text>(), others = List<Text>()
   for note in parts.round_notes {
-    if terms.is_in_capitals(name) and spells(name, note) {
+    if terms.is_in_capitals(name) and spells(name, note) and not known.has(note) {
       abbreviations.push(replace(edit name, terms.tidy(note)))
       continue
     }
 
-    for item in note_items(note) {
+    for item in subjects.names_in(note) {
       if item.strip_prefix("abbr. ") is some(short) {
         abbreviations.push(short)
-      } else if is_abbreviation_of(item, name) {
+      } else if is_abbreviation_of(item, name) and not known.has(item) {
         abbreviations.push(item)
       } else {
         others.push(item)
@@ -160,20 +158,23 @@ fn interpret(parts: Parts) -> Synonym {
     }
   }
 
-  for note in parts.square_notes { others.append(note_items(note)) }
-  var spelling = Spelling.of(name), subjects = List<Text>()
+  for note in parts.square_notes { others.append(subjects.names_in(note)) }
+  var spelling = Spelling.of(name), subject_names = List<Text>()
   for item in others {
-    key = label_key(item)
-    if grammar_marks.has(key) { spelling.text.add(" ({item})") } else { subjects.push(key) }
+    if grammar_marks.has(subjects.key(item)) {
+      spelling.text.add(" ({item})")
+    } else {
+      subject_names.push(item)
+    }
   }
 
-  if not has_letter_or_digit(spelling.key) {
-    return Synonym { term: none, labels: labels.of(subjects) }
+  if not terms.has_letter_or_digit(spelling.key) {
+    return Synonym { term: none, labels: known.labels(subject_names) }
   }
 
   var term = Term { name: spelling }
   for short in abbreviations { term.add_abbreviation(Spelling.of(short)) }
-  Synonym { term, labels: labels.of(subjects) }
+  Synonym { term, labels: known.labels(subject_names) }
 }
 
 // Capitals after a short term have to spell it, so that "bill (LAW)" has a subject. A long name
@@ -205,20 +206,10 @@ fn spells(short: Str, name: Str) -> Bool {
 fn words_of(text: Str) -> List<Text> {
   folded = text_search.fold(terms.normalize(text))
   unicode
-    .split_where(folded, c => not is_letter_or_digit(c))
+    .split_where(folded, c => not terms.is_letter_or_digit(c))
     .filter(word => not word.is_empty())
     .map(word => copy word)
 }
-
-fn note_items(note: Str) -> List<Text> {
-  unicode
-    .split_where(note, c => c is ',' | ';' | '/' | '|' | '\n' | '[' | ']' | '(' | ')')
-    .filter(item => has_letter_or_digit(item))
-    .map(item => terms.tidy(item))
-}
-
-// "Fin." and "FIN" are one label.
-fn label_key(item: Str) -> Text { unicode.name_key(terms.normalize(item).trim_suffix(".")) }
 
 // Gives each unlabeled synonym the labels of the one before it.
 fn carry_labels(edit synonyms: [Synonym]) {
@@ -246,7 +237,3 @@ fn attach_abbreviations(synonyms: [Term]) -> List<Term> {
 fn is_bare_abbreviation(term: Term) -> Bool {
   term.abbreviations.is_empty() and terms.is_in_capitals(term.name.key)
 }
-
-fn is_letter_or_digit(c: Char) -> Bool { unicode.is_letter(c) or unicode.is_digit(c) }
-fn has_letter(text: Str) -> Bool { text.char_list().any(c => unicode.is_letter(c)) }
-fn has_letter_or_digit(text: Str) -> Bool { text.char_list().any(c => is_letter_or_digit(c)) }

@@ -1,6 +1,8 @@
+import ./tsv
+
 // Shows each meaning as its terms' keys, with an = before each abbreviation, and then its labels.
 fn unpacked(cell: Str) -> Text {
-  unpack(cell)
+  unpack(cell, Subjects.new())
     .map(meaning => {
       keys = meaning.terms.map(term => {
         term.name.key + term.abbreviations.map(short => "={short.key}").join("")
@@ -64,21 +66,22 @@ test unpacked {
 }
 
 test "a grammar mark is shown, but is neither compared nor a subject" {
-  expect unpack("banco (m)") == [
+  expect unpack("banco (m)", Subjects.new()) == [
     Meaning { labels: [], terms: [Term { name: Spelling { text: "banco (m)", key: "banco" } }] },
   ]
 }
 
-test "brackets have to balance" {
-  expect unpack(
-    each("bank [finance", "bank)", "bank (finance]", "a ([b)]")
-  ) fails UnbalancedBrackets {}
+test "capitals that name a known subject aren't an abbreviation" {
+  cell = "rate of interest (FIN)"
+  expect unpack(cell, Subjects.new())[0].labels == []
+  expect unpack(cell, Subjects.of(tsv.read("finance\tfin")))[0].labels == ["finance"]
 }
 
-test read_labels {
-  "Tax, law." => ["law", "tax"]
-  "[law]"     => ["law"]
-  "-"         => []
+test "brackets have to balance" {
+  expect unpack(
+    each("bank [finance", "bank)", "bank (finance]", "a ([b)]"),
+    Subjects.new(),
+  ) fails UnbalancedBrackets {}
 }
 
 table Piece    | text: Str {
@@ -96,6 +99,6 @@ table Piece    | text: Str {
 }
 
 test "any cell is refused or gives meanings that have terms" (pieces: List<Piece>) {
-  meanings = unpack(pieces.map(piece => piece.text).join("")) catch _ { [] }
+  meanings = unpack(pieces.map(piece => piece.text).join(""), Subjects.new()) catch _ { [] }
   expect meanings.all(meaning => meaning.terms.size > 0)
 }

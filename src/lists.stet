@@ -3,6 +3,7 @@ import unicode
 import ./cells { Meaning }
 import ./labels { Labels }
 import ./languages { Language }
+import ./subjects { Subjects }
 import ./terms { Term }
 import ./tsv { Row }
 
@@ -49,7 +50,7 @@ pub table ListProblem | message: Str {
 type Column = subject | note | unknown | unnamed
 
 // Fails if the file isn't a term list. A line that can't be used is only skipped.
-pub fn read(file: Str, bytes: [u8]) -> TermList {
+pub fn read(file: Str, bytes: [u8], known: Subjects = Subjects.new()) -> TermList {
   rows = tsv.read(bytes) catch _ { fail ListProblem.unknown_encoding }
   header = rows.first() else fail ListProblem.no_header
   [first, second, ..] = header.cells else fail ListProblem.no_header
@@ -64,7 +65,7 @@ pub fn read(file: Str, bytes: [u8]) -> TermList {
 
   for row in rows[1..] {
     citation = Citation { file, line: row.line }
-    entries = list.read_row(row, columns, citation) catch problem {
+    entries = list.read_row(row, columns, citation, known) catch problem {
       list.skipped.push(SkippedLine { citation, problem })
       continue
     }
@@ -87,11 +88,17 @@ fn column_for(heading: Str) -> Column {
   }
 }
 
-fn TermList.read_row(self, row: Row, columns: [Column], citation: Citation) -> List<Entry> {
+fn TermList.read_row(
+  self,
+  row: Row,
+  columns: [Column],
+  citation: Citation,
+  known: Subjects,
+) -> List<Entry> {
   [from_cell, to_cell, ..] = row.cells else fail LineProblem.missing_term
-  from_meanings = read_cell(from_cell)
-  to_meanings = read_cell(to_cell)
-  row_labels = read_subject_columns(row.cells[2..], columns)
+  from_meanings = read_cell(from_cell, known)
+  to_meanings = read_cell(to_cell, known)
+  row_labels = known.labels(subject_names(row.cells[2..], columns))
 
   match_meanings(from_meanings, to_meanings).map(((from, to)) => Entry {
     citation,
@@ -101,20 +108,20 @@ fn TermList.read_row(self, row: Row, columns: [Column], citation: Citation) -> L
   })
 }
 
-fn read_cell(cell: Str) -> List<Meaning> {
+fn read_cell(cell: Str, known: Subjects) -> List<Meaning> {
   check_characters(cell)
-  meanings = cells.unpack(cell) catch _ { fail LineProblem.unbalanced_brackets }
+  meanings = cells.unpack(cell, known) catch _ { fail LineProblem.unbalanced_brackets }
   if meanings.is_empty() { fail LineProblem.missing_term }
   meanings
 }
 
-fn read_subject_columns(row_cells: [Text], columns: [Column]) -> Labels {
+fn subject_names(row_cells: [Text], columns: [Column]) -> List<Text> {
   var found = List<Text>()
   for at, cell in row_cells {
     match columns.get(at) {
       some(:subject) => {
         check_characters(cell)
-        found.append(cells.read_labels(cell))
+        found.append(subjects.names_in(cell))
       }
       some(:note | :unknown) => {}
       // It may be a subject, and the entry could join the wrong meaning without it.
@@ -122,7 +129,7 @@ fn read_subject_columns(row_cells: [Text], columns: [Column]) -> Labels {
     }
   }
 
-  labels.of(found)
+  found
 }
 
 // Whitespace becomes a space and invisible marks are harmless, but the rest could upset a terminal.

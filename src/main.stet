@@ -10,12 +10,15 @@ import ./languages { Language }
 import ./links { Direction }
 import ./lists { TermList }
 import ./report
+import ./subjects { Subjects }
+import ./tsv
 
 // Joins two-language term lists through a shared language, and writes a glossary.
 data Options {
-  from: Text,      // the language to look terms up in, such as fi or Finnish
-  to: Text,        // the language to translate them into
-  left_out: Bool,  // list what the glossary leaves out, and why, in its place
+  from: Text,           // the language to look terms up in, such as fi or Finnish
+  to: Text,             // the language to translate them into
+  subjects: cli.File?,  // a file in which each line has the names of one subject
+  left_out: Bool,       // list what the glossary leaves out, and why, in its place
   lists: Files,
 }
 
@@ -47,14 +50,32 @@ fn read_direction(options: Options) -> Direction {
   direction
 }
 
+fn name_of(file: cli.File) -> Text { printf.replace_control_chars(file.text()) }
+
+fn read_bytes(file: cli.File) -> List<u8> {
+  io.read(file.path()) catch e { fail bad_input(e.unquoted()) }
+}
+
+fn read_subjects(file: cli.File) -> Subjects {
+  bytes = read_bytes(file)
+  rows = tsv.read(bytes) catch _ {
+    fail bad_input("{name_of(file)}: {lists.ListProblem.unknown_encoding.message}")
+  }
+
+  Subjects.of(rows) catch e {
+    fail bad_input("{name_of(file)}:{e.line}: \"{e.name}\" already names another subject")
+  }
+}
+
 // Reads them in order of name, so that the glossary doesn't depend on the order of the arguments.
-fn read_lists(files: [cli.File]) -> List<TermList> {
+fn read_lists(files: [cli.File], known: Subjects) -> List<TermList> {
   var in_order = files.sorted_by(file => file.text())
   in_order.dedup_by(file => copy file.text())
   in_order.map(file => {
-    name = printf.replace_control_chars(file.text())
-    bytes = io.read(file.path()) catch e { fail bad_input(e.unquoted()) }
-    lists.read(name, bytes) catch problem { fail bad_input("{name}: {problem.message}") }
+    bytes = read_bytes(file)
+    lists.read(name_of(file), bytes, known) catch problem {
+      fail bad_input("{name_of(file)}: {problem.message}")
+    }
   })
 }
 
@@ -62,7 +83,8 @@ fn tell(message: Str) { Log.line("glossary-bridge: {system.unquoted_line(message
 
 fn run(options: Options) -> Exit {
   direction = read_direction(options)
-  term_lists = read_lists(options.lists)
+  known = if options.subjects is some(file) { read_subjects(file) } else { Subjects.new() }
+  term_lists = read_lists(options.lists, known)
   for warning in report.warnings(term_lists, direction) { tell(warning) }
   if not term_lists.any(list => links.is_usable(list, term_lists, direction)) {
     fail bad_input("these lists don't link {direction.from} to {direction.to}")

@@ -47,6 +47,20 @@ test "--left-out lists what the summary counts" with scenarios {
   })
 }
 
+test "--subjects joins entries whose labels are two names for one subject" with scenarios {
+  with_lists(() => {
+    write_file("b", "pt\ten\nimposto [finanças]\ttax\n")
+    expect run_command("-f fi -t pt a b").stdout == header
+
+    write_file("s", "finance\tfinanças\n")
+    expect run_command("-f fi -t pt --subjects s a b").stdout == header + tax_row
+
+    write_file("s", "finance\tfin\nFinland\tfin\n")
+    expect run_command("-f fi -t pt --subjects s a b")
+      == refusal("s:2: \"fin\" already names another subject")
+  })
+}
+
 test "a line that can't be used is reported, and the rest is written" with scenarios {
   with_lists(() => {
     write_file("c", "fi\tpt\npankki\n")

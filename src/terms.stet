@@ -75,3 +75,7 @@ pub fn Term.text(self) -> Text {
   if @abbreviations.is_empty() { return @name.text }
   "{@name.text} ({@abbreviations.map(short => short.text).join(", ")})"
 }
+
+pub fn is_letter_or_digit(c: Char) -> Bool { unicode.is_letter(c) or unicode.is_digit(c) }
+pub fn has_letter(text: Str) -> Bool { text.char_list().any(c => unicode.is_letter(c)) }
+pub fn has_letter_or_digit(text: Str) -> Bool { text.char_list().any(c => is_letter_or_digit(c)) }

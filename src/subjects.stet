@@ -1,0 +1,45 @@
+// The names that different colleagues have for one subject.
+import unicode
+import ./labels { Labels }
+import ./terms
+import ./tsv { Row }
+
+pub type Subjects { label_by_name: Map<Text, Text> }
+
+pub data NameInTwoSubjects { line: Int, name: Text }
+
+// With no file of subjects, each name is a subject of its own.
+pub fn Subjects.new() -> Subjects { Subjects { label_by_name: Map() } }
+
+// Each row has the names of one subject, of which the first is the one to show.
+pub fn Subjects.of(rows: [Row]) -> Subjects {
+  var subjects = Subjects.new()
+  for row in rows {
+    names = row.cells.flat_map(cell => names_in(cell))
+    label = key(names.first() else continue)
+    for name in names {
+      if subjects.label_by_name.get_or_insert(key(name), label) != label {
+        fail NameInTwoSubjects { line: row.line, name }
+      }
+    }
+  }
+
+  subjects
+}
+
+pub fn Subjects.has(self, name: Str) -> Bool { @label_by_name.has(key(name)) }
+
+pub fn Subjects.labels(self, names: [Text]) -> Labels {
+  labels.of(names.map(name => @label_by_name.get(key(name)) else key(name)))
+}
+
+// Splits a note such as "law, tax".
+pub fn names_in(note: Str) -> List<Text> {
+  unicode
+    .split_where(note, c => c is ',' | ';' | '/' | '|' | '\n' | '[' | ']' | '(' | ')')
+    .filter(name => terms.has_letter_or_digit(name))
+    .map(name => terms.tidy(name))
+}
+
+// "Fin." and "FIN" are one name.
+pub fn key(name: Str) -> Text { unicode.name_key(terms.normalize(name).trim_suffix(".")) }
