@@ -44,6 +44,7 @@ pub table LineProblem | message: Str {
 pub table ListProblem | message: Str {
   unknown_encoding    | "it isn't UTF-8 or UTF-16 text"
   no_header           | "its first line has to name two languages with a tab between them, such as fi and en"
+  own_output          | "it was written by this program, and its inferred pairs would pass for direct ones"
   one_language        | "its first two columns are in the same language"
 }
 
@@ -53,6 +54,7 @@ type Column = subject | note | unknown | unnamed
 pub fn read(file: Str, bytes: [u8], known: Subjects = Subjects.new()) -> TermList {
   rows = tsv.read(bytes) catch _ { fail ListProblem.unknown_encoding }
   header = rows.first() else fail ListProblem.no_header
+  if is_own_header(header) { fail ListProblem.own_output }
   [first, second, ..] = header.cells else fail ListProblem.no_header
   from = languages.parse(first) else fail ListProblem.no_header
   to = languages.parse(second) else fail ListProblem.no_header
@@ -74,6 +76,19 @@ pub fn read(file: Str, bytes: [u8], known: Subjects = Subjects.new()) -> TermLis
   }
 
   list
+}
+
+// Says whether a file is a glossary, or a table of what one left out.
+pub fn is_own_output(bytes: [u8]) -> Bool {
+  rows = tsv.read(bytes) catch _ { return false }
+  rows.first() is some(header) and is_own_header(header)
+}
+
+// It looks at words, since an aligned table has no tabs.
+fn is_own_header(header: Row) -> Bool {
+  line = header.cells.join(" ")
+  words = unicode.words(line)
+  words.get(2) is some("status" | "reason") and words.has("evidence")
 }
 
 fn column_for(heading: Str) -> Column {

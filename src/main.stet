@@ -19,13 +19,19 @@ data Options {
   to: Text,             // the language to translate them into
   subjects: cli.File?,  // a file in which each line has the names of one subject
   left_out: Bool,       // list what the glossary leaves out, and why, in its place
+  aligned: Bool,        // line the columns up with spaces, for reading or printing
+  out: cli.File?,       // write to this file, and not to standard output
   lists: Files,
 }
 
 type Files = List<cli.File> where it.size > 0, "needs at least one file"
 
 Options is cli.Cli {
-  from as "-f --from LANGUAGE", to as "-t --to LANGUAGE", lists as "LIST"
+  from as "-f --from LANGUAGE",
+  to as "-t --to LANGUAGE",
+  out as "-o --out FILE",
+  subjects as "-s --subjects FILE",
+  lists as "LIST"
 }
 
 table Exit      | code: u8 {
@@ -79,6 +85,28 @@ fn read_lists(files: [cli.File], known: Subjects) -> List<TermList> {
   })
 }
 
+// A slip such as `--out *.tsv` names a colleague's list, so only our own output is ever replaced.
+fn is_replaceable(path: Path) -> Bool {
+  stat = io.stat(path) else return true
+  stat.kind != :file or stat.size == 0 or lists.is_own_output(io.read(path))
+}
+
+fn write(out: Path?, text: Str) {
+  claim before io.save_or_print(target, _) {
+    if target is some(path) { is_replaceable(path) returned true }
+  }
+
+  {
+    if out is some(path) and not is_replaceable(path) {
+      fail bad_input("--out names a file that isn't an earlier glossary, so it's left alone")
+    }
+
+    io.save_or_print(out, add => add(text))
+  } catch io.Error(e) {
+    fail Failure { exit: :write_failed, message: "the output wasn't written: {e.unquoted()}" }
+  }
+}
+
 fn tell(message: Str) { Log.line("glossary-bridge: {system.unquoted_line(message)}") }
 
 fn run(options: Options) -> Exit {
@@ -92,11 +120,10 @@ fn run(options: Options) -> Exit {
 
   built = glossary.build(term_lists, direction)
   table = if options.left_out { report.left_out_table(built) } else { report.glossary_table(built) }
-  text = report.tab_separated(table)
-  io.with_stdout(add => add(text)) catch e {
-    fail Failure { exit: :write_failed, message: "the glossary wasn't written: {e.unquoted()}" }
-  }
-
+  write(
+    options.out?.path(),
+    if options.aligned { report.aligned(table) } else { report.tab_separated(table) },
+  )
   tell(report.summary(built))
   if term_lists.any(list => list.skipped.size > 0) { :lines_skipped } else { :complete }
 }

@@ -1,5 +1,8 @@
 // These tests run the real main on a simulated machine.
-import server/scenarios { CommandResult, run_command, start_command, write_file }
+import server/scenarios {
+  CommandResult, check_all_or_nothing, check_concurrent, read_file, run_command, start_command,
+  write_file,
+}
 
 const header = "fi\tpt\tstatus\tsubject\tconcept\tevidence\n"
 const tax_row = "vero\timposto\ttentative\tfinance\t1\ta:2 + b:2 via en: tax\n"
@@ -99,6 +102,58 @@ test "nothing is written if the request or a list makes no sense" with scenarios
     )
     expect run_command("-f fi -t pt").exit_code == 2
   })
+}
+
+test "--aligned lines the columns up" with scenarios {
+  with_lists(() => {
+    expect run_command("-f fi -t pt --aligned a b").stdout.lines() == [
+      "fi    pt       status     subject  concept  evidence",
+      "vero  imposto  tentative  finance  1        a:2 + b:2 via en: tax",
+    ]
+  })
+}
+
+test "--out replaces any earlier output" with scenarios {
+  with_lists(() => {
+    for flags in ["--aligned", "--left-out", "", ""] {
+      expect run_command("-f fi -t pt -o g {flags} a b") == CommandResult { stderr: tax_summary }
+    }
+
+    expect read_file("g") == header + tax_row
+    expect run_command("-f fi -t pt -o missing/g a b").exit_code == 3
+  })
+}
+
+test "--out never replaces a list, whether or not it's read" with scenarios {
+  with_lists(() => {
+    write_file("c", "fi\tde\n")
+    for name in ["a", "c"] {
+      before = read_file(name)
+      expect run_command("-f fi -t pt -o {name} a b")
+        == refusal("--out names a file that isn't an earlier glossary, so it's left alone")
+      expect read_file(name) == before
+    }
+  })
+}
+
+test "a glossary isn't read as a list" with scenarios {
+  with_lists(() => {
+    write_file("g", header + tax_row)
+    expect run_command("-f fi -t pt a b g") == refusal(
+      "g: it was written by this program, and its inferred pairs would pass for direct ones"
+    )
+  })
+}
+
+test "whatever fails, the saved glossary is the old one or the new one" with scenarios {
+  with_lists(() => {
+    write_file("g", header)
+    check_all_or_nothing("-f fi -t pt -o g a b")
+  })
+}
+
+test "two runs that save one file act as if one ran after the other" with scenarios {
+  with_lists(() => check_concurrent("-f fi -t pt -o g a b", "-f pt -t fi -o g a b"))
 }
 
 test "a reader that goes away ends the tool with 141" with scenarios {

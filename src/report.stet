@@ -1,5 +1,6 @@
 // Writes a glossary out for people.
 import csv
+import unicode
 import ./glossary { Glossary }
 import ./links { Direction, Link }
 import ./lists { Side, TermList }
@@ -98,6 +99,8 @@ pub fn tab_separated(table: Table) -> Text {
 
   text
 }
+
+pub fn aligned(table: Table) -> Text { unicode.format_table(table, []) }
 
 // The terms are other people's text, so one that a spreadsheet would run as a formula is marked.
 fn as_plain_text(cell: Str) -> Text {
