@@ -52,10 +52,10 @@ test "what's known of one shared word says nothing about another on its line" {
 
 test "synonyms are one concept" {
   expect grouped([
-    "fi=en, auto; kulkuri=car",
+    "fi=en, auto; kärry=car",
     "en=pt, car=carro; viatura",
-    "fi=pt, auto=carro, kulkuri=viatura",
-  ]) == ["auto=carro auto=viatura kulkuri=carro kulkuri=viatura"]
+    "fi=pt, auto=carro, kärry=viatura",
+  ]) == ["auto=carro auto=viatura kärry=carro kärry=viatura"]
 }
 
 test "settled pairs that share a step are one concept" {
