@@ -79,10 +79,15 @@ fn split(cell: Str) -> List<Parts> {
 fn is_separator(cell: Str, at: Int) -> Bool {
   match cell[at] {
     ';' | '|' | '\n' => true
-    '/' => cell.get(at - 1) == ' ' and cell.get(at + 1) == ' '
-    ',' => cell.get(at - 1) is some(')' | ']')
+    '/' => is_beside_note(cell, at) or (cell.get(at - 1) == ' ' and cell.get(at + 1) == ' ')
+    ',' => is_beside_note(cell, at)
     else => false
   }
+}
+
+fn is_beside_note(cell: Str, at: Int) -> Bool {
+  cell[..at].trim_end().bytes.last() is some(')' | ']')
+    or cell[at + 1..].trim_start().starts_with("[")
 }
 
 fn closing_bracket(text: Str, open_at: Int) -> Int? {

@@ -35,11 +35,14 @@ test unpacked {
   "duty [tax; law] (customs)" => "duty #customs #law #tax"
   "bank; lender [finance]"    => "bank + lender #finance"
   "bank [finance]; lender"    => "bank + lender #finance"
+  "bank, [finance]"           => "bank #finance"
   "bank; [finance]"           => "bank #finance"
 }
 
 // Several meanings
 test unpacked {
+  "banco [finance]/margem [river]"               => "banco #finance || margem #river"
+  "[finance] banco, [river] margem"              => "banco #finance || margem #river"
   "banco [finance], margem [river]"              => "banco #finance || margem #river"
   "banco; caixa [finance]; margem; orla [river]" => "banco + caixa #finance || margem + orla #river"
   "[finance] banco; caixa; [river] margem; orla" => "banco + caixa #finance || margem + orla #river"
