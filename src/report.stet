@@ -109,12 +109,12 @@ fn as_plain_text(cell: Str) -> Text {
 
 pub fn summary(glossary: Glossary) -> Text {
   counts = Status.all.map(status => {
-    "{glossary.rows.count(row => row.pair.status() == status)} {status.name}"
+    "{glossary.rows.count(row => row.pair.status() == status).with_commas()} {status.name}"
   })
 
   kept = "{glossary.rows.size.with_noun("pair", "pairs")}: {counts.join(", ")}"
   if glossary.left_out.is_empty() { return kept }
-  "{kept}; {glossary.left_out.size} left out (see --left-out)"
+  "{kept}; {glossary.left_out.size.with_commas()} left out (see --left-out)"
 }
 
 // Returns a message for each list, column and line that the glossary doesn't use.

@@ -25,7 +25,7 @@ for name in LISTS:
 command = [os.environ["PROGRAM"], "--from", "fi", "--to", "pt", "--out", "glossary", *LISTS]
 result = subprocess.run(command, capture_output=True, text=True, timeout=300)
 assert result.returncode == 0, result.stderr
-assert f"{COUNT} confirmed, 0 tentative; {COUNT} left out" in result.stderr, result.stderr
+assert f"{COUNT:,} confirmed, 0 tentative; {COUNT:,} left out" in result.stderr, result.stderr
 
 expected = ["fi\tpt\tstatus\tsubject\tconcept\tevidence"]
 for concept, n in enumerate(sorted(range(COUNT), key=str), start=1):
