@@ -21,8 +21,22 @@ pub spec fn is_ranked(rows: [Row]) -> Bool {
   }
 }
 
+spec fn is_direct(pair: Pair) -> Bool {
+  any link in pair.links { link is :direct(_) }
+}
+
 pub fn build(term_lists: [TermList], direction: Direction) -> Glossary {
   claim is_ranked(result.rows)
+
+  // A guess never stands above a translation that a colleague wrote down.
+  claim every later in 0..result.rows.size {
+    every earlier in 0..later {
+      if result.rows[earlier].pair.source == result.rows[later].pair.source
+          and is_direct(result.rows[later].pair) {
+        is_direct(result.rows[earlier].pair)
+      }
+    }
+  }
 
   all_links = links.find(term_lists, direction)
   grouping = concepts.group(pairs.gather(all_links))

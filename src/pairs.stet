@@ -18,9 +18,20 @@ pub type Pair {
   claim every link in @links { translates(link, @source, @target) }
   claim every link in @links { covers(@agreement, link) }
 
+// That a route's two entries share a word is Route's own claim.
 pub spec fn translates(link: Link, source: Str, target: Str) -> Bool {
-  (any term in link.first().from.terms { term.name.key == source })
-    and (any term in link.last().to.terms { term.name.key == target })
+  match link {
+    :direct(entry) => has_term(entry.from, source) and has_term(entry.to, target)
+    :route(route) => has_term(route.first.from, source) and has_term(route.second.to, target)
+  }
+}
+
+spec fn has_term(side: Side, key: Str) -> Bool {
+  any term in side.terms { term.name.key == key }
+}
+
+spec fn pass_through_different_languages(a: Link, b: Link) -> Bool {
+  a is :route(x) and b is :route(y) and x.first.to.language != y.first.to.language
 }
 
 pub spec fn covers(agreement: Agreement, link: Link) -> Bool {
@@ -62,7 +73,7 @@ pub fn Pair.status(self) -> Status {
   claim (result == :direct) == any link in @links { link is :direct(_) }
   claim if result != :direct {
     (result == :confirmed) == any a in @links {
-      any b in @links { a.pivot() != b.pivot() }
+      any b in @links { pass_through_different_languages(a, b) }
     }
   }
 
