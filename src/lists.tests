@@ -42,7 +42,10 @@ test "a column that isn't understood is reported" {
 }
 
 test "a file that isn't a term list is refused" {
-  expect read("a.tsv", each("", "fi,en\n", "pankki\tbank\n")) fails ListProblem.no_header
+  expect read(
+    "a.tsv",
+    each("", "fi,en\n", "pankki\tbank\n", "työ\twork\n", "EU\tEuropean Union\n"),
+  ) fails ListProblem.no_header
   expect read("a.tsv", "pt-PT\tpt-BR\n") fails ListProblem.one_language
   expect read("a.tsv", [0xe4]) fails ListProblem.unknown_encoding
 }

@@ -93,6 +93,8 @@ test "nothing is written if the request or a list makes no sense" with scenarios
     write_file("latin", [0xe4])
     expect run_command("-f fi -t pt a x") == refusal("x: no such file or folder")
     expect run_command("-f fi -t pt a b latin") == refusal("latin: it isn't UTF-8 or UTF-16 text")
+    expect run_command("-f fi -t pt -s latin a b")
+      == refusal("latin: it isn't UTF-8 or UTF-16 text")
     expect run_command("-f fi -t suomi a") == refusal("--from and --to are the same language")
     expect run_command("-f fi -t Elvish a")
       == refusal("\"Elvish\" isn't a language. Use a code such as fi")
@@ -127,11 +129,12 @@ test "--out replaces any earlier output" with scenarios {
 test "--out never replaces a list, whether or not it's read" with scenarios {
   with_lists(() => {
     write_file("c", "fi\tde\n")
-    for name in ["a", "c"] {
-      before = read_file(name)
+    write_file("latin", [0xe4])
+    for name in ["a", "c", "latin"] {
+      before = scenarios.read_file_bytes(name)
       expect run_command("-f fi -t pt -o {name} a b")
         == refusal("--out names a file that isn't an earlier glossary, so it's left alone")
-      expect read_file(name) == before
+      expect scenarios.read_file_bytes(name) == before
     }
   })
 }
