@@ -9,6 +9,11 @@
   through English share the ambiguities of English, so they don't confirm each other.
 - **How long can a route be?** The spec says "a shared language", so a route is two lines. Finnish
   to English to French to Portuguese isn't tried.
+- **What do round brackets hold?** The spec gives no syntax for cells. At either end of a term they
+  hold a subject, unless it's a grammar mark or an abbreviation. Capitals are an abbreviation if
+  they spell the term, or if the term has three words or more. So `bill (LAW)` has a subject, but
+  `right of way (LAW)` has one only if the `--subjects` file names it. A remark such as `(informal)`
+  or `(UK)` is taken for a subject, which may keep entries apart that could be joined.
 
 ## Rules that must always hold
 1. Two entries whose subject labels conflict are never joined, neither in one pair nor in one
@@ -20,3 +25,32 @@
 5. Nothing goes missing in silence: I'm told of a line that couldn't be used, and can see each pair
    that was left out, and why.
 6. My colleagues' lists are never changed.
+
+## Other rules
+- An entry's labels are those of both its cells and of its subject columns, which may also be headed
+  `subjects`, `domain`, `field`, `topic` or `label`. An unlabeled entry conflicts with none.
+- A label covers the unlabeled synonyms before it, or after it if the cell starts with a label. Any
+  that are left over take the nearest one.
+- A line whose synonyms have different labels is one entry for each meaning. It's skipped if one of
+  those conflicts with everything in the other cell.
+- A line is also skipped if it lacks a term, has unbalanced brackets or a control character, or has
+  a cell under no heading. A list or a column that isn't used gets a warning, but exit code 0.
+- A comma or an unspaced slash separates synonyms only beside a note. A line break in a quoted cell
+  does too, and that row is cited by its first line.
+- Terms are compared without regard to case, spacing, grammar marks, invisible characters or the
+  style of apostrophes. Accents count. A word in capitals of up to eight letters keeps its case and
+  loses its dots, so `CAP` isn't `cap`.
+- An abbreviation links two lines only if one of them has it without a full form.
+- A language's region is ignored, so `pt-BR` is `pt`.
+- A pair that holds in two conflicting subjects has a row for each, and unlabeled lines support both.
+- Direct and confirmed pairs are one concept if they rest on the same lines, or go between the same
+  term and shared word on one line. A tentative pair joins one only if it rests on the same lines.
+- A tentative pair is left out as "another meaning" if, on each of its routes, direct or confirmed
+  pairs put the shared word in different concepts on the two lines. If only one line is settled like
+  that, the pair stays.
+- Rows are in order of source term, ignoring case and accents, and not by the language's own
+  alphabet. The order of the arguments makes no difference.
+- A term is spelled as on the first line that gives the pair, with the abbreviations of all of them.
+- A file that this program wrote is refused as a list. Delete its `evidence` column to use it as one.
+- In tab-separated output, a cell that starts with `=`, `+`, `-` or `@` gets a `'` before it, so
+  that a spreadsheet won't run it.
