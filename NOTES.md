@@ -43,6 +43,9 @@
 - An abbreviation links two lines only if one of them has it without a full form.
 - A language's region is ignored, so `pt-BR` is `pt`.
 - A pair that holds in two conflicting subjects has a row for each, and unlabeled lines support both.
+- Each line or route is cited in a row with the best mark that its labels allow, so adding a line
+  never lowers a pair's best mark. Two rows of a pair may then show the same subjects, if they cite
+  lines that conflict.
 - Direct and confirmed pairs are one concept if they rest on the same lines, or go between the same
   term and shared word on one line. A tentative pair joins one only if it rests on the same lines.
 - A tentative pair is left out as "another meaning" if, on each of its routes, direct or confirmed

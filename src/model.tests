@@ -16,7 +16,7 @@ table File | from: Str | to: Str {
 
 // Every language has the same few words, so that they often meet.
 const words: List<Text> = ["aa", "bb", "cc", "dd"]
-const label_choices: List<List<Text>> = [[], [], [], ["law"], ["tax"], ["law", "tax"]]
+const subject_names: List<Text> = ["fish", "law", "tax"]
 
 data Line { file: File, number: Int, from: List<Text>, to: List<Text>, labels: List<Text> }
 
@@ -28,13 +28,18 @@ fn random_cell(edit rng: random.Rng) -> List<Text> {
   if rng.below(4) == 0 { [words[at], words[(at + 1) % words.size]] } else { [words[at]] }
 }
 
+// Any set of the subjects can come up, and the empty one most often.
+fn random_labels(edit rng: random.Rng) -> List<Text> {
+  if rng.below(4) == 0 { [] } else { subject_names.filter(_ => rng.below(2) == 0) }
+}
+
 fn random_lines(seed: u32) -> List<Line> {
   var rng = random.new(seed), lines = List<Line>()
   for file in File.all {
     for at in 0..rng.below(7) {
       from = random_cell(edit rng)
       to = random_cell(edit rng)
-      labels = label_choices[rng.below(label_choices.size)]
+      labels = random_labels(edit rng)
       lines.push(Line { file, number: at + 2, from, to, labels })
     }
   }
@@ -80,10 +85,10 @@ fn Way.gives(self, source: Str, target: Str) -> Bool {
   @first.from.has(source) and @last.to.has(target)
 }
 
-// Among the label choices, only [law] and [tax] conflict.
+// Labels agree if each set is contained in every set that's at least as large.
 fn agree(ways: [Way]) -> Bool {
-  all_labels = ways.flat_map(way => [way.first.labels, way.last.labels])
-  not (all_labels.has(["law"]) and all_labels.has(["tax"]))
+  sets = ways.flat_map(way => [way.first.labels, way.last.labels])
+  sets.all(a => sets.all(b => a.size > b.size or a.all(name => b.has(name))))
 }
 
 // Returns 0 for direct, 1 for confirmed and 2 for tentative.
@@ -124,15 +129,18 @@ fn check_sound(rows: [Written]) {
   }
 }
 
-// Each way is cited, and each pair has the best mark that it could.
+// Each way is cited, in a row that has the best mark of any that it could be in.
 fn check_complete(written: [Written], ways: [Way]) {
   for source in words {
     for target in words {
-      possible = ways.filter(way => way.gives(source, target) and agree([way]))
+      possible = ways.filter(way => way.gives(source, target))
       found = written.filter(row => row.source == source and row.target == target)
-      expect possible.all(way => found.any(row => row.cited.has(way)))
-      if possible.size > 0 {
-        expect found.any(row => best_rank(row.cited) == best_rank(possible))
+      for way in possible {
+        for other in possible.filter(other => agree([way, other])) {
+          expect found.any(row => {
+            row.cited.has(way) and best_rank(row.cited) <= best_rank([way, other])
+          })
+        }
       }
     }
   }

@@ -46,27 +46,34 @@ pub proof fn cites_no_conflict(pair: Pair, a: Link, b: Link) {
   claim not labels.conflict(a.last().labels, b.last().labels)
 }
 
-fn Pair.new(source: Str, target: Str, link: Link) -> Pair {
-  proved require translates(link, source, target), not link.has_conflict()
+// Starts from the labels of two links, and then takes in each link that fits, in the order found.
+fn Pair.around(source: Str, target: Str, seed: Link, partner: Link, found: [Link]) -> Pair {
+  proved require every link in found { translates(link, source, target) }
+  proved require found.has(seed), agree(seed, partner)
 
-  var agreement = Agreement.new()
+  var agreement = Agreement.new(), cited = List<Link>()
+  add_labels(edit agreement, seed)
+  add_labels(edit agreement, partner)
+  for link in found {
+    if not fits(agreement, link) { continue }
+    add_labels(edit agreement, link)
+    cited.push(link)
+  }
+
+  Pair { source, target, links: cited, agreement }
+}
+
+fn fits(agreement: Agreement, link: Link) -> Bool {
+  not link.has_conflict()
+    and agreement.admits(link.first().labels)
+    and agreement.admits(link.last().labels)
+}
+
+fn add_labels(edit agreement: Agreement, link: Link) {
+  proved require fits(agreement, link)
+
   agreement.add(link.first().labels)
   agreement.add(link.last().labels)
-  Pair { source, target, links: [link], agreement }
-}
-
-fn Pair.admits(self, link: Link) -> Bool {
-  not link.has_conflict()
-    and @agreement.admits(link.first().labels)
-    and @agreement.admits(link.last().labels)
-}
-
-fn Pair.add(edit self, link: Link) {
-  proved require translates(link, @source, @target), @admits(link)
-
-  @agreement.add(link.first().labels)
-  @agreement.add(link.last().labels)
-  @links.push(link)
 }
 
 pub fn Pair.status(self) -> Status {
@@ -113,20 +120,66 @@ pub fn gather(all_links: [Link]) -> List<Pair> {
 
 // Two terms may translate each other in several subjects, as "virus" does. Each subject is a pair
 // of its own, and an unlabeled link supports them all.
+//
+// A pair starts from two links, because one that grew from a single link could take in a label that
+// shuts out the very route that confirms it.
 fn separate_meanings(source: Str, target: Str, found: [Link]) -> List<Pair> {
   proved require every link in found { translates(link, source, target) }
 
+  seeds = one_of_each_kind(found)
   var pairs = List<Pair>()
-  for start, seed in found {
-    if seed.has_conflict() or pairs.any(pair => pair.admits(seed)) { continue }
-
-    var pair = Pair.new(source, target, seed)
-    for at, link in found {
-      if at != start and pair.admits(link) { pair.add(link) }
+  for seed in seeds {
+    partner = best_partner(seed, seeds)
+    best = status_together(seed, partner)
+    if not pairs.any(pair => fits(pair.agreement, seed) and Int(pair.status()) <= Int(best)) {
+      pairs.push(Pair.around(source, target, seed, partner, found))
     }
-
-    pairs.push(pair)
   }
 
   pairs
+}
+
+// Links of one kind always go into the same pairs, so the search only has to try one of them.
+fn one_of_each_kind(found: [Link]) -> List<Link> {
+  var kinds = List<Link>()
+  for link in found {
+    if not link.has_conflict() and not kinds.any(kind => is_same_kind(kind, link)) {
+      kinds.push(link)
+    }
+  }
+
+  kinds
+}
+
+fn is_same_kind(a: Link, b: Link) -> Bool {
+  a.pivot() == b.pivot()
+    and a.first().labels == b.first().labels
+    and a.last().labels == b.last().labels
+}
+
+// Returns the link that makes the seed surest, or the seed itself if none adds anything.
+fn best_partner(seed: Link, others: [Link]) -> Link {
+  var best = seed
+  for other in others {
+    if Int(status_together(seed, other)) < Int(status_together(seed, best)) and agree(seed, other) {
+      best = other
+    }
+  }
+
+  best
+}
+
+fn status_together(a: Link, b: Link) -> Status {
+  if a is :direct(_) or b is :direct(_) { return :direct }
+  if a.pivot() != b.pivot() { :confirmed } else { :tentative }
+}
+
+// Says whether no two of the links' entries conflict.
+fn agree(a: Link, b: Link) -> Bool {
+  not a.has_conflict()
+    and not b.has_conflict()
+    and not labels.conflict(a.first().labels, b.first().labels)
+    and not labels.conflict(a.first().labels, b.last().labels)
+    and not labels.conflict(a.last().labels, b.first().labels)
+    and not labels.conflict(a.last().labels, b.last().labels)
 }

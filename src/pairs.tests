@@ -51,6 +51,32 @@ test "routes in different subjects don't confirm each other, but an unlabeled on
     == ["virus = vírus confirmed #health", "virus = vírus confirmed #computing"]
 }
 
+test "a line that fits only one of two routes doesn't stop them from confirming a pair" {
+  plain: Str = "fi=en, maksu=duty"
+  with_tax: Str = "fi=en, maksu=duty, maksu=duty [tax]"
+  others: List<Str> = [
+    "en=pt, duty=taxa [law; tax]",
+    "fi=fr, maksu=droit",
+    "fr=pt, droit=taxa [fish; law], droit=taxa [law]",
+  ]
+
+  expect gathered([plain] + others)
+    == ["maksu = taxa confirmed #law #tax", "maksu = taxa tentative #fish #law"]
+  expect gathered([with_tax] + others) == [
+    "maksu = taxa confirmed #law #tax",
+    "maksu = taxa tentative #law #tax",
+    "maksu = taxa tentative #fish #law",
+  ]
+}
+
+test "each of a pair's subjects spells it as its first line does" {
+  expect gathered([
+    "fi=pt, virus=vírus (m)",
+    "fi=en, virus=virus",
+    "en=pt, virus=Vírus [health], virus=Vírus [computing]",
+  ]) == ["virus = vírus (m) direct #health", "virus = vírus (m) direct #computing"]
+}
+
 test "a term has the abbreviations of all its lines" {
   expect gathered(["fi=pt, arvonlisävero (ALV)=IVA, arvonlisävero (abbr. alv); arvonlisävero=IVA"])
     == ["arvonlisävero (ALV, alv) = IVA direct"]
