@@ -5,6 +5,10 @@
   conflict when each has a label that the other lacks. So `[law, tax]` joins `[law]`, but not
   `[law, fisheries]`. That's stricter than asking for one label in common, which would let a broad
   label such as `general` join a river's bank to a lender.
+- **What if a line names the subjects of all its meanings?** Take `banco [finance]; margem [river]`
+  with `finance, river` in the subject column or in the other cell. If both meanings took both
+  labels, a bank that lends would be joined to *margem*. So here a meaning doesn't take a label
+  that it lacks and that a conflicting meaning in its cell has.
 - **What are two routes?** Here they go through two different languages. Two lists that both go
   through English share the ambiguities of English, so they don't confirm each other.
 - **How long can a route be?** The spec says "a shared language", so a route is two lines. Finnish
@@ -27,8 +31,9 @@
 6. My colleagues' lists are never changed.
 
 ## Other rules
-- An entry's labels are those of both its cells and of its subject columns, which may also be headed
-  `subjects`, `domain`, `field`, `topic` or `label`. An unlabeled entry conflicts with none.
+- An entry's labels are those of both its cells and of its subject columns, apart from those of a
+  conflicting meaning in either cell. An unlabeled entry conflicts with none.
+- A subject column may also be headed `subjects`, `domain`, `field`, `topic` or `label`.
 - A label covers the unlabeled synonyms before it, or after it if the cell starts with a label. Any
   that are left over take the nearest one.
 - A line whose synonyms have different labels is one entry for each meaning. It's skipped if one of

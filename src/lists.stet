@@ -115,12 +115,27 @@ fn TermList.read_row(
   to_meanings = read_cell(to_cell, known)
   row_labels = known.labels(subject_names(row.cells[2..], columns))
 
-  match_meanings(from_meanings, to_meanings).map(((from, to)) => Entry {
-    citation,
-    labels: labels.of(row_labels + from.labels + to.labels),
-    from: Side { language: @from, terms: from.terms },
-    to: Side { language: @to, terms: to.terms },
+  match_meanings(from_meanings, to_meanings).map(((from, to)) => {
+    var own = from.labels + to.labels
+    own.extend(row_labels)
+    own.retain(name => {
+      not marks_a_rival(name, from, from_meanings) and not marks_a_rival(name, to, to_meanings)
+    })
+
+    Entry {
+      citation,
+      labels: labels.of(own),
+      from: Side { language: @from, terms: from.terms },
+      to: Side { language: @to, terms: to.terms },
+    }
   })
+}
+
+// Says whether a label is what sets another meaning in the cell apart from this one. The rest of
+// the line may name the subjects of both, and they would be joined if each took them all.
+fn marks_a_rival(name: Text, meaning: Meaning, cell: [Meaning]) -> Bool {
+  not meaning.labels.has(name)
+    and cell.any(other => other.labels.has(name) and labels.conflict(meaning.labels, other.labels))
 }
 
 fn read_cell(cell: Str, known: Subjects) -> List<Meaning> {

@@ -21,6 +21,22 @@ test "a line that packs two meanings is two entries" {
     == "a.tsv:2 shore = margem river | a.tsv:2 lender = banco finance"
 }
 
+test "two meanings stay apart when the rest of the line names both of their subjects" {
+  line = each(
+    "bank\tbanco [finance]; margem [river]\tfinance, river",
+    "bank [finance, river]\tbanco [finance]; margem [river]",
+  )
+
+  expect entries(line) == "a.tsv:2 bank = banco finance | a.tsv:2 bank = margem river"
+  expect entries("lender [finance]; shore [river]\tbanco\teu, finance, river")
+    == "a.tsv:2 lender = banco eu+finance | a.tsv:2 shore = banco eu+river"
+}
+
+test "meanings that don't conflict both take the line's subjects" {
+  expect entries("duty\tdireito [law]; taxa [law, tax]\ttax")
+    == "a.tsv:2 duty = direito law+tax | a.tsv:2 duty = taxa law+tax"
+}
+
 fn problem(line: Str) -> LineProblem? {
   list = read("a.tsv", "en\tpt\n{line}\ntax\timposto\t\n") catch _ { panic("the header is valid") }
   expect list.entries.size + list.skipped.size == 2
