@@ -54,7 +54,7 @@ type Column = subject | note | unknown | unnamed
 pub fn read(file: Str, bytes: [u8], known: Subjects = Subjects.new()) -> TermList {
   rows = tsv.read(bytes) catch _ { fail ListProblem.unknown_encoding }
   header = rows.first() else fail ListProblem.no_header
-  if is_own_header(header) { fail ListProblem.own_output }
+  if may_be_own_header(header) { fail ListProblem.own_output }
   [first, second, ..] = header.cells else fail ListProblem.no_header
   from = languages.parse(first) else fail ListProblem.no_header
   to = languages.parse(second) else fail ListProblem.no_header
@@ -78,17 +78,24 @@ pub fn read(file: Str, bytes: [u8], known: Subjects = Subjects.new()) -> TermLis
   list
 }
 
-// Says whether a file is a glossary, or a table of what one left out.
+// Says whether a file is a glossary, or a table of what one left out. Such a file may be replaced,
+// so it has to have exactly our columns.
 pub fn is_own_output(bytes: [u8]) -> Bool {
   rows = tsv.read(bytes) catch _ { return false }
-  rows.first() is some(header) and is_own_header(header)
+  header = rows.first() else return false
+  heading_words(header) is [_, _, "status", "subject", "concept", "evidence"]
+    | [_, _, "reason", "subject", "evidence"]
 }
 
-// It looks at words, since an aligned table has no tabs.
-fn is_own_header(header: Row) -> Bool {
-  line = header.cells.join(" ")
-  words = unicode.words(line)
+// This is looser, since a glossary that has lost or gained a column still has inferred pairs.
+fn may_be_own_header(header: Row) -> Bool {
+  words = heading_words(header)
   words.get(2) is some("status" | "reason") and words.has("evidence")
+}
+
+// An aligned table has no tabs.
+fn heading_words(header: Row) -> List<Text> {
+  unicode.words(header.cells.join(" ")).map(word => copy word)
 }
 
 fn column_for(heading: Str) -> Column {

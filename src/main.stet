@@ -13,6 +13,13 @@ import ./report
 import ./subjects { Subjects }
 import ./tsv
 
+// A colleague's list is never changed. There's one way to write a file, and it's checked first.
+claim never uses files except [files.read, io.save_or_print]
+
+claim before io.save_or_print(target, _) {
+  if target is some(path) { is_replaceable(path) returned true }
+}
+
 // Joins two-language term lists through a shared language, and writes a glossary.
 data Options {
   from: Text,           // the language to look terms up in, such as fi or Finnish
@@ -92,10 +99,6 @@ fn is_replaceable(path: Path) -> Bool {
 }
 
 fn write(out: Path?, text: Str) {
-  claim before io.save_or_print(target, _) {
-    if target is some(path) { is_replaceable(path) returned true }
-  }
-
   {
     if out is some(path) and not is_replaceable(path) {
       fail bad_input("--out names a file that isn't an earlier glossary, so it's left alone")

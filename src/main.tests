@@ -130,7 +130,10 @@ test "--out never replaces a list, whether or not it's read" with scenarios {
   with_lists(() => {
     write_file("c", "fi\tde\n")
     write_file("latin", [0xe4])
-    for name in ["a", "c", "latin"] {
+    write_file("sourced", "fi\tde\tstatus\tevidence\nvero\tSteuer\tchecked\tIATE\n")
+    write_file("annotated", header.replace("\n", "\tnote\n"))
+    write_file("comment", "# To do\n")
+    for name in ["a", "c", "latin", "sourced", "annotated", "comment"] {
       before = scenarios.read_file_bytes(name)
       expect run_command("-f fi -t pt -o {name} a b")
         == refusal("--out names a file that isn't an earlier glossary, so it's left alone")
@@ -141,10 +144,12 @@ test "--out never replaces a list, whether or not it's read" with scenarios {
 
 test "a glossary isn't read as a list" with scenarios {
   with_lists(() => {
-    write_file("g", header + tax_row)
-    expect run_command("-f fi -t pt a b g") == refusal(
-      "g: it was written by this program, and its inferred pairs would pass for direct ones"
-    )
+    for columns in [header, "fi\tpt\tstatus\tevidence\tnote\n"] {
+      write_file("g", columns + tax_row)
+      expect run_command("-f fi -t pt a b g") == refusal(
+        "g: it was written by this program, and its inferred pairs would pass for direct ones"
+      )
+    }
   })
 }
 
