@@ -126,12 +126,10 @@ fn Outcome.check_pairs(self) {
   }
 }
 
-// Each mark is true, the surest rows come first, and each concept is about one subject.
+// Each mark is true, and the surest rows come first.
 fn Outcome.check_rows(self) {
   for at, row in @rows {
     expect row.mark() == statuses[best_rank(row.cited)]
-    fellows = @rows.filter(other => other.concept() == row.concept())
-    expect agree(fellows.flat_map(other => other.cited))
     for earlier in @rows[..at].filter(other => other.source == row.source) {
       expect best_rank(earlier.cited) <= best_rank(row.cited)
     }
@@ -159,10 +157,97 @@ fn Outcome.check_complete(self) {
   }
 }
 
-// Leaving a pair out never costs a sure pair, or either term's only translation.
+fn Written.is_settled(self) -> Bool { @mark() is "direct" | "confirmed" }
+
+// Meanings on one line are told apart by their labels.
+fn Item.is_same_entry(self, other: Item) -> Bool {
+  @file == other.file and @line == other.line and @labels == other.labels
+}
+
+fn Written.shares_entries(self, other: Written) -> Bool {
+  @cited.any(a => {
+    other.cited.any(b => a.first.is_same_entry(b.first) and a.last.is_same_entry(b.last))
+  })
+}
+
+fn Way.passes(self, word: Word) -> Bool { @via.any(other => other.name == word.name) }
+
+// Says whether the row goes from this source term to the shared word, on the way's first line.
+fn Written.enters(self, source: Str, way: Way, word: Word) -> Bool {
+  @source == source and @cited.any(own => own.first.is_same_entry(way.first) and own.passes(word))
+}
+
+// Says whether it goes from the shared word to this target term, on the way's last line.
+fn Written.leaves(self, target: Str, way: Way, word: Word) -> Bool {
+  @target == target and @cited.any(own => own.last.is_same_entry(way.last) and own.passes(word))
+}
+
+fn Written.is_tied_to(self, other: Written) -> Bool {
+  @shares_entries(other) or other.cited.any(way => {
+    way.via.any(word => @enters(other.source, way, word) or @leaves(other.target, way, word))
+  })
+}
+
+fn Outcome.concept_of(self, row: Written) -> List<Written> {
+  @rows.filter(other => other.concept() == row.concept())
+}
+
+fn ways_in(rows: [Written]) -> List<Way> { rows.flat_map(row => row.cited) }
+
+// Returns the rows that a chain of ties leads to from the first.
+fn reached(rows: [Written], is_tied: fn(Written, Written) -> Bool) -> List<Written> {
+  var found = copy rows.first_items(1)
+  for _ in rows {
+    found = rows.filter(row => found.any(other => is_tied(row, other)))
+  }
+
+  found
+}
+
+// Each concept is about one subject and hangs together, and only a conflict parts tied rows.
+fn Outcome.check_concepts(self) {
+  numbers = Set.of(@rows.map(row => copy row.concept())).keys()
+  expect numbers == List.filled_by(numbers.size, at => "{at + 1}")
+
+  for number in numbers {
+    concept = @rows.filter(row => row.concept() == number)
+    settled = concept.filter(row => row.is_settled())
+    expect agree(ways_in(concept))
+    expect reached(settled, (a, b) => a.is_tied_to(b)) == settled
+    if settled.is_empty() {
+      expect reached(concept, (a, b) => a.shares_entries(b)) == concept
+    } else {
+      expect concept.all(row => settled.any(other => row.shares_entries(other)))
+    }
+
+    for other in @rows.filter(row => row.concept() != number and row.is_settled()) {
+      if settled.any(row => row.is_tied_to(other)) {
+        expect not agree(ways_in(settled + @concept_of(other).filter(row => row.is_settled())))
+      }
+    }
+  }
+}
+
+// Says whether every route leads from one settled concept into another, at each shared word.
+fn Outcome.changes_meaning(self, pair: Written) -> Bool {
+  settled = @rows.filter(row => row.is_settled())
+  pair.cited.all(way => way.via.all(word => {
+    before = settled.filter(row => row.enters(pair.source, way, word))
+    after = settled.filter(row => row.leaves(pair.target, way, word))
+    before.size > 0
+      and after.size > 0
+      and before.all(a => after.all(b => a.concept() != b.concept()))
+  }))
+}
+
 fn Outcome.check_crossed(self) {
-  settled = @rows.filter(row => row.mark() != "tentative")
+  for row in @rows.filter(row => not row.is_settled()) { expect not @changes_meaning(row) }
+
+  settled = @rows.filter(row => row.is_settled())
   for pair in @crossed {
+    expect @changes_meaning(pair)
+
+    // Leaving a pair out never costs a sure pair, or either term's only translation.
     expect best_rank(pair.cited) == 2
     expect settled.any(row => row.source == pair.source)
     expect settled.any(row => row.target == pair.target)
@@ -221,6 +306,7 @@ test "the glossary agrees with the model" (seed: u32) {
   outcome.check_pairs()
   outcome.check_rows()
   outcome.check_complete()
+  outcome.check_concepts()
   outcome.check_crossed()
   outcome.check_conflicts()
   outcome.check_gaps()
@@ -236,7 +322,9 @@ test "the samples reach every kind of row" {
     expect outcomes.any(outcome => outcome.left_out_as(reason).size > 0)
   }
 
-  cited = rows.flat_map(row => row.cited)
+  expect outcomes.any(outcome => outcome.rows.any(row => outcome.concept_of(row).size > 2))
+
+  cited = ways_in(rows)
   expect cited.any(way => way.via.size > 1)
   expect cited.any(way => way.via.any(word => word.name == "XY"))
   expect cited.any(a => cited.any(b => {
