@@ -54,7 +54,12 @@ fn Pair.around(source: Str, target: Str, seed: Link, partner: Link, found: [Link
   var agreement = Agreement.new(), cited = List<Link>()
   add_labels(edit agreement, seed)
   add_labels(edit agreement, partner)
-  for link in found {
+  for at, link in found {
+    invariant covers(agreement, seed) and covers(agreement, partner)
+    invariant every earlier in found[..at] {
+      if fits(agreement, earlier) { cited.has(earlier) }
+    }
+
     if not fits(agreement, link) { continue }
     add_labels(edit agreement, link)
     cited.push(link)
