@@ -15,12 +15,20 @@ pub type Route {
   pub readonly via: List<Spelling>,
 }
   claim share_a_word(@first.to, @second.from)
+  claim @via.size > 0
+  claim every word in @via { is_in_both(word, @first.to, @second.from) }
 
 pub type Link = direct(Frozen<Entry>) | route(Route)
 
 pub spec fn share_a_word(a: Side, b: Side) -> Bool {
   a.language == b.language and any x in a.terms {
     any y in b.terms { terms.is_same_word(x, y) }
+  }
+}
+
+spec fn is_in_both(word: Spelling, a: Side, b: Side) -> Bool {
+  any x in a.terms {
+    any y in b.terms { terms.is_shared(word, x, y) }
   }
 }
 

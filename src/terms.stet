@@ -55,9 +55,19 @@ pub spec fn is_same_word(a: Term, b: Term) -> Bool {
     or (any short in b.abbreviations { short.key == a.name.key })
 }
 
+// The word is one term's name, and the other has it as its name or as an abbreviation.
+pub spec fn is_shared(word: Spelling, a: Term, b: Term) -> Bool {
+  (word == a.name and goes_by(b, word.key)) or (word == b.name and goes_by(a, word.key))
+}
+
+pub spec fn goes_by(term: Term, key: Str) -> Bool {
+  term.name.key == key or any short in term.abbreviations { short.key == key }
+}
+
 // Returns the spelling that makes the two terms the same word.
 pub fn shared_spelling(a: Term, b: Term) -> Spelling? {
   claim (result is not none) == is_same_word(a, b)
+  claim if result is some(word) { is_shared(word, a, b) }
 
   if a.name.key == b.name.key or b.has_abbreviation(a.name.key) { return a.name }
   if a.has_abbreviation(b.name.key) { b.name } else { none }
