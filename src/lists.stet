@@ -22,14 +22,19 @@ pub data Side { language: Language, terms: List<Term> }
 // One meaning on one line of a list.
 pub data Entry { citation: Citation, labels: Labels, from: Side, to: Side }
 
-pub data TermList {
-  file: Text,
-  from: Language,
-  to: Language,
-  entries: List<Entry> = [],
-  skipped: List<SkippedLine> = [],
-  unknown_columns: List<Text> = [],
+pub type TermList {
+  pub readonly file: Text,
+  pub readonly from: Language,
+  pub readonly to: Language,
+  pub readonly entries: List<Entry> = [],
+  pub readonly skipped: List<SkippedLine> = [],
+  pub readonly unknown_columns: List<Text> = [],
 }
+  claim @from != @to
+  claim every entry in @entries {
+    entry.citation.file == @file and entry.from.language == @from and entry.to.language == @to
+  }
+  claim every line in @skipped { line.citation.file == @file }
 
 pub data SkippedLine { citation: Citation, problem: LineProblem }
 
@@ -50,8 +55,41 @@ pub table ListProblem | message: Str {
 
 type Column = subject | note | unknown | unnamed
 
+// The entry's terms are those of one meaning in each of the row's first two cells.
+spec fn is_read_from(entry: Entry, row: Row, known: Subjects) -> Bool {
+  entry.citation.line == row.line
+    and row.cells.size >= 2
+    and is_in_cell(entry.from, row.cells[0], known)
+    and is_in_cell(entry.to, row.cells[1], known)
+}
+
+spec fn is_in_cell(side: Side, cell: Str, known: Subjects) -> Bool {
+  opaque
+  cells.unpack(cell, known) returns meanings
+    and any meaning in meanings { meaning.terms == side.terms }
+}
+
+spec fn accounts_for(list: TermList, row: Row) -> Bool {
+  (any entry in list.entries { entry.citation.line == row.line })
+    or (any line in list.skipped { line.citation.line == row.line })
+}
+
 // Fails if the file isn't a term list. A line that can't be used is only skipped.
 pub fn read(file: Str, bytes: [u8], known: Subjects = Subjects.new()) -> TermList {
+  claim if succeeds { result.file == file }
+
+  // Each entry cites the row that it came from.
+  claim if succeeds and tsv.read(bytes) returns rows {
+    every entry in result.entries {
+      any at in 1..rows.size { is_read_from(entry, rows[at], known) }
+    }
+  }
+
+  // No row below the header is dropped in silence.
+  claim if succeeds and tsv.read(bytes) returns rows {
+    every at in 1..rows.size { accounts_for(result, rows[at]) }
+  }
+
   rows = tsv.read(bytes) catch _ { fail ListProblem.unknown_encoding }
   header = rows.first() else fail ListProblem.no_header
   if may_be_own_header(header) { fail ListProblem.own_output }
@@ -65,7 +103,13 @@ pub fn read(file: Str, bytes: [u8], known: Subjects = Subjects.new()) -> TermLis
   columns = headings.map(heading => column_for(heading))
   list.unknown_columns = headings.filter(heading => column_for(heading) == :unknown)
 
-  for row in rows[1..] {
+  for done, row in rows[1..] {
+    invariant every entry in list.entries {
+      any at in 1..rows.size { is_read_from(entry, rows[at], known) }
+    }
+
+    invariant every at in 1..done + 1 { accounts_for(list, rows[at]) }
+
     citation = Citation { file, line: row.line }
     entries = list.read_row(row, columns, citation, known) catch problem {
       list.skipped.push(SkippedLine { citation, problem })
@@ -117,6 +161,17 @@ fn TermList.read_row(
   citation: Citation,
   known: Subjects,
 ) -> List<Entry> {
+  proved require citation.line == row.line
+  claim if succeeds {
+    result.size > 0 and every entry in result {
+      entry.citation == citation and entry.from.language == @from and entry.to.language == @to
+    }
+  }
+
+  claim if succeeds {
+    every entry in result { is_read_from(entry, row, known) }
+  }
+
   [from_cell, to_cell, ..] = row.cells else fail LineProblem.missing_term
   from_meanings = read_cell(from_cell, known)
   to_meanings = read_cell(to_cell, known)
@@ -146,6 +201,10 @@ fn marks_a_rival(name: Text, meaning: Meaning, cell: [Meaning]) -> Bool {
 }
 
 fn read_cell(cell: Str, known: Subjects) -> List<Meaning> {
+  claim if succeeds {
+    result.size > 0 and cells.unpack(cell, known) returns meanings and meanings == result
+  }
+
   check_characters(cell)
   meanings = cells.unpack(cell, known) catch _ { fail LineProblem.unbalanced_brackets }
   if meanings.is_empty() { fail LineProblem.missing_term }
@@ -181,6 +240,11 @@ fn check_characters(cell: Str) {
 // Two cells that each have one meaning translate each other, whatever their labels. Where a cell
 // has several, the labels say which goes with which.
 fn match_meanings(from: [Meaning], to: [Meaning]) -> List<(Meaning, Meaning)> {
+  claim if succeeds and from.size > 0 { result.size > 0 }
+  claim if succeeds {
+    every (a, b) in result { from.has(a) and to.has(b) }
+  }
+
   if from.size == 1 and to.size == 1 { return [(from[0], to[0])] }
   if not all_have_counterparts(from, to) or not all_have_counterparts(to, from) {
     fail LineProblem.unmatched_meaning
