@@ -1,6 +1,6 @@
 // Builds the glossary from the lists, and puts it in order.
 import text_search
-import ./concepts
+import ./concepts { Concept }
 import ./links { Direction }
 import ./lists { TermList }
 import ./omissions { Omission }
@@ -25,7 +25,23 @@ spec fn is_direct(pair: Pair) -> Bool {
   any link in pair.links { link is :direct(_) }
 }
 
+// No two of the lines that are cited under one concept number have conflicting labels.
+spec fn keeps_subjects_apart(rows: [Row]) -> Bool {
+  every a in rows {
+    every b in rows {
+      if a.concept == b.concept { cite_no_conflict(a.pair, b.pair) }
+    }
+  }
+}
+
+spec fn cite_no_conflict(a: Pair, b: Pair) -> Bool {
+  every x in a.links {
+    every y in b.links { pairs.are_compatible(x, y) }
+  }
+}
+
 pub fn build(term_lists: [TermList], direction: Direction) -> Glossary {
+  claim keeps_subjects_apart(result.rows)
   claim is_ranked(result.rows)
 
   // A guess never stands above a translation that a colleague wrote down.
@@ -42,21 +58,48 @@ pub fn build(term_lists: [TermList], direction: Direction) -> Glossary {
   grouping = concepts.group(pairs.gather(all_links))
   left_out = omissions.find(term_lists, direction, all_links, grouping)
 
-  var rows = List<Row>()
-  for at, concept in grouping.concepts {
-    for pair in concept.pairs { rows.push(Row { pair, concept: at }) }
-  }
-
+  var rows = rows_of(grouping.concepts)
   rank(edit rows)
   renumber_concepts(edit rows)
   Glossary { direction, rows, left_out }
 }
 
+fn rows_of(found: [Concept]) -> List<Row> {
+  claim keeps_subjects_apart(result)
+
+  var rows = List<Row>()
+  for at, concept in found {
+    for pair in concept.pairs { rows.push(Row { pair, concept: at }) }
+  }
+
+  prove every row in rows {
+    0 <= row.concept < found.size and found[row.concept].pairs.has(row.pair)
+  }
+
+  rows
+}
+
 fn renumber_concepts(edit rows: [Row]) {
   claim every at in 0..rows.size { rows[at].pair == (old rows)[at].pair }
 
+  // Two rows share a number afterward exactly if they did before.
+  claim every a in 0..rows.size {
+    every b in 0..rows.size {
+      (rows[a].concept == rows[b].concept) == ((old rows)[a].concept == (old rows)[b].concept)
+    }
+  }
+
   var numbers = Map<Int, Int>()
-  for edit row in rows {
+  for at, edit row in rows {
+    invariant every _, number in numbers { number <= numbers.size }
+    invariant every a, x in numbers {
+      every b, y in numbers {
+        if x == y { a == b }
+      }
+    }
+
+    invariant every done in 0..at { numbers.get((old rows)[done].concept) == rows[done].concept }
+
     row.concept = numbers.get_or_insert(row.concept, numbers.size + 1)
   }
 }

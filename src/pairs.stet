@@ -38,6 +38,14 @@ pub spec fn covers(agreement: Agreement, link: Link) -> Bool {
   agreement.members.has(link.first().labels) and agreement.members.has(link.last().labels)
 }
 
+// Whichever two of the links' entries you take, their labels don't conflict.
+pub spec fn are_compatible(a: Link, b: Link) -> Bool {
+  sets = [a.first().labels, a.last().labels, b.first().labels, b.last().labels]
+  every x in sets {
+    every y in sets { not labels.conflict(x, y) }
+  }
+}
+
 // No two of the lines that a pair cites have conflicting labels.
 pub proof fn cites_no_conflict(pair: Pair, a: Link, b: Link) {
   require pair.links.has(a), pair.links.has(b)
