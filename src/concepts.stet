@@ -30,6 +30,7 @@ fn Concept.admits(self, pair: Pair) -> Bool { @agreement.admits_all(pair.agreeme
 
 fn Concept.add(edit self, pair: Pair) {
   proved require @admits(pair)
+  claim @pairs == old @pairs + [pair]
 
   @agreement.add_all(pair.agreement)
   @pairs.push(pair)
@@ -73,18 +74,46 @@ fn settled_ties(pair: Pair) -> List<Tie> {
 // `concepts_at` has the positions of the concepts that have each tie.
 type Builder { grouping: Grouping = Grouping {}, concepts_at: Map<Tie, List<Int>> = Map() }
 
+pub spec fn has_pair(found: [Concept], pair: Pair) -> Bool {
+  any concept in found { concept.pairs.has(pair) }
+}
+
 pub fn group(all_pairs: [Pair]) -> Grouping {
+  // No pair is lost or made up, and only a tentative one is left out.
+  claim every pair: Pair {
+    all_pairs.has(pair) == (has_pair(result.concepts, pair) or result.crossed.has(pair))
+  }
+
+  claim every pair in result.crossed { pair.status() == :tentative }
+
   var builder = Builder {}
   builder.add_settled(all_pairs.filter(pair => pair.status() != :tentative))
-  for pair in all_pairs {
+  for at, pair in all_pairs {
+    invariant every other: Pair {
+      (has_pair(builder.grouping.concepts, other) or builder.grouping.crossed.has(other))
+        == (all_pairs[..at].has(other) or (all_pairs.has(other) and other.status() != :tentative))
+    }
+
+    invariant every other in builder.grouping.crossed { other.status() == :tentative }
+
     if pair.status() == :tentative { builder.add_tentative(pair) }
   }
 
   builder.grouping
 }
 
+spec fn is_marked(pair: Pair, settled: [Pair], is_placed: [Bool]) -> Bool {
+  any at in 0..settled.size { is_placed.get(at) == true and settled[at] == pair }
+}
+
 // Grows each concept from one pair, along its ties, as far as the labels allow.
 fn Builder.add_settled(edit self, settled: [Pair]) {
+  claim @grouping.crossed == old @grouping.crossed
+  claim every pair: Pair {
+    has_pair(@grouping.concepts, pair)
+      == (has_pair(old @grouping.concepts, pair) or settled.has(pair))
+  }
+
   var pairs_at = Map<Tie, List<Int>>()
   for at, pair in settled {
     for tie in settled_ties(pair) { pairs_at.get_or_insert(tie, []).push(at) }
@@ -92,12 +121,30 @@ fn Builder.add_settled(edit self, settled: [Pair]) {
 
   var is_placed = List.filled(settled.size, false)
   for start, seed in settled {
+    invariant is_placed.size == settled.size and every at in 0..start { is_placed[at] }
+    invariant every pair: Pair {
+      has_pair(@grouping.concepts, pair)
+        == (has_pair(old @grouping.concepts, pair) or is_marked(pair, settled, is_placed))
+    }
+
     if replace(edit is_placed[start], true) { continue }
 
     var concept = Concept.new(seed), waiting = settled_ties(seed)
     while waiting.pop() is some(tie) {
+      invariant is_placed.size == settled.size and every done in 0..=start { is_placed[done] }
+      invariant every pair: Pair {
+        (has_pair(@grouping.concepts, pair) or concept.pairs.has(pair))
+          == (has_pair(old @grouping.concepts, pair) or is_marked(pair, settled, is_placed))
+      }
+
       if not @record(tie, @grouping.concepts.size) { continue }
       for at in pairs_at.get(tie) else panic("every tie of a settled pair is listed") {
+        invariant is_placed.size == settled.size and every done in 0..=start { is_placed[done] }
+        invariant every pair: Pair {
+          (has_pair(@grouping.concepts, pair) or concept.pairs.has(pair))
+            == (has_pair(old @grouping.concepts, pair) or is_marked(pair, settled, is_placed))
+        }
+
         if is_placed[at] or not concept.admits(settled[at]) { continue }
         is_placed[at] = true
         concept.add(settled[at])
@@ -110,6 +157,15 @@ fn Builder.add_settled(edit self, settled: [Pair]) {
 }
 
 fn Builder.add_tentative(edit self, pair: Pair) {
+  claim every other: Pair {
+    (has_pair(@grouping.concepts, other) or @grouping.crossed.has(other))
+      == (has_pair(old @grouping.concepts, other)
+        or (old @grouping.crossed).has(other)
+        or other == pair)
+  }
+
+  claim every other in @grouping.crossed { other == pair or (old @grouping.crossed).has(other) }
+
   if pair.links.all(link => link is :route(route) and @is_crossed(pair, route)) {
     @grouping.crossed.push(pair)
     return

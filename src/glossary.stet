@@ -41,6 +41,15 @@ spec fn cite_no_conflict(a: Pair, b: Pair) -> Bool {
 }
 
 pub fn build(term_lists: [TermList], direction: Direction) -> Glossary {
+  claim result.direction == direction
+
+  // Whatever a row cites is in the lists, and leads from the one language to the other.
+  claim every row in result.rows {
+    every link in row.pair.links {
+      links.is_offered(link.first(), link.last(), term_lists, direction)
+    }
+  }
+
   claim keeps_subjects_apart(result.rows)
   claim is_ranked(result.rows)
 
@@ -64,8 +73,13 @@ pub fn build(term_lists: [TermList], direction: Direction) -> Glossary {
   Glossary { direction, rows, left_out }
 }
 
+spec fn has_row(rows: [Row], pair: Pair) -> Bool {
+  any row in rows { row.pair == pair }
+}
+
 fn rows_of(found: [Concept]) -> List<Row> {
   claim keeps_subjects_apart(result)
+  claim every pair: Pair { has_row(result, pair) == concepts.has_pair(found, pair) }
 
   var rows = List<Row>()
   for at, concept in found {

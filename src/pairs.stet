@@ -58,6 +58,7 @@ pub proof fn cites_no_conflict(pair: Pair, a: Link, b: Link) {
 fn Pair.around(source: Str, target: Str, seed: Link, partner: Link, found: [Link]) -> Pair {
   proved require every link in found { translates(link, source, target) }
   proved require found.has(seed), agree(seed, partner)
+  claim every link in result.links { found.has(link) }
 
   var agreement = Agreement.new(), cited = List<Link>()
   add_labels(edit agreement, seed)
@@ -101,8 +102,17 @@ pub fn Pair.status(self) -> Status {
   if @links.any(link => link.pivot() != @links[0].pivot()) { :confirmed } else { :tentative }
 }
 
-pub fn Pair.source_term(self) -> Term { merged(@source, @links.map(link => link.first().from)) }
-pub fn Pair.target_term(self) -> Term { merged(@target, @links.map(link => link.last().to)) }
+pub fn Pair.source_term(self) -> Term {
+  claim result.name.key == @source
+
+  merged(@source, @links.map(link => link.first().from))
+}
+
+pub fn Pair.target_term(self) -> Term {
+  claim result.name.key == @target
+
+  merged(@target, @links.map(link => link.last().to))
+}
 
 // Returns the term as the first line spells it, with the abbreviations that any line gives it.
 fn merged(key: Str, sides: [Side]) -> Term {
@@ -114,7 +124,33 @@ fn merged(key: Str, sides: [Side]) -> Term {
 
 // Returns the pairs that the links give. A link whose own two entries conflict gives none.
 pub fn gather(all_links: [Link]) -> List<Pair> {
-  var by_terms = Map<(Text, Text), List<Link>>()
+  claim every pair in result { cites_only(pair, all_links) }
+
+  var pairs = List<Pair>()
+  for (source, target), found in group_by_terms(all_links) {
+    pairs.append(separate_meanings(source, target, found))
+  }
+
+  pairs
+}
+
+pub spec fn cites_only(pair: Pair, found: [Link]) -> Bool {
+  every link in pair.links { found.has(link) }
+}
+
+// The links that give each source term and target term.
+type LinksByTerms = Map<(Text, Text), List<Link>>
+
+spec fn is_sound(by_terms: LinksByTerms, all_links: [Link]) -> Bool {
+  every terms, found in by_terms {
+    every link in found { all_links.has(link) and translates(link, terms.0, terms.1) }
+  }
+}
+
+fn group_by_terms(all_links: [Link]) -> LinksByTerms {
+  claim is_sound(result, all_links)
+
+  var by_terms = LinksByTerms()
   for link in all_links {
     for source in link.first().from.terms {
       for target in link.last().to.terms {
@@ -126,9 +162,7 @@ pub fn gather(all_links: [Link]) -> List<Pair> {
     }
   }
 
-  var pairs = List<Pair>()
-  for (source, target), found in by_terms { pairs.append(separate_meanings(source, target, found)) }
-  pairs
+  by_terms
 }
 
 // Two terms may translate each other in several subjects, as "virus" does. Each subject is a pair
@@ -138,6 +172,7 @@ pub fn gather(all_links: [Link]) -> List<Pair> {
 // shuts out the very route that confirms it.
 fn separate_meanings(source: Str, target: Str, found: [Link]) -> List<Pair> {
   proved require every link in found { translates(link, source, target) }
+  claim every pair in result { cites_only(pair, found) }
 
   seeds = one_of_each_kind(found)
   var pairs = List<Pair>()
