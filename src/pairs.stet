@@ -26,7 +26,7 @@ pub spec fn translates(link: Link, source: Str, target: Str) -> Bool {
   }
 }
 
-spec fn has_term(side: Side, key: Str) -> Bool {
+pub spec fn has_term(side: Side, key: Str) -> Bool {
   any term in side.terms { term.name.key == key }
 }
 
@@ -58,7 +58,9 @@ pub proof fn cites_no_conflict(pair: Pair, a: Link, b: Link) {
 fn Pair.around(source: Str, target: Str, seed: Link, partner: Link, found: [Link]) -> Pair {
   proved require every link in found { translates(link, source, target) }
   proved require found.has(seed), agree(seed, partner)
-  claim every link in result.links { found.has(link) }
+  claim result.source == source and result.target == target
+  claim cites_only(result, found) and cites_all_that_fit(result, found)
+  claim covers(result.agreement, seed) and covers(result.agreement, partner)
 
   var agreement = Agreement.new(), cited = List<Link>()
   add_labels(edit agreement, seed)
@@ -75,6 +77,12 @@ fn Pair.around(source: Str, target: Str, seed: Link, partner: Link, found: [Link
   }
 
   Pair { source, target, links: cited, agreement }
+}
+
+spec fn cites_all_that_fit(pair: Pair, found: [Link]) -> Bool {
+  every link in found {
+    if fits(pair.agreement, link) { pair.links.has(link) }
+  }
 }
 
 fn fits(agreement: Agreement, link: Link) -> Bool {
@@ -125,9 +133,17 @@ fn merged(key: Str, sides: [Side]) -> Term {
 // Returns the pairs that the links give. A link whose own two entries conflict gives none.
 pub fn gather(all_links: [Link]) -> List<Pair> {
   claim every pair in result { cites_only(pair, all_links) }
+  claim every source: Text {
+    every target: Text { are_all_cited(result, source, target, all_links) }
+  }
 
+  by_terms = group_by_terms(all_links)
   var pairs = List<Pair>()
-  for (source, target), found in group_by_terms(all_links) {
+  for (source, target), found in by_terms {
+    invariant every terms, _ in by_terms {
+      if not _rest.has(terms) { are_all_cited(pairs, terms.0, terms.1, all_links) }
+    }
+
     pairs.append(separate_meanings(source, target, found))
   }
 
@@ -136,6 +152,30 @@ pub fn gather(all_links: [Link]) -> List<Pair> {
 
 pub spec fn cites_only(pair: Pair, found: [Link]) -> Bool {
   every link in pair.links { found.has(link) }
+}
+
+// Each link between the two terms is in a pair that's as sure as any other link could make it.
+pub spec fn are_all_cited(pairs: [Pair], source: Str, target: Str, found: [Link]) -> Bool {
+  every a in found {
+    every b in found {
+      if translates(a, source, target) and translates(b, source, target) and are_compatible(a, b) {
+        any pair in pairs {
+          pair.source == source
+            and pair.target == target
+            and pair.links.has(a)
+            and is_as_sure_as(pair, a, b)
+        }
+      }
+    }
+  }
+}
+
+spec fn is_as_sure_as(pair: Pair, a: Link, b: Link) -> Bool {
+  if a is :direct(_) or b is :direct(_) {
+    pair.status() == :direct
+  } else {
+    pair.status() != :tentative or not pass_through_different_languages(a, b)
+  }
 }
 
 // The links that give each source term and target term.
@@ -147,13 +187,47 @@ spec fn is_sound(by_terms: LinksByTerms, all_links: [Link]) -> Bool {
   }
 }
 
+spec fn is_filed(by_terms: LinksByTerms, link: Link, source: Text, target: Text) -> Bool {
+  by_terms.get((source, target)) is some(found) and found.has(link)
+}
+
+spec fn is_complete(by_terms: LinksByTerms, all_links: [Link]) -> Bool {
+  every link in all_links {
+    every source in link.first().from.terms {
+      every target in link.last().to.terms {
+        is_filed(by_terms, link, source.name.key, target.name.key)
+      }
+    }
+  }
+}
+
 fn group_by_terms(all_links: [Link]) -> LinksByTerms {
-  claim is_sound(result, all_links)
+  claim is_sound(result, all_links) and is_complete(result, all_links)
 
   var by_terms = LinksByTerms()
-  for link in all_links {
-    for source in link.first().from.terms {
-      for target in link.last().to.terms {
+  for at, link in all_links {
+    invariant is_sound(by_terms, all_links) and is_complete(by_terms, all_links[..at])
+
+    for source_at, source in link.first().from.terms {
+      invariant is_sound(by_terms, all_links) and is_complete(by_terms, all_links[..at])
+      invariant every done in link.first().from.terms[..source_at] {
+        every target in link.last().to.terms {
+          is_filed(by_terms, link, done.name.key, target.name.key)
+        }
+      }
+
+      for target_at, target in link.last().to.terms {
+        invariant is_sound(by_terms, all_links) and is_complete(by_terms, all_links[..at])
+        invariant every done in link.first().from.terms[..source_at] {
+          every other in link.last().to.terms {
+            is_filed(by_terms, link, done.name.key, other.name.key)
+          }
+        }
+
+        invariant every done in link.last().to.terms[..target_at] {
+          is_filed(by_terms, link, source.name.key, done.name.key)
+        }
+
         edit found = by_terms.get_or_insert((source.name.key, target.name.key), [])
 
         // A cell may have the same term twice.
@@ -173,10 +247,28 @@ fn group_by_terms(all_links: [Link]) -> LinksByTerms {
 fn separate_meanings(source: Str, target: Str, found: [Link]) -> List<Pair> {
   proved require every link in found { translates(link, source, target) }
   claim every pair in result { cites_only(pair, found) }
+  claim are_all_cited(result, source, target, found)
 
   seeds = one_of_each_kind(found)
   var pairs = List<Pair>()
-  for seed in seeds {
+  for at, seed in seeds {
+    invariant every pair in pairs {
+      pair.source == source
+        and pair.target == target
+        and cites_only(pair, found)
+        and cites_all_that_fit(pair, found)
+    }
+
+    invariant every a in seeds[..at] {
+      every b in seeds {
+        if agree(a, b) {
+          any pair in pairs {
+            fits(pair.agreement, a) and Int(pair.status()) <= Int(status_together(a, b))
+          }
+        }
+      }
+    }
+
     partner = best_partner(seed, seeds)
     best = status_together(seed, partner)
     if not pairs.any(pair => fits(pair.agreement, seed) and Int(pair.status()) <= Int(best)) {
@@ -189,6 +281,11 @@ fn separate_meanings(source: Str, target: Str, found: [Link]) -> List<Pair> {
 
 // Links of one kind always go into the same pairs, so the search only has to try one of them.
 fn one_of_each_kind(found: [Link]) -> List<Link> {
+  claim every kind in result { found.has(kind) and not kind.has_conflict() }
+  claim every link in found {
+    link.has_conflict() or any kind in result { is_same_kind(kind, link) }
+  }
+
   var kinds = List<Link>()
   for link in found {
     if not link.has_conflict() and not kinds.any(kind => is_same_kind(kind, link)) {
@@ -207,6 +304,13 @@ fn is_same_kind(a: Link, b: Link) -> Bool {
 
 // Returns the link that makes the seed surest, or the seed itself if none adds anything.
 fn best_partner(seed: Link, others: [Link]) -> Link {
+  claim result == seed or (others.has(result) and agree(seed, result))
+  claim every other in others {
+    if agree(seed, other) {
+      Int(status_together(seed, result)) <= Int(status_together(seed, other))
+    }
+  }
+
   var best = seed
   for other in others {
     if Int(status_together(seed, other)) < Int(status_together(seed, best)) and agree(seed, other) {
@@ -224,6 +328,8 @@ fn status_together(a: Link, b: Link) -> Status {
 
 // Says whether no two of the links' entries conflict.
 fn agree(a: Link, b: Link) -> Bool {
+  claim result == are_compatible(a, b)
+
   not a.has_conflict()
     and not b.has_conflict()
     and not labels.conflict(a.first().labels, b.first().labels)
