@@ -5,6 +5,7 @@ import ./links { Direction }
 import ./lists { TermList }
 import ./omissions { Omission }
 import ./pairs { Pair }
+import ./ways { Way }
 
 // Concepts are numbered from 1, in the order of their first rows.
 pub data Row { pair: Pair, concept: Int }
@@ -50,6 +51,30 @@ pub fn build(term_lists: [TermList], direction: Direction) -> Glossary {
     }
   }
 
+  // Whatever the lists offer has a row, or is left out with a reason.
+  claim every way: Way {
+    if way.is_in(term_lists, direction) { way.is_accounted_for(result) }
+  }
+
+  // What a colleague wrote down always has a row, and so does what two routes agree on.
+  claim every way: Way {
+    if way.is_in(term_lists, direction) and way.is_direct() {
+      any row in result.rows { way.is_cited_by(row.pair) and row.pair.status() == :direct }
+    }
+  }
+
+  claim every way: Way {
+    every other: Way {
+      if way.is_in(term_lists, direction)
+          and other.is_in(term_lists, direction)
+          and way.is_confirmed_by(other) {
+        any row in result.rows {
+          way.is_cited_by(row.pair) and row.pair.status() != :tentative
+        }
+      }
+    }
+  }
+
   claim keeps_subjects_apart(result.rows)
   claim is_ranked(result.rows)
 
@@ -64,12 +89,24 @@ pub fn build(term_lists: [TermList], direction: Direction) -> Glossary {
   }
 
   all_links = links.find(term_lists, direction)
-  grouping = concepts.group(pairs.gather(all_links))
+  all_pairs = pairs.gather(all_links)
+  grouping = concepts.group(all_pairs)
   left_out = omissions.find(term_lists, direction, all_links, grouping)
 
   var rows = rows_of(grouping.concepts)
   rank(edit rows)
   renumber_concepts(edit rows)
+
+  prove every pair: Pair {
+    has_row(rows, pair) == concepts.has_pair(grouping.concepts, pair)
+  }
+
+  prove every pair in all_pairs {
+    has_row(rows, pair) or (pair.status() == :tentative and left_out.has(:another_meaning(pair)))
+  }
+
+  proof ways.all_have_pairs(term_lists, direction, all_links, all_pairs)
+
   Glossary { direction, rows, left_out }
 }
 

@@ -20,6 +20,12 @@ pub fn conflict(a: [Text], b: [Text]) -> Bool {
   a.any(name => not b.has(name)) and b.any(name => not a.has(name))
 }
 
+pub spec fn never_conflict(sets: [Labels]) -> Bool {
+  every a in sets {
+    every b in sets { not conflict(a, b) }
+  }
+}
+
 // The labels of a group of entries, no two of which conflict. It keeps each entry's labels apart,
 // since a union would let [law, tax] bring [law] and [tax] together.
 pub type Agreement { pub readonly members: List<Labels> = [] }

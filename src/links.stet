@@ -141,16 +141,21 @@ pub spec fn has_link(found: [Link], first: Entry, last: Entry) -> Bool {
   any link in found { link.first() == first and link.last() == last }
 }
 
-// Returns every link from the source language to the target, the direct ones first.
-pub fn find(term_lists: [TermList], direction: Direction) -> List<Link> {
-  claim every link in result { is_offered(link.first(), link.last(), term_lists, direction) }
-  claim every first: Entry {
-    every last: Entry {
-      if is_offered(first, last, term_lists, direction) and connect(first, last) {
-        has_link(result, first, last)
+// Each link is one that the lists offer, and none of those is missing.
+pub spec fn are_all_links(found: [Link], term_lists: [TermList], direction: Direction) -> Bool {
+  (every link in found { is_offered(link.first(), link.last(), term_lists, direction) })
+    and every first: Entry {
+      every last: Entry {
+        if is_offered(first, last, term_lists, direction) and connect(first, last) {
+          has_link(found, first, last)
+        }
       }
     }
-  }
+}
+
+// Returns every link from the source language to the target, the direct ones first.
+pub fn find(term_lists: [TermList], direction: Direction) -> List<Link> {
+  claim are_all_links(result, term_lists, direction)
 
   starts = starting_in(term_lists, direction.from)
   ends = ending_in(term_lists, direction.to)

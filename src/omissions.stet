@@ -18,6 +18,14 @@ pub fn find(
   all_links: [Link],
   grouping: Grouping,
 ) -> List<Omission> {
+  claim every link in all_links {
+    if link is :route(route) and link.has_conflict() { result.has(:conflicting_subjects(route)) }
+  }
+
+  claim every pair: Pair {
+    result.has(:another_meaning(pair)) == grouping.crossed.has(pair)
+  }
+
   var found = gaps(term_lists, direction, grouping)
   for link in all_links {
     if link is :route(route) and link.has_conflict() { found.push(:conflicting_subjects(route)) }
@@ -29,6 +37,8 @@ pub fn find(
 
 // A term that's only translated in some other subject is a gap too.
 fn gaps(term_lists: [TermList], direction: Direction, grouping: Grouping) -> List<Omission> {
+  claim every gap in result { gap is :no_translation(_, _) }
+
   var translated = Map<Text, List<Agreement>>()
   for concept in grouping.concepts {
     for pair in concept.pairs {

@@ -40,10 +40,7 @@ pub spec fn covers(agreement: Agreement, link: Link) -> Bool {
 
 // Whichever two of the links' entries you take, their labels don't conflict.
 pub spec fn are_compatible(a: Link, b: Link) -> Bool {
-  sets = [a.first().labels, a.last().labels, b.first().labels, b.last().labels]
-  every x in sets {
-    every y in sets { not labels.conflict(x, y) }
-  }
+  labels.never_conflict([a.first().labels, a.last().labels, b.first().labels, b.last().labels])
 }
 
 // No two of the lines that a pair cites have conflicting labels.
