@@ -47,7 +47,23 @@ type Tie =
 
 fn id(entry: Entry) -> EntryId { EntryId { citation: entry.citation, labels: entry.labels } }
 
+// A step's term is one that some settled pair has.
+spec fn is_backed(tie: Tie, settled: [Pair]) -> Bool {
+  match tie {
+    :same_entries(_, _) => true
+    :source_step(_, term, _) => any pair in settled { pair.source == term }
+    :target_step(_, term, _) => any pair in settled { pair.target == term }
+  }
+}
+
+spec fn has_settled_terms(pair: Pair, settled: [Pair]) -> Bool {
+  (any other in settled { other.source == pair.source })
+    and any other in settled { other.target == pair.target }
+}
+
 fn entry_ties(pair: Pair) -> List<Tie> {
+  claim every tie in result { tie is :same_entries(_, _) }
+
   pair.links.map(link => Tie.same_entries(id(link.first()), id(link.last())))
 }
 
@@ -59,6 +75,8 @@ fn steps(pair: Pair, route: Route, word: Spelling) -> (Tie, Tie) {
 }
 
 fn settled_ties(pair: Pair) -> List<Tie> {
+  claim every tie in result { is_backed(tie, [pair]) }
+
   var ties = entry_ties(pair)
   for link in pair.links {
     :route(route) = link else continue
@@ -74,6 +92,10 @@ fn settled_ties(pair: Pair) -> List<Tie> {
 // `concepts_at` has the positions of the concepts that have each tie.
 type Builder { grouping: Grouping = Grouping {}, concepts_at: Map<Tie, List<Int>> = Map() }
 
+spec fn Builder.has_steps_only_of(self, settled: [Pair]) -> Bool {
+  every tie, _ in @concepts_at { is_backed(tie, settled) }
+}
+
 pub spec fn has_pair(found: [Concept], pair: Pair) -> Bool {
   any concept in found { concept.pairs.has(pair) }
 }
@@ -86,17 +108,28 @@ pub fn group(all_pairs: [Pair]) -> Grouping {
 
   claim every pair in result.crossed { pair.status() == :tentative }
 
+  // That never costs either of its terms its only translation.
+  claim every pair in result.crossed {
+    (any other in all_pairs { other.source == pair.source and other.status() != :tentative })
+      and any other in all_pairs { other.target == pair.target and other.status() != :tentative }
+  }
+
   var builder = Builder {}
-  builder.add_settled(all_pairs.filter(pair => pair.status() != :tentative))
+  settled = all_pairs.filter(pair => pair.status() != :tentative)
+  builder.add_settled(settled)
   for at, pair in all_pairs {
     invariant every other: Pair {
       (has_pair(builder.grouping.concepts, other) or builder.grouping.crossed.has(other))
         == (all_pairs[..at].has(other) or (all_pairs.has(other) and other.status() != :tentative))
     }
 
-    invariant every other in builder.grouping.crossed { other.status() == :tentative }
+    invariant every other in builder.grouping.crossed {
+      other.status() == :tentative and has_settled_terms(other, settled)
+    }
 
-    if pair.status() == :tentative { builder.add_tentative(pair) }
+    invariant builder.has_steps_only_of(settled)
+
+    if pair.status() == :tentative { builder.add_tentative(pair, proof_only(settled)) }
   }
 
   builder.grouping
@@ -108,6 +141,8 @@ spec fn is_marked(pair: Pair, settled: [Pair], is_placed: [Bool]) -> Bool {
 
 // Grows each concept from one pair, along its ties, as far as the labels allow.
 fn Builder.add_settled(edit self, settled: [Pair]) {
+  proved require @has_steps_only_of(settled)
+  claim @has_steps_only_of(settled)
   claim @grouping.crossed == old @grouping.crossed
   claim every pair: Pair {
     has_pair(@grouping.concepts, pair)
@@ -121,6 +156,7 @@ fn Builder.add_settled(edit self, settled: [Pair]) {
 
   var is_placed = List.filled(settled.size, false)
   for start, seed in settled {
+    invariant @has_steps_only_of(settled)
     invariant is_placed.size == settled.size and every at in 0..start { is_placed[at] }
     invariant every pair: Pair {
       has_pair(@grouping.concepts, pair)
@@ -131,6 +167,7 @@ fn Builder.add_settled(edit self, settled: [Pair]) {
 
     var concept = Concept.new(seed), waiting = settled_ties(seed)
     while waiting.pop() is some(tie) {
+      invariant @has_steps_only_of(settled) and every other in waiting { is_backed(other, settled) }
       invariant is_placed.size == settled.size and every done in 0..=start { is_placed[done] }
       invariant every pair: Pair {
         (has_pair(@grouping.concepts, pair) or concept.pairs.has(pair))
@@ -139,6 +176,7 @@ fn Builder.add_settled(edit self, settled: [Pair]) {
 
       if not @record(tie, @grouping.concepts.size) { continue }
       for at in pairs_at.get(tie) else panic("every tie of a settled pair is listed") {
+        invariant every other in waiting { is_backed(other, settled) }
         invariant is_placed.size == settled.size and every done in 0..=start { is_placed[done] }
         invariant every pair: Pair {
           (has_pair(@grouping.concepts, pair) or concept.pairs.has(pair))
@@ -156,7 +194,9 @@ fn Builder.add_settled(edit self, settled: [Pair]) {
   }
 }
 
-fn Builder.add_tentative(edit self, pair: Pair) {
+fn Builder.add_tentative(edit self, pair: Pair, settled: ProofOnly<List<Pair>>) {
+  proved require @has_steps_only_of(settled)
+  claim @has_steps_only_of(settled)
   claim every other: Pair {
     (has_pair(@grouping.concepts, other) or @grouping.crossed.has(other))
       == (has_pair(old @grouping.concepts, other)
@@ -164,7 +204,9 @@ fn Builder.add_tentative(edit self, pair: Pair) {
         or other == pair)
   }
 
-  claim every other in @grouping.crossed { other == pair or (old @grouping.crossed).has(other) }
+  claim every other in @grouping.crossed {
+    (other == pair and has_settled_terms(pair, settled)) or (old @grouping.crossed).has(other)
+  }
 
   if pair.links.all(link => link is :route(route) and @is_crossed(pair, route)) {
     @grouping.crossed.push(pair)

@@ -2,7 +2,7 @@
 import text_search
 import ./concepts { Concept }
 import ./links { Direction }
-import ./lists { TermList }
+import ./lists { Entry, TermList }
 import ./omissions { Omission }
 import ./pairs { Pair }
 import ./ways { Way }
@@ -70,6 +70,29 @@ pub fn build(term_lists: [TermList], direction: Direction) -> Glossary {
           and way.is_confirmed_by(other) {
         any row in result.rows {
           way.is_cited_by(row.pair) and row.pair.status() != :tentative
+        }
+      }
+    }
+  }
+
+  // A pair that's left out as another meaning was never the only translation of either term.
+  claim every omission in result.left_out {
+    if omission is :another_meaning(pair) {
+      (any row in result.rows { row.pair.source == pair.source })
+        and any row in result.rows { row.pair.target == pair.target }
+    }
+  }
+
+  // Each source term of a usable list has a row, or is given as a gap.
+  claim every list in term_lists {
+    every entry: Entry {
+      if links.is_usable(list, term_lists, direction)
+          and links.is_in_list(entry, list)
+          and entry.from.language == direction.from {
+        every term in entry.from.terms {
+          result.left_out.has(:no_translation(term, entry)) or any row in result.rows {
+            row.pair.source == term.name.key and row.pair.agreement.admits(entry.labels)
+          }
         }
       }
     }

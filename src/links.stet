@@ -76,7 +76,7 @@ pub spec fn is_listed(entry: Entry, term_lists: [TermList]) -> Bool {
   any list in term_lists { is_in_list(entry, list) }
 }
 
-spec fn is_in_list(entry: Entry, list: TermList) -> Bool {
+pub spec fn is_in_list(entry: Entry, list: TermList) -> Bool {
   any own in list.entries {
     own.citation == entry.citation
       and own.labels == entry.labels
