@@ -11,6 +11,14 @@ import ./pairs { Status }
 pub type Table = List<List<Text>>
 
 pub fn glossary_table(glossary: Glossary) -> Table {
+  // What's proved of the rows' order, marks and numbers still holds of the table.
+  claim result.size == glossary.rows.size + 1
+  claim every at, row in glossary.rows {
+    result[at + 1] is [_, _, mark, _, number, _]
+      and mark == row.pair.status().name
+      and number == "{row.concept}"
+  }
+
   var table: Table = [
     [
       "{glossary.direction.from}",
