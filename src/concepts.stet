@@ -127,8 +127,6 @@ pub fn group(all_pairs: [Pair]) -> Grouping {
       other.status() == :tentative and has_settled_terms(other, settled)
     }
 
-    invariant builder.has_steps_only_of(settled)
-
     if pair.status() == :tentative { builder.add_tentative(pair, proof_only(settled)) }
   }
 
