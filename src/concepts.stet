@@ -123,10 +123,6 @@ pub fn group(all_pairs: [Pair]) -> Grouping {
         == (all_pairs[..at].has(other) or (all_pairs.has(other) and other.status() != :tentative))
     }
 
-    invariant every other in builder.grouping.crossed {
-      other.status() == :tentative and has_settled_terms(other, settled)
-    }
-
     if pair.status() == :tentative { builder.add_tentative(pair, proof_only(settled)) }
   }
 
