@@ -73,3 +73,15 @@ test "an unlabeled line doesn't join two subjects" {
     "fi=pt, hiiri=rato; camundongo",
   ]) == ["hiiri=rato", "hiiri=camundongo"]
 }
+
+test "a route crosses meanings only if it does so at each of its shared words" {
+  expect grouped([
+    "fi=en, pankki=bank; lender, ranta=bank",
+    "en=pt, bank=banco, bank; lender=margem",
+    "fi=pt, pankki=banco, ranta=margem",
+  ]) == ["pankki=banco", "ranta=margem", "pankki=margem", "crossed: ranta=banco"]
+}
+
+test "tentative synonyms are one concept" {
+  expect grouped(["fi=en, auto; kärry=car", "en=pt, car=carro"]) == ["auto=carro kärry=carro"]
+}

@@ -1,5 +1,6 @@
 // Compares the written tables with a slow model that tries every line against every other. The
 // model works from the lines before they're written to files, and shares no code with the program.
+import random
 import ./glossary
 import ./lists
 import ./random_lists { File, Item, Sample, Word }
@@ -131,7 +132,7 @@ fn Outcome.check_rows(self) {
   for at, row in @rows {
     expect row.mark() == statuses[best_rank(row.cited)]
     for earlier in @rows[..at].filter(other => other.source == row.source) {
-      expect best_rank(earlier.cited) <= best_rank(row.cited)
+      expect (best_rank(earlier.cited), earlier.target) <= (best_rank(row.cited), row.target)
     }
   }
 
@@ -228,6 +229,23 @@ fn Outcome.check_concepts(self) {
   }
 }
 
+// A tentative row only starts a concept if no concept that rests on its lines can take it.
+fn Outcome.check_tentative_concepts(self) {
+  for row in @rows {
+    concept = @concept_of(row)
+    if concept.any(own => own.is_settled()) { continue }
+
+    // The tables don't say which row started a concept, so each that could have is tried.
+    for other in @rows.filter(other => other.concept() != row.concept()) {
+      others = @concept_of(other)
+      anchors = others.filter(anchor => anchor == other or not other.is_settled())
+      if concept.all(own => anchors.all(anchor => own.shares_entries(anchor))) {
+        expect not agree(ways_in(concept + others))
+      }
+    }
+  }
+}
+
 // Says whether every route leads from one settled concept into another, at each shared word.
 fn Outcome.changes_meaning(self, pair: Written) -> Bool {
   settled = @rows.filter(row => row.is_settled())
@@ -298,19 +316,27 @@ fn Outcome.warned_of(self, marker: Str) -> List<Text> {
 
 fn Outcome.check_warnings(self) {
   expect @warned_of(": skipped") == @sample.skipped
-  expect @warned_of(": not used") == ["en_fr", "fi_de"]
+  expect @warned_of(": not used") == ["en_fr", "fi_de", "sv_pt"]
 }
 
+fn Outcome.check(self) {
+  @check_pairs()
+  @check_rows()
+  @check_complete()
+  @check_concepts()
+  @check_tentative_concepts()
+  @check_crossed()
+  @check_conflicts()
+  @check_gaps()
+  @check_warnings()
+}
+
+// Some slips only show in one sample of several hundred.
+const samples_per_run = 30
+
 test "the glossary agrees with the model" (seed: u32) {
-  outcome = run(seed)
-  outcome.check_pairs()
-  outcome.check_rows()
-  outcome.check_complete()
-  outcome.check_concepts()
-  outcome.check_crossed()
-  outcome.check_conflicts()
-  outcome.check_gaps()
-  outcome.check_warnings()
+  var rng = random.new(seed)
+  for _ in 0..samples_per_run { run(u32.wrap(rng.next())).check() }
 }
 
 // Without this, a change to the samples could leave the model with nothing to check.

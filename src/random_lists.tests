@@ -2,7 +2,7 @@
 // down in one of the ways that a colleague might, so it never has to parse anything.
 import random { Rng }
 
-// Two lists lead from Finnish to English, and no route from fi to pt can use the last two.
+// Two lists lead from Finnish to English, and no route from fi to pt can use the last three.
 pub table File | from: Str | to: Str {
   fi_pt        | "fi"      | "pt"
   fi_en        | "fi"      | "en"
@@ -12,6 +12,7 @@ pub table File | from: Str | to: Str {
   fr_pt        | "fr"      | "pt"
   en_fr        | "en"      | "fr"
   fi_de        | "fi"      | "de"
+  sv_pt        | "sv"      | "pt"
 }
 
 // Every language has the same few words, so that they often meet.
