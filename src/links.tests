@@ -18,6 +18,11 @@ test "two lines make one route, however many synonyms they share" {
     == ["fi-en:2 pankki bank+lender banco en-pt:2"]
 }
 
+test "a word that a cell repeats is shared once" {
+  expect found(["fi=en, pankki=bank", "en=pt, bank; Bank=banco"])
+    == ["fi-en:2 pankki bank banco en-pt:2"]
+}
+
 test "an abbreviation links a line that has nothing else" {
   expect found([
     "fi=en, komissio=European Commission (EC)",

@@ -53,6 +53,16 @@ test problem {
   "bank [finance]\tbanco [finance]; margem [river]" => :unmatched_meaning
 }
 
+test "a subject column has several names" {
+  heading = each("subject", "Subjects", "DOMAIN", "field", "topic", "label")
+  expect read("a.tsv", "fi\ten\t{heading}\nvero\ttax\tlaw").entries[0].labels == ["law"]
+}
+
+test "a line is skipped if its subject has a control character, or no heading" {
+  list = read("a.tsv", "fi\ten\t\tsubject\nvero\ttax\t\tlaw\u{1b}c\nvero\ttax\tlaw")
+  expect list.skipped.map(line => line.problem) == [:control_character, :extra_cell]
+}
+
 test "a column that isn't understood is reported" {
   expect read("a.tsv", "fi\ten\taihe\tnote\t\n").unknown_columns == ["aihe"]
 }

@@ -31,6 +31,25 @@ test "it writes the glossary, however the lists and languages are named" with sc
   })
 }
 
+test "the order of the lists makes no difference, and nor does naming one twice" with scenarios {
+  with_lists(() => {
+    write_file("c", "fi\ten\nVero\ttax\n")
+    for names in ["a b c", "c b a", "c a b a c"] {
+      expect run_command("-f fi -t pt {names}").stdout
+        == header + tax_row.replace("\n", " | c:2 + b:2 via en: tax\n")
+    }
+  })
+}
+
+test "a file's name can't put a control character in the glossary" with scenarios {
+  with_lists(() => {
+    write_file("c\u{1b}", "fi\tpt\nvero\timposto\n")
+    result = run_command("-f fi -t pt c\u{1b}")
+    expect result.exit_code == 0 and result.stdout.contains("\tdirect\t")
+    expect not result.stdout.contains("\u{1b}")
+  })
+}
+
 test "the same lists work in the other direction" with scenarios {
   with_lists(() => {
     expect run_command("-f pt -t fi a b").stdout.lines() == [
@@ -115,13 +134,16 @@ test "--aligned lines the columns up" with scenarios {
   })
 }
 
-test "--out replaces any earlier output" with scenarios {
+test "--out replaces an empty file, or any earlier output" with scenarios {
   with_lists(() => {
+    write_file("g", "")
     for flags in ["--aligned", "--left-out", "", ""] {
       expect run_command("-f fi -t pt -o g {flags} a b") == CommandResult { stderr: tax_summary }
     }
 
     expect read_file("g") == header + tax_row
+    expect run_command("-f fi -t pt -o new a b").exit_code == 0
+    expect read_file("new") == header + tax_row
     expect run_command("-f fi -t pt -o missing/g a b").exit_code == 3
   })
 }

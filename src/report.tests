@@ -17,6 +17,11 @@ test "each pair has its mark, its subjects and its lines" {
     ]
 }
 
+test "a line that repeats a term is cited once" {
+  expect written(["fi=pt, vero; Vero=imposto"]).lines()[1..]
+    == ["vero\timposto\tdirect\t\t1\tfi-pt:2"]
+}
+
 test "each omission has its reason and its lines" {
   term_lists = lists_of([
     "fi=en, kurssi=rate [finance], kurssi=course [education], pankki=bank, ranta=bank",
@@ -37,6 +42,11 @@ test "each omission has its reason and its lines" {
 test "a spreadsheet reads each term back, and runs none" {
   table: Table = [["=1+1", "\"green\" deal", "health, safety"]]
   expect csv.rows(tab_separated(table), '\t') == [["'=1+1", "\"green\" deal", "health, safety"]]
+}
+
+test "every sign that starts a formula is marked" {
+  cell: Text = each("=1", "+1", "-1", "@A1")
+  expect tab_separated([[cell]]) == "'{cell}\n"
 }
 
 test "the summary counts each kind of pair" {
