@@ -33,10 +33,12 @@ test "it writes the glossary, however the lists and languages are named" with sc
 
 test "the order of the lists makes no difference, and nor does naming one twice" with scenarios {
   with_lists(() => {
-    write_file("c", "fi\ten\nVero\ttax\n")
+    write_file("c", "fi\ten\nVero\ttax\nranta\tshore\n")
     for names in ["a b c", "c b a", "c a b a c"] {
-      expect run_command("-f fi -t pt {names}").stdout
-        == header + tax_row.replace("\n", " | c:2 + b:2 via en: tax\n")
+      expect run_command("-f fi -t pt {names}") == CommandResult {
+        stdout: header + tax_row.replace("\n", " | c:2 + b:2 via en: tax\n"),
+        stderr: tax_summary.replace("\n", "; 1 left out (see --left-out)\n"),
+      }
     }
   })
 }
