@@ -129,19 +129,20 @@ pub fn group(all_pairs: [Pair]) -> Grouping {
   builder.grouping
 }
 
-spec fn is_marked(pair: Pair, settled: [Pair], is_placed: [Bool]) -> Bool {
-  any at in 0..settled.size { is_placed.get(at) == true and settled[at] == pair }
+// The pairs in the concepts so far, and in the one that's growing, are just those marked as placed.
+spec fn holds_placed(done: [Concept], growing: [Pair], settled: [Pair], is_placed: [Bool]) -> Bool {
+  is_placed.size == settled.size and every pair: Pair {
+    (has_pair(done, pair) or growing.has(pair))
+      == any at in 0..settled.size { is_placed[at] and settled[at] == pair }
+  }
 }
 
 // Grows each concept from one pair, along its ties, as far as the labels allow.
 fn Builder.add_settled(edit self, settled: [Pair]) {
-  proved require @has_steps_only_of(settled)
+  proved require @grouping.concepts.is_empty(), @concepts_at.is_empty()
   claim @has_steps_only_of(settled)
   claim @grouping.crossed == old @grouping.crossed
-  claim every pair: Pair {
-    has_pair(@grouping.concepts, pair)
-      == (has_pair(old @grouping.concepts, pair) or settled.has(pair))
-  }
+  claim every pair: Pair { has_pair(@grouping.concepts, pair) == settled.has(pair) }
 
   var pairs_at = Map<Tie, List<Int>>()
   for at, pair in settled {
@@ -151,31 +152,22 @@ fn Builder.add_settled(edit self, settled: [Pair]) {
   var is_placed = List.filled(settled.size, false)
   for start, seed in settled {
     invariant @has_steps_only_of(settled)
-    invariant is_placed.size == settled.size and every at in 0..start { is_placed[at] }
-    invariant every pair: Pair {
-      has_pair(@grouping.concepts, pair)
-        == (has_pair(old @grouping.concepts, pair) or is_marked(pair, settled, is_placed))
-    }
+    invariant holds_placed(@grouping.concepts, [], settled, is_placed)
+    invariant every at in 0..start { is_placed[at] }
 
     if replace(edit is_placed[start], true) { continue }
 
     var concept = Concept.new(seed), waiting = settled_ties(seed)
     while waiting.pop() is some(tie) {
       invariant @has_steps_only_of(settled) and every other in waiting { is_backed(other, settled) }
-      invariant is_placed.size == settled.size and every done in 0..=start { is_placed[done] }
-      invariant every pair: Pair {
-        (has_pair(@grouping.concepts, pair) or concept.pairs.has(pair))
-          == (has_pair(old @grouping.concepts, pair) or is_marked(pair, settled, is_placed))
-      }
+      invariant holds_placed(@grouping.concepts, concept.pairs, settled, is_placed)
+      invariant every done in 0..=start { is_placed[done] }
 
       if not @record(tie, @grouping.concepts.size) { continue }
       for at in pairs_at.get(tie) else panic("every tie of a settled pair is listed") {
         invariant every other in waiting { is_backed(other, settled) }
-        invariant is_placed.size == settled.size and every done in 0..=start { is_placed[done] }
-        invariant every pair: Pair {
-          (has_pair(@grouping.concepts, pair) or concept.pairs.has(pair))
-            == (has_pair(old @grouping.concepts, pair) or is_marked(pair, settled, is_placed))
-        }
+        invariant holds_placed(@grouping.concepts, concept.pairs, settled, is_placed)
+        invariant every done in 0..=start { is_placed[done] }
 
         if is_placed[at] or not concept.admits(settled[at]) { continue }
         is_placed[at] = true
