@@ -53,11 +53,12 @@
   lines that conflict.
 - Direct and confirmed pairs are one concept if they rest on the same lines, or go between the same
   term and shared word on one line. A tentative pair joins one only if it rests on the same lines.
+  Meanings on one line that have different labels count as different lines here.
 - A tentative pair is left out as "another meaning" if, on each of its routes, direct or confirmed
   pairs put the shared word in different concepts on the two lines. If only one line is settled like
   that, the pair stays.
 - Rows are in order of source term, ignoring case and accents, and not by the language's own
-  alphabet. The order of the arguments makes no difference.
+  alphabet. Equally sure rows go by target term. The order of the arguments makes no difference.
 - A term is spelled as on the first line that gives the pair, with the abbreviations of all of them.
 - A file that this program wrote is refused as a list. Delete its `evidence` column to use it as one.
 - `--out` takes a file for an earlier glossary only if it has exactly the columns that this program

@@ -61,21 +61,45 @@ NOTES.md has the finer rules, and the questions that the spec leaves open.
 
 ## What's proved, and what's tested
 
-These are proved, for entries as they were read:
-- No two entries with conflicting labels are ever in one pair or one concept. Labeled entries that
-  have no subject in common always conflict.
-- A term's direct translations come before its inferred ones, and confirmed before tentative.
-- Every pair cites at least one line or route. Each leads from the pair's source term to its target
-  term, and a route's two entries share a word in one language.
-- A pair is direct exactly when it cites a direct line. Otherwise it's confirmed exactly when it
-  cites routes through two different languages.
+These are proved, for entries and labels as they were read:
+- **Meanings stay apart.** No two entries with conflicting labels are ever cited in one row, or in
+  rows with the same concept number. Labeled entries that have no subject in common always conflict.
+- **Direct comes first.** A term's direct translations come before its inferred ones, and confirmed
+  before tentative.
+- **Citations are real.** Every row cites at least one line or route. Each cited entry is one of
+  the given lists' own, with its file and line. Each line or route leads from the row's source term
+  to its target term, in the two languages that were asked for. A route's two entries meet in one
+  language, and each word after "via" is a term in one and a term or abbreviation in the other.
+- **Marks are true.** A row is direct exactly when it cites a direct line. Otherwise it's confirmed
+  exactly when it cites routes through two different languages.
+- **Nothing is missed.** Every direct line is cited in a direct row. If two routes through different
+  languages give one pair and none of their labels conflict, each is cited in a row that's confirmed
+  or direct. Any other route is cited in a row, or is left out as "another meaning", or is left out
+  as "conflicting subjects" if its two entries conflict.
+- **No term disappears.** A pair is left out as "another meaning" only if it's tentative and both of
+  its terms still have a row. Each source term in a list that's used has a row that fits its
+  subjects, or is listed as having no translation.
+
+The proofs stop at both ends:
+- They start once a file has been split into numbered rows. Each row below the header is proved to
+  give an entry or a skipped line, and each entry to have that row's number and the terms that were
+  unpacked from its first two cells.
+- They end at the glossary's table, which is proved to keep the rows' order, marks and concept
+  numbers. The text of its other columns, and all of the `--left-out` table's, is only tested.
 
 These are only tested:
-- Reading files, unpacking cells and counting lines, by examples and generated input.
-- That no route is missed, which pairs are left out, how concepts are formed and numbered, and what
-  the written tables say. Beside examples, random lists are checked against a slow model.
+- Reading the options, decoding files, counting lines, unpacking cells, which labels an entry gets,
+  and which spellings count as the same.
+- Which rows share a concept, exactly which tentative pairs are "another meaning", that nothing is
+  listed as a gap or a conflict without cause, and which lists count as used.
+- The warnings, the exit codes, and laying the tables out as text.
 - That a crash or a full disk leaves the old glossary or the new one, by simulation.
 - Size. Four lists of 50,000 lines each take about two seconds and 600 MB.
 
+Beside examples, thousands of random sets of lists are checked against a slow model, in every column
+of both tables. They have synonyms, abbreviations, cells with several meanings, any mix of three
+labels, blank and comment lines, and lines that have to be skipped.
+
 That `--out` would replace nothing but an earlier glossary or an empty file is checked on every run,
-by that file's first line.
+by that file's header. It's proved that the program writes no file without that check. A file that
+someone else puts there between the check and the write isn't noticed.
