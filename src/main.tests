@@ -166,6 +166,15 @@ test "--out never replaces a list, whether or not it's read" with scenarios {
   })
 }
 
+test "--out leaves a glossary alone if it has notes in a column with no heading" with scenarios {
+  with_lists(() => {
+    annotated = header + tax_row.replace("\n", "\task Anna\n")
+    write_file("g", annotated)
+    expect run_command("-f fi -t pt -o g a b").exit_code == 2
+    expect read_file("g") == annotated
+  })
+}
+
 test "a glossary isn't read as a list" with scenarios {
   with_lists(() => {
     for columns in [header, "fi\tpt\tstatus\tevidence\tnote\n"] {
