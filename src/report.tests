@@ -1,3 +1,4 @@
+import ./lists
 import ./samples { fi_to_pt, lists_of }
 
 fn written(texts: [Str]) -> Text {
@@ -37,6 +38,19 @@ test "each omission has its reason and its lines" {
     "pankki|margem|another meaning||fi-en:4 + en-pt:5 via en: bank",
     "ranta|banco|another meaning||fi-en:5 + en-pt:4 via en: bank",
   ]
+}
+
+test "each of our tables may be replaced, until a column is added anywhere in it" {
+  built =
+    glossary.build(lists_of(["fi=pt, vero=imposto", "fi=en, ranta=bank", "en=pt"]), fi_to_pt())
+  var table = each(glossary_table(built), left_out_table(built))
+  expect lists.is_own_output(tab_separated(table)) and lists.is_own_output(aligned(table))
+
+  at = each(0..=table[0].size)
+  table[1].insert(at, "ask Anna")
+  heading: Text? = each("note", "my notes", "", " ", none)
+  if heading is some(text) { table[0].insert(at, text) }
+  expect not lists.is_own_output(tab_separated(table))
 }
 
 test "a spreadsheet reads each term back, and runs none" {
