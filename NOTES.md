@@ -62,6 +62,6 @@
 - A term is spelled as on the first line that gives the pair, with the abbreviations of all of them.
 - A file that this program wrote is refused as a list. Delete its `evidence` column to use it as one.
 - `--out` takes a file for an earlier glossary only if it has exactly the columns that this program
-  writes. So one to which I've added a column is left alone.
+  writes. So one to which I've added a column, even with no heading, is left alone.
 - In tab-separated output, a cell that starts with `=`, `+`, `-` or `@` gets a `'` before it, so
   that a spreadsheet won't run it.

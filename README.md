@@ -101,5 +101,5 @@ of both tables. They have synonyms, abbreviations, cells with several meanings, 
 labels, blank and comment lines, and lines that have to be skipped.
 
 That `--out` would replace nothing but an earlier glossary or an empty file is checked on every run,
-by that file's header. It's proved that the program writes no file without that check. A file that
+by that file's columns. It's proved that the program writes no file without that check. A file that
 someone else puts there between the check and the write isn't noticed.

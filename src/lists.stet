@@ -123,11 +123,16 @@ pub fn read(file: Str, bytes: [u8], known: Subjects = Subjects.new()) -> TermLis
 }
 
 // Says whether a file is a glossary, or a table of what one left out. Such a file may be replaced,
-// so it has to have exactly our columns.
+// so it has to have exactly our columns, in every row.
 pub fn is_own_output(bytes: [u8]) -> Bool {
   rows = tsv.read(bytes) catch _ { return false }
   header = rows.first() else return false
-  heading_words(header) is [_, _, "status", "subject", "concept", "evidence"]
+  is_own_header(header) and rows.all(row => row.cells.size <= header.cells.size)
+}
+
+fn is_own_header(header: Row) -> Bool {
+  headings = if header.cells.size == 1 { heading_words(header) } else { header.cells }
+  headings is [_, _, "status", "subject", "concept", "evidence"]
     | [_, _, "reason", "subject", "evidence"]
 }
 
