@@ -1,4 +1,5 @@
 // These tests run the real main on a simulated machine.
+import sim
 import server/scenarios {
   CommandResult, check_all_or_nothing, check_concurrent, read_file, run_command, start_command,
   write_file,
@@ -195,6 +196,22 @@ test "whatever fails, the saved glossary is the old one or the new one" with sce
 
 test "two runs that save one file act as if one ran after the other" with scenarios {
   with_lists(() => check_concurrent("-f fi -t pt -o g a b", "-f pt -t fi -o g a b"))
+}
+
+test "a list that takes a free --out name during the run is kept" with scenarios {
+  with_lists(() => {
+    last_operation = 30
+    operation = each(1..=last_operation)
+    (_, saved) = sim.pause_at_file_operation(
+      operation,
+      1m,
+      () => run_command("-f fi -t pt -o g a b"),
+      _ => write_file("g", "fi\tde\n"),
+    )
+
+    if operation == last_operation { expect saved is none }  // So none was left out.
+    expect read_file("g") == if saved is none { header + tax_row } else { "fi\tde\n" }
+  })
 }
 
 test "a reader that goes away ends the tool with 141" with scenarios {
