@@ -101,5 +101,6 @@ of both tables. They have synonyms, abbreviations, cells with several meanings, 
 labels, blank and comment lines, and lines that have to be skipped.
 
 That `--out` would replace nothing but an earlier glossary or an empty file is checked on every run,
-by that file's columns. It's proved that the program writes no file without that check. A file that
-someone else puts there between the check and the write isn't noticed.
+by that file's columns. It's proved that the program replaces no file without that check. A file that
+takes a free name during the run is checked too, but one that takes the place of a file that has
+just passed the check isn't noticed.

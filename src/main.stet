@@ -13,8 +13,8 @@ import ./report
 import ./subjects { Subjects }
 import ./tsv
 
-// A colleague's list is never changed. There's one way to write a file, and it's checked first.
-claim never uses files except [files.read, io.save_or_print]
+// A colleague's list is never changed. There's one way to replace a file, and it's checked first.
+claim never uses files except [files.read, io.save_new, io.save_or_print]
 
 claim before io.save_or_print(target, _) {
   if target is some(path) { is_replaceable(path) returned true }
@@ -98,8 +98,16 @@ fn is_replaceable(path: Path) -> Bool {
   stat.kind != :file or stat.size == 0 or lists.is_own_output(io.read(path))
 }
 
+// Returns false if a file has that name, even one that only got it during the save.
+fn save_if_free(path: Path, text: Str) -> Bool {
+  if io.stat(path) is not none { return false }
+  io.save_new(path, text) catch io.Error { reason: :exists, .. } { return false }
+  true
+}
+
 fn write(out: Path?, text: Str) {
   {
+    if out is some(path) and save_if_free(path, text) { return }
     if out is some(path) and not is_replaceable(path) {
       fail bad_input("--out names a file that isn't an earlier glossary, so it's left alone")
     }
