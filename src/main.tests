@@ -187,6 +187,20 @@ test "a glossary isn't read as a list" with scenarios {
   })
 }
 
+test "a list isn't taken for a glossary because of its headings" with scenarios {
+  with_lists(() => {
+    write_file("c", "fi\tpt\tstatus\tevidence\nvero\ttributo\tconfirmed\tIATE:750475\n")
+    expect run_command("-f fi -t pt c").stdout == header + "vero\ttributo\tdirect\t\t1\tc:2\n"
+  })
+}
+
+test "a glossary isn't taken for a list because it has lost its marks" with scenarios {
+  with_lists(() => {
+    write_file("g", header.replace("status\t", "") + tax_row.replace("tentative\t", ""))
+    expect run_command("-f fi -t pt g").exit_code == 2
+  })
+}
+
 test "whatever fails, the saved glossary is the old one or the new one" with scenarios {
   with_lists(() => {
     write_file("g", header)
