@@ -53,6 +53,35 @@ test "each of our tables may be replaced, until a column is added anywhere in it
   expect not lists.is_own_output(tab_separated(table))
 }
 
+// Keeps the two languages, and then these columns in this order.
+fn with_columns(table: Table, columns: [Int]) -> Text {
+  tab_separated(table.map(row => row[..2] + columns.map(at => row[at])))
+}
+
+type Column = Int where 2 <= it <= 5
+
+test "a glossary is refused as a list just while it has its evidence" (columns: List<Column>) {
+  built = glossary.build(lists_of(["fi=en, vero=tax", "en=pt, tax=imposto"]), fi_to_pt())
+  text = with_columns(glossary_table(built), columns.map(at => Int(at)))
+  if columns.has(5) {
+    expect lists.read("g", text) fails lists.ListProblem.own_output
+  } else {
+    expect lists.read("g", text).entries.size == 1
+  }
+}
+
+test "a colleague's evidence is no reason to refuse a list" (columns: List<Column>) {
+  evidence: Text = each("", "IATE:750475", "OJ L 347 + annex", "checked via IATE: yes")
+  table: Table = [
+    ["fi", "pt", "status", "subject", "reason", "evidence"],
+    ["vero", "imposto", "confirmed", "tax", "usage", evidence],
+  ]
+
+  // The note column keeps the header from being exactly ours.
+  text = with_columns(table, columns.map(at => Int(at))).replace("\n", "\tnote\n")
+  expect lists.read("a", text).entries.size == 1
+}
+
 test "a spreadsheet reads each term back, and runs none" {
   table: Table = [["=1+1", "\"green\" deal", "health, safety"]]
   expect csv.rows(tab_separated(table), '\t') == [["'=1+1", "\"green\" deal", "health, safety"]]
