@@ -60,7 +60,8 @@
 - Rows are in order of source term, ignoring case and accents, and not by the language's own
   alphabet. Equally sure rows go by target term. The order of the arguments makes no difference.
 - A term is spelled as on the first line that gives the pair, with the abbreviations of all of them.
-- A file that this program wrote is refused as a list. Delete its `evidence` column to use it as one.
+- A file that this program wrote is refused as a list. That's one with exactly its columns, or with
+  an `evidence` column and a citation of a route. Delete that column to use it as a list.
 - `--out` takes a file for an earlier glossary only if it has exactly the columns that this program
   writes. So one to which I've added a column, even with no heading, is left alone.
 - In tab-separated output, a cell that starts with `=`, `+`, `-` or `@` gets a `'` before it, so

@@ -92,7 +92,7 @@ pub fn read(file: Str, bytes: [u8], known: Subjects = Subjects.new()) -> TermLis
 
   rows = tsv.read(bytes) catch _ { fail ListProblem.unknown_encoding }
   header = rows.first() else fail ListProblem.no_header
-  if may_be_own_header(header) { fail ListProblem.own_output }
+  if is_own_header(header) or has_inferred_pairs(header, rows[1..]) { fail ListProblem.own_output }
   [first, second, ..] = header.cells else fail ListProblem.no_header
   from = languages.parse(first) else fail ListProblem.no_header
   to = languages.parse(second) else fail ListProblem.no_header
@@ -131,20 +131,28 @@ pub fn is_own_output(bytes: [u8]) -> Bool {
 }
 
 fn is_own_header(header: Row) -> Bool {
-  headings = if header.cells.size == 1 { heading_words(header) } else { header.cells }
+  // An aligned table has no tabs.
+  headings = if header.cells is [line] {
+    unicode.words(line).map(word => copy word)
+  } else {
+    header.cells
+  }
+
   headings is [_, _, "status", "subject", "concept", "evidence"]
     | [_, _, "reason", "subject", "evidence"]
 }
 
-// This is looser, since a glossary that has lost or gained a column still has inferred pairs.
-fn may_be_own_header(header: Row) -> Bool {
-  words = heading_words(header)
-  words.get(2) is some("status" | "reason") and words.has("evidence")
+// A glossary still has them after its columns have been moved, deleted or added to.
+fn has_inferred_pairs(header: Row, rows: [Row]) -> Bool {
+  header.cells.any(heading => unicode.name_key(heading) == "evidence")
+    and rows.any(row => row.cells.any(cell => cites_a_route(cell)))
 }
 
-// An aligned table has no tabs.
-fn heading_words(header: Row) -> List<Text> {
-  unicode.words(header.cells.join(" ")).map(word => copy word)
+// Recognizes "fi-en.tsv:4 + pt-en.tsv:3 via en: bank".
+fn cites_a_route(cell: Str) -> Bool {
+  cell.contains(" via ") and cell.split_text(" via ").any(part => {
+    part.contains(" + ") and part.cut_last(':').1?.to_u64() is not none
+  })
 }
 
 fn column_for(heading: Str) -> Column {
