@@ -53,6 +53,10 @@ test problem {
   "bank [finance]\tbanco [finance]; margem [river]" => :unmatched_meaning
 }
 
+test "a line that has been commented out isn't an entry" {
+  expect entries("# bank\tmargem\nbank\tbanco") == "a.tsv:3 bank = banco "
+}
+
 test "a subject column has several names" {
   heading = each("subject", "Subjects", "DOMAIN", "field", "topic", "label")
   expect read("a.tsv", "fi\ten\t{heading}\nvero\ttax\tlaw").entries[0].labels == ["law"]
