@@ -49,3 +49,9 @@ test "rows that lib/csv writes are read back, each with its line" (generated: Li
 
   expect read(text) == expected
 }
+
+test "any line can be commented out, and the next keeps its number" (cells: List<Text>) {
+  mark = each("# ", "#\t", "## ", "#\u{a0}", "#- ")
+  line = cells.map(cell => cell.replace("\n", "").replace("\r", "")).join("\t")
+  expect shown("{mark}{line}\na\tb") == "2:a|b"
+}
