@@ -2,6 +2,7 @@
 //
 // lib/csv isn't used, because there a quote that's never closed takes the rows after it, and lists
 // that were typed by hand have such quotes.
+import ./terms
 
 pub data UnknownEncoding {}
 
@@ -75,7 +76,10 @@ fn closing_quote(text: Str) -> Int? {
   none
 }
 
-// A row such as "#MeToo<tab>#MeToo" is an entry, so a comment has only one cell.
+// A row such as "#MeToo<tab>#MeToo" is an entry, so a comment that starts like it has only one
+// cell.
 fn Row.is_blank_or_comment(self) -> Bool {
-  @cells[1..].all(cell => cell.is_blank()) and (@cells[0].is_blank() or @cells[0].starts_with("#"))
+  has_one_cell = @cells[1..].all(cell => cell.is_blank())
+  comment = @cells[0].strip_prefix("#") else return has_one_cell and @cells[0].is_blank()
+  has_one_cell or not (comment.char_list().first() is some(c) and terms.is_letter_or_digit(c))
 }
