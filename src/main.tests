@@ -86,6 +86,13 @@ test "--subjects joins entries whose labels are two names for one subject" with 
   })
 }
 
+test "a subjects file can't put a control character in the glossary" with scenarios {
+  with_lists(() => {
+    write_file("s", "money\u{1b}c\tfinance\n")
+    expect run_command("-f fi -t pt -s s a b") == refusal("s:1: it has a control character")
+  })
+}
+
 test "a line that can't be used is reported, and the rest is written" with scenarios {
   with_lists(() => {
     write_file("c", "fi\tpt\npankki\n")
