@@ -93,6 +93,21 @@ test "a subjects file can't put a control character in the glossary" with scenar
   })
 }
 
+test "no cell of any file gets a control character printed" with scenarios {
+  with_lists(() => {
+    var cells: List<Text> = [
+      "fi", "pt", "subject", "aihe", "vero", "imposto", "tax", "x", "law", "tax",
+    ]
+    cells[each(0..cells.size)].add(each("\0", "\u{1b}c", "\u{7f}", "\u{9b}"))
+    write_file("c", "{cells[..4].join("\t")}\n{cells[4..8].join("\t")}\n")
+    write_file("s", cells[8..].join("\t"))
+
+    result = run_command("-f fi -t pt -s s c")
+    printed = (result.stdout + result.stderr).replace("\t", "").replace("\n", "")
+    expect not printed.char_list().any(c => c.is_unsafe_to_print())
+  })
+}
+
 test "a line that can't be used is reported, and the rest is written" with scenarios {
   with_lists(() => {
     write_file("c", "fi\tpt\npankki\n")
