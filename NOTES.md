@@ -40,6 +40,7 @@
   those conflicts with everything in the other cell.
 - A line is also skipped if it lacks a term, has unbalanced brackets or a control character, or has
   a cell under no heading. A list or a column that isn't used gets a warning, but exit code 0.
+- A subjects file is refused if it has a control character, or gives one name to two subjects.
 - A line that starts with `#` is a comment, unless a letter or digit follows at once and the line
   has a second cell, as an entry for `#MeToo` does.
 - A comma or an unspaced slash separates synonyms only beside a note. A line break in a quoted cell

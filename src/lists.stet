@@ -241,13 +241,8 @@ fn subject_names(row_cells: [Text], columns: [Column]) -> List<Text> {
   found
 }
 
-// Whitespace becomes a space and invisible marks are harmless, but the rest could upset a terminal.
 fn check_characters(cell: Str) {
-  for c in cell.chars {
-    if c is '\0'..='\u{1f}' | '\u{7f}'..='\u{9f}' and not c.is_space() {
-      fail LineProblem.control_character
-    }
-  }
+  if terms.has_control_character(cell) { fail LineProblem.control_character }
 }
 
 // Two cells that each have one meaning translate each other, whatever their labels. Where a cell

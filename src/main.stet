@@ -11,6 +11,7 @@ import ./links { Direction }
 import ./lists { TermList }
 import ./report
 import ./subjects { Subjects }
+import ./terms
 import ./tsv
 
 // A colleague's list is never changed. There's one way to replace a file, and it's checked first.
@@ -73,6 +74,11 @@ fn read_subjects(file: cli.File) -> Subjects {
   bytes = read_bytes(file)
   rows = tsv.read(bytes) catch _ {
     fail bad_input("{name_of(file)}: {lists.ListProblem.unknown_encoding.message}")
+  }
+
+  if rows.first_where(row => row.cells.any(cell => terms.has_control_character(cell)))
+      is some(row) {
+    fail bad_input("{name_of(file)}:{row.line}: {lists.LineProblem.control_character.message}")
   }
 
   Subjects.of(rows) catch e {

@@ -89,3 +89,12 @@ pub fn Term.text(self) -> Text {
 pub fn is_letter_or_digit(c: Char) -> Bool { unicode.is_letter(c) or unicode.is_digit(c) }
 pub fn has_letter(text: Str) -> Bool { text.char_list().any(c => unicode.is_letter(c)) }
 pub fn has_letter_or_digit(text: Str) -> Bool { text.char_list().any(c => is_letter_or_digit(c)) }
+
+// Whitespace becomes a space and invisible marks are harmless, but the rest could upset a terminal.
+pub fn has_control_character(text: Str) -> Bool {
+  for c in text.chars {
+    if c is '\0'..='\u{1f}' | '\u{7f}'..='\u{9f}' and not c.is_space() { return true }
+  }
+
+  false
+}
