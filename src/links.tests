@@ -37,3 +37,7 @@ test "the same spelling in two languages is no link" {
 test "a route has only two lines" {
   expect found(["fi=en, vero=tax", "en=fr, tax=impôt", "fr=pt, impôt=imposto"]) == []
 }
+
+test "a fine isn't linked to buses" {
+  expect found(["fi=de, sakko=Buße", "de=pt, Busse=autocarros"]) == []
+}
