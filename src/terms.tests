@@ -9,7 +9,19 @@ test key {
   "E.C.B."                => "ECB"
   "CAP"                   => "CAP"
   "Cap"                   => "cap"
+  "ﬁnance"                => "finance"
   "PARLAMENTTI"           => "parlamentti"
+}
+
+// A ligature such as ﬁ is only a way to print its letters, and ς is how σ ends a word.
+test "each small Latin, Greek or Cyrillic letter keeps its identity in a key" {
+  for (first, last) in [(0x61, 0x24f), (0x3ac, 0x3ce), (0x430, 0x4ff), (0xfb00, 0xfb06)] {
+    for code in first..=last {
+      letter = Char.of(u32(code)) else panic("these are all characters")
+      if not unicode.is_lower(letter) or letter == 'ς' { continue }
+      expect unicode.nfkd(key("{letter} a")) == unicode.nfkd("{letter} a")
+    }
+  }
 }
 
 test is_in_capitals {
