@@ -46,8 +46,8 @@
 - A comma or an unspaced slash separates synonyms only beside a note. A line break in a quoted cell
   does too, and that row is cited by its first line.
 - Terms are compared without regard to case, spacing, grammar marks, invisible characters or the
-  style of apostrophes. Accents count. A word in capitals of up to eight letters keeps its case and
-  loses its dots, so `CAP` isn't `cap`.
+  style of apostrophes. Accents count, and `ß` isn't `ss`. A word in capitals of up to eight letters
+  keeps its case and loses its dots, so `CAP` isn't `cap`.
 - An abbreviation links two lines only if one of them has it without a full form.
 - A language's region is ignored, so `pt-BR` is `pt`.
 - A pair that holds in two conflicting subjects has a row for each, and unlabeled lines support both.

@@ -43,8 +43,15 @@ pub fn is_in_capitals(text: Str) -> Bool {
 // An abbreviation keeps its case, since the CAP isn't a cap, and AIDS isn't state aids.
 pub fn Spelling.of(written: Str) -> Spelling {
   plain = normalize(written)
-  key = if is_in_capitals(plain) { plain.replace(".", "") } else { unicode.name_key(plain) }
+  key = if is_in_capitals(plain) { plain.replace(".", "") } else { without_case(plain) }
   Spelling { text: tidy(written), key }
+}
+
+// unicode.name_key would turn ß into ss, and so Buße (a fine) into Busse (buses).
+fn without_case(text: Str) -> Text {
+  parts =
+    unicode.fold_simple(text).split_text("ß").map(part => unicode.fold_full(unicode.nfd(part)))
+  unicode.nfc(parts.join("ß"))
 }
 
 // Two terms are the same word if they have one name, or if one is just the other's abbreviation.
