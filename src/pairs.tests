@@ -30,6 +30,15 @@ test "two routes through one language don't" {
   ]) == ["vero = imposto tentative"]
 }
 
+test "nor do they when two colleagues have different codes for it" {
+  expect gathered([
+    "fi=ru, vero=налог",
+    "pt=ru, imposto=налог",
+    "fi=rus, vero=налог",
+    "pt=rus, imposto=налог",
+  ]) == ["vero = imposto tentative"]
+}
+
 test "conflicting labels keep a shared word's meanings apart" {
   expect gathered([
     "fi=en, pankki=bank [finance], ranta [river]=bank",
