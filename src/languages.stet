@@ -57,3 +57,18 @@ test code {
   "pankki"             => none
   ""                   => none
 }
+
+// ISO 639-1 has 183 languages, and "nb" is counted with "no".
+test "every language that has a two-letter code is reached from a three-letter one" {
+  letters = "abcdefghijklmnopqrstuvwxyz".char_list()
+  var reached = Set<Text>()
+  for a in letters {
+    for b in letters {
+      for c in letters {
+        reached.add(code("{a}{b}{c}") else panic("three letters are a code"))
+      }
+    }
+  }
+
+  expect reached.count(short => short.size == 2 and code(short) == short) == 182
+}
