@@ -49,7 +49,8 @@
   style of apostrophes. Accents count, and `ß` isn't `ss`. A word in capitals of up to eight letters
   keeps its case and loses its dots, so `CAP` isn't `cap`.
 - An abbreviation links two lines only if one of them has it without a full form.
-- A language's region is ignored, so `pt-BR` is `pt`.
+- A language's region is ignored, so `pt-BR` is `pt`. A three-letter code stands for the two-letter
+  one if there is one, so `rus` is `ru`. `nb` is `no`.
 - A pair that holds in two conflicting subjects has a row for each, and unlabeled lines support both.
 - Each line or route is cited in a row with the best mark that its labels allow, so adding a line
   never lowers a pair's best mark. Two rows of a pair may then show the same subjects, if they cite

@@ -5,7 +5,7 @@ import unicode
 pub type Language = distinct Text
 
 // The official languages of the EU. Each line has the code, and then other names.
-const known: List<Text> = [
+const eu_languages: List<Text> = [
   "bg bul bulgarian български",
   "cs ces cze czech čeština",
   "da dan danish dansk",
@@ -32,6 +32,30 @@ const known: List<Text> = [
   "sv swe swedish svenska",
 ]
 
+// The rest of ISO 639-1, so that a route through "ru" isn't confirmed by one through "rus".
+const other_languages: List<Text> = [
+  "aa aar", "ab abk", "ae ave", "af afr", "ak aka", "am amh", "an arg", "ar ara", "as asm",
+  "av ava", "ay aym", "az aze", "ba bak", "be bel", "bi bis", "bm bam", "bn ben", "bo bod tib",
+  "br bre", "bs bos", "ca cat", "ce che", "ch cha", "co cos", "cr cre", "cu chu", "cv chv",
+  "cy cym wel", "dv div", "dz dzo", "ee ewe", "eo epo", "eu baq eus", "fa fas per", "ff ful",
+  "fj fij", "fo fao", "fy fry", "gd gla", "gl glg", "gn grn", "gu guj", "gv glv", "ha hau",
+  "he heb", "hi hin", "ho hmo", "ht hat", "hy arm hye", "hz her", "ia ina", "id ind", "ie ile",
+  "ig ibo", "ii iii", "ik ipk", "io ido", "is ice isl", "iu iku", "ja jpn", "jv jav", "ka geo kat",
+  "kg kon", "ki kik", "kj kua", "kk kaz", "kl kal", "km khm", "kn kan", "ko kor", "kr kau",
+  "ks kas", "ku kur", "kv kom", "kw cor", "ky kir", "la lat", "lb ltz", "lg lug", "li lim",
+  "ln lin", "lo lao", "lu lub", "mg mlg", "mh mah", "mi mao mri", "mk mac mkd", "ml mal", "mn mon",
+  "mr mar", "ms may msa", "my bur mya", "na nau", "nd nde", "ne nep", "ng ndo", "nn nno",
+  "no nor nb nob", "nr nbl", "nv nav", "ny nya", "oc oci", "oj oji", "om orm", "or ori", "os oss",
+  "pa pan", "pi pli", "ps pus", "qu que", "rm roh", "rn run", "ru rus", "rw kin", "sa san",
+  "sc srd", "sd snd", "se sme", "sg sag", "si sin", "sm smo", "sn sna", "so som", "sq alb sqi",
+  "sr srp", "ss ssw", "st sot", "su sun", "sw swa", "ta tam", "te tel", "tg tgk", "th tha",
+  "ti tir", "tk tuk", "tl tgl", "tn tsn", "to ton", "tr tur", "ts tso", "tt tat", "tw twi",
+  "ty tah", "ug uig", "uk ukr", "ur urd", "uz uzb", "ve ven", "vi vie", "vo vol", "wa wln",
+  "wo wol", "xh xho", "yi yid", "yo yor", "za zha", "zh chi zho", "zu zul",
+]
+
+const known: List<Text> = eu_languages + other_languages
+
 // Reads a known name, or any code of two or three letters. A region is dropped, as en-GB and en-US
 // would otherwise pass for two independent routes.
 pub fn parse(written: Str) -> Language? {
@@ -54,6 +78,9 @@ test code {
   "en-GB"              => "en"
   "fra"                => "fr"
   "uk"                 => "uk"
+  "UKR"                => "uk"
+  "nb"                 => "no"
+  "smn"                => "smn"
   "pankki"             => none
   ""                   => none
 }
