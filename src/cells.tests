@@ -48,6 +48,20 @@ test unpacked {
   "[finance] banco; caixa; [river] margem; orla" => "banco + caixa #finance || margem + orla #river"
 }
 
+// Notes that only look like abbreviations or grammar marks
+test unpacked {
+  "rate of return (ECON)"                => "rate of return #econ"
+  "Supreme Court [PL]"                   => "supreme court #pl"
+  "ECB (European Central Bank; finance)" => "european central bank=ECB #finance"
+  "MP (m, pl)"                           => "MP"
+}
+
+test "a name in the subjects file is never a full form or a grammar mark" {
+  known = Subjects.of(tsv.read("advertising\tadv\nagriculture"))
+  expect unpack("spot [adv.]", known)[0].labels == ["advertising"]
+  expect unpack("AI (agriculture, food)", known)[0].labels == ["agriculture", "food"]
+}
+
 // Abbreviations
 test unpacked {
   "European Central Bank (ECB) [finance]" => "european central bank=ECB #finance"
