@@ -94,6 +94,35 @@ test "capitals that name a known subject aren't an abbreviation" {
   expect unpack(cell, Subjects.of(tsv.read("finance\tfin")))[0].labels == ["finance"]
 }
 
+// Returns the labels that a term gets from a note, which is written in each way that lists do.
+fn labels_from(term: Str, name: Str, known: Subjects) -> Labels {
+  note: Text = each("[{name}]", "({name})", "({name}, law)", "(law; {name})", "(m) ({name})")
+  cell = each("{term} {note}", "{note} {term}")
+  [meaning] = unpack(cell, known) else panic("one term has one meaning")
+  meaning.labels.filter(label => label != "law")
+}
+
+test "a name in the subjects file is a label on any term" {
+  term: Text =
+    each("bank", "interface", "freedom of information", "AI", "IT (information technology)")
+  name: Text = each("agriculture", "internet", "IT", "FIN", "ECON", "adv.", "se", "PL")
+  known = Subjects.of(tsv.read("topic\t{name}"))
+  expect labels_from(term, name, known) == ["topic"]
+}
+
+test "so is any other name, unless it and the term spell each other" {
+  term: Text = each("bank", "rate of return", "the right of way", "BK", "BK (bank)", "bank (BK)")
+  name: Text = each("finance", "Fin.", "IT", "ECON", "PL", "SE", "ADV")
+  expect labels_from(term, name, Subjects.new()) == [subjects.key(name)]
+}
+
+test "a subject may share its brackets with an abbreviation or a full form" {
+  (term, other) = each(("ECB", "European Central Bank"), ("European Central Bank", "ECB"))
+  note: Text =
+    each("{other}; finance", "finance; {other}", "{other} | finance", "{other} [finance]")
+  expect unpacked("{term} ({note})") == "european central bank=ECB #finance"
+}
+
 test "brackets have to balance" {
   expect unpack(
     each("bank [finance", "bank)", "bank (finance]", "a ([b)]"),
