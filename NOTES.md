@@ -14,10 +14,14 @@
 - **How long can a route be?** The spec says "a shared language", so a route is two lines. Finnish
   to English to French to Portuguese isn't tried.
 - **What do round brackets hold?** The spec gives no syntax for cells. At either end of a term they
-  hold a subject, unless it's a grammar mark or an abbreviation. Capitals are an abbreviation if
-  they spell the term, or if the term has three words or more. So `bill (LAW)` has a subject, but
-  `right of way (LAW)` has one only if the `--subjects` file names it. A remark such as `(informal)`
-  or `(UK)` is taken for a subject, which may keep entries apart that could be joined.
+  hold a subject, unless it's a grammar mark, an abbreviation or a full form. One that could be
+  either is a subject, which may keep entries apart that could be joined. That goes for a remark
+  such as `(informal)`, and for a borrowed abbreviation that doesn't spell its term, as in
+  `Pohjois-Atlantin liitto (NATO)`. Write that as `(abbr. NATO)` or `; NATO`.
+- **What if a subject happens to spell its term?** `interface (IT)` and `AI (agriculture)` look just
+  like `arvonlisävero (ALV)` and `ALV (arvonlisävero)`. So they're read as unlabeled, and may be
+  joined to another meaning, unless the `--subjects` file names the subject. The alternative is to
+  take such notes for subjects, and have lists mark every abbreviation.
 
 ## Rules that must always hold
 1. Two entries whose subject labels conflict are never joined, neither in one pair nor in one
@@ -34,6 +38,7 @@
 - An entry's labels are those of both its cells and of its subject columns, apart from those of a
   conflicting meaning in either cell. An unlabeled entry conflicts with none.
 - A subject column may also be headed `subjects`, `domain`, `field`, `topic` or `label`.
+- A name in the subjects file is always a subject. So is a grammar mark of several capitals, as `PL`.
 - A label covers the unlabeled synonyms before it, or after it if the cell starts with a label. Any
   that are left over take the nearest one.
 - A line whose synonyms have different labels is one entry for each meaning. It's skipped if one of

@@ -146,9 +146,9 @@ fn Parts.take_round_notes(edit self) {
 // keeps entries apart, where a missed one could join two meanings.
 fn interpret(parts: Parts, known: Subjects) -> Synonym {
   var name = parts.words, abbreviations = List<Text>(), others = List<Text>()
-  for note in parts.round_notes {
-    if terms.is_in_capitals(name) and spells(name, note) and not known.has(note) {
-      abbreviations.push(replace(edit name, terms.tidy(note)))
+  for note in parts.round_notes.flat_map(notes => notes_in(notes)) {
+    if is_full_form_of(note, name, known) {
+      abbreviations.push(replace(edit name, note))
       continue
     }
 
@@ -166,7 +166,7 @@ fn interpret(parts: Parts, known: Subjects) -> Synonym {
   for note in parts.square_notes { others.append(subjects.names_in(note)) }
   var spelling = Spelling.of(name), subject_names = List<Text>()
   for item in others {
-    if grammar_marks.has(subjects.key(item)) {
+    if is_grammar_mark(item, known) {
       spelling.text.add(" ({item})")
     } else {
       subject_names.push(item)
@@ -182,10 +182,25 @@ fn interpret(parts: Parts, known: Subjects) -> Synonym {
   Synonym { term, labels: known.labels(subject_names) }
 }
 
-// Capitals after a short term have to spell it, so that "bill (LAW)" has a subject. A long name
-// often borrows its abbreviation from another language, as "Pohjois-Atlantin liitto (NATO)" does.
-fn is_abbreviation_of(note: Str, name: Str) -> Bool {
-  terms.is_in_capitals(note) and (words_of(name).size >= 3 or spells(note, name))
+// One pair of brackets may hold several. A comma doesn't part them here, as a full form may have
+// one.
+fn notes_in(text: Str) -> List<Text> {
+  unicode.split_where(text, c => c is ';' | '|' | '[' | ']').map(note => terms.tidy(note))
+}
+
+// In capitals, "PL" and "SE" are more likely to be countries.
+fn is_grammar_mark(note: Str, known: Subjects) -> Bool {
+  grammar_marks.has(subjects.key(note)) and not terms.is_in_capitals(note) and not known.has(note)
+}
+
+fn is_full_form_of(note: Str, name: Str, known: Subjects) -> Bool {
+  is_abbreviation_of(name, note)
+    and not subjects.names_in(note).any(item => known.has(item) or is_grammar_mark(item, known))
+}
+
+// Capitals have to spell the term, so that "rate of return (ECON)" has a subject.
+fn is_abbreviation_of(short: Str, name: Str) -> Bool {
+  terms.is_in_capitals(short) and spells(short, name)
 }
 
 // Says whether the short form's letters come in order in the name, from the start of a word. The

@@ -69,7 +69,8 @@ test unpacked {
   "ECB; European Central Bank; the Bank"  => "european central bank=ECB + the bank"
   "arvonlisävero (ALV)"                   => "arvonlisävero=ALV"
   "arvonlisävero (abbr. alv)"             => "arvonlisävero=alv"
-  "Pohjois-Atlantin liitto (NATO)"        => "pohjois-atlantin liitto=NATO"
+  "Pohjois-Atlantin liitto (NATO)"        => "pohjois-atlantin liitto #nato"
+  "Pohjois-Atlantin liitto; NATO"         => "pohjois-atlantin liitto=NATO"
   "CAP (agriculture)"                     => "CAP #agriculture"
   "EKP; ECB"                              => "EKP + ECB"
 }
@@ -89,7 +90,7 @@ test "a grammar mark is shown, but is neither compared nor a subject" {
 }
 
 test "capitals that name a known subject aren't an abbreviation" {
-  cell = "rate of interest (FIN)"
+  cell = "freedom of information (FIN)"
   expect unpack(cell, Subjects.new())[0].labels == []
   expect unpack(cell, Subjects.of(tsv.read("finance\tfin")))[0].labels == ["finance"]
 }
