@@ -48,6 +48,11 @@ test unpacked {
   "[finance] banco; caixa; [river] margem; orla" => "banco + caixa #finance || margem + orla #river"
 }
 
+test "a cell that starts with a grammar mark doesn't have its labels first" {
+  expect unpacked("(to) pass [law]; overtake; go by [road]")
+    == "pass #law || overtake + go by #road"
+}
+
 // Notes that only look like abbreviations or grammar marks
 test unpacked {
   "rate of return (ECON)"                => "rate of return #econ"
