@@ -129,6 +129,30 @@ test "a subject may share its brackets with an abbreviation or a full form" {
   expect unpacked("{term} ({note})") == "european central bank=ECB #finance"
 }
 
+// Returns a term as it may be written, and as `unpacked` shows it.
+fn each_term() -> (Str, Str) {
+  each(
+    ("bank", "bank"),
+    ("(to) bank", "bank"),
+    ("(re)bank", "(re)bank"),
+    ("(1) bank", "(1) bank"),
+    ("(BK) bank", "bank=BK"),
+    ("bank (BK)", "bank=BK"),
+    ("bank (m)", "bank"),
+    ("bank(s)", "bank(s)"),
+  )
+}
+
+fn each_note(name: Str) -> Text { each("[{name}]", "({name})") }
+
+test "only the place of the labels decides which synonyms they cover" {
+  (term, shown) = each_term()
+  (law, road) = (each_note("law"), each_note("road"))
+  expect unpacked("{term} {law}; aa; bb {road}") == "{shown} #law || aa + bb #road"
+  expect unpacked("{law} {term}; aa; {road} bb") == "{shown} + aa #law || bb #road"
+  expect unpacked("(v) {law} {term}; aa; {road} bb") == "{shown} + aa #law || bb #road"
+}
+
 test "brackets have to balance" {
   expect unpack(
     each("bank [finance", "bank)", "bank (finance]", "a ([b)]"),
