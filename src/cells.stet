@@ -30,8 +30,7 @@ pub fn unpack(cell: Str, known: Subjects) -> List<Meaning> {
   var synonyms = split(cell).map(parts => interpret(parts, known))
 
   // A label covers the unlabeled synonyms before it, or after it if this cell puts labels first.
-  has_labels_first = unicode.trim(cell).get(0) is some('[' | '(') and synonyms[0].labels.size > 0
-  if has_labels_first { carry_labels(edit synonyms) }
+  if starts_with_label(cell, synonyms[0].labels, known) { carry_labels(edit synonyms) }
   synonyms.reverse()
   carry_labels(edit synonyms)
   synonyms.reverse()
@@ -44,6 +43,18 @@ pub fn unpack(cell: Str, known: Subjects) -> List<Meaning> {
   }
 
   by_labels.map((labels, terms) => Meaning { labels, terms: attach_abbreviations(terms) })
+}
+
+// Says whether one of the first synonym's labels comes before its words.
+fn starts_with_label(cell: Str, first_labels: Labels, known: Subjects) -> Bool {
+  var rest = unicode.trim(cell)
+  while rest.get(0) is some('(' | '[') and closing_bracket(rest, 0) is some(close) {
+    names = subjects.names_in(rest[..close])
+    if known.labels(names).any(label => first_labels.has(label)) { return true }
+    rest = unicode.trim(rest[close + 1..])
+  }
+
+  false
 }
 
 // Splits the cell at each separator that's outside brackets.
