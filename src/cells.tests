@@ -43,6 +43,7 @@ test unpacked {
 test unpacked {
   "banco [finance]/margem [river]"               => "banco #finance || margem #river"
   "[finance] banco, [river] margem"              => "banco #finance || margem #river"
+  "(finance) banco, (river) margem"              => "banco #finance || margem #river"
   "banco [finance], margem [river]"              => "banco #finance || margem #river"
   "banco; caixa [finance]; margem; orla [river]" => "banco + caixa #finance || margem + orla #river"
   "[finance] banco; caixa; [river] margem; orla" => "banco + caixa #finance || margem + orla #river"
@@ -84,6 +85,7 @@ test unpacked {
 test unpacked {
   "Regulation (EU) 2016/679" => "regulation (eu) 2016/679"
   "Article 5 (2)"            => "article 5 (2)"
+  "Rule 5(2), first indent"  => "rule 5(2), first indent"
   "member(s)"                => "member(s)"
   "(re)insurance"            => "(re)insurance"
 }
