@@ -155,6 +155,29 @@ test "only the place of the labels decides which synonyms they cover" {
   expect unpacked("(v) {law} {term}; aa; {road} bb") == "{shown} + aa #law || bb #road"
 }
 
+fn each_weak_separator() -> Str { each(", ", ",", "/", " , ") }
+
+test "beside a note, a comma or a slash is as good as a semicolon" {
+  (term, _) = each_term()
+  (law, road) = (each_note("law"), each_note("road"))
+  cell: Text = each(
+    "{term} {law};aa {road}",
+    "{law} {term};{road} aa",
+    "{term};{law}",
+    "aa;(m);{term}",
+    "aa (m);{term}",
+  )
+
+  expect unpacked(cell.replace(";", each_weak_separator())) == unpacked(cell)
+}
+
+test "anywhere else, it's part of the term" {
+  before: Text = each("aa", "aa(s)", "aa 5(2)", "aa (2)", "aa 5(2)(b)")
+  after: Text = each("bb", "(re)bb", "(3) bb")
+  term = before + each_weak_separator() + after
+  expect unpacked(term) == term
+}
+
 test "brackets have to balance" {
   expect unpack(
     each("bank [finance", "bank)", "bank (finance]", "a ([b)]"),
