@@ -48,8 +48,9 @@
 - A subjects file is refused if it has a control character, or gives one name to two subjects.
 - A line that starts with `#` is a comment, unless a letter or digit follows at once and the line
   has a second cell, as an entry for `#MeToo` does.
-- A comma or an unspaced slash separates synonyms only beside a note. A line break in a quoted cell
-  does too, and that row is cited by its first line.
+- A comma or an unspaced slash separates synonyms only beside a note, which the brackets of
+  `member(s)` and `Rule 5(2)` aren't. A line break in a quoted cell separates them too, and that row
+  is cited by its first line.
 - Terms are compared without regard to case, spacing, grammar marks, invisible characters or the
   style of apostrophes. Accents count, and `ß` isn't `ss`. A word in capitals of up to eight letters
   keeps its case and loses its dots, so `CAP` isn't `cap`.

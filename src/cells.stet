@@ -13,6 +13,7 @@ const grammar_marks: List<Text> = [
 
 // The "(s)" of "member(s)" is part of the word.
 const max_ending_size = 2
+const word_breaks = ascii_set(" \n;|,/[]")
 
 pub data UnbalancedBrackets {}
 
@@ -97,9 +98,30 @@ fn is_separator(cell: Str, at: Int) -> Bool {
 }
 
 fn is_beside_note(cell: Str, at: Int) -> Bool {
-  cell[..at].trim_end().bytes.last() is some(')' | ']')
-    or cell[at + 1..].trim_start().starts_with("[")
+  before = cell[..at].trim_end()
+  after = cell[at + 1..].trim_start()
+  before.ends_with("]")
+    or after.starts_with("[")
+    or last_round_note(before) is not none
+    or first_round_note(after) is not none
 }
+
+// If the text ends with a note in round brackets, returns the position of its "(".
+fn last_round_note(text: Str) -> Int? {
+  open = try opening_bracket(text)
+  note = text[open + 1..text.size - 1]
+  is_ending = is_word_at(text, open - 1) and note.size <= max_ending_size
+  if is_ending or not terms.has_letter(note) { none } else { open }
+}
+
+// If the text starts with a note in round brackets, returns the position of its ")".
+fn first_round_note(text: Str) -> Int? {
+  if not text.starts_with("(") { return none }
+  close = try closing_bracket(text, 0)
+  if is_word_at(text, close + 1) or not terms.has_letter(text[1..close]) { none } else { close }
+}
+
+fn is_word_at(text: Str, at: Int) -> Bool { text.get(at) is some(c) and not word_breaks.has(c) }
 
 fn closing_bracket(text: Str, open_at: Int) -> Int? {
   var awaited = List<u8>()
@@ -135,17 +157,13 @@ fn opening_bracket(text: Str) -> Int? {
 fn Parts.take_round_notes(edit self) {
   tidied = terms.tidy(@words)
   var rest = tidied[..]
-  while opening_bracket(rest) is some(open) {
-    note = rest[open + 1..rest.size - 1]
-    is_ending = open > 0 and rest[open - 1] != ' ' and note.size <= max_ending_size
-    if is_ending or not terms.has_letter(note) { break }
-    @round_notes.push(note)
+  while last_round_note(rest) is some(open) {
+    @round_notes.push(rest[open + 1..rest.size - 1])
     rest = rest[..open].trim()
   }
 
   @round_notes.reverse()
-  while rest.starts_with("(") and closing_bracket(rest, 0) is some(close) {
-    if rest.get(close + 1) != ' ' or not terms.has_letter(rest[1..close]) { break }
+  while first_round_note(rest) is some(close) {
     @round_notes.push(rest[1..close])
     rest = rest[close + 1..].trim()
   }
