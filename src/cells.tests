@@ -54,6 +54,11 @@ test "a cell that starts with a grammar mark doesn't have its labels first" {
     == "pass #law || overtake + go by #road"
 }
 
+test "what was pasted from a word processor is read as it looks" {
+  expect unpacked("banque\u{a0}/\u{a0}prêteur") == "banque + prêteur"
+  expect unpacked("bank (finance)\u{200e}") == "bank #finance"
+}
+
 // Notes that only look like abbreviations or grammar marks
 test unpacked {
   "rate of return (ECON)"                => "rate of return #econ"
