@@ -183,6 +183,22 @@ test "anywhere else, it's part of the term" {
   expect unpacked(term) == term
 }
 
+test "two cells that look the same are read the same" {
+  cell: Text = each(
+    "[law] pöytä (m), aa(s) / (re)bb; (road) cc (abbr. c)",
+    "(to) aa / bb (law), ECB (European Central Bank) [tax]",
+  )
+
+  expect unpacked(cell.replace(" ", each("\u{a0}", "\u{202f}", "\u{2009} "))) == unpacked(cell)
+
+  chars = cell.char_list().map(c => "{c}")
+  for mark in ["\u{ad}", "\u{200b}", "\u{200e}\u{200f}", "\u{feff}"] {
+    for at in 0..=chars.size {
+      expect unpacked(chars[..at].join("") + mark + chars[at..].join("")) == unpacked(cell)
+    }
+  }
+}
+
 test "brackets have to balance" {
   expect unpack(
     each("bank [finance", "bank)", "bank (finance]", "a ([b)]"),
