@@ -27,7 +27,8 @@ type Synonym { term: Term?, labels: Labels }
 type Parts { words: Text = "", square_notes: List<Text> = [], round_notes: List<Text> = [] }
 
 // Returns the cell's meanings, which are none if it has no term.
-pub fn unpack(cell: Str, known: Subjects) -> List<Meaning> {
+pub fn unpack(written: Str, known: Subjects) -> List<Meaning> {
+  cell = as_it_looks(written)
   var synonyms = split(cell).map(parts => interpret(parts, known))
 
   // A label covers the unlabeled synonyms before it, or after it if this cell puts labels first.
@@ -46,13 +47,29 @@ pub fn unpack(cell: Str, known: Subjects) -> List<Meaning> {
   by_labels.map((labels, terms) => Meaning { labels, terms: attach_abbreviations(terms) })
 }
 
+// Makes each space a plain one, and drops the invisible marks that could hide a note or a
+// separator. Those that follow a character outside ASCII stay, since they may change how it's
+// drawn.
+fn as_it_looks(cell: Str) -> Text {
+  var plain = ""
+  for c in cell.chars {
+    if c.is_space() and c != '\n' {
+      plain.push(' ')
+    } else if not unicode.is_default_ignorable(c) or not plain.bytes.last_items(1).is_ascii() {
+      plain.push_char(c)
+    }
+  }
+
+  plain
+}
+
 // Says whether one of the first synonym's labels comes before its words.
 fn starts_with_label(cell: Str, first_labels: Labels, known: Subjects) -> Bool {
-  var rest = unicode.trim(cell)
+  var rest = cell.trim()
   while rest.get(0) is some('(' | '[') and closing_bracket(rest, 0) is some(close) {
     names = subjects.names_in(rest[..close])
     if known.labels(names).any(label => first_labels.has(label)) { return true }
-    rest = unicode.trim(rest[close + 1..])
+    rest = rest[close + 1..].trim()
   }
 
   false
