@@ -83,6 +83,10 @@ test unpacked {
   "Pohjois-Atlantin liitto (NATO)"        => "pohjois-atlantin liitto #nato"
   "Pohjois-Atlantin liitto; NATO"         => "pohjois-atlantin liitto=NATO"
   "CAP (agriculture)"                     => "CAP #agriculture"
+  "European Central Bank; the Bank; ECB"  => "european central bank=ECB + the bank"
+  "European Central Bank\n(ECB)"          => "european central bank=ECB"
+  "kilometres per hour (abbr. km/h)"      => "kilometres per hour=km/h"
+  "ALV (abbr. alv)"                       => "ALV=alv"
   "EKP; ECB"                              => "EKP + ECB"
 }
 
