@@ -203,6 +203,21 @@ test "two cells that look the same are read the same" {
   }
 }
 
+test "a marked abbreviation is kept whole, with the term before it" {
+  (term, shown) = each(("speed", "speed"), ("BK", "BK"), ("AB", "AB"), ("aa; bb", "aa + bb"))
+  short: Text = each("bk", "km/h", "p.a.", "art. 5", "m/s/s")
+  gap: Text = each(" ", ", ", "; ", "\n")
+  expect unpacked("{term}{gap}(abbr. {short}); cc") == "{shown}={short} + cc"
+}
+
+test "capitals go with the synonym that they spell, wherever they stand" {
+  var synonyms: List<Text> = ["the lender", "Frankfurt"]
+  synonyms.insert(each(0..=2), "European Central Bank")
+  shown = synonyms.join(" + ").lower_ascii().replace("bank", "bank=ECB")
+  synonyms.insert(each(0..=3), "ECB")
+  expect unpacked(synonyms.join("; ")) == shown
+}
+
 test "brackets have to balance" {
   expect unpack(
     each("bank [finance", "bank)", "bank (finance]", "a ([b)]"),
