@@ -54,6 +54,8 @@
 - Terms are compared without regard to case, spacing, grammar marks, invisible characters or the
   style of apostrophes. Accents count, and `ß` isn't `ss`. A word in capitals of up to eight letters
   keeps its case and loses its dots, so `CAP` isn't `cap`.
+- An abbreviation that's listed as a synonym goes with the one before it, unless it only spells
+  another.
 - An abbreviation links two lines only if one of them has it without a full form.
 - A language's region is ignored, so `pt-BR` is `pt`. A three-letter code stands for the two-letter
   one if there is one, so `rus` is `ru`. `nb` is `no`.

@@ -11,6 +11,8 @@ const grammar_marks: List<Text> = [
   "verb", "to", "the", "se",
 ]
 
+const abbreviation_mark = "abbr. "
+
 // The "(s)" of "member(s)" is part of the word.
 const max_ending_size = 2
 const word_breaks = ascii_set(" \n;|,/[]")
@@ -29,7 +31,7 @@ type Parts { words: Text = "", square_notes: List<Text> = [], round_notes: List<
 // Returns the cell's meanings, which are none if it has no term.
 pub fn unpack(written: Str, known: Subjects) -> List<Meaning> {
   cell = as_it_looks(written)
-  var synonyms = split(cell).map(parts => interpret(parts, known))
+  var synonyms = rejoin_notes(split(cell), known).map(parts => interpret(parts, known))
 
   // A label covers the unlabeled synonyms before it, or after it if this cell puts labels first.
   if starts_with_label(cell, synonyms[0].labels, known) { carry_labels(edit synonyms) }
@@ -188,6 +190,26 @@ fn Parts.take_round_notes(edit self) {
   @words = rest
 }
 
+// An abbreviation or a grammar mark that stands by itself belongs to the synonym before it.
+fn rejoin_notes(synonyms: [Parts], known: Subjects) -> List<Parts> {
+  var joined = List<Parts>()
+  for parts in synonyms {
+    if parts.words.is_empty()
+        and joined.last() is some(before)
+        and not has_subject_for(parts, before.words, known) {
+      joined[joined.size - 1].round_notes.extend(parts.round_notes)
+    } else {
+      joined.push(parts)
+    }
+  }
+
+  joined
+}
+
+fn has_subject_for(notes: Parts, words: Str, known: Subjects) -> Bool {
+  interpret(Parts { ..notes, words }, known).labels.size > 0
+}
+
 // Decides what each note is. One that could be a subject is taken for one, since a wrong label only
 // keeps entries apart, where a missed one could join two meanings.
 fn interpret(parts: Parts, known: Subjects) -> Synonym {
@@ -198,8 +220,8 @@ fn interpret(parts: Parts, known: Subjects) -> Synonym {
       continue
     }
 
-    for item in subjects.names_in(note) {
-      if item.strip_prefix("abbr. ") is some(short) {
+    for item in items_in(note) {
+      if item.strip_prefix(abbreviation_mark) is some(short) {
         abbreviations.push(short)
       } else if is_abbreviation_of(item, name) and not known.has(item) {
         abbreviations.push(item)
@@ -234,14 +256,26 @@ fn notes_in(text: Str) -> List<Text> {
   unicode.split_where(text, c => c is ';' | '|' | '[' | ']').map(note => terms.tidy(note))
 }
 
+// A slash parts two subjects, but not "abbr. km/h".
+fn items_in(note: Str) -> List<Text> {
+  note.split(',').list().flat_map(item => {
+    if item.trim().starts_with(abbreviation_mark) {
+      [terms.tidy(item)]
+    } else {
+      subjects.names_in(item)
+    }
+  })
+}
+
 // In capitals, "PL" and "SE" are more likely to be countries.
 fn is_grammar_mark(note: Str, known: Subjects) -> Bool {
   grammar_marks.has(subjects.key(note)) and not terms.is_in_capitals(note) and not known.has(note)
 }
 
 fn is_full_form_of(note: Str, name: Str, known: Subjects) -> Bool {
-  is_abbreviation_of(name, note)
-    and not subjects.names_in(note).any(item => known.has(item) or is_grammar_mark(item, known))
+  is_abbreviation_of(name, note) and not items_in(note).any(item => {
+    known.has(item) or is_grammar_mark(item, known) or item.starts_with(abbreviation_mark)
+  })
 }
 
 // Capitals have to spell the term, so that "rate of return (ECON)" has a subject.
@@ -284,20 +318,27 @@ fn carry_labels(edit synonyms: [Synonym]) {
   }
 }
 
-// Reads "European Commission; EC" as "European Commission (EC)".
+// Reads "European Commission; EC" as "European Commission (EC)". An abbreviation goes with the
+// synonym before it, unless it only spells another.
 fn attach_abbreviations(synonyms: [Term]) -> List<Term> {
-  first_full = synonyms.find_where(term => not is_bare_abbreviation(term)) else return copy synonyms
+  var full = synonyms.filter(term => not is_bare_abbreviation(term)), passed = 0
+  if full.is_empty() { return copy synonyms }
 
-  var attached: List<Term> = [synonyms[first_full]]
-  for at, term in synonyms {
-    if is_bare_abbreviation(term) {
-      attached[attached.size - 1].add_abbreviation(term.name)
-    } else if at > first_full {
-      attached.push(term)
+  for term in synonyms {
+    if not is_bare_abbreviation(term) {
+      passed += 1
+      continue
     }
+
+    var owner = max(passed - 1, 0)
+    if not spells(term.name.key, full[owner].name.key) {
+      owner = full.find_where(other => spells(term.name.key, other.name.key)) else owner
+    }
+
+    full[owner].add_abbreviation(term.name)
   }
 
-  attached
+  full
 }
 
 fn is_bare_abbreviation(term: Term) -> Bool {
