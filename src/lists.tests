@@ -53,6 +53,10 @@ test problem {
   "bank [finance]\tbanco [finance]; margem [river]" => :unmatched_meaning
 }
 
+test "a line isn't used with one of its labels missing" {
+  expect problem("bank [eu]; [finance]\tbanco") is not none
+}
+
 test "a line that has been commented out isn't an entry" {
   expect entries("# bank\tmargem\nbank\tbanco") == "a.tsv:3 bank = banco "
 }
