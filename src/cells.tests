@@ -243,3 +243,20 @@ test "any cell is refused or gives meanings that have terms" (pieces: List<Piece
   meanings = unpack(pieces.map(piece => piece.text).join(""), Subjects.new()) catch _ { [] }
   expect meanings.all(meaning => meaning.terms.size > 0)
 }
+
+// Each slot holds a term, a note or both, and each note names a subject of its own.
+test "a cell that's used keeps every one of its labels" {
+  slots: List<Text> = ["aa", "aa [%]", "(%) aa", "[%]", "(%)", "? [%]"]
+  parts = List.filled_by(3, at => slots[each(0..slots.size)].replace("%", "s{at}"))
+  cell = parts.join(each("; ", ", "))
+  meanings = unpack(cell, Subjects.new()) catch _ {
+    // Only a note that has no term beside it can be in doubt.
+    expect parts.any(part => not part.contains("aa"))
+    []
+  }
+
+  for name in ["s0", "s1", "s2"] {
+    is_kept = meanings.any(meaning => meaning.labels.has(name))
+    expect meanings.is_empty() or is_kept == cell.contains(name)
+  }
+}
