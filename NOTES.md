@@ -43,8 +43,9 @@
   that are left over take the nearest one.
 - A line whose synonyms have different labels is one entry for each meaning. It's skipped if one of
   those conflicts with everything in the other cell.
-- A line is also skipped if it lacks a term, has unbalanced brackets or a control character, or has
-  a cell under no heading. A list or a column that isn't used gets a warning, but exit code 0.
+- A line is also skipped if it lacks a term, has unbalanced brackets or a control character, has a
+  cell under no heading, or has a label that covers no term, as `banco [finance]; [river]` does.
+  A list or a column that isn't used gets a warning, but exit code 0.
 - A subjects file is refused if it has a control character, or gives one name to two subjects.
 - A line that starts with `#` is a comment, unless a letter or digit follows at once and the line
   has a second cell, as an entry for `#MeToo` does.

@@ -19,6 +19,9 @@ const word_breaks = ascii_set(" \n;|,/[]")
 
 pub data UnbalancedBrackets {}
 
+// In "banco [finance]; [river]", the last label may be banco's, or that of a missing translation.
+pub data LabelWithoutTerm {}
+
 // The synonyms in a cell that have the same labels.
 pub data Meaning { labels: Labels, terms: List<Term> }
 
@@ -44,6 +47,12 @@ pub fn unpack(written: Str, known: Subjects) -> List<Meaning> {
   for synonym in synonyms {
     term = synonym.term else continue
     by_labels.get_or_insert(synonym.labels, []).push(term)
+  }
+
+  for synonym in synonyms {
+    if synonym.term is none and by_labels.size > 0 and not by_labels.has(synonym.labels) {
+      fail LabelWithoutTerm {}
+    }
   }
 
   by_labels.map((labels, terms) => Meaning { labels, terms: attach_abbreviations(terms) })

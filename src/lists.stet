@@ -42,6 +42,7 @@ pub table LineProblem | message: Str {
   missing_term        | "it needs a term in each of the first two columns"
   extra_cell          | "it has a cell in a column with no heading"
   unbalanced_brackets | "its brackets don't balance"
+  label_without_term  | "one of its subject notes has no term"
   control_character   | "it has a control character"
   unmatched_meaning   | "one of its meanings has no counterpart with the same subject"
 }
@@ -219,7 +220,13 @@ fn read_cell(cell: Str, known: Subjects) -> List<Meaning> {
   }
 
   check_characters(cell)
-  meanings = cells.unpack(cell, known) catch _ { fail LineProblem.unbalanced_brackets }
+  meanings = cells.unpack(cell, known) catch e {
+    match e {
+      cells.UnbalancedBrackets(_) => fail LineProblem.unbalanced_brackets
+      cells.LabelWithoutTerm(_) => fail LineProblem.label_without_term
+    }
+  }
+
   if meanings.is_empty() { fail LineProblem.missing_term }
   meanings
 }

@@ -54,7 +54,7 @@ test problem {
 }
 
 test "a line isn't used with one of its labels missing" {
-  expect problem("bank [eu]; [finance]\tbanco") is not none
+  expect problem("bank [eu]; [finance]\tbanco") == :label_without_term
 }
 
 test "a line that has been commented out isn't an entry" {
