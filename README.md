@@ -82,14 +82,14 @@ These are proved, for entries and labels as they were read:
 
 The proofs stop at both ends:
 - They start once a file has been split into numbered rows. Each row below the header is proved to
-  give an entry or a skipped line, and each entry to have that row's number and the terms that were
-  unpacked from its first two cells.
+  be skipped, or to give an entry for every meaning that was unpacked from its first two cells. Each
+  entry is proved to have that row's number and those terms. Which rows are skipped is only tested.
 - They end at the glossary's table, which is proved to keep the rows' order, marks and concept
   numbers. The text of its other columns, and all of the `--left-out` table's, is only tested.
 
 These are only tested:
 - Reading the options, decoding files, counting lines, unpacking cells, which labels an entry gets,
-  and which spellings count as the same.
+  and which spellings and language codes count as the same.
 - Which rows share a concept, exactly which tentative pairs are "another meaning", that nothing is
   listed as a gap or a conflict without cause, and which lists count as used.
 - The warnings, the exit codes, and laying the tables out as text.

@@ -75,10 +75,12 @@ pub fn build(term_lists: [TermList], direction: Direction) -> Glossary {
     }
   }
 
-  // A pair that's left out as another meaning was never the only translation of either term.
+  // A pair that's left out as another meaning is tentative, and was never the only translation of
+  // either term.
   claim every omission in result.left_out {
     if omission is :another_meaning(pair) {
-      (any row in result.rows { row.pair.source == pair.source })
+      pair.status() == :tentative
+        and (any row in result.rows { row.pair.source == pair.source })
         and any row in result.rows { row.pair.target == pair.target }
     }
   }

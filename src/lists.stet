@@ -70,9 +70,30 @@ spec fn is_in_cell(side: Side, cell: Str, known: Subjects) -> Bool {
     and any meaning in meanings { meaning.terms == side.terms }
 }
 
-spec fn accounts_for(list: TermList, row: Row) -> Bool {
-  (any entry in list.entries { entry.citation.line == row.line })
+spec fn accounts_for(list: TermList, row: Row, known: Subjects) -> Bool {
+  has_every_meaning(list.entries, row, known)
     or (any line in list.skipped { line.citation.line == row.line })
+}
+
+// Each meaning in the row's first two cells is a side of an entry that cites the row.
+spec fn has_every_meaning(entries: [Entry], row: Row, known: Subjects) -> Bool {
+  (any entry in entries { entry.citation.line == row.line })
+    and row.cells.size >= 2
+    and (every meaning in meanings_in(row.cells[0], known) {
+      any entry in entries {
+        entry.citation.line == row.line and entry.from.terms == meaning.terms
+      }
+    })
+    and every meaning in meanings_in(row.cells[1], known) {
+      any entry in entries {
+        entry.citation.line == row.line and entry.to.terms == meaning.terms
+      }
+    }
+}
+
+spec fn meanings_in(cell: Str, known: Subjects) -> List<Meaning> {
+  opaque
+  if cells.unpack(cell, known) returns meanings { meanings } else { [] }
 }
 
 // Fails if the file isn't a term list. A line that can't be used is only skipped.
@@ -86,9 +107,9 @@ pub fn read(file: Str, bytes: [u8], known: Subjects = Subjects.new()) -> TermLis
     }
   }
 
-  // No row below the header is dropped in silence.
+  // No row below the header is dropped in silence, and nor is one of its meanings.
   claim if succeeds and tsv.read(bytes) returns rows {
-    every at in 1..rows.size { accounts_for(result, rows[at]) }
+    every at in 1..rows.size { accounts_for(result, rows[at], known) }
   }
 
   rows = tsv.read(bytes) catch _ { fail ListProblem.unknown_encoding }
@@ -109,7 +130,7 @@ pub fn read(file: Str, bytes: [u8], known: Subjects = Subjects.new()) -> TermLis
       any at in 1..rows.size { is_read_from(entry, rows[at], known) }
     }
 
-    invariant every at in 1..done + 1 { accounts_for(list, rows[at]) }
+    invariant every at in 1..done + 1 { accounts_for(list, rows[at], known) }
 
     citation = Citation { file, line: row.line }
     entries = list.read_row(row, columns, citation, known) catch problem {
@@ -186,6 +207,8 @@ fn TermList.read_row(
     every entry in result { is_read_from(entry, row, known) }
   }
 
+  claim if succeeds { has_every_meaning(result, row, known) }
+
   [from_cell, to_cell, ..] = row.cells else fail LineProblem.missing_term
   from_meanings = read_cell(from_cell, known)
   to_meanings = read_cell(to_cell, known)
@@ -218,6 +241,8 @@ fn read_cell(cell: Str, known: Subjects) -> List<Meaning> {
   claim if succeeds {
     result.size > 0 and cells.unpack(cell, known) returns meanings and meanings == result
   }
+
+  claim if succeeds { result == meanings_in(cell, known) }
 
   check_characters(cell)
   meanings = cells.unpack(cell, known) catch e {
@@ -260,9 +285,27 @@ fn match_meanings(from: [Meaning], to: [Meaning]) -> List<(Meaning, Meaning)> {
     every (a, b) in result { from.has(a) and to.has(b) }
   }
 
+  claim if succeeds {
+    (every a in from {
+      any pair in result { pair.0 == a }
+    })
+      and every b in to {
+        any pair in result { pair.1 == b }
+      }
+  }
+
   if from.size == 1 and to.size == 1 { return [(from[0], to[0])] }
   if not all_have_counterparts(from, to) or not all_have_counterparts(to, from) {
     fail LineProblem.unmatched_meaning
+  }
+
+  agreeing(from, to)
+}
+
+fn agreeing(from: [Meaning], to: [Meaning]) -> List<(Meaning, Meaning)> {
+  claim every (a, b) in result { from.has(a) and to.has(b) }
+  claim every a in from {
+    every b in to { labels.conflict(a.labels, b.labels) or result.has((a, b)) }
   }
 
   from.flat_map(a => to.filter(b => not labels.conflict(a.labels, b.labels)).map(b => (a, b)))

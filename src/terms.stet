@@ -84,6 +84,7 @@ fn Term.has_abbreviation(self, key: Str) -> Bool { @abbreviations.any(short => s
 
 pub fn Term.add_abbreviation(edit self, short: Spelling) {
   claim @name == old @name
+  claim goes_by(self, short.key)
 
   if short.key != @name.key and not @has_abbreviation(short.key) { @abbreviations.push(short) }
 }
