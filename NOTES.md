@@ -22,6 +22,18 @@
   like `arvonlisävero (ALV)` and `ALV (arvonlisävero)`. So they're read as unlabeled, and may be
   joined to another meaning, unless the `--subjects` file names the subject. The alternative is to
   take such notes for subjects, and have lists mark every abbreviation.
+- **Should grammar marks keep words apart?** They don't, so French `livre (m)` meets `livre (f)`,
+  and a book is tentatively a pound. Comparing them would need to know that `(m)` and `(n)` may
+  describe one word, and the spec only separates by subject.
+- **What if the subject column has a heading that isn't known,** such as `aihe` or `domaine`? It gets
+  a warning and exit code 0, and its lines count as unlabeled, so their meanings may be joined. The
+  alternative is to refuse the list, which would also refuse one with a column of dates.
+- **Is a glossary that I've corrected still the program's?** `--out` replaces one in which I've
+  changed cells or added rows. Noticing that would take a checksum in the file.
+- **Is a lone `"` a quote?** A cell that starts with one runs on into the next line, if that line's
+  first cell ends with one, since that's how a spreadsheet saves a line break. So ditto marks can
+  merge two rows, with no warning if the cells fit the header. Nor does a ditto mark in the subject
+  column repeat the label above it.
 
 ## Rules that must always hold
 1. Two entries whose subject labels conflict are never joined, neither in one pair nor in one
@@ -38,7 +50,8 @@
 - An entry's labels are those of both its cells and of its subject columns, apart from those of a
   conflicting meaning in either cell. An unlabeled entry conflicts with none.
 - A subject column may also be headed `subjects`, `domain`, `field`, `topic` or `label`.
-- A name in the subjects file is always a subject. So is a grammar mark of several capitals, as `PL`.
+- A note that the subjects file names is always a subject. So is a grammar mark in capitals of two
+  letters or more, such as `PL`.
 - A label covers the unlabeled synonyms before it, or after it if the cell starts with a label. Any
   that are left over take the nearest one.
 - A line whose synonyms have different labels is one entry for each meaning. It's skipped if one of
@@ -56,7 +69,7 @@
   style of apostrophes. Accents count, and `ß` isn't `ss`. A word in capitals of up to eight letters
   keeps its case and loses its dots, so `CAP` isn't `cap`.
 - An abbreviation that's listed as a synonym goes with the one before it, unless it only spells
-  another.
+  another. A bracketed abbreviation or grammar mark with no term goes with the synonym before it.
 - An abbreviation links two lines only if one of them has it without a full form.
 - A language's region is ignored, so `pt-BR` is `pt`. A three-letter code stands for the two-letter
   one if there is one, so `rus` is `ru`. `nb` is `no`.
