@@ -120,6 +120,54 @@ test "a line that can't be used is reported, and the rest is written" with scena
   })
 }
 
+// Returns the lines that standard error names as skipped.
+fn skipped_in(result: CommandResult) -> List<Text> {
+  result.stderr.lines().filter(line => line.contains(": skipped, as ")).map(line => {
+    copy line.trim_prefix("glossary-bridge: ").cut_text(": skipped").0
+  })
+}
+
+const english_to_portuguese =
+  "en\tpt\ntax\timposto\nbank\tmargem [geography]\nlender\tcredor\ninterest\tjuro\nshore\tcosta\n"
+
+test "a line with a ditto mark for its subject is skipped, but not one for its note"
+    with scenarios {
+  with_lists(() => {
+    write_file("b", english_to_portuguese)
+    write_file(
+      "a",
+      "fi\ten\tsubject\tnote\nvero\ttax\tfinance\tfrom Aino\npankki\tbank\t-\"-\n"
+        + "korko\tinterest\t”\nranta\tshore\tgeography\t\"\n",
+    )
+
+    result = run_command("-f fi -t pt a b")
+    expect result.stdout
+      == header
+        + "ranta\tcosta\ttentative\tgeography\t1\ta:5 + b:6 via en: shore\n"
+        + "vero\timposto\ttentative\tfinance\t2\ta:2 + b:2 via en: tax\n"
+    expect result.exit_code == 1 and skipped_in(result) == ["a:3", "a:4"]
+  })
+}
+
+test "two ditto marks don't run their lines together, as a quoted cell does" with scenarios {
+  with_lists(() => {
+    write_file("b", english_to_portuguese)
+    write_file(
+      "a",
+      "fi\ten\tsubject\tnote\nvero\ttax\tfinance\npankki\tbank\t\"\n\"\tlender\n"
+        + "\"korko\nkorkotuotto\"\tinterest\tfinance\n",
+    )
+
+    result = run_command("-f fi -t pt a b")
+    expect skipped_in(result) == ["a:3", "a:4"] and result.exit_code == 1
+    expect result.stdout
+      == header
+        + "korko\tjuro\ttentative\tfinance\t1\ta:5 + b:5 via en: interest\n"
+        + "korkotuotto\tjuro\ttentative\tfinance\t1\ta:5 + b:5 via en: interest\n"
+        + "vero\timposto\ttentative\tfinance\t2\ta:2 + b:2 via en: tax\n"
+  })
+}
+
 test "so are a list and a column that aren't used" with scenarios {
   with_lists(() => {
     write_file("c", "fi\tde\taihe\n")
