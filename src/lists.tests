@@ -83,3 +83,67 @@ test "a file that isn't a term list is refused" {
   expect read("a.tsv", "pt-PT\tpt-BR\n") fails ListProblem.one_language
   expect read("a.tsv", [0xe4]) fails ListProblem.unknown_encoding
 }
+
+// What a cell holds as it's typed, or as a spreadsheet saves it.
+table Cell      | text: Str    | is_ditto: Bool {
+  word          | "aa"         | false
+  two_lines     | "\"aa\nbb\"" | false
+  break_first   | "\"\naa\""   | false
+  break_last    | "\"aa\n\""   | false
+  quote         | "\""         | true
+  spaced_quote  | "\" "        | true
+  saved_quote   | "\"\"\"\""   | true
+  curly         | "”"          | true
+  sign          | "\u{3003}"   | true
+  hyphens       | "-\"-"       | true
+  long_hyphens  | "-- ” --"    | true
+  saved_hyphens | "\"-\"\"-\"" | true
+}
+
+type Cells = List<Cell> where 2 <= it.size <= 4
+type Line = blank | comment | row(Cells)
+
+// A ditto mark only does no harm in the last of the four columns.
+fn expect_every_line_accounted_for(lines: [Line]) {
+  var text = "fi\ten\tsubject\tnote\n", used = List<Int>(), skipped = List<Int>()
+  for line in lines {
+    number = text.count("\n") + 1
+    match line {
+      :blank => {}
+      :comment => text.add("# aa")
+      :row(row) => {
+        if row.first_items(3).any(cell => cell.is_ditto) {
+          skipped.push(number)
+        } else {
+          used.push(number)
+        }
+
+        text.add(row.map(cell => cell.text).join("\t"))
+      }
+    }
+
+    text.add("\n")
+  }
+
+  list = read("a.tsv", text)
+  expect list.skipped.map(line => line.citation.line) == skipped
+  expect list.entries.map(entry => entry.citation.line) == used
+}
+
+test "every line is used, or is skipped for a ditto mark where it matters" (lines: List<Line>) {
+  expect_every_line_accounted_for(lines)
+}
+
+test "whatever one line ends with and the next starts with, they stay two lines" {
+  gaps: List<List<Line>> = [[], [:blank], [:comment, :blank]]
+  for last in Cell.all {
+    for first in Cell.all {
+      for words in 1..=3 {
+        for between in gaps {
+          above: List<Line> = [:row(List.filled(words, Cell.word) + [last])]
+          expect_every_line_accounted_for(above + between + [:row([first, :word])])
+        }
+      }
+    }
+  }
+}
