@@ -30,10 +30,15 @@
   alternative is to refuse the list, which would also refuse one with a column of dates.
 - **Is a glossary that I've corrected still the program's?** `--out` replaces one in which I've
   changed cells or added rows. Noticing that would take a checksum in the file.
-- **Is a lone `"` a quote?** A cell that starts with one runs on into the next line, if that line's
-  first cell ends with one, since that's how a spreadsheet saves a line break. So ditto marks can
-  merge two rows, with no warning if the cells fit the header. Nor does a ditto mark in the subject
-  column repeat the label above it.
+- **Is a column with no heading one of the "other columns" in which a ditto mark is ignored?** Here
+  it isn't. The line is skipped, as it is for anything else under no heading, since the mark may
+  stand for a subject.
+- **What if the same text could be two ditto marks or a quoted cell?** One line ends with a lone
+  `"`, a later one starts with one, and the lines between have words but no tab. If both quotes have
+  other cells on their lines, they're ditto marks here, so that no line is lost in silence. The price
+  is that a spreadsheet's row is misread, with lines named as skipped, if a cell in the middle of it
+  both starts and ends with a line break. Otherwise it's a quoted cell, as it is if the closing quote
+  follows a word.
 
 ## Rules that must always hold
 1. Two entries whose subject labels conflict are never joined, neither in one pair nor in one
@@ -42,8 +47,8 @@
 3. Every inferred pair cites the lines that connect it, and those lines really do.
 4. A pair is marked direct only if one line gives it, and confirmed only if routes through two
    different languages agree on it.
-5. Nothing goes missing in silence: I'm told of a line that couldn't be used, and can see each pair
-   that was left out, and why.
+5. Nothing goes missing in silence. Every line of a list, apart from its header, blank lines and
+   comments, is either used or named as skipped. I can see each pair that was left out, and why.
 6. My colleagues' lists are never changed.
 
 ## Other rules
@@ -59,6 +64,8 @@
 - A line is also skipped if it lacks a term, has unbalanced brackets or a control character, has a
   cell under no heading, or has a label that covers no term, as `banco [finance]; [river]` does.
   A list or a column that isn't used gets a warning, but exit code 0.
+- A ditto mark may have spaces, hyphens or dashes on either side. Two of them never run their lines
+  together, even with blank lines or comments between them.
 - A subjects file is refused if it has a control character, or gives one name to two subjects.
 - A line that starts with `#` is a comment, unless a letter or digit follows at once and the line
   has a second cell, as an entry for `#MeToo` does.

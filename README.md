@@ -47,7 +47,8 @@ It exits with 0 if all went well, 1 if it wrote the glossary but had to skip lin
 
 A list is a tab-separated file in UTF-8 or UTF-16. Its first line names the languages of the first
 two columns, in either order. A `subject` column may follow, and a `note` column, which is ignored.
-Blank lines and comments that start with `#` are fine.
+Blank lines and comments that start with `#` are fine. A line is skipped if it has a ditto mark (`"`,
+`”` or `〃`, perhaps as `-"-`) for a term or a subject, so write those out.
 
 | A cell may have | Written as |
 |-|-|

@@ -40,6 +40,7 @@ pub data SkippedLine { citation: Citation, problem: LineProblem }
 
 pub table LineProblem | message: Str {
   missing_term        | "it needs a term in each of the first two columns"
+  ditto_mark          | "it has a ditto mark in place of a term or a subject"
   extra_cell          | "it has a cell in a column with no heading"
   unbalanced_brackets | "its brackets don't balance"
   label_without_term  | "one of its subject notes has no term"
@@ -244,7 +245,7 @@ fn read_cell(cell: Str, known: Subjects) -> List<Meaning> {
 
   claim if succeeds { result == meanings_in(cell, known) }
 
-  check_characters(cell)
+  check_cell(cell)
   meanings = cells.unpack(cell, known) catch e {
     match e {
       cells.UnbalancedBrackets(_) => fail LineProblem.unbalanced_brackets
@@ -261,7 +262,7 @@ fn subject_names(row_cells: [Text], columns: [Column]) -> List<Text> {
   for at, cell in row_cells {
     match columns.get(at) {
       some(:subject) => {
-        check_characters(cell)
+        check_cell(cell)
         found.append(subjects.names_in(cell))
       }
       some(:note | :unknown) => {}
@@ -273,8 +274,10 @@ fn subject_names(row_cells: [Text], columns: [Column]) -> List<Text> {
   found
 }
 
-fn check_characters(cell: Str) {
+// Checks a cell in a term column or a subject column.
+fn check_cell(cell: Str) {
   if terms.has_control_character(cell) { fail LineProblem.control_character }
+  if tsv.is_ditto_mark(cell) { fail LineProblem.ditto_mark }
 }
 
 // Two cells that each have one meaning translate each other, whatever their labels. Where a cell

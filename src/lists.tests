@@ -48,6 +48,9 @@ test problem {
   "bank"                 => :missing_term
   "bank\t[finance]"      => :missing_term
   "bank\tbanco\tfinance" => :extra_cell
+  "bank\tbanco\t\""      => :extra_cell
+  "-\"-\tbanco"          => :ditto_mark
+  "bank\t”"              => :ditto_mark
   "bank [finance\tbanco" => :unbalanced_brackets
   "bank\u{1b}c\tbanco"   => :control_character
   "bank [finance]\tbanco [finance]; margem [river]" => :unmatched_meaning

@@ -2,6 +2,7 @@
 //
 // lib/csv isn't used, because there a quote that's never closed takes the rows after it, and lists
 // that were typed by hand have such quotes.
+import unicode
 import ./terms
 
 pub data UnknownEncoding {}
@@ -16,7 +17,7 @@ pub fn read(bytes: [u8]) -> List<Row> {
 
   var rows = List<Row>(), row = Row { line: 1, cells: [] }, line = 1, at = 0
   while at <= text.size {
-    (cell, size) = first_cell(text[at..])
+    (cell, size) = first_cell(text[at..], starts_row: row.cells.is_empty())
     line += cell.count("\n")
     row.cells.push(cell)
     at += size
@@ -48,8 +49,13 @@ fn decode(bytes: [u8]) -> Text? {
 }
 
 // Returns the cell that the text starts with, and how many bytes it takes there.
-fn first_cell(text: Str) -> (Text, Int) {
-  if closing_quote(text) is some(end) { return (text[1..end].replace("\"\"", "\""), end + 1) }
+fn first_cell(text: Str, starts_row: Bool) -> (Text, Int) {
+  if closing_quote(text) is some(end) {
+    is_mid_row = not starts_row and text.get(end + 1) == '\t'
+    if not is_two_ditto_marks(text[..end + 1], is_mid_row) {
+      return (text[1..end].replace("\"\"", "\""), end + 1)
+    }
+  }
 
   end = text.bytes.find_where(c => c is '\t' | '\n') else text.size
   (copy text[..end], end)
@@ -74,6 +80,29 @@ fn closing_quote(text: Str) -> Int? {
   }
 
   none
+}
+
+// A ditto mark that ends one line and one that starts a later line look like a cell's quotes. They
+// are only taken for that if there are words between them, and one has no other cell on its line.
+fn is_two_ditto_marks(quoted: Str, is_mid_row: Bool) -> Bool {
+  lines = quoted.lines()
+  last = lines.size - 1
+  if last < 1 or not is_ditto_mark(lines[0]) or not is_ditto_mark(lines[last]) { return false }
+  is_mid_row or lines.all(line => line.starts_with("#") or not terms.has_letter_or_digit(line))
+}
+
+// Says whether a cell holds only a mark for "the same as above", such as -"-.
+pub fn is_ditto_mark(cell: Str) -> Bool {
+  var marks = 0
+  for c in cell.chars {
+    match c {
+      '"' | '”' | '\u{3003}' => marks += 1
+      '-' | '\u{2010}'..='\u{2014}' => {}  // A word processor turns hyphens into dashes.
+      else => if not c.is_space() and not unicode.is_default_ignorable(c) { return false }
+    }
+  }
+
+  marks == 1
 }
 
 // A row such as "#MeToo<tab>#MeToo" is an entry, so a comment that starts like it has only one

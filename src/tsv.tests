@@ -22,6 +22,25 @@ test "other quotes are text, and never take the next row" {
   expect shown("\"green\" deal\tb\nc\t\"d\ne\tf\"") == "1:\"green\" deal|b 2:c|\"d 3:e|f\""
 }
 
+test "words between two lone quotes are a cell, unless both quotes have cells beside them" {
+  expect shown("\"\nb\n\"\tc") == "1:\nb\n|c"
+  expect shown("a\t\"\nb\n\"") == "1:a|\nb\n"
+  expect shown("a\t\"\nb\n\"\tc") == "1:a|\" 2:b 3:\"|c"
+}
+
+test "ditto marks that are alone on their lines aren't a blank row" {
+  expect shown("\"\n\"\n\"\n# a\n\"") == "1:\" 2:\" 3:\" 5:\""
+}
+
+test is_ditto_mark {
+  "\u{2013} \" \u{2013}" => true
+  "\u{a0}\"\u{200e}"     => true
+  ""                     => false
+  "-"                    => false
+  "\"\""                 => false
+  "12\""                 => false
+}
+
 test "UTF-16 is read in both byte orders" {
   expect shown([0xff, 0xfe, 0xe4, 0, '\t', 0, 'b', 0]) == "1:ä|b"
   expect shown([0xfe, 0xff, 0, 0xe4, 0, '\t', 0, 'b']) == "1:ä|b"
@@ -39,11 +58,28 @@ table Piece  | text: Str {
   line_break | "\n"
 }
 
+// With no words between them, a cell's quotes are ditto marks, and each line is read by itself. Its
+// doubled quotes then pass for a quoted cell that has one fewer.
+fn as_ditto_marks(cell: Str, line: Int) -> List<Row> {
+  var rows: List<Row> = [Row { line, cells: ["\""] }]
+  for at, quotes in cell.lines() {
+    if quotes.size > 1 { rows.push(Row { line: line + at, cells: [quotes[1..]] }) }
+  }
+
+  rows + [Row { line: line + cell.count("\n"), cells: ["\"", "x"] }]
+}
+
 test "rows that lib/csv writes are read back, each with its line" (generated: List<List<Piece>>) {
   var text = "", expected = List<Row>()
   for pieces in generated {
     cells: List<Text> = [pieces.map(piece => piece.text).join(""), "x"]
-    expected.push(Row { line: text.count("\n") + 1, cells })
+    line = text.count("\n") + 1
+    if cells[0].starts_with("\n") and cells[0].ends_with("\n") and not pieces.has(:letter) {
+      expected.append(as_ditto_marks(cells[0], line))
+    } else {
+      expected.push(Row { line, cells })
+    }
+
     csv.add_exact_row(edit text, cells, '\t')
   }
 
