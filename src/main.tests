@@ -86,6 +86,51 @@ test "--subjects joins entries whose labels are two names for one subject" with 
   })
 }
 
+test "an abbreviation that's borrowed from the other cell isn't a subject" with scenarios {
+  with_lists(() => {
+    write_file(
+      "a",
+      "fi\ten\nMaailman kauppajärjestö (WTO)\tWorld Trade Organization (WTO)\n"
+        + "Kansainvälinen valuuttarahasto (IMF)\tInternational Monetary Fund; IMF\n",
+    )
+    write_file(
+      "b",
+      "en\tpt\tsubject\nWorld Trade Organization\tOrganização Mundial do Comércio (OMC)\ttrade\n"
+        + "International Monetary Fund\tFundo Monetário Internacional (FMI)\tfinance\n",
+    )
+
+    result = run_command("-f fi -t pt a b")
+    expect result.exit_code == 0
+      and result.stdout.lines()[1..] == [
+        "Kansainvälinen valuuttarahasto (IMF)\tFundo Monetário Internacional (FMI)\ttentative"
+          + "\tfinance\t1\ta:3 + b:3 via en: International Monetary Fund",
+        "Maailman kauppajärjestö (WTO)\tOrganização Mundial do Comércio (OMC)\ttentative"
+          + "\ttrade\t2\ta:2 + b:2 via en: World Trade Organization",
+      ]
+  })
+}
+
+test "a subject that both cells have is still a subject" with scenarios {
+  with_lists(() => {
+    write_file(
+      "a",
+      "fi\ten\nrajapinta (IT)\tinterface (IT)\ntuottoaste (ECON)\trate of return (ECON)\n",
+    )
+    write_file(
+      "b",
+      "en\tpt\ninterface (chemistry)\tsuperfície de contacto\ninterface [IT]\tinterface\n"
+        + "rate of return (LIBE)\ttaxa de regresso\nrate of return (ECON)\ttaxa de rendibilidade\n",
+    )
+
+    result = run_command("-f fi -t pt a b")
+    expect result.exit_code == 0
+      and result.stdout.lines()[1..] == [
+        "rajapinta\tinterface\ttentative\tit\t1\ta:2 + b:3 via en: interface",
+        "tuottoaste\ttaxa de rendibilidade\ttentative\tecon\t2\ta:3 + b:5 via en: rate of return",
+      ]
+  })
+}
+
 test "a subjects file can't put a control character in the glossary" with scenarios {
   with_lists(() => {
     write_file("s", "money\u{1b}c\tfinance\n")
