@@ -37,6 +37,77 @@ test "meanings that don't conflict both take the line's subjects" {
     == "a.tsv:2 duty = direito law+tax | a.tsv:2 duty = taxa law+tax"
 }
 
+// Reads a line that has these cells in either order. Returns the Finnish terms and the labels.
+fn read_beside(finnish: Str, english: Str, known: Subjects = Subjects.new()) -> (Text, Labels) {
+  text: Text = each("fi\ten\n{finnish}\t{english}", "en\tfi\n{english}\t{finnish}")
+  list = read("a.tsv", text, known) catch _ { panic("the header is valid") }
+  [entry] = list.entries else panic("the line has one meaning")
+  (shown(if text.starts_with("fi") { entry.from } else { entry.to }), entry.labels)
+}
+
+// Returns a cell in which WTO is this term's abbreviation, provided that it spells the term.
+fn each_abbreviated(term: Str) -> Text {
+  each(
+    "{term} (WTO)",
+    "WTO ({term})",
+    "{term} (m); W.T.O.",
+    "WTO; the other long name; {term}",
+    "{term} (abbr. WTO)",
+  )
+}
+
+fn each_borrower() -> Text { each("järjestö (WTO)", "(WTO) järjestö", "järjestö; (WTO)") }
+
+test "capitals are borrowed from a term of three words or more that they spell" {
+  term: Text = each(
+    "World Trade Organization",
+    "World-Trade Organization",
+    "world\u{2011}trade\u{a0}organization",
+    "the World Trade and Tariff Organization",
+  )
+
+  expect read_beside(each_borrower(), each_abbreviated(term)) == ("järjestö (WTO)", [])
+}
+
+test "beside any other term, they're a subject" {
+  term: Text = each(
+    "Worldtradeorganization",
+    "Worldtrade Organization",
+    "Worldtrade - Organization",
+    "World's Tradeorganization",
+    "Worldtrade & Organization",
+    "International Monetary Fund",
+  )
+
+  (finnish, found) = read_beside(each_borrower(), each_abbreviated(term))
+  expect finnish == "järjestö" and found.has("wto")
+}
+
+test "so they are if that term hasn't the same capitals as its abbreviation" {
+  english: Text = each(
+    "World Trade Organization",
+    "World Trade Organization (WO)",
+    "World Trade Organization [WTO]",
+    "World Trade Organization (abbr. wto)",
+    "World Trade Organization; Worldtrade Organization (WTO)",
+  )
+
+  expect read_beside(each_borrower(), english) == ("järjestö", ["wto"])
+}
+
+test "and if they're in square brackets, or in the subjects file" {
+  english = each_abbreviated("World Trade Organization")
+  expect read_beside("järjestö [WTO]", english) == ("järjestö", ["wto"])
+
+  (finnish, found) = read_beside(each_borrower(), english, Subjects.of(tsv.read("trade\tWTO")))
+  expect finnish == "järjestö" and found.has("trade")
+}
+
+test "a borrowed abbreviation takes no subject with it" {
+  finnish: Text = each("järjestö (WTO, EU)", "järjestö (EU) (WTO)", "järjestö [EU]; (WTO)")
+  expect read_beside(finnish, "World Trade Organization (WTO)") == ("järjestö (WTO)", ["eu"])
+}
+
 fn problem(line: Str) -> LineProblem? {
   list = read("a.tsv", "en\tpt\n{line}\ntax\timposto\t\n") catch _ { panic("the header is valid") }
   expect list.entries.size + list.skipped.size == 2
