@@ -13,15 +13,6 @@
   through English share the ambiguities of English, so they don't confirm each other.
 - **How long can a route be?** The spec says "a shared language", so a route is two lines. Finnish
   to English to French to Portuguese isn't tried.
-- **What do round brackets hold?** The spec gives no syntax for cells. At either end of a term they
-  hold a subject, unless it's a grammar mark, an abbreviation or a full form. One that could be
-  either is a subject, which may keep entries apart that could be joined. That goes for a remark
-  such as `(informal)`, and for a borrowed abbreviation that doesn't spell its term, as in
-  `Pohjois-Atlantin liitto (NATO)`. Write that as `(abbr. NATO)` or `; NATO`.
-- **What if a subject happens to spell its term?** `interface (IT)` and `AI (agriculture)` look just
-  like `arvonlisävero (ALV)` and `ALV (arvonlisävero)`. So they're read as unlabeled, and may be
-  joined to another meaning, unless the `--subjects` file names the subject. The alternative is to
-  take such notes for subjects, and have lists mark every abbreviation.
 - **Should grammar marks keep words apart?** They don't, so French `livre (m)` meets `livre (f)`,
   and a book is tentatively a pound. Comparing them would need to know that `(m)` and `(n)` may
   describe one word, and the spec only separates by subject.
@@ -55,6 +46,10 @@
 - An entry's labels are those of both its cells and of its subject columns, apart from those of a
   conflicting meaning in either cell. An unlabeled entry conflicts with none.
 - A subject column may also be headed `subjects`, `domain`, `field`, `topic` or `label`.
+- Round brackets at either end of a term hold a subject, unless it's a grammar mark, an abbreviation
+  or a full form. So a remark such as `(informal)` is a subject.
+- A term lends its abbreviation to the other cell however that's written, be it `(WTO)`, `; WTO` or
+  `(abbr. WTO)`. Only spaces and hyphens part its words, and a sign such as `&` isn't one.
 - A note that the subjects file names is always a subject. So is a grammar mark in capitals of two
   letters or more, such as `PL`.
 - A label covers the unlabeled synonyms before it, or after it if the cell starts with a label. Any

@@ -58,6 +58,23 @@ Blank lines and comments that start with `#` are fine. A line is skipped if it h
 | several meanings | `banco [finance]; margem [geography]` |
 | a grammar mark | `banco (m)` |
 
+Capitals in round brackets are an abbreviation if they spell their own term. They're also one if the
+line's other cell has them as the abbreviation of a term that they spell, and that term has three
+words or more (a hyphen parts words too). So `Maailman kauppajärjestö (WTO)` has an abbreviation when
+it's beside `World Trade Organization (WTO)`. Otherwise they're a subject, and a name in the
+`--subjects` file always is.
+
+### Limits
+
+Round brackets can't always be told apart, and the rule errs both ways:
+
+| This | Passes for | So it may be | Write instead |
+|-|-|-|-|
+| `interface (IT)` | an abbreviation | joined to another meaning | `interface [IT]`, or name `IT` in the `--subjects` file |
+| `AI (agriculture)` | an abbreviation | joined to another meaning | `AI [agriculture]`, or name `agriculture` in that file |
+| `Nações Unidas (ONU)` | a subject | kept from its translation | `Nações Unidas (abbr. ONU)` or `Nações Unidas; ONU` |
+| `arvonlisävero (alv)` | a subject | kept from its translation | `arvonlisävero (abbr. alv)` |
+
 NOTES.md has the finer rules, and the questions that the spec leaves open.
 
 ## What's proved, and what's tested

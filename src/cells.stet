@@ -13,6 +13,9 @@ const grammar_marks: List<Text> = [
 
 const abbreviation_mark = "abbr. "
 
+// A subject may well spell a shorter term by chance, as IT does "interface".
+const min_words_to_lend = 3
+
 // The "(s)" of "member(s)" is part of the word.
 const max_ending_size = 2
 const word_breaks = ascii_set(" \n;|,/[]")
@@ -31,10 +34,40 @@ type Synonym { term: Term?, labels: Labels }
 // A synonym's words, and the notes that have been taken out of them.
 type Parts { words: Text = "", square_notes: List<Text> = [], round_notes: List<Text> = [] }
 
-// Returns the cell's meanings, which are none if it has no term.
-pub fn unpack(written: Str, known: Subjects) -> List<Meaning> {
+// Unpacks one of a line's two cells, which may borrow an abbreviation from the other, as
+// "Maailman kauppajärjestö (WTO)" does from "World Trade Organization (WTO)".
+pub fn unpack_beside(cell: Str, other_cell: Str, known: Subjects) -> List<Meaning> {
+  // Most cells can't borrow, and it would double the work to look.
+  may_borrow = cell.cut('(').1 is some(rest) and rest.char_list().any(c => unicode.is_upper(c))
+  unpack(cell, known, if may_borrow { abbreviations_to_lend(other_cell, known) } else { [] })
+}
+
+// Returns the keys of the cell's abbreviations that spell a term with enough words.
+fn abbreviations_to_lend(cell: Str, known: Subjects) -> List<Text> {
+  // A fault in this cell is reported when its own turn comes.
+  meanings = unpack(cell, known) catch _ { return [] }
+  var keys = List<Text>()
+  for term in meanings.flat_map(meaning => meaning.terms) {
+    if word_count(term.name.key) < min_words_to_lend { continue }
+    for short in term.abbreviations {
+      if is_abbreviation_of(short.key, term.name.key) { keys.push(short.key) }
+    }
+  }
+
+  keys
+}
+
+// A hyphen parts two words, but an apostrophe doesn't.
+fn word_count(key: Str) -> Int {
+  unicode.split_where(key, c => c is ' ' | '-').count(word => terms.has_letter_or_digit(word))
+}
+
+// Returns the cell's meanings, which are none if it has no term. `borrowed` has the keys of
+// capitals that are an abbreviation here even if they don't spell their term.
+fn unpack(written: Str, known: Subjects, borrowed: [Text] = []) -> List<Meaning> {
   cell = as_it_looks(written)
-  var synonyms = rejoin_notes(split(cell), known).map(parts => interpret(parts, known))
+  var synonyms =
+    rejoin_notes(split(cell), known, borrowed).map(parts => interpret(parts, known, borrowed))
 
   // A label covers the unlabeled synonyms before it, or after it if this cell puts labels first.
   if starts_with_label(cell, synonyms[0].labels, known) { carry_labels(edit synonyms) }
@@ -200,12 +233,12 @@ fn Parts.take_round_notes(edit self) {
 }
 
 // An abbreviation or a grammar mark that stands by itself belongs to the synonym before it.
-fn rejoin_notes(synonyms: [Parts], known: Subjects) -> List<Parts> {
+fn rejoin_notes(synonyms: [Parts], known: Subjects, borrowed: [Text]) -> List<Parts> {
   var joined = List<Parts>()
   for parts in synonyms {
     if parts.words.is_empty()
         and joined.last() is some(before)
-        and not has_subject_for(parts, before.words, known) {
+        and not has_subject_for(parts, before.words, known, borrowed) {
       joined[joined.size - 1].round_notes.extend(parts.round_notes)
     } else {
       joined.push(parts)
@@ -215,13 +248,13 @@ fn rejoin_notes(synonyms: [Parts], known: Subjects) -> List<Parts> {
   joined
 }
 
-fn has_subject_for(notes: Parts, words: Str, known: Subjects) -> Bool {
-  interpret(Parts { ..notes, words }, known).labels.size > 0
+fn has_subject_for(notes: Parts, words: Str, known: Subjects, borrowed: [Text]) -> Bool {
+  interpret(Parts { ..notes, words }, known, borrowed).labels.size > 0
 }
 
 // Decides what each note is. One that could be a subject is taken for one, since a wrong label only
 // keeps entries apart, where a missed one could join two meanings.
-fn interpret(parts: Parts, known: Subjects) -> Synonym {
+fn interpret(parts: Parts, known: Subjects, borrowed: [Text]) -> Synonym {
   var name = parts.words, abbreviations = List<Text>(), others = List<Text>()
   for note in parts.round_notes.flat_map(notes => notes_in(notes)) {
     if is_full_form_of(note, name, known) {
@@ -232,7 +265,8 @@ fn interpret(parts: Parts, known: Subjects) -> Synonym {
     for item in items_in(note) {
       if item.strip_prefix(abbreviation_mark) is some(short) {
         abbreviations.push(short)
-      } else if is_abbreviation_of(item, name) and not known.has(item) {
+      } else if (is_abbreviation_of(item, name) or is_borrowed(item, borrowed))
+          and not known.has(item) {
         abbreviations.push(item)
       } else {
         others.push(item)
@@ -290,6 +324,10 @@ fn is_full_form_of(note: Str, name: Str, known: Subjects) -> Bool {
 // Capitals have to spell the term, so that "rate of return (ECON)" has a subject.
 fn is_abbreviation_of(short: Str, name: Str) -> Bool {
   terms.is_in_capitals(short) and spells(short, name)
+}
+
+fn is_borrowed(short: Str, borrowed: [Text]) -> Bool {
+  borrowed.any(key => key == Spelling.of(short).key)
 }
 
 // Says whether the short form's letters come in order in the name, from the start of a word. The

@@ -90,6 +90,18 @@ test unpacked {
   "EKP; ECB"                              => "EKP + ECB"
 }
 
+// The limits that README.md gives, and what it says to write instead
+test unpacked {
+  "interface (IT)"            => "interface=IT"
+  "interface [IT]"            => "interface #it"
+  "AI (agriculture)"          => "agriculture=AI"
+  "AI [agriculture]"          => "AI #agriculture"
+  "Nações Unidas (ONU)"       => "nações unidas #onu"
+  "Nações Unidas (abbr. ONU)" => "nações unidas=ONU"
+  "Nações Unidas; ONU"        => "nações unidas=ONU"
+  "arvonlisävero (alv)"       => "arvonlisävero #alv"
+}
+
 // Brackets that aren't notes
 test unpacked {
   "Regulation (EU) 2016/679" => "regulation (eu) 2016/679"

@@ -61,13 +61,13 @@ type Column = subject | note | unknown | unnamed
 spec fn is_read_from(entry: Entry, row: Row, known: Subjects) -> Bool {
   entry.citation.line == row.line
     and row.cells.size >= 2
-    and is_in_cell(entry.from, row.cells[0], known)
-    and is_in_cell(entry.to, row.cells[1], known)
+    and is_in_cell(entry.from, row.cells[0], row.cells[1], known)
+    and is_in_cell(entry.to, row.cells[1], row.cells[0], known)
 }
 
-spec fn is_in_cell(side: Side, cell: Str, known: Subjects) -> Bool {
+spec fn is_in_cell(side: Side, cell: Str, other_cell: Str, known: Subjects) -> Bool {
   opaque
-  cells.unpack(cell, known) returns meanings
+  cells.unpack_beside(cell, other_cell, known) returns meanings
     and any meaning in meanings { meaning.terms == side.terms }
 }
 
@@ -80,21 +80,21 @@ spec fn accounts_for(list: TermList, row: Row, known: Subjects) -> Bool {
 spec fn has_every_meaning(entries: [Entry], row: Row, known: Subjects) -> Bool {
   (any entry in entries { entry.citation.line == row.line })
     and row.cells.size >= 2
-    and (every meaning in meanings_in(row.cells[0], known) {
+    and (every meaning in meanings_in(row.cells[0], row.cells[1], known) {
       any entry in entries {
         entry.citation.line == row.line and entry.from.terms == meaning.terms
       }
     })
-    and every meaning in meanings_in(row.cells[1], known) {
+    and every meaning in meanings_in(row.cells[1], row.cells[0], known) {
       any entry in entries {
         entry.citation.line == row.line and entry.to.terms == meaning.terms
       }
     }
 }
 
-spec fn meanings_in(cell: Str, known: Subjects) -> List<Meaning> {
+spec fn meanings_in(cell: Str, other_cell: Str, known: Subjects) -> List<Meaning> {
   opaque
-  if cells.unpack(cell, known) returns meanings { meanings } else { [] }
+  if cells.unpack_beside(cell, other_cell, known) returns meanings { meanings } else { [] }
 }
 
 // Fails if the file isn't a term list. A line that can't be used is only skipped.
@@ -211,8 +211,8 @@ fn TermList.read_row(
   claim if succeeds { has_every_meaning(result, row, known) }
 
   [from_cell, to_cell, ..] = row.cells else fail LineProblem.missing_term
-  from_meanings = read_cell(from_cell, known)
-  to_meanings = read_cell(to_cell, known)
+  from_meanings = read_cell(from_cell, to_cell, known)
+  to_meanings = read_cell(to_cell, from_cell, known)
   row_labels = known.labels(subject_names(row.cells[2..], columns))
 
   match_meanings(from_meanings, to_meanings).map(((from, to)) => {
@@ -238,15 +238,17 @@ fn marks_a_rival(name: Text, meaning: Meaning, cell: [Meaning]) -> Bool {
     and cell.any(other => other.labels.has(name) and labels.conflict(meaning.labels, other.labels))
 }
 
-fn read_cell(cell: Str, known: Subjects) -> List<Meaning> {
+fn read_cell(cell: Str, other_cell: Str, known: Subjects) -> List<Meaning> {
   claim if succeeds {
-    result.size > 0 and cells.unpack(cell, known) returns meanings and meanings == result
+    result.size > 0
+      and cells.unpack_beside(cell, other_cell, known) returns meanings
+      and meanings == result
   }
 
-  claim if succeeds { result == meanings_in(cell, known) }
+  claim if succeeds { result == meanings_in(cell, other_cell, known) }
 
   check_cell(cell)
-  meanings = cells.unpack(cell, known) catch e {
+  meanings = cells.unpack_beside(cell, other_cell, known) catch e {
     match e {
       cells.UnbalancedBrackets(_) => fail LineProblem.unbalanced_brackets
       cells.LabelWithoutTerm(_) => fail LineProblem.label_without_term
