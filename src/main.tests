@@ -302,6 +302,28 @@ test "a glossary isn't read as a list" with scenarios {
   })
 }
 
+// Runs a test's commands on a machine that also has an earlier glossary g and a subjects file s.
+fn with_whole_folder(scene: fn()) {
+  with_lists(() => {
+    write_file("a", "fi\ten\tsubject\nvero\ttax\trahoitus\n")
+    write_file("b", "en\tpt\ntax\timposto [finance]\n")
+    write_file("g", header + "pankki\tmargem\ttentative\t\t1\ta:3 + b:3 via en: bank\n")
+    write_file("s", "finance\trahoitus\n")
+    scene()
+  })
+}
+
+const passed_over = "glossary-bridge: g: passed over, as it was written by this program, and its"
+  + " inferred pairs would pass for direct ones\n"
+
+test "the lists may include the glossary and the subjects file" with scenarios {
+  with_whole_folder(() => {
+    expect run_command("-f fi -t pt -s s -o g a b g s")
+      == CommandResult { stderr: passed_over + tax_summary }
+    expect read_file("g") == header + tax_row
+  })
+}
+
 test "a list isn't taken for a glossary because of its headings" with scenarios {
   with_lists(() => {
     write_file("c", "fi\tpt\tstatus\tevidence\nvero\ttributo\tconfirmed\tIATE:750475\n")
