@@ -324,6 +324,46 @@ test "the lists may include the glossary and the subjects file" with scenarios {
   })
 }
 
+test "naming every file in the folder only adds a warning, however often it's run" with scenarios {
+  with_whole_folder(() => {
+    // The lists may have no pair, a direct one or a line that's skipped.
+    write_file("c", each("fi\tpt\n", "fi\tpt\nkorko\tjuro\n", "fi\ten\nkorko\n"))
+    options = "-f fi -t pt {each("", "--aligned", "--left-out", "--aligned --left-out")} -s s -o g"
+    first = run_command("{options} a b c")
+    saved = read_file("g")
+    for _ in 0..2 {
+      expect run_command("{options} a b c g s")
+        == CommandResult { ..first, stderr: passed_over + first.stderr }
+      expect read_file("g") == saved
+    }
+  })
+}
+
+test "what's passed over doesn't help to link the languages" with scenarios {
+  with_whole_folder(() => {
+    write_file("s", "fi\tpt\nvero\timposto\n")
+    before = read_file("g")
+    result = run_command("-f fi -t pt -s s -o g {each("g", "s", "a g s")}")
+    expect result.exit_code == 2 and result.stderr.ends_with("these lists don't link fi to pt\n")
+    expect read_file("g") == before
+  })
+}
+
+test "nor does being passed over let --out replace a file" with scenarios {
+  with_whole_folder(() => {
+    write_file("g", header + tax_row.replace("\n", "\task Anna\n"))
+    name: Text = each("g", "s")
+    before = read_file(name)
+    expect run_command("-f fi -t pt -s s -o {name} a b g s") == CommandResult {
+      exit_code: 2,
+      stderr: passed_over
+        + "glossary-bridge: --out names a file that isn't an earlier glossary, so it's left alone\n",
+    }
+
+    expect read_file(name) == before
+  })
+}
+
 test "a list isn't taken for a glossary because of its headings" with scenarios {
   with_lists(() => {
     write_file("c", "fi\tpt\tstatus\tevidence\nvero\ttributo\tconfirmed\tIATE:750475\n")
