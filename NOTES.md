@@ -41,6 +41,8 @@
 5. Nothing goes missing in silence. Every line of a list, apart from its header, blank lines and
    comments, is either used or named as skipped. I can see each pair that was left out, and why.
 6. My colleagues' lists are never changed.
+7. Nothing in an earlier glossary ever comes back as evidence, and running the same command twice
+   gives the same glossary.
 
 ## Other rules
 - An entry's labels are those of both its cells and of its subject columns, apart from those of a
@@ -88,8 +90,8 @@
 - Rows are in order of source term, ignoring case and accents, and not by the language's own
   alphabet. Equally sure rows go by target term. The order of the arguments makes no difference.
 - A term is spelled as on the first line that gives the pair, with the abbreviations of all of them.
-- A file that this program wrote is refused as a list. That's one with exactly its columns, or with
-  an `evidence` column and a citation of a route. Delete that column to use it as a list.
+- A file is passed over as written by this program if it has exactly its columns, or has an
+  `evidence` column and a citation of a route. Delete that column to use it as a list.
 - `--out` takes a file for an earlier glossary only if it has exactly the columns that this program
   writes. So one to which I've added a column, even with no heading, is left alone.
 - In tab-separated output, a cell that starts with `=`, `+`, `-` or `@` gets a `'` before it, so

@@ -40,6 +40,9 @@ Rows that have the same concept number are one meaning.
 | `--left-out` | Lists the terms with no translation and the joins that were refused, with reasons. |
 | `--subjects FILE` | Says which labels mean the same. Each line has one subject's names, with tabs between them, such as `finance`, `fin.` and `rahoitus`. |
 
+The lists may be named as `*.tsv`. An earlier glossary among them is passed over with a warning, and
+the `--subjects` file without one.
+
 It exits with 0 if all went well, 1 if it wrote the glossary but had to skip lines (it names each),
 2 if it can't use the request or a file, and 3 if it couldn't write.
 

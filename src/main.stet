@@ -86,16 +86,22 @@ fn read_subjects(file: cli.File) -> Subjects {
   }
 }
 
-// Reads them in order of name, so that the glossary doesn't depend on the order of the arguments.
-fn read_lists(files: [cli.File], known: Subjects) -> List<TermList> {
-  var in_order = files.sorted_by(file => file.text())
-  in_order.dedup_by(file => copy file.text())
-  in_order.map(file => {
-    bytes = read_bytes(file)
-    lists.read(name_of(file), bytes, known) catch problem {
-      fail bad_input("{name_of(file)}: {problem.message}")
-    }
-  })
+// They're in order of name, so that the glossary doesn't depend on the order of the arguments.
+fn list_files(options: Options) -> List<cli.File> {
+  var files = options.lists.sorted_by(file => file.text())
+  files.dedup_by(file => copy file.text())
+  if options.subjects is some(other) { files.retain(file => file.text() != other.text()) }
+  files
+}
+
+// Returns none for an earlier glossary, which `*.tsv` names along with the lists.
+fn read_list(file: cli.File, known: Subjects) -> TermList? {
+  bytes = read_bytes(file)
+  lists.read(name_of(file), bytes, known) catch problem {
+    if problem != :own_output { fail bad_input("{name_of(file)}: {problem.message}") }
+    tell("{name_of(file)}: passed over, as {problem.message}")
+    return none
+  }
 }
 
 // A slip such as `--out *.tsv` names a colleague's list, so only our own output is ever replaced.
@@ -129,7 +135,7 @@ fn tell(message: Str) { Log.line("glossary-bridge: {system.unquoted_line(message
 fn run(options: Options) -> Exit {
   direction = read_direction(options)
   known = if options.subjects is some(file) { read_subjects(file) } else { Subjects.new() }
-  term_lists = read_lists(options.lists, known)
+  term_lists = list_files(options).filter_map(file => read_list(file, known))
   for warning in report.warnings(term_lists, direction) { tell(warning) }
   if not term_lists.any(list => links.is_usable(list, term_lists, direction)) {
     fail bad_input("these lists don't link {direction.from} to {direction.to}")

@@ -295,9 +295,8 @@ test "a glossary isn't read as a list" with scenarios {
   with_lists(() => {
     for columns in [header, "fi\tpt\tstatus\tevidence\tnote\n"] {
       write_file("g", columns + tax_row)
-      expect run_command("-f fi -t pt a b g") == refusal(
-        "g: it was written by this program, and its inferred pairs would pass for direct ones"
-      )
+      expect run_command("-f fi -t pt a b g")
+        == CommandResult { stdout: header + tax_row, stderr: passed_over + tax_summary }
     }
   })
 }
