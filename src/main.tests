@@ -243,6 +243,21 @@ test "nothing is written if the request or a list makes no sense" with scenarios
   })
 }
 
+test "a forgotten semicolon doesn't make up a word" with scenarios {
+  with_lists(() => {
+    write_file("a", "fi\ten\npankki\tbank [finance]\nranta\tbank [river]\n")
+    write_file(
+      "b",
+      "en\tpt\nbank\tbanco [finance] margem [river]\nbank\t[finance] instituição de crédito [eu]\n",
+    )
+
+    result = run_command("-f fi -t pt a b")
+    expect result.stdout.lines()[1..]
+      == ["pankki\tinstituição de crédito\ttentative\teu, finance\t1\ta:2 + b:3 via en: bank"]
+    expect result.exit_code == 1 and skipped_in(result) == ["b:2"]
+  })
+}
+
 test "--aligned lines the columns up" with scenarios {
   with_lists(() => {
     expect run_command("-f fi -t pt --aligned a b").stdout.lines() == [
