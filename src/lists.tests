@@ -131,6 +131,28 @@ test "a line isn't used with one of its labels missing" {
   expect problem("bank [eu]; [finance]\tbanco") == :label_without_term
 }
 
+table Piece | text: Str {
+  word      | "banco"
+  subject   | "[finance]"
+  mixed     | "[m, river]"
+  grammar   | "[f]"
+  round     | "(eu)"
+}
+
+// Tries every synonym of up to five pieces.
+test "a line is skipped just if one of a synonym's several subject notes is among its words" {
+  pieces = List.filled_by(each(1..=5), _ => each(Piece.all))
+  if not pieces.has(:word) { return }
+
+  notes = List.filled_by(pieces.size, at => at).filter(at => pieces[at] is :subject | :mixed)
+  is_run_on =
+    notes.size >= 2 and notes.any(at => pieces[..at].has(:word) and pieces[at..].has(:word))
+
+  synonym = pieces.map(piece => piece.text).join(" ")
+  list = read("a.tsv", "en\tpt\nbank\t{synonym}\naa [law]; {synonym}; bb [tax]\tbanco")
+  expect list.skipped.size == if is_run_on { 2 } else { 0 }
+}
+
 test "a line that has been commented out isn't an entry" {
   expect entries("# bank\tmargem\nbank\tbanco") == "a.tsv:3 bank = banco "
 }
