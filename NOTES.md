@@ -61,6 +61,9 @@
 - A line is also skipped if it lacks a term, has unbalanced brackets or a control character, has a
   cell under no heading, or has a label that covers no term, as `banco [finance]; [river]` does.
   A list or a column that isn't used gets a warning, but exit code 0.
+- A line is skipped too if a synonym has two or more subject notes in square brackets, and one of
+  them has words of the term on both sides, as in `banco [finance] margem [river]`. A grammar mark
+  isn't a subject note, and neither a note in round brackets nor punctuation is a word.
 - A ditto mark may have spaces, hyphens or dashes on either side. Two of them never run their lines
   together, even with blank lines or comments between them.
 - A subjects file is refused if it has a control character, or gives one name to two subjects.

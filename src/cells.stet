@@ -25,6 +25,9 @@ pub data UnbalancedBrackets {}
 // In "banco [finance]; [river]", the last label may be banco's, or that of a missing translation.
 pub data LabelWithoutTerm {}
 
+// "banco [finance] margem [river]" is two meanings, and not the term "banco margem".
+pub data MissingSeparator {}
+
 // The synonyms in a cell that have the same labels.
 pub data Meaning { labels: Labels, terms: List<Term> }
 
@@ -32,7 +35,10 @@ pub data Meaning { labels: Labels, terms: List<Term> }
 type Synonym { term: Term?, labels: Labels }
 
 // A synonym's words, and the notes that have been taken out of them.
-type Parts { words: Text = "", square_notes: List<Text> = [], round_notes: List<Text> = [] }
+type Parts { words: Text = "", square_notes: List<SquareNote> = [], round_notes: List<Text> = [] }
+
+// `at` is where it stood in the words, before the round notes were taken off them.
+type SquareNote { text: Text, at: Int }
 
 // Unpacks one of a line's two cells, which may borrow an abbreviation from the other, as
 // "Maailman kauppajärjestö (WTO)" does from "World Trade Organization (WTO)".
@@ -66,8 +72,8 @@ fn word_count(key: Str) -> Int {
 // capitals that are an abbreviation here even if they don't spell their term.
 fn unpack(written: Str, known: Subjects, borrowed: [Text] = []) -> List<Meaning> {
   cell = as_it_looks(written)
-  var synonyms =
-    rejoin_notes(split(cell), known, borrowed).map(parts => interpret(parts, known, borrowed))
+  var synonyms = rejoin_notes(split(cell, known), known, borrowed)
+    .map(parts => interpret(parts, known, borrowed))
 
   // A label covers the unlabeled synonyms before it, or after it if this cell puts labels first.
   if starts_with_label(cell, synonyms[0].labels, known) { carry_labels(edit synonyms) }
@@ -120,7 +126,7 @@ fn starts_with_label(cell: Str, first_labels: Labels, known: Subjects) -> Bool {
 }
 
 // Splits the cell at each separator that's outside brackets.
-fn split(cell: Str) -> List<Parts> {
+fn split(cell: Str, known: Subjects) -> List<Parts> {
   var synonyms = List<Parts>(), current = Parts {}, start = 0, at = 0
   while at < cell.size {
     if cell[at] is ')' | ']' { fail UnbalancedBrackets {} }
@@ -128,7 +134,7 @@ fn split(cell: Str) -> List<Parts> {
       end = closing_bracket(cell, at) else fail UnbalancedBrackets {}
       if cell[at] == '[' {
         current.words.add("{cell[start..at]} ")
-        current.square_notes.push(cell[at + 1..end])
+        current.square_notes.push(SquareNote { text: cell[at + 1..end], at: current.words.size })
         start = end + 1
       }
 
@@ -144,8 +150,32 @@ fn split(cell: Str) -> List<Parts> {
 
   current.words.add(cell[start..])
   synonyms.push(current)
+  if synonyms.any(parts => parts.lacks_a_separator(known)) { fail MissingSeparator {} }
   for edit parts in synonyms { parts.take_round_notes() }
   synonyms
+}
+
+// Says whether there are several subject notes in square brackets, and one has words on both sides.
+fn Parts.lacks_a_separator(self, known: Subjects) -> Bool {
+  if @square_notes.size < 2 { return false }
+
+  var stretches = List<Str>(), start = 0
+  for note in @square_notes {
+    if subjects.names_in(note.text).all(name => is_grammar_mark(name, known)) { continue }
+    stretches.push(@words[start..note.at])
+    start = note.at
+  }
+
+  if stretches.size < 2 { return false }
+  stretches.push(@words[start..])
+  stretches.count(stretch => has_words(stretch)) >= 2
+}
+
+// Neither a note in round brackets nor punctuation is a word.
+fn has_words(text: Str) -> Bool {
+  var parts = Parts { words: text }
+  parts.take_round_notes()
+  terms.has_letter_or_digit(parts.words)
 }
 
 // Commas and slashes are common inside terms, so they only separate where that's plain.
@@ -274,7 +304,7 @@ fn interpret(parts: Parts, known: Subjects, borrowed: [Text]) -> Synonym {
     }
   }
 
-  for note in parts.square_notes { others.append(subjects.names_in(note)) }
+  for note in parts.square_notes { others.append(subjects.names_in(note.text)) }
   var spelling = Spelling.of(name), subject_names = List<Text>()
   for item in others {
     if is_grammar_mark(item, known) {

@@ -44,6 +44,7 @@ pub table LineProblem | message: Str {
   extra_cell          | "it has a cell in a column with no heading"
   unbalanced_brackets | "its brackets don't balance"
   label_without_term  | "one of its subject notes has no term"
+  missing_separator   | "two of its meanings seem to have no semicolon between them"
   control_character   | "it has a control character"
   unmatched_meaning   | "one of its meanings has no counterpart with the same subject"
 }
@@ -251,6 +252,7 @@ fn read_cell(cell: Str, other_cell: Str, known: Subjects) -> List<Meaning> {
   meanings = cells.unpack_beside(cell, other_cell, known) catch e {
     match e {
       cells.UnbalancedBrackets(_) => fail LineProblem.unbalanced_brackets
+      cells.MissingSeparator(_) => fail LineProblem.missing_separator
       cells.LabelWithoutTerm(_) => fail LineProblem.label_without_term
     }
   }

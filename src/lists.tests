@@ -127,6 +127,14 @@ test problem {
   "bank [finance]\tbanco [finance]; margem [river]" => :unmatched_meaning
 }
 
+test problem {
+  "bank\tbanco [finance] margem [river]" => :missing_separator
+  "bank\t[finance]banco[river]margem"    => :missing_separator
+  "bank\tbanco [finance] central"        => none
+  "bank\tbanco [finance] central […]"    => none
+  "bank\tbanco [finance] - [eu]."        => none
+}
+
 test "a line isn't used with one of its labels missing" {
   expect problem("bank [eu]; [finance]\tbanco") == :label_without_term
 }
