@@ -44,6 +44,15 @@ test "the order of the lists makes no difference, and nor does naming one twice"
   })
 }
 
+test "a list that's named with and without ./ is cited once" with scenarios {
+  with_lists(() => {
+    write_file("a", "fi\tpt\nesittelijä\trelator\n")
+    result = run_command("-f fi -t pt ./a a")
+    expect result.stdout.lines()[1..] == ["esittelijä\trelator\tdirect\t\t1\ta:2"]
+    expect result.exit_code == 0
+  })
+}
+
 test "a file's name can't put a control character in the glossary" with scenarios {
   with_lists(() => {
     write_file("c\u{1b}", "fi\tpt\nvero\timposto\n")
@@ -335,6 +344,13 @@ test "the lists may include the glossary and the subjects file" with scenarios {
     expect run_command("-f fi -t pt -s s -o g a b g s")
       == CommandResult { stderr: passed_over + tax_summary }
     expect read_file("g") == header + tax_row
+  })
+}
+
+test "the subjects file is passed over though --subjects names it with ./" with scenarios {
+  with_whole_folder(() => {
+    expect run_command("-f fi -t pt -s ./s a b g s")
+      == CommandResult { stdout: header + tax_row, stderr: passed_over + tax_summary }
   })
 }
 
