@@ -369,6 +369,28 @@ test "naming every file in the folder only adds a warning, however often it's ru
   })
 }
 
+fn each_dotted(name: Str) -> Text { each("./{name}", "././{name}", ".//{name}") }
+
+test "naming any file again with ./ before it changes nothing" with scenarios {
+  with_whole_folder(() => {
+    write_file("c", "fi\tpt\nvero\timposto\nkorko\n")
+    plain = run_command("-f fi -t pt -s s a b c g")
+    again = each_dotted(each("a", "b", "c", "g", "s"))
+    expect run_command("-f fi -t pt -s s {again} a b c g") == plain
+    expect run_command("-f fi -t pt -s ./s a b c g {again}") == plain
+  })
+}
+
+test "any other name is another file, and a list is cited as it was named" with scenarios {
+  with_lists(() => {
+    (name, other) = each(("./c", ".c"), ("./c", "d/c"), ("./d/c", "c"), (".//d/c", "/d/c"))
+    write_file(name, "fi\tpt\nkorko\tjuro\n")
+    write_file(other, "fi\tpt\nvero\timposto\n")
+    expect run_command("-f fi -t pt {name} {other}").stdout.lines()[1..]
+      == ["korko\tjuro\tdirect\t\t1\t{name}:2", "vero\timposto\tdirect\t\t2\t{other}:2"]
+  })
+}
+
 test "what's passed over doesn't help to link the languages" with scenarios {
   with_whole_folder(() => {
     write_file("s", "fi\tpt\nvero\timposto\n")
