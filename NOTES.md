@@ -93,6 +93,8 @@
 - Rows are in order of source term, ignoring case and accents, and not by the language's own
   alphabet. Equally sure rows go by target term. The order of the arguments makes no difference.
 - A term is spelled as on the first line that gives the pair, with the abbreviations of all of them.
+- File names that differ only by a leading `./` are one file. A list is cited as it was named, or
+  without the `./` if it was named both ways. Any other path to it counts as another file.
 - A file is passed over as written by this program if it has exactly its columns, or has an
   `evidence` column and a citation of a route. Delete that column to use it as a list.
 - `--out` takes a file for an earlier glossary only if it has exactly the columns that this program

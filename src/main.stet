@@ -86,12 +86,20 @@ fn read_subjects(file: cli.File) -> Subjects {
   }
 }
 
-// They're in order of name, so that the glossary doesn't depend on the order of the arguments.
+// Names that differ only by a leading "./" are one file. So ".//a" is "a", and not "/a".
+fn plain_name(file: cli.File) -> Text {
+  var name = file.text()
+  while name.strip_prefix("./") is some(rest) { name = rest[rest.skip(0, "/")..] }
+  copy name
+}
+
+// Returns each list once, by the shortest name that it was given. They're in order of name, so that
+// the glossary doesn't depend on the order of the arguments.
 fn list_files(options: Options) -> List<cli.File> {
-  var files = options.lists.sorted_by(file => file.text())
-  files.dedup_by(file => copy file.text())
-  if options.subjects is some(other) { files.retain(file => file.text() != other.text()) }
-  files
+  var files = options.lists.sorted_by(file => (plain_name(file), file.text().size, file.text()))
+  files.dedup_by(file => plain_name(file))
+  if options.subjects is some(other) { files.retain(file => plain_name(file) != plain_name(other)) }
+  files.sorted_by(file => file.text())
 }
 
 // Returns none for an earlier glossary, which `*.tsv` names along with the lists.
