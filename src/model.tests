@@ -358,4 +358,10 @@ test "the samples reach every kind of row" {
   }))
 
   expect outcomes.any(outcome => outcome.sample.skipped.size > 0)
+
+  // These are a ditto mark for a subject, a forgotten semicolon and a borrowed abbreviation.
+  texts = outcomes.flat_map(outcome => outcome.sample.texts)
+  for written in ["\t\"\n", "aa [law] bb", "a (XY)"] {
+    expect texts.any(text => text.contains(written))
+  }
 }

@@ -15,8 +15,11 @@ pub table File | from: Str | to: Str {
   sv_pt        | "sv"      | "pt"
 }
 
+// This term has three words, and XY spells it. No other abbreviation spells its term.
+const long_name = "xe-ye-ze"
+
 // Every language has the same few words, so that they often meet.
-const names: List<Text> = ["aa", "bb", "cc", "dd", "ee"]
+const names: List<Text> = ["aa", "bb", "cc", "dd", long_name]
 const abbreviations: List<Text> = ["XY", "ZW"]
 const subject_names: List<Text> = ["fish", "law", "tax"]
 
@@ -62,16 +65,28 @@ fn Author.write_list(edit self, file: File) {
     from = @cell()
     to = if @rng.chance(0.05) { [] } else { @cell() }
     column = if @rng.chance(0.3) { @perhaps_labels() } else { [] }
-    items = items_on(file, line, from, to, column)
+    var cells: List<Text> = [@cell_text(from, to), @cell_text(to, from)]
+    if is_turned { cells.reverse() }
+    cells.push(column.join(", "))
+    is_spoiled = @rng.chance(0.1)
+    if is_spoiled { @spoil(edit cells) }
+    text.add("{cells.join("\t")}\n")
+
+    items = if is_spoiled { [] } else { items_on(file, line, from, to, column) }
     if items.is_empty() { @sample.skipped.push("{file.name}:{line}") }
     @sample.items.append(items)
-
-    var cells: List<Text> = [@cell_text(from), @cell_text(to)]
-    if is_turned { cells.reverse() }
-    text.add("{cells.join("\t")}\t{column.join(", ")}\n")
   }
 
   @sample.texts.push(text.replace("\n", @pick(["\n", "\r\n", "\r"])))
+}
+
+// Puts in a ditto mark, or forgets a semicolon.
+fn Author.spoil(edit self, edit cells: [Text]) {
+  if @rng.chance(0.8) {
+    cells[@rng.below(3)] = @pick(["\"", "\"", "\"", "”", "\u{3003}", "-\"-"])
+  } else {
+    cells[@rng.below(2)] = @pick(["aa [law] bb [tax]", "[law] aa [tax] bb"])
+  }
 }
 
 // Lines that say nothing, but count.
@@ -105,12 +120,14 @@ fn Author.synonyms(edit self, edit full: List<Text>, edit short: List<Text>) -> 
   })
 }
 
-fn Author.cell_text(edit self, senses: [Sense]) -> Text {
+fn Author.cell_text(edit self, senses: [Sense], other_cell: [Sense]) -> Text {
   separator = @pick(["; ", " / ", " | ", "\n"])
   has_labels_first = @rng.chance(0.3)
+  may_borrow =
+    other_cell.any(sense => sense.words.any(word => word.name == long_name and word.short == "XY"))
   text = senses
     .map(sense => {
-      words = sense.words.map(word => @word_text(word)).join(separator)
+      words = sense.words.map(word => @word_text(word, sense, may_borrow)).join(separator)
       note = @pick(["[{sense.labels.join(", ")}]", "({sense.labels.join("; ")})"])
       if sense.labels.is_empty() { return words }
       if has_labels_first { "{note} {words}" } else { "{words} {note}" }
@@ -120,9 +137,17 @@ fn Author.cell_text(edit self, senses: [Sense]) -> Text {
   if separator == "\n" { "\"{text}\"" } else { text }
 }
 
-fn Author.word_text(edit self, word: Word) -> Text {
+fn Author.word_text(edit self, word: Word, sense: Sense, may_borrow: Bool) -> Text {
   short = word.short else return word.written
-  @pick(["{word.written} (abbr. {short})", "{word.written}; {short}"])
+  if short == "XY" and (word.name == long_name or may_borrow) and @rng.chance(0.7) {
+    return "{word.written} (XY)"
+  }
+
+  // As a synonym, XY would go with the term that it spells.
+  would_stray =
+    short == "XY" and word.name != long_name and sense.words.any(other => other.name == long_name)
+  marked = "{word.written} (abbr. {short})"
+  if would_stray { marked } else { @pick([marked, "{word.written}; {short}"]) }
 }
 
 // Returns what a line says, which is nothing if it has to be skipped.
