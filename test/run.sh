@@ -23,6 +23,16 @@ printf 'en\tpt\ntax\timposto\n' > b
 expect_exit 0 "$PROGRAM" --from fi --to pt a b
 expect_text out 'a:2 + b:2 via en: tax'
 
+# The second time, the shell puts the glossary among the lists.
+cp a a.tsv
+cp b b.tsv
+printf 'finance\trahoitus\n' > subjects.tsv
+expect_exit 0 "$PROGRAM" --from fi --to pt --subjects subjects.tsv --out glossary.tsv ./*.tsv
+cp glossary.tsv first
+expect_exit 0 "$PROGRAM" --from fi --to pt --subjects subjects.tsv --out glossary.tsv ./*.tsv
+expect_text err 'glossary.tsv: passed over'
+cmp first glossary.tsv
+
 expect_exit 2 "$PROGRAM" --from fi --to pt missing
 expect_text err 'no such file or folder'
 
