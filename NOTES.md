@@ -1,26 +1,6 @@
 # Notes
 
 ## Open questions about the spec
-- **When do labels conflict?** The spec doesn't say for entries that have several. Here two entries
-  conflict when each has a label that the other lacks. So `[law, tax]` joins `[law]`, but not
-  `[law, fisheries]`. That's stricter than asking for one label in common, which would let a broad
-  label such as `general` join a river's bank to a lender.
-- **What if a line names the subjects of all its meanings?** Take `banco [finance]; margem [river]`
-  with `finance, river` in the subject column or in the other cell. If both meanings took both
-  labels, a bank that lends would be joined to *margem*. So here a meaning doesn't take a label
-  that it lacks and that a conflicting meaning in its cell has.
-- **What are two routes?** Here they go through two different languages. Two lists that both go
-  through English share the ambiguities of English, so they don't confirm each other.
-- **How long can a route be?** The spec says "a shared language", so a route is two lines. Finnish
-  to English to French to Portuguese isn't tried.
-- **Should grammar marks keep words apart?** They don't, so French `livre (m)` meets `livre (f)`,
-  and a book is tentatively a pound. Comparing them would need to know that `(m)` and `(n)` may
-  describe one word, and the spec only separates by subject.
-- **What if the subject column has a heading that isn't known,** such as `aihe` or `domaine`? It gets
-  a warning and exit code 0, and its lines count as unlabeled, so their meanings may be joined. The
-  alternative is to refuse the list, which would also refuse one with a column of dates.
-- **Is a glossary that I've corrected still the program's?** `--out` replaces one in which I've
-  changed cells or added rows. Noticing that would take a checksum in the file.
 - **Is a column with no heading one of the "other columns" in which a ditto mark is ignored?** Here
   it isn't. The line is skipped, as it is for anything else under no heading, since the mark may
   stand for a subject.
@@ -45,11 +25,19 @@
    gives the same glossary.
 
 ## Other rules
-- An entry's labels are those of both its cells and of its subject columns, apart from those of a
-  conflicting meaning in either cell. An unlabeled entry conflicts with none.
-- A subject column may also be headed `subjects`, `domain`, `field`, `topic` or `label`.
+- Two entries conflict when each has a label that the other lacks. So `[law, tax]` joins `[law]`, but
+  not `[law, fisheries]`. An unlabeled entry conflicts with none.
+- An entry's labels are those of both its cells and of its subject columns, apart from any that it
+  lacks and that a conflicting meaning in its cell has. So in `banco [finance]; margem [river]`, each
+  meaning keeps just its own, even if the subject column says `finance, river`.
+- A route is two lines, so Finnish to English to French to Portuguese isn't tried.
+- Two routes confirm each other only if they go through different languages. Two lists that both go
+  through English don't.
+- A subject column may also be headed `subjects`, `domain`, `field`, `topic` or `label`. Under
+  any other heading it's ignored with a warning, and gives its lines no labels.
 - Round brackets at either end of a term hold a subject, unless it's a grammar mark, an abbreviation
-  or a full form. So a remark such as `(informal)` is a subject.
+  or a full form. So a remark such as `(informal)` is a subject. A subject that spells its term, or
+  that its term spells, is read as an abbreviation or a full form.
 - A term lends its abbreviation to the other cell however that's written, be it `(WTO)`, `; WTO` or
   `(abbr. WTO)`. Only spaces and hyphens part its words, and a sign such as `&` isn't one.
 - A note that the subjects file names is always a subject. So is a grammar mark in capitals of two
@@ -98,6 +86,7 @@
 - A file is passed over as written by this program if it has exactly its columns, or has an
   `evidence` column and a citation of a route. Delete that column to use it as a list.
 - `--out` takes a file for an earlier glossary only if it has exactly the columns that this program
-  writes. So one to which I've added a column, even with no heading, is left alone.
+  writes. So one to which I've added a column, even with no heading, is left alone. One in which
+  I've changed cells or added rows is replaced.
 - In tab-separated output, a cell that starts with `=`, `+`, `-` or `@` gets a `'` before it, so
   that a spreadsheet won't run it.

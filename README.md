@@ -41,7 +41,8 @@ Rows that have the same concept number are one meaning.
 | `--subjects FILE` | Says which labels mean the same. Each line has one subject's names, with tabs between them, such as `finance`, `fin.` and `rahoitus`. |
 
 The lists may be named as `*.tsv`. An earlier glossary among them is passed over with a warning, and
-the `--subjects` file without one.
+the `--subjects` file without one. Save with `--out` then, since `> glossary.tsv` empties the file
+before it's read, and an empty list is refused.
 
 It exits with 0 if all went well, 1 if it wrote the glossary but had to skip lines (it names each),
 2 if it can't use the request or a file, and 3 if it couldn't write.
@@ -78,6 +79,14 @@ Round brackets can't always be told apart, and the rule errs both ways:
 | `Nações Unidas (ONU)` | a subject | kept from its translation | `Nações Unidas (abbr. ONU)` or `Nações Unidas; ONU` |
 | `arvonlisävero (alv)` | a subject | kept from its translation | `arvonlisävero (abbr. alv)` |
 
+There are other limits too:
+- A subject column under an unknown heading, such as `aihe`, gets only a warning, and exit code 0.
+  Its labels aren't read, so different meanings may be joined. Head it `subject`.
+- Grammar marks keep no words apart, so French `livre (m)` meets `livre (f)`, and a book is
+  tentatively a pound. Give the two lines subjects.
+- `--out` replaces a glossary whose cells you've corrected, or to which you've added rows. Keep your
+  corrections in a list of your own, or in a copy of the glossary under another name.
+
 NOTES.md has the finer rules, and the questions that the spec leaves open.
 
 ## What's proved, and what's tested
@@ -110,7 +119,10 @@ The proofs stop at both ends:
 
 These are only tested:
 - Reading the options, decoding files, counting lines, unpacking cells, which labels an entry gets,
-  and which spellings and language codes count as the same.
+  and which spellings and language codes count as the same. That covers ditto marks, and that each
+  line ends up in a row.
+- Which names are one file, which files are passed over, and that a second run gives the same
+  glossary.
 - Which rows share a concept, exactly which tentative pairs are "another meaning", that nothing is
   listed as a gap or a conflict without cause, and which lists count as used.
 - The warnings, the exit codes, and laying the tables out as text.
