@@ -357,7 +357,7 @@ fn is_abbreviation_of(short: Str, name: Str) -> Bool {
 }
 
 fn is_borrowed(short: Str, borrowed: [Text]) -> Bool {
-  borrowed.any(key => key == Spelling.of(short).key)
+  borrowed.size > 0 and borrowed.has(Spelling.of(short).key)
 }
 
 // Says whether the short form's letters come in order in the name, from the start of a word. The
