@@ -119,8 +119,8 @@ The proofs stop at both ends:
 
 These are only tested:
 - Reading the options, decoding files, counting lines, unpacking cells, which labels an entry gets,
-  and which spellings and language codes count as the same. That covers ditto marks, and that each
-  line ends up in a row.
+  and which spellings and language codes count as the same.
+- Telling ditto marks from a spreadsheet's quotes, so that no line is lost before it's numbered.
 - Which names are one file, which files are passed over, and that a second run gives the same
   glossary.
 - Which rows share a concept, exactly which tentative pairs are "another meaning", that nothing is
