@@ -1,28 +1,28 @@
 # Notes
 
 ## Open questions about the spec
-- **Is a column with no heading one of the "other columns" in which a ditto mark is ignored?** Here
-  it isn't. The line is skipped, as it is for anything else under no heading, since the mark may
-  stand for a subject.
-- **What if the same text could be two ditto marks or a quoted cell?** One line ends with a lone
-  `"`, a later one starts with one, and the lines between have words but no tab. If both quotes have
-  other cells on their lines, they're ditto marks here, so that no line is lost in silence. The price
-  is that a spreadsheet's row is misread, with lines named as skipped, if a cell in the middle of it
-  both starts and ends with a line break. Otherwise it's a quoted cell, as it is if the closing quote
-  follows a word.
+- **Is a column with no heading one of the "other columns" that a verdicts file may have?** Here it
+  is, so a remark beside a verdict is ignored. In a list it would skip the line, but skipping a `no`
+  would put its pair back in the glossary.
+- **Should a `no` in `law, tax` also cover a row in `fish, law`?** Here it doesn't, since those
+  conflict. So a row that I rejected in `law, tax` can come back in a subject that overlaps it. A
+  `no` in `law` covers both, and one with no subject covers every row of its pair.
 
 ## Rules that must always hold
 1. Two entries whose subject labels conflict are never joined, neither in one pair nor in one
    concept, and not by way of an unlabeled entry either.
 2. A term's direct translations always come before its inferred ones.
-3. Every inferred pair cites the lines that connect it, and those lines really do.
+3. Every inferred pair, checked or not, cites the lines that connect it, and those lines really do.
 4. A pair is marked direct only if one line gives it, and confirmed only if routes through two
    different languages agree on it.
 5. Nothing goes missing in silence. Every line of a list, apart from its header, blank lines and
    comments, is either used or named as skipped. I can see each pair that was left out, and why.
-6. My colleagues' lists are never changed.
+6. My colleagues' lists are never changed, and nor is a file with a `verdict` column.
 7. Nothing in an earlier glossary ever comes back as evidence, and running the same command twice
-   gives the same glossary.
+   gives the same glossary. A file with a `verdict` column is never read as a list.
+8. A pair that I've rejected is never in the glossary in that subject, whatever lists I add.
+9. A row is marked checked only if a `yes` of mine covers it. A verdict never makes a pair that the
+   lists don't give, and never joins conflicting subjects.
 
 ## Other rules
 - Two entries conflict when each has a label that the other lacks. So `[law, tax]` joins `[law]`, but
@@ -53,7 +53,12 @@
   them has words of the term on both sides, as in `banco [finance] margem [river]`. A grammar mark
   isn't a subject note, and neither a note in round brackets nor punctuation is a word.
 - A ditto mark may have spaces, hyphens or dashes on either side. Two of them never run their lines
-  together, even with blank lines or comments between them.
+  together, even with blank lines or comments between them. One in a list's column with no heading
+  skips its line, since it may stand for a subject.
+- If one line ends with a lone `"`, a later one starts with one, and the lines between have words
+  but no tab, the quotes are ditto marks if both have other cells on their lines. So a spreadsheet's
+  row is named as skipped if a cell in the middle of it both starts and ends with a line break.
+  Otherwise they're a quoted cell, as they are if the closing quote follows a word.
 - A subjects file is refused if it has a control character, or gives one name to two subjects.
 - A line that starts with `#` is a comment, unless a letter or digit follows at once and the line
   has a second cell, as an entry for `#MeToo` does.
@@ -72,12 +77,13 @@
 - Each line or route is cited in a row with the best mark that its labels allow, so adding a line
   never lowers a pair's best mark. Two rows of a pair may then show the same subjects, if they cite
   lines that conflict.
-- Direct and confirmed pairs are one concept if they rest on the same lines, or go between the same
-  term and shared word on one line. A tentative pair joins one only if it rests on the same lines.
-  Meanings on one line that have different labels count as different lines here.
-- A tentative pair is left out as "another meaning" if, on each of its routes, direct or confirmed
-  pairs put the shared word in different concepts on the two lines. If only one line is settled like
-  that, the pair stays.
+- Direct, checked and confirmed pairs are settled. They're one concept if they rest on the same
+  lines, or go between the same term and shared word on one line. A tentative pair joins one only if
+  it rests on the same lines. Meanings on one line that have different labels count as different
+  lines here. A rejected pair is in no concept, and settles nothing.
+- A tentative pair is left out as "another meaning" if, on each of its routes, settled pairs put the
+  shared word in different concepts on the two lines. If only one line is settled like that, the
+  pair stays.
 - Rows are in order of source term, ignoring case and accents, and not by the language's own
   alphabet. Equally sure rows go by target term. The order of the arguments makes no difference.
 - A term is spelled as on the first line that gives the pair, with the abbreviations of all of them.
@@ -90,3 +96,20 @@
   I've changed cells or added rows is replaced.
 - In tab-separated output, a cell that starts with `=`, `+`, `-` or `@` gets a `'` before it, so
   that a spreadsheet won't run it.
+- A verdict covers each row of its pair whose `subject` cell doesn't conflict with its own subjects.
+  A pair that's left out as "another meaning" is a row here, but a refused join isn't. A verdict's
+  subjects are never added to a row.
+- If a `yes` and a `no` cover one row, the `no` wins, and a warning names the first of each. The
+  first verdict is by file name, without any `./`, and then by line. A verdicts file is cited as
+  `--verdicts` named it, or without the `./` if it named it both ways.
+- A verdicts file's subject columns are headed as a list's are. If it has two columns in one
+  language, the first has the terms. If it has two `verdict` columns, both count.
+- A line with a verdict is skipped if a term or a subject is a ditto mark, or has a control
+  character, or if a list would skip it for a term's brackets. A line with none is never skipped.
+- In a verdict's term, square brackets hold a subject, but round ones never do, since a glossary
+  writes abbreviations in them. A cell with several synonyms covers nothing.
+- A verdict on `Article 5 (2)` isn't one on `Article 5`, and one on `ECB (European Central Bank)`
+  isn't one on `ECB`, unless the lists give that term what's in the brackets as its abbreviation.
+- A glossary's row may start with a term such as `# of votes`. So a comment in a verdicts file counts
+  if it's a verdict on a term that starts with its `#`. It never gets a warning of its own.
+- Rejected pairs come last in `--left-out`, by source and then target term, in the glossary's order.
