@@ -53,6 +53,7 @@ pub table ListProblem | message: Str {
   unknown_encoding    | "it isn't UTF-8 or UTF-16 text"
   no_header           | "its first line has to name two languages with a tab between them, such as fi and en"
   own_output          | "it was written by this program, and its inferred pairs would pass for direct ones"
+  has_verdicts        | "it has a verdict column, so it isn't a list. To use it, name it with --verdicts"
   one_language        | "its first two columns are in the same language"
 }
 
@@ -116,6 +117,7 @@ pub fn read(file: Str, bytes: [u8], known: Subjects = Subjects.new()) -> TermLis
 
   rows = tsv.read(bytes) catch _ { fail ListProblem.unknown_encoding }
   header = rows.first() else fail ListProblem.no_header
+  if has_verdict_column(header) { fail ListProblem.has_verdicts }
   if is_own_header(header) or has_inferred_pairs(header, rows[1..]) { fail ListProblem.own_output }
   [first, second, ..] = header.cells else fail ListProblem.no_header
   from = languages.parse(first) else fail ListProblem.no_header
@@ -151,7 +153,16 @@ pub fn read(file: Str, bytes: [u8], known: Subjects = Subjects.new()) -> TermLis
 pub fn is_own_output(bytes: [u8]) -> Bool {
   rows = tsv.read(bytes) catch _ { return false }
   header = rows.first() else return false
-  is_own_header(header) and rows.all(row => row.cells.size <= header.cells.size)
+  is_own_header(header)
+    and not has_verdict_column(header)
+    and rows.all(row => row.cells.size <= header.cells.size)
+}
+
+pub fn is_verdict_heading(heading: Str) -> Bool { unicode.name_key(heading) == "verdict" }
+
+// If such a file were read as a list, its rejected pairs would turn direct.
+fn has_verdict_column(header: Row) -> Bool {
+  header.cells.any(heading => is_verdict_heading(heading))
 }
 
 fn is_own_header(header: Row) -> Bool {

@@ -102,11 +102,14 @@ fn list_files(options: Options) -> List<cli.File> {
   files.sorted_by(file => file.text())
 }
 
-// Returns none for an earlier glossary, which `*.tsv` names along with the lists.
+// Returns none for an earlier glossary or a file of verdicts, which `*.tsv` names with the lists.
 fn read_list(file: cli.File, known: Subjects) -> TermList? {
   bytes = read_bytes(file)
   lists.read(name_of(file), bytes, known) catch problem {
-    if problem != :own_output { fail bad_input("{name_of(file)}: {problem.message}") }
+    if problem is not :own_output | :has_verdicts {
+      fail bad_input("{name_of(file)}: {problem.message}")
+    }
+
     tell("{name_of(file)}: passed over, as {problem.message}")
     return none
   }

@@ -430,6 +430,28 @@ test "a glossary isn't taken for a list because it has lost its marks" with scen
   })
 }
 
+test "a file with a verdict column is never a list, and is never replaced" with scenarios {
+  with_lists(() => {
+    text: Text = each(
+      "fi\tpt\tverdict\nvero\ttaxa\tno\n",
+      "# Checked in May\n Verdict\tpt\tfi\nno\ttaxa\tvero\n",
+      "fi\ten\tsubject\tVERDICT\nvero\ttax\n",
+      header.replace("\n", "\tverdict\n") + tax_row,
+      header.replace("pt\tstatus", "verdict\tstatus") + tax_row,
+    )
+
+    write_file("v", text)
+    expect run_command("-f fi -t pt a b v") == CommandResult {
+      stdout: header + tax_row,
+      stderr: "glossary-bridge: v: passed over, as it has a verdict column, so it isn't a list."
+        + " To use it, name it with --verdicts\n{tax_summary}",
+    }
+
+    expect run_command("-f fi -t pt -o v a b").exit_code == 2
+    expect read_file("v") == text
+  })
+}
+
 test "whatever fails, the saved glossary is the old one or the new one" with scenarios {
   with_lists(() => {
     write_file("g", header)
