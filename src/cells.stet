@@ -231,7 +231,7 @@ fn closing_bracket(text: Str, open_at: Int) -> Int? {
 }
 
 // Returns the position of the "(" that the text's last byte closes.
-fn opening_bracket(text: Str) -> Int? {
+pub fn opening_bracket(text: Str) -> Int? {
   var depth = 0
   for at in reverse 0..text.size {
     if text[at] == ')' { depth += 1 } else if text[at] == '(' { depth -= 1 }

@@ -80,7 +80,9 @@ pub fn shared_spelling(a: Term, b: Term) -> Spelling? {
   if a.has_abbreviation(b.name.key) { b.name } else { none }
 }
 
-fn Term.has_abbreviation(self, key: Str) -> Bool { @abbreviations.any(short => short.key == key) }
+pub fn Term.has_abbreviation(self, key: Str) -> Bool {
+  @abbreviations.any(short => short.key == key)
+}
 
 pub fn Term.add_abbreviation(edit self, short: Spelling) {
   claim @name == old @name
