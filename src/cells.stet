@@ -48,6 +48,15 @@ pub fn unpack_beside(cell: Str, other_cell: Str, known: Subjects) -> List<Meanin
   unpack(cell, known, if may_borrow { abbreviations_to_lend(other_cell, known) } else { [] })
 }
 
+// Returns what the cell has in square brackets.
+pub fn square_notes(cell: Str, known: Subjects) -> List<Text> {
+  if not cell.has('[') { return [] }
+
+  // A fault in the cell is reported when it's unpacked.
+  synonyms = split(as_it_looks(cell), known) catch _ { return [] }
+  synonyms.flat_map(parts => parts.square_notes.map(note => note.text))
+}
+
 // Returns the keys of the cell's abbreviations that spell a term with enough words.
 fn abbreviations_to_lend(cell: Str, known: Subjects) -> List<Text> {
   // A fault in this cell is reported when its own turn comes.

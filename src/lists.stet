@@ -38,15 +38,17 @@ pub type TermList {
 
 pub data SkippedLine { citation: Citation, problem: LineProblem }
 
-pub table LineProblem | message: Str {
-  missing_term        | "it needs a term in each of the first two columns"
-  ditto_mark          | "it has a ditto mark in place of a term or a subject"
-  extra_cell          | "it has a cell in a column with no heading"
-  unbalanced_brackets | "its brackets don't balance"
-  label_without_term  | "one of its subject notes has no term"
-  missing_separator   | "two of its meanings seem to have no semicolon between them"
-  control_character   | "it has a control character"
-  unmatched_meaning   | "one of its meanings has no counterpart with the same subject"
+pub table LineProblem  | message: Str {
+  missing_term         | "it needs a term in each of the first two columns"
+  ditto_mark           | "it has a ditto mark in place of a term or a subject"
+  extra_cell           | "it has a cell in a column with no heading"
+  unbalanced_brackets  | "its brackets don't balance"
+  label_without_term   | "one of its subject notes has no term"
+  missing_separator    | "two of its meanings seem to have no semicolon between them"
+  control_character    | "it has a control character"
+  unmatched_meaning    | "one of its meanings has no counterpart with the same subject"
+  unknown_verdict      | "its verdict isn't yes or no"
+  verdict_without_term | "its verdict needs a term in each language"
 }
 
 pub table ListProblem | message: Str {
@@ -55,6 +57,7 @@ pub table ListProblem | message: Str {
   own_output          | "it was written by this program, and its inferred pairs would pass for direct ones"
   has_verdicts        | "it has a verdict column, so it isn't a list. To use it, name it with --verdicts"
   one_language        | "its first two columns are in the same language"
+  no_verdict_header   | "its first line has to name both languages and a verdict column, with tabs between them"
 }
 
 type Column = subject | note | unknown | unnamed
@@ -158,6 +161,7 @@ pub fn is_own_output(bytes: [u8]) -> Bool {
     and rows.all(row => row.cells.size <= header.cells.size)
 }
 
+pub fn is_subject_heading(heading: Str) -> Bool { column_for(heading) == :subject }
 pub fn is_verdict_heading(heading: Str) -> Bool { unicode.name_key(heading) == "verdict" }
 
 // If such a file were read as a list, its rejected pairs would turn direct.
@@ -250,7 +254,7 @@ fn marks_a_rival(name: Text, meaning: Meaning, cell: [Meaning]) -> Bool {
     and cell.any(other => other.labels.has(name) and labels.conflict(meaning.labels, other.labels))
 }
 
-fn read_cell(cell: Str, other_cell: Str, known: Subjects) -> List<Meaning> {
+pub fn read_cell(cell: Str, other_cell: Str, known: Subjects) -> List<Meaning> {
   claim if succeeds {
     result.size > 0
       and cells.unpack_beside(cell, other_cell, known) returns meanings
@@ -290,7 +294,7 @@ fn subject_names(row_cells: [Text], columns: [Column]) -> List<Text> {
 }
 
 // Checks a cell in a term column or a subject column.
-fn check_cell(cell: Str) {
+pub fn check_cell(cell: Str) {
   if terms.has_control_character(cell) { fail LineProblem.control_character }
   if tsv.is_ditto_mark(cell) { fail LineProblem.ditto_mark }
 }

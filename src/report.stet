@@ -6,6 +6,7 @@ import ./links { Direction, Link }
 import ./lists { Side, TermList }
 import ./omissions { Omission }
 import ./pairs { Status }
+import ./tsv
 
 // The first row is the header.
 pub type Table = List<List<Text>>
@@ -112,7 +113,7 @@ pub fn aligned(table: Table) -> Text { unicode.format_table(table, []) }
 
 // The terms are other people's text, so one that a spreadsheet would run as a formula is marked.
 fn as_plain_text(cell: Str) -> Text {
-  if cell.get(0) is some('=' | '+' | '-' | '@') { "'{cell}" } else { copy cell }
+  if tsv.is_formula(cell) { "'{cell}" } else { copy cell }
 }
 
 pub fn summary(glossary: Glossary) -> Text {

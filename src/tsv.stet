@@ -105,6 +105,9 @@ pub fn is_ditto_mark(cell: Str) -> Bool {
   marks == 1
 }
 
+// Says whether a spreadsheet would run the cell.
+pub fn is_formula(cell: Str) -> Bool { cell.get(0) is some('=' | '+' | '-' | '@') }
+
 // A row such as "#MeToo<tab>#MeToo" is an entry, so a comment that starts like it has only one
 // cell.
 fn Row.is_blank_or_comment(self) -> Bool {

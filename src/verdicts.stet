@@ -1,0 +1,120 @@
+// Reads a file of pairs that the interpreter has checked by hand.
+import unicode
+import ./cells
+import ./labels { Labels }
+import ./languages { Language }
+import ./links { Direction }
+import ./lists { Citation, LineProblem, ListProblem, SkippedLine }
+import ./readings { Reading }
+import ./subjects { Subjects }
+import ./terms
+import ./tsv { Row }
+
+pub type Answer = yes | no
+
+// A cell can't always be read in just one way, so the last three fields have each reading.
+pub data Verdict {
+  citation: Citation,
+  answer: Answer,
+  source: List<Reading>,
+  target: List<Reading>,
+  subjects: List<Labels>,
+}
+
+pub data VerdictFile { verdicts: List<Verdict> = [], skipped: List<SkippedLine> = [] }
+
+// The positions of the columns that are read.
+type Columns { source: Int, target: Int, answers: List<Int>, subjects: List<Int> }
+
+// Fails if the file has no verdicts for these languages. A line that can't be used is only skipped.
+pub fn read(file: Str, bytes: [u8], direction: Direction, known: Subjects) -> VerdictFile {
+  rows = tsv.read(bytes) catch _ { fail ListProblem.unknown_encoding }
+  header = rows.first() else fail ListProblem.no_verdict_header
+  columns = Columns.of(header.cells, direction) else fail ListProblem.no_verdict_header
+
+  var found = VerdictFile {}
+  for row in rows[1..] {
+    citation = Citation { file, line: row.line }
+    verdicts = columns.read_row(row, citation, known) catch problem {
+      found.skipped.push(SkippedLine { citation, problem })
+      continue
+    }
+
+    found.verdicts.append(verdicts)
+  }
+
+  found
+}
+
+fn Columns.of(headings: [Text], direction: Direction) -> Columns? {
+  all = List.filled_by(headings.size, at => at)
+  columns = Columns {
+    source: try column_in(direction.from, headings),
+    target: try column_in(direction.to, headings),
+    answers: all.filter(at => lists.is_verdict_heading(headings[at])),
+    subjects: all.filter(at => lists.is_subject_heading(headings[at])),
+  }
+
+  if columns.answers.is_empty() { none } else { columns }
+}
+
+fn column_in(language: Language, headings: [Text]) -> Int? {
+  headings.find_where(heading => languages.parse(heading) == language)
+}
+
+// A row may leave off its blank cells at the end.
+fn cell_at(row: Row, at: Int) -> Str {
+  if at < row.cells.size { row.cells[at] } else { "" }
+}
+
+fn Columns.read_row(self, row: Row, citation: Citation, known: Subjects) -> List<Verdict> {
+  answers = @answers.filter_map(at => read_answer(cell_at(row, at)))
+  if answers.is_empty() { return [] }
+
+  source_cell = cell_at(row, @source)
+  target_cell = cell_at(row, @target)
+  source = read_term(source_cell, known)
+  target = read_term(target_cell, known)
+
+  for at in @subjects { lists.check_cell(cell_at(row, at)) }
+  notes = cells.square_notes(source_cell, known) + cells.square_notes(target_cell, known)
+  subjects = read_subjects(@subjects.map(at => cell_at(row, at)).join(", "), notes, known)
+
+  answers.map(answer => Verdict { citation, answer, source, target, subjects })
+}
+
+// Returns none for a blank cell.
+fn read_answer(cell: Str) -> Answer? {
+  word = unicode.name_key(terms.normalize(cell))
+  if word.is_empty() { return none }
+  Answer.from_name(word) else fail LineProblem.unknown_verdict
+}
+
+fn read_term(cell: Str, known: Subjects) -> List<Reading> {
+  unmarked(cell).flat_map(text => {
+    as_listed = lists.read_cell(text, "", known) catch LineProblem.missing_term {
+      fail LineProblem.verdict_without_term
+    }
+
+    readings.of(text, as_listed)
+  })
+}
+
+// The labels that a glossary wrote are also taken as they stand, since a list's "etc..." is "etc.."
+// there, and would lose another dot.
+fn read_subjects(cell: Str, notes: [Text], known: Subjects) -> List<Labels> {
+  noted = known.labels(notes.flat_map(note => subjects.names_in(note)))
+  var found = List<Labels>()
+  for text in unmarked(cell) {
+    as_written = text.split_text(", ").filter(name => terms.has_letter_or_digit(name))
+    found.push_unique(labels.of(noted + known.labels(subjects.names_in(text))))
+    found.push_unique(labels.of(noted + as_written.map(name => copy name)))
+  }
+
+  found
+}
+
+// Returns the cell, and also what follows its first ' if a glossary may have put that there.
+fn unmarked(cell: Str) -> List<Str> {
+  if cell.strip_prefix("'") is some(rest) and tsv.is_formula(rest) { [cell, rest] } else { [cell] }
+}
