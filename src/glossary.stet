@@ -1,10 +1,12 @@
 // Builds the glossary from the lists, and puts it in order.
 import text_search
 import ./concepts { Concept }
+import ./judgments { Rejection }
 import ./links { Direction }
 import ./lists { Entry, TermList }
 import ./omissions { Omission }
 import ./pairs { Pair }
+import ./verdicts { Verdict }
 import ./ways { Way }
 
 // Concepts are numbered from 1, in the order of their first rows.
@@ -41,7 +43,7 @@ spec fn cite_no_conflict(a: Pair, b: Pair) -> Bool {
   }
 }
 
-pub fn build(term_lists: [TermList], direction: Direction) -> Glossary {
+pub fn build(term_lists: [TermList], direction: Direction, given: [Verdict] = []) -> Glossary {
   claim result.direction == direction
 
   // Whatever a row cites is in the lists, and leads from the one language to the other.
@@ -56,10 +58,12 @@ pub fn build(term_lists: [TermList], direction: Direction) -> Glossary {
     if way.is_in(term_lists, direction) { way.is_accounted_for(result) }
   }
 
-  // What a colleague wrote down always has a row, and so does what two routes agree on.
+  // What a colleague wrote down has a row unless it's rejected, and so does what two routes agree
+  // on.
   claim every way: Way {
     if way.is_in(term_lists, direction) and way.is_direct() {
-      any row in result.rows { way.is_cited_by(row.pair) and row.pair.status() == :direct }
+      way.is_rejected(result)
+        or any row in result.rows { way.is_cited_by(row.pair) and row.pair.status() == :direct }
     }
   }
 
@@ -68,7 +72,7 @@ pub fn build(term_lists: [TermList], direction: Direction) -> Glossary {
       if way.is_in(term_lists, direction)
           and other.is_in(term_lists, direction)
           and way.is_confirmed_by(other) {
-        any row in result.rows {
+        way.is_rejected(result) or any row in result.rows {
           way.is_cited_by(row.pair) and row.pair.status() != :tentative
         }
       }
@@ -115,8 +119,11 @@ pub fn build(term_lists: [TermList], direction: Direction) -> Glossary {
 
   all_links = links.find(term_lists, direction)
   all_pairs = pairs.gather(all_links)
-  grouping = concepts.group(all_pairs)
-  left_out = omissions.find(term_lists, direction, all_links, grouping)
+  spec gathered = all_pairs
+  var judgment = judgments.judge(all_pairs, given)
+  grouping = concepts.group(judgment.kept)
+  sort_rejected(edit judgment.rejected)
+  left_out = omissions.find(term_lists, direction, all_links, grouping, judgment.rejected)
 
   var rows = rows_of(grouping.concepts)
   rank(edit rows)
@@ -126,11 +133,11 @@ pub fn build(term_lists: [TermList], direction: Direction) -> Glossary {
     has_row(rows, pair) == concepts.has_pair(grouping.concepts, pair)
   }
 
-  prove every pair in all_pairs {
+  prove every pair in judgment.kept {
     has_row(rows, pair) or (pair.status() == :tentative and left_out.has(:another_meaning(pair)))
   }
 
-  proof ways.all_have_pairs(term_lists, direction, all_links, all_pairs)
+  proof ways.all_have_pairs(term_lists, direction, all_links, gathered)
 
   Glossary { direction, rows, left_out }
 }
@@ -193,4 +200,8 @@ fn rank(edit rows: [Row]) {
       row.pair.target,
     )
   )
+}
+
+fn sort_rejected(edit rejected: [Rejection]) {
+  rejected.sort_by(one => (text_search.fold(one.pair.source), one.pair.source, one.pair.target))
 }

@@ -13,6 +13,7 @@ import ./report
 import ./subjects { Subjects }
 import ./terms
 import ./tsv
+import ./verdicts { VerdictFile }
 
 // A colleague's list is never changed. There's one way to replace a file, and it's checked first.
 claim never uses files except [files.read, io.save_new, io.save_or_print]
@@ -23,12 +24,13 @@ claim before io.save_or_print(target, _) {
 
 // Joins two-language term lists through a shared language, and writes a glossary.
 data Options {
-  from: Text,           // the language to look terms up in, such as fi or Finnish
-  to: Text,             // the language to translate them into
-  subjects: cli.File?,  // a file in which each line has the names of one subject
-  left_out: Bool,       // list what the glossary leaves out, and why, in its place
-  aligned: Bool,        // line the columns up with spaces, for reading or printing
-  out: cli.File?,       // write to this file, and not to standard output
+  from: Text,                // the language to look terms up in, such as fi or Finnish
+  to: Text,                  // the language to translate them into
+  subjects: cli.File?,       // a file in which each line has the names of one subject
+  verdicts: List<cli.File>,  // a glossary with yes or no in a verdict column; may be repeated
+  left_out: Bool,            // list what the glossary leaves out, and why, in its place
+  aligned: Bool,             // line the columns up with spaces, for reading or printing
+  out: cli.File?,            // write to this file, and not to standard output
   lists: Files,
 }
 
@@ -39,6 +41,7 @@ Options is cli.Cli {
   to as "-t --to LANGUAGE",
   out as "-o --out FILE",
   subjects as "-s --subjects FILE",
+  verdicts as "--verdicts FILE",
   lists as "LIST"
 }
 
@@ -93,12 +96,18 @@ fn plain_name(file: cli.File) -> Text {
   copy name
 }
 
-// Returns each list once, by the shortest name that it was given. They're in order of name, so that
+// Returns each file once, by the shortest name that it was given. They're in order of name, so that
 // the glossary doesn't depend on the order of the arguments.
-fn list_files(options: Options) -> List<cli.File> {
-  var files = options.lists.sorted_by(file => (plain_name(file), file.text().size, file.text()))
+fn each_once(named: [cli.File]) -> List<cli.File> {
+  var files = named.sorted_by(file => (plain_name(file), file.text().size, file.text()))
   files.dedup_by(file => plain_name(file))
+  files
+}
+
+fn list_files(options: Options) -> List<cli.File> {
+  var files = each_once(options.lists)
   if options.subjects is some(other) { files.retain(file => plain_name(file) != plain_name(other)) }
+  for other in options.verdicts { files.retain(file => plain_name(file) != plain_name(other)) }
   files.sorted_by(file => file.text())
 }
 
@@ -112,6 +121,13 @@ fn read_list(file: cli.File, known: Subjects) -> TermList? {
 
     tell("{name_of(file)}: passed over, as {problem.message}")
     return none
+  }
+}
+
+fn read_verdicts(file: cli.File, direction: Direction, known: Subjects) -> VerdictFile {
+  bytes = read_bytes(file)
+  verdicts.read(name_of(file), bytes, direction, known) catch problem {
+    fail bad_input("{name_of(file)}: {problem.message}")
   }
 }
 
@@ -147,19 +163,23 @@ fn run(options: Options) -> Exit {
   direction = read_direction(options)
   known = if options.subjects is some(file) { read_subjects(file) } else { Subjects.new() }
   term_lists = list_files(options).filter_map(file => read_list(file, known))
+  verdict_files = each_once(options.verdicts).map(file => read_verdicts(file, direction, known))
+  skipped_verdicts = verdict_files.flat_map(file => file.skipped)
   for warning in report.warnings(term_lists, direction) { tell(warning) }
+  for line in skipped_verdicts { tell(report.skip_warning(line)) }
   if not term_lists.any(list => links.is_usable(list, term_lists, direction)) {
     fail bad_input("these lists don't link {direction.from} to {direction.to}")
   }
 
-  built = glossary.build(term_lists, direction)
+  built = glossary.build(term_lists, direction, verdict_files.flat_map(file => file.verdicts))
   table = if options.left_out { report.left_out_table(built) } else { report.glossary_table(built) }
   write(
     options.out?.path(),
     if options.aligned { report.aligned(table) } else { report.tab_separated(table) },
   )
   tell(report.summary(built))
-  if term_lists.any(list => list.skipped.size > 0) { :lines_skipped } else { :complete }
+  has_skipped = term_lists.any(list => list.skipped.size > 0) or skipped_verdicts.size > 0
+  if has_skipped { :lines_skipped } else { :complete }
 }
 
 fn main() -> u8 {

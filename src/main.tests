@@ -452,6 +452,60 @@ test "a file with a verdict column is never a list, and is never replaced" with 
   })
 }
 
+const bills_in_finnish = "fi\ten\nlakiesitys\tbill\nlasku\tbill\n"
+const bills_in_portuguese = "en\tpt\nbill\tproposta de lei\nbill\tfatura\n"
+
+test "one file of verdicts serves both directions" with scenarios {
+  with_lists(() => {
+    write_file("v", "fi\tpt\tverdict\nvero\timposto\tno\n")
+    result = run_command("{each("-f fi -t pt", "-f pt -t fi")} --verdicts v a b")
+    expect result.exit_code == 0 and result.stdout.lines().size == 1
+  })
+}
+
+test "nothing is written if a file of verdicts can't be used" with scenarios {
+  with_lists(() => {
+    write_file("a", bills_in_finnish)
+    write_file("b", bills_in_portuguese)
+    write_file("v", "fi\tes\tverdict\nlasku\tfactura\tyes\n")
+    write_file("latin", [0xe4])
+    expect run_command("-f fi -t pt --verdicts v a b") == refusal(
+      "v: its first line has to name both languages and a verdict column, with tabs between them"
+    )
+    expect run_command("-f fi -t pt --verdicts latin a b")
+      == refusal("latin: it isn't UTF-8 or UTF-16 text")
+    expect run_command("-f fi -t pt --verdicts x a b") == refusal("x: no such file or folder")
+  })
+}
+
+test "a verdict that can't be used is reported, and the rest apply" with scenarios {
+  with_lists(() => {
+    write_file("v", "fi\tpt\tverdict\nvero\timposto\tmaybe\nvero\t\tno\nvero\timposto\tno\n")
+    result = run_command("-f fi -t pt --verdicts v a b")
+    expect result.exit_code == 1 and skipped_in(result) == ["v:2", "v:3"]
+    expect result.stdout == header
+  })
+}
+
+test "the first verdict is cited, however the files are named and ordered" with scenarios {
+  with_lists(() => {
+    write_file("v", "fi\tpt\tverdict\n\nvero\timposto\tno\nvero\timposto\tno\n")
+    write_file("w", "fi\tpt\tverdict\nvero\timposto\tno\n")
+    names: Text = each(
+      "--verdicts v --verdicts w",
+      "--verdicts ./w --verdicts v ./v w",
+      "--verdicts ./v --verdicts w --verdicts v",
+    )
+
+    result = run_command("-f fi -t pt --left-out {names} a b")
+    expect result.stdout.lines()[1..] == [
+      "vero\t\tno translation\tfinance\ta:2",
+      "vero\timposto\trejected\tfinance\ta:2 + b:2 via en: tax | rejected v:3",
+    ]
+    expect result.stderr.lines().size == 1 and result.stderr.contains("; 2 left out")
+  })
+}
+
 test "whatever fails, the saved glossary is the old one or the new one" with scenarios {
   with_lists(() => {
     write_file("g", header)

@@ -1,5 +1,6 @@
 // What the lists seem to offer, but the glossary doesn't have.
 import ./concepts { Grouping }
+import ./judgments { Rejection }
 import ./labels { Agreement }
 import ./links { Direction, Link, Route }
 import ./lists { Entry, TermList }
@@ -10,6 +11,7 @@ pub type Omission =
   | no_translation(Term, Entry)
   | conflicting_subjects(Route)
   | another_meaning(Pair)
+  | rejected(Rejection)
 
 // The gaps come first, since they're what an interpreter has to fill before the meeting.
 pub fn find(
@@ -17,6 +19,7 @@ pub fn find(
   direction: Direction,
   all_links: [Link],
   grouping: Grouping,
+  rejected: [Rejection],
 ) -> List<Omission> {
   claim every link in all_links {
     if link is :route(route) and link.has_conflict() { result.has(:conflicting_subjects(route)) }
@@ -38,6 +41,7 @@ pub fn find(
   }
 
   for pair in grouping.crossed { found.push(:another_meaning(pair)) }
+  for rejection in rejected { found.push(:rejected(rejection)) }
   found
 }
 

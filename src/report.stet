@@ -2,10 +2,11 @@
 import csv
 import unicode
 import ./glossary { Glossary }
+import ./judgments { Rejection }
 import ./links { Direction, Link }
-import ./lists { Side, TermList }
+import ./lists { Side, SkippedLine, TermList }
 import ./omissions { Omission }
-import ./pairs { Status }
+import ./pairs { Pair, Status }
 import ./tsv
 
 // The first row is the header.
@@ -72,14 +73,20 @@ fn left_out_row(omission: Omission) -> List<Text> {
       "{route.first.labels.join(", ")} vs {route.second.labels.join(", ")}",
       cite(:route(route)),
     ]
-    :another_meaning(pair) => [
-      pair.source_term().text(),
-      pair.target_term().text(),
-      "another meaning",
-      pair.agreement.all().join(", "),
-      evidence(pair.links),
-    ]
+    :another_meaning(pair) => left_out_pair(pair, "another meaning", evidence(pair.links))
+    :rejected(Rejection { pair, rejected_by }) =>
+      left_out_pair(pair, "rejected", "{evidence(pair.links)} | rejected {rejected_by}")
   }
+}
+
+fn left_out_pair(pair: Pair, reason: Str, cited: Str) -> List<Text> {
+  [
+    pair.source_term().text(),
+    pair.target_term().text(),
+    reason,
+    pair.agreement.all().join(", "),
+    cited,
+  ]
 }
 
 fn synonyms(side: Side) -> Text { side.terms.map(term => term.text()).join("; ") }
@@ -143,10 +150,12 @@ pub fn warnings(term_lists: [TermList], direction: Direction) -> List<Text> {
       )
     }
 
-    for line in list.skipped {
-      messages.push("{line.citation}: skipped, as {line.problem.message}")
-    }
+    for line in list.skipped { messages.push(skip_warning(line)) }
   }
 
   messages
+}
+
+pub fn skip_warning(line: SkippedLine) -> Text {
+  "{line.citation}: skipped, as {line.problem.message}"
 }

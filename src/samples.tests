@@ -2,6 +2,8 @@
 import ./languages { Language }
 import ./links { Direction }
 import ./lists { TermList }
+import ./subjects { Subjects }
+import ./verdicts { Verdict }
 
 pub fn fi_to_pt() -> Direction { Direction { from: Language("fi"), to: Language("pt") } }
 
@@ -13,4 +15,11 @@ pub fn lists_of(texts: [Str]) -> List<TermList> {
       panic("a sample has a header")
     }
   })
+}
+
+// Reads lines such as "pankki=banco=no=finance", which are written in the same way, from a file v.
+pub fn verdicts_of(lines: Str) -> List<Verdict> {
+  text = "fi=pt=verdict=subject, {lines}".replace("=", "\t").replace(", ", "\n")
+  file = verdicts.read("v", text, fi_to_pt(), Subjects.new()) catch _ { panic("it has a header") }
+  file.verdicts
 }

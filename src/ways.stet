@@ -42,9 +42,17 @@ pub spec fn Way.is_accounted_for(self, glossary: Glossary) -> Bool {
         and route.second.value == @last
     }
   } else {
-    (any row in glossary.rows { @is_cited_by(row.pair) }) or any omission in glossary.left_out {
-      omission is :another_meaning(pair) and @is_cited_by(pair)
-    }
+    @is_rejected(glossary)
+      or (any row in glossary.rows { @is_cited_by(row.pair) })
+      or any omission in glossary.left_out {
+        omission is :another_meaning(pair) and @is_cited_by(pair)
+      }
+  }
+}
+
+pub spec fn Way.is_rejected(self, glossary: Glossary) -> Bool {
+  any omission in glossary.left_out {
+    omission is :rejected(rejection) and @is_cited_by(rejection.pair)
   }
 }
 

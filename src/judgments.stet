@@ -1,0 +1,74 @@
+// Applies the interpreter's verdicts to the pairs that the lists give.
+import ./labels
+import ./lists { Citation }
+import ./pairs { Pair }
+import ./readings { Reading }
+import ./terms { Term }
+import ./verdicts { Answer, Verdict }
+
+pub data Rejection { pair: Pair, rejected_by: Citation }
+
+pub data Judgment { kept: List<Pair> = [], rejected: List<Rejection> = [] }
+
+// Where several verdicts agree, the one that's cited is the first in `given`.
+pub fn judge(take all_pairs: List<Pair>, given: [Verdict]) -> Judgment {
+  if given.is_empty() { return Judgment { kept: all_pairs } }
+
+  index = index_by_terms(all_pairs)
+  covered = given.map(verdict => covered_by(verdict, all_pairs, index))
+  noes = first_with(:no, given, covered)
+
+  var judgment = Judgment {}
+  for at, pair in take all_pairs {
+    if noes.get(at) is some(no) {
+      judgment.rejected.push(Rejection { pair, rejected_by: no })
+    } else {
+      judgment.kept.push(pair)
+    }
+  }
+
+  judgment
+}
+
+// The positions of the pairs that have each source term and target term.
+type PairIndex = Map<(Text, Text), List<Int>>
+
+fn index_by_terms(all_pairs: [Pair]) -> PairIndex {
+  var index = PairIndex()
+  for at, pair in all_pairs { index.get_or_insert((pair.source, pair.target), []).push(at) }
+  index
+}
+
+// Returns the positions of the pairs that the verdict covers.
+fn covered_by(verdict: Verdict, all_pairs: [Pair], index: PairIndex) -> List<Int> {
+  var candidates = List<Int>()
+  for source in verdict.source {
+    for target in verdict.target {
+      if index.get((source.key, target.key)) is some(found) { candidates.extend(found) }
+    }
+  }
+
+  candidates.filter(at => is_covered(all_pairs[at], verdict))
+}
+
+fn is_covered(pair: Pair, verdict: Verdict) -> Bool {
+  row_subjects = pair.agreement.all()
+  is_meant(pair.source_term(), verdict.source)
+    and is_meant(pair.target_term(), verdict.target)
+    and verdict.subjects.any(own => not labels.conflict(own, row_subjects))
+}
+
+fn is_meant(term: Term, cell: [Reading]) -> Bool { cell.any(reading => reading.fits(term)) }
+
+// For the position of each pair that has this answer, cites the first verdict that gives it.
+fn first_with(answer: Answer, given: [Verdict], covered: [List<Int>]) -> Map<Int, Citation> {
+  var first = Map<Int, Citation>()
+  for number, verdict in given {
+    if verdict.answer != answer { continue }
+    for at in covered[number] {
+      if not first.has(at) { first[at] = verdict.citation }
+    }
+  }
+
+  first
+}

@@ -1,0 +1,60 @@
+import ./glossary
+import ./report
+import ./samples { fi_to_pt, lists_of, verdicts_of }
+
+// Shows the terms, mark and subjects of each row, and then of all that's left out.
+fn judged(texts: [Str], lines: Str) -> List<Text> {
+  built = glossary.build(lists_of(texts), fi_to_pt(), verdicts_of(lines))
+  rows = report.glossary_table(built)[1..] + report.left_out_table(built)[1..]
+  rows.map(cells => cells[..4].filter(cell => not cell.is_empty()).join(" "))
+}
+
+const banks_in_finnish = "fi=en, pankki=bank, ranta=bank"
+const banks_in_portuguese = "en=pt, bank=banco, bank=margem"
+
+test "a rejected pair settles no meaning, so the pairs that it kept out come back" {
+  texts: List<Str> = [banks_in_finnish, banks_in_portuguese, "fi=pt, pankki=margem, ranta=banco"]
+  expect judged(texts, "ranta=banco=no") == [
+    "pankki margem direct",
+    "pankki banco tentative",
+    "ranta margem tentative",
+    "ranta banco rejected",
+  ]
+}
+
+test "a pair that's left out as another meaning can be rejected" {
+  texts: List<Str> = [banks_in_finnish, banks_in_portuguese, "fi=pt, pankki=banco, ranta=margem"]
+  expect judged(texts, "pankki=margem=no")[2..]
+    == ["ranta banco another meaning", "pankki margem rejected"]
+}
+
+test "a verdict covers the rows whose subjects don't conflict with its own" {
+  texts: List<Str> = ["fi=pt, maksu=taxa [law], maksu=taxa [law; tax], maksu=taxa [fish]"]
+  (subject, rejected) = each(("", 2), ("law", 1), ("tax", 1), ("eu; law; tax", 1), ("eu; law", 0))
+  expect judged(texts, "maksu=taxa=no={subject}").count(row => row.contains("rejected")) == rejected
+}
+
+test "a term that has no row left in its subject is a gap" {
+  texts: List<Str> = ["fi=en, kanta=stock [fish], kanta=stock [trade]", "en=pt, stock=unidade"]
+  expect judged(texts, "kanta=unidade=no=trade") == [
+    "kanta unidade tentative fish",
+    "kanta no translation trade",
+    "kanta unidade rejected trade",
+  ]
+}
+
+test "a full form and its bare abbreviation each need their own verdict" {
+  texts: List<Str> = ["fi=pt, Euroopan keskuspankki (EKP)=BCE, EKP=BCE"]
+  expect judged(texts, "Euroopan keskuspankki (EKP)=BCE=no")[0] == "EKP BCE direct"
+  expect judged(texts, "EKP=BCE=no")[0] == "Euroopan keskuspankki (EKP) BCE direct"
+}
+
+test "rejected pairs are in order of source and then target, whatever their marks" {
+  texts: List<Str> = [
+    "fi=pt, vero=tributo, ääni=voto, EKP=BCE",
+    "fi=en, vero=tax",
+    "en=pt, tax=taxa",
+  ]
+  expect judged(texts, "vero=tributo=no, vero=taxa=no, EKP=BCE=no, ääni=voto=no")[4..]
+    == ["ääni voto rejected", "EKP BCE rejected", "vero taxa rejected", "vero tributo rejected"]
+}
