@@ -1,7 +1,8 @@
 // Links pairs into concepts, and uses those to tell a shared word's meanings apart.
 //
-// Direct and confirmed pairs are settled. They form the concepts, and show which meaning a shared
-// word has on each of their lines. A tentative pair may join a concept, but never merges two.
+// Direct, checked and confirmed pairs are settled. They form the concepts, and show which meaning a
+// shared word has on each of their lines. A tentative pair may join a concept, but never merges
+// two.
 import ./labels { Agreement, Labels }
 import ./links { Link, Route }
 import ./lists { Citation, Entry }

@@ -17,13 +17,14 @@ pub fn judge(take all_pairs: List<Pair>, given: [Verdict]) -> Judgment {
   index = index_by_terms(all_pairs)
   covered = given.map(verdict => covered_by(verdict, all_pairs, index))
   noes = first_with(:no, given, covered)
+  yeses = first_with(:yes, given, covered)
 
   var judgment = Judgment {}
   for at, pair in take all_pairs {
     if noes.get(at) is some(no) {
       judgment.rejected.push(Rejection { pair, rejected_by: no })
     } else {
-      judgment.kept.push(pair)
+      judgment.kept.push(if yeses.get(at) is some(yes) { pair.checked(yes) } else { pair })
     }
   }
 

@@ -58,3 +58,22 @@ test "rejected pairs are in order of source and then target, whatever their mark
   expect judged(texts, "vero=tributo=no, vero=taxa=no, EKP=BCE=no, ääni=voto=no")[4..]
     == ["ääni voto rejected", "EKP BCE rejected", "vero taxa rejected", "vero tributo rejected"]
 }
+
+test "a yes doesn't give its subject to a row, or join two subjects in a concept" {
+  texts: List<Str> = [
+    "fi=en, hiiri=mouse",
+    "en=pt, mouse=rato [it], mouse=camundongo [zoo]; ratinho [zoo], mouse=mouse",
+  ]
+  built = glossary.build(
+    lists_of(texts),
+    fi_to_pt(),
+    verdicts_of("hiiri=rato=yes, hiiri=camundongo=yes, hiiri=mouse=yes=it"),
+  )
+
+  expect report.glossary_table(built)[1..].map(cells => cells[1..5].join(" ")) == [
+    "camundongo checked zoo 1",
+    "mouse checked  2",
+    "rato checked it 2",
+    "ratinho tentative zoo 1",
+  ]
+}

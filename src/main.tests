@@ -506,6 +506,152 @@ test "the first verdict is cited, however the files are named and ordered" with 
   })
 }
 
+test "a glossary with a verdict column checks and rejects its own rows" with scenarios {
+  with_lists(() => {
+    write_file("a.tsv", bills_in_finnish)
+    write_file("b.tsv", bills_in_portuguese)
+    write_file(
+      "v.tsv",
+      "fi\tpt\tstatus\tsubject\tconcept\tevidence\tverdict\n"
+        + "lakiesitys\tfatura\ttentative\t\t1\ta.tsv:2 + b.tsv:3 via en: bill\n"
+        + "lakiesitys\tproposta de lei\ttentative\t\t2\ta.tsv:2 + b.tsv:2 via en: bill\tYes\n"
+        + "lasku\tfatura\ttentative\t\t3\ta.tsv:3 + b.tsv:3 via en: bill\t\n"
+        + "lasku\tproposta de lei\ttentative\t\t4\ta.tsv:3 + b.tsv:2 via en: bill\tno\n",
+    )
+
+    result = run_command("-f fi -t pt --verdicts v.tsv a.tsv b.tsv ./v.tsv")
+    expect result.exit_code == 0
+    expect result.stdout.lines()[1..] == [
+      "lakiesitys\tproposta de lei\tchecked\t\t1\t"
+        + "a.tsv:2 + b.tsv:2 via en: bill | checked v.tsv:3",
+      "lakiesitys\tfatura\ttentative\t\t2\ta.tsv:2 + b.tsv:3 via en: bill",
+      "lasku\tfatura\ttentative\t\t3\ta.tsv:3 + b.tsv:3 via en: bill",
+    ]
+    expect result.stderr
+      == "glossary-bridge: 3 pairs: 0 direct, 1 checked, 0 confirmed, 2 tentative;"
+        + " 1 left out (see --left-out)\n"
+  })
+}
+
+test "checking two senses of a word leaves out the crossed pairs" with scenarios {
+  with_lists(() => {
+    write_file("a.tsv", "fi\ten\nlakiesitys\tbill\nlasku\tbill\ntulli\tduty\n")
+    write_file("b.tsv", "en\tpt\nbill\tproposta de lei\nbill\tfatura\nduty\tdever\n")
+    write_file(
+      "v.tsv",
+      "verdict\tPortuguês\tFinnish\nyes\tproposta de lei\tlakiesitys\nyes\tfatura\tlasku\n"
+        + "NO\tdever\ttulli\n",
+    )
+
+    result = run_command("-f fi -t pt --verdicts v.tsv --left-out a.tsv b.tsv")
+    expect result.exit_code == 0
+    expect result.stdout.lines()[1..] == [
+      "tulli\t\tno translation\t\ta.tsv:4",
+      "lakiesitys\tfatura\tanother meaning\t\ta.tsv:2 + b.tsv:3 via en: bill",
+      "lasku\tproposta de lei\tanother meaning\t\ta.tsv:3 + b.tsv:2 via en: bill",
+      "tulli\tdever\trejected\t\ta.tsv:4 + b.tsv:4 via en: duty | rejected v.tsv:4",
+    ]
+  })
+}
+
+test "a checked pair ranks between direct and confirmed ones" with scenarios {
+  with_lists(() => {
+    write_file("a.tsv", "fi\ten\nlausunto\topinion; statement; testimony\n")
+    write_file("b.tsv", "en\tpt\nopinion\topinião\nstatement\tdeclaração\ntestimony\ttestemunho\n")
+    write_file("c.tsv", "fi\tfr\nlausunto\tavis\n")
+    write_file("d.tsv", "fr\tpt\navis\topinião\n")
+    write_file("e.tsv", "fi\tpt\nlausunto\tparecer\nlausunto\tsentença\n")
+    write_file(
+      "v.tsv",
+      "fi\tpt\tverdict\nlausunto\tparecer\tyes\nlausunto\tsentença\tno\n"
+        + "lausunto\ttestemunho\tyes\nlausunto\ttestemunho\tyes\n",
+    )
+
+    result = run_command("-f fi -t pt --verdicts v.tsv a.tsv b.tsv c.tsv d.tsv e.tsv")
+    expect result.exit_code == 0
+    expect result.stdout.lines()[1..] == [
+      "lausunto\tparecer\tdirect\t\t1\te.tsv:2",
+      "lausunto\ttestemunho\tchecked\t\t2\ta.tsv:2 + b.tsv:4 via en: testimony | checked v.tsv:4",
+      "lausunto\topinião\tconfirmed\t\t3\t"
+        + "a.tsv:2 + b.tsv:2 via en: opinion | c.tsv:2 + d.tsv:2 via fr: avis",
+      "lausunto\tdeclaração\ttentative\t\t4\ta.tsv:2 + b.tsv:3 via en: statement",
+    ]
+  })
+}
+
+test "a term is matched as the glossary wrote it" with scenarios {
+  with_lists(() => {
+    write_file(
+      "a.tsv",
+      "fi\ten\n-vapaa\tfree\narvonlisävero (abbr. alv)\tvalue added tax\n"
+        + "Maailman kauppajärjestö (WTO)\tWorld Trade Organization (WTO)\npankki\tbank\n"
+        + "vero\ttax\n",
+    )
+    write_file(
+      "b.tsv",
+      "en\tpt\tsubject\nfree\tisento\n"
+        + "value added tax\timposto sobre o valor acrescentado (IVA)\ttax\n"
+        + "World Trade Organization\tOrganização Mundial do Comércio (OMC)\ttrade\n"
+        + "bank\tbanco (m)\ntax\timposto\n",
+    )
+    write_file(
+      "v.tsv",
+      "fi\tpt\tsubject\tverdict\n'-vapaa\tisento\t\tyes\n"
+        + "arvonlisävero (alv)\timposto sobre o valor acrescentado\ttax\tyes\n"
+        + "Maailman kauppajärjestö (WTO)\tOrganização Mundial do Comércio (OMC)\ttrade\tyes\n"
+        + "Pankki\tbanco\t\tyes\nvero\timposto\t\tmaybe\n",
+    )
+
+    result = run_command("-f fi -t pt --verdicts v.tsv a.tsv b.tsv")
+    expect result.exit_code == 1
+    expect result.stdout.lines()[1..] == [
+      "'-vapaa\tisento\tchecked\t\t1\ta.tsv:2 + b.tsv:2 via en: free | checked v.tsv:2",
+      "arvonlisävero (alv)\timposto sobre o valor acrescentado (IVA)\tchecked\ttax\t2\t"
+        + "a.tsv:3 + b.tsv:3 via en: value added tax | checked v.tsv:3",
+      "Maailman kauppajärjestö (WTO)\tOrganização Mundial do Comércio (OMC)\tchecked\ttrade\t3\t"
+        + "a.tsv:4 + b.tsv:4 via en: World Trade Organization | checked v.tsv:4",
+      "pankki\tbanco (m)\tchecked\t\t4\ta.tsv:5 + b.tsv:5 via en: bank | checked v.tsv:5",
+      "vero\timposto\ttentative\t\t5\ta.tsv:6 + b.tsv:6 via en: tax",
+    ]
+    expect skipped_in(result) == ["v.tsv:6"]
+  })
+}
+
+test "a yes brings back a pair that was left out as another meaning" with scenarios {
+  with_lists(() => {
+    write_file("a.tsv", "fi\ten\nmietintö\treport\nkertomus\treport\n")
+    write_file("b.tsv", "en\tpt\nreport\trelatório\nreport\trelato\n")
+    write_file("c.tsv", "fi\tfr\nmietintö\trapport\nkertomus\trécit\n")
+    write_file("d.tsv", "fr\tpt\nrapport\trelatório\nrécit\trelato\n")
+    write_file(
+      "v.tsv",
+      "fi\tpt\treason\tsubject\tevidence\tverdict\n"
+        + "kertomus\trelatório\tanother meaning\t\ta.tsv:3 + b.tsv:2 via en: report\tyes\n",
+    )
+
+    result = run_command("-f fi -t pt --verdicts v.tsv a.tsv b.tsv c.tsv d.tsv")
+    expect result.exit_code == 0
+    expect result.stdout.lines()[1..] == [
+      "kertomus\trelatório\tchecked\t\t1\ta.tsv:3 + b.tsv:2 via en: report | checked v.tsv:2",
+      "kertomus\trelato\tconfirmed\t\t1\t"
+        + "a.tsv:3 + b.tsv:3 via en: report | c.tsv:3 + d.tsv:3 via fr: récit",
+      "mietintö\trelatório\tconfirmed\t\t1\t"
+        + "a.tsv:2 + b.tsv:2 via en: report | c.tsv:2 + d.tsv:2 via fr: rapport",
+      "mietintö\trelato\ttentative\t\t2\ta.tsv:2 + b.tsv:3 via en: report",
+    ]
+  })
+}
+
+test "the summary counts checked pairs whenever there's a file of verdicts" with scenarios {
+  with_lists(() => {
+    write_file("v", "fi\tpt\tverdict\n")
+    expect run_command("-f fi -t pt --verdicts v a b") == CommandResult {
+      stdout: header + tax_row,
+      stderr: tax_summary.replace("0 confirmed", "0 checked, 0 confirmed"),
+    }
+  })
+}
+
 test "whatever fails, the saved glossary is the old one or the new one" with scenarios {
   with_lists(() => {
     write_file("g", header)

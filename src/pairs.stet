@@ -1,18 +1,19 @@
 // A source term and a target term in one meaning, with the links that say so.
 import ./labels { Agreement }
 import ./links { Link }
-import ./lists { Side }
+import ./lists { Citation, Side }
 import ./terms { Term }
 
 // From the surest to the least sure.
-pub type Status = direct | confirmed | tentative
+pub type Status = direct | checked | confirmed | tentative
 
-// `source` and `target` are the keys of the two terms.
+// `source` and `target` are the keys of the two terms. `checked_by` cites a yes.
 pub type Pair {
   pub readonly source: Text,
   pub readonly target: Text,
   pub readonly links: List<Link>,
   pub readonly agreement: Agreement,
+  pub readonly checked_by: Citation? = none,
 }
   claim @links.size > 0
   claim every link in @links { translates(link, @source, @target) }
@@ -97,14 +98,21 @@ fn add_labels(edit agreement: Agreement, link: Link) {
 
 pub fn Pair.status(self) -> Status {
   claim (result == :direct) == any link in @links { link is :direct(_) }
-  claim if result != :direct {
+  claim if result != :direct { (result == :checked) == (@checked_by is not none) }
+  claim if result != :direct and result != :checked {
     (result == :confirmed) == any a in @links {
       any b in @links { pass_through_different_languages(a, b) }
     }
   }
 
   if @links.any(link => link is :direct(_)) { return :direct }
+  if @checked_by is not none { return :checked }
   if @links.any(link => link.pivot() != @links[0].pivot()) { :confirmed } else { :tentative }
+}
+
+// A direct pair needs no check, and is left as it is.
+pub fn Pair.checked(take self, yes: Citation) -> Pair {
+  if @status() == :direct { self } else { Pair { ..self, checked_by: yes } }
 }
 
 pub fn Pair.source_term(self) -> Term {

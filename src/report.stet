@@ -39,7 +39,7 @@ pub fn glossary_table(glossary: Glossary) -> Table {
       row.pair.status().name,
       row.pair.agreement.all().join(", "),
       "{row.concept}",
-      evidence(row.pair.links),
+      evidence(row.pair),
     ])
   }
 
@@ -73,9 +73,9 @@ fn left_out_row(omission: Omission) -> List<Text> {
       "{route.first.labels.join(", ")} vs {route.second.labels.join(", ")}",
       cite(:route(route)),
     ]
-    :another_meaning(pair) => left_out_pair(pair, "another meaning", evidence(pair.links))
+    :another_meaning(pair) => left_out_pair(pair, "another meaning", evidence(pair))
     :rejected(Rejection { pair, rejected_by }) =>
-      left_out_pair(pair, "rejected", "{evidence(pair.links)} | rejected {rejected_by}")
+      left_out_pair(pair, "rejected", "{evidence(pair)} | rejected {rejected_by}")
   }
 }
 
@@ -91,9 +91,11 @@ fn left_out_pair(pair: Pair, reason: Str, cited: Str) -> List<Text> {
 
 fn synonyms(side: Side) -> Text { side.terms.map(term => term.text()).join("; ") }
 
-// Cites each link's lines, the direct ones first.
-fn evidence(cited: [Link]) -> Text {
-  cited.sorted_by(link => link is :route(_)).map(link => cite(link)).join(" | ")
+// Cites each link's lines, the direct ones first, and then any verdict that checked the pair.
+fn evidence(pair: Pair) -> Text {
+  var cited = pair.links.sorted_by(link => link is :route(_)).map(link => cite(link))
+  if pair.checked_by is some(yes) { cited.push("checked {yes}") }
+  cited.join(" | ")
 }
 
 fn cite(link: Link) -> Text {
@@ -123,8 +125,8 @@ fn as_plain_text(cell: Str) -> Text {
   if tsv.is_formula(cell) { "'{cell}" } else { copy cell }
 }
 
-pub fn summary(glossary: Glossary) -> Text {
-  counts = Status.all.map(status => {
+pub fn summary(glossary: Glossary, has_verdicts: Bool = false) -> Text {
+  counts = Status.all.filter(status => has_verdicts or status != :checked).map(status => {
     "{glossary.rows.count(row => row.pair.status() == status).with_commas()} {status.name}"
   })
 
