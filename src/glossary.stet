@@ -1,7 +1,7 @@
 // Builds the glossary from the lists, and puts it in order.
 import text_search
 import ./concepts { Concept }
-import ./judgments { Rejection }
+import ./judgments { Doubt, Rejection }
 import ./links { Direction }
 import ./lists { Entry, TermList }
 import ./omissions { Omission }
@@ -12,7 +12,12 @@ import ./ways { Way }
 // Concepts are numbered from 1, in the order of their first rows.
 pub data Row { pair: Pair, concept: Int }
 
-pub data Glossary { direction: Direction, rows: List<Row>, left_out: List<Omission> }
+pub data Glossary {
+  direction: Direction,
+  rows: List<Row>,
+  left_out: List<Omission>,
+  doubts: List<Doubt>,
+}
 
 pub spec fn is_ranked(rows: [Row]) -> Bool {
   every later in 0..rows.size {
@@ -139,7 +144,7 @@ pub fn build(term_lists: [TermList], direction: Direction, given: [Verdict] = []
 
   proof ways.all_have_pairs(term_lists, direction, all_links, gathered)
 
-  Glossary { direction, rows, left_out }
+  Glossary { direction, rows, left_out, doubts: judgment.doubts }
 }
 
 spec fn has_row(rows: [Row], pair: Pair) -> Bool {

@@ -8,7 +8,14 @@ import ./verdicts { Answer, Verdict }
 
 pub data Rejection { pair: Pair, rejected_by: Citation }
 
-pub data Judgment { kept: List<Pair> = [], rejected: List<Rejection> = [] }
+// A verdict that doesn't do what the interpreter may expect.
+pub type Doubt = covers_nothing(Citation) | overruled(yes: Citation, no: Citation)
+
+pub data Judgment {
+  kept: List<Pair> = [],
+  rejected: List<Rejection> = [],
+  doubts: List<Doubt> = [],
+}
 
 // Where several verdicts agree, the one that's cited is the first in `given`.
 pub fn judge(take all_pairs: List<Pair>, given: [Verdict]) -> Judgment {
@@ -19,7 +26,7 @@ pub fn judge(take all_pairs: List<Pair>, given: [Verdict]) -> Judgment {
   noes = first_with(:no, given, covered)
   yeses = first_with(:yes, given, covered)
 
-  var judgment = Judgment {}
+  var judgment = Judgment { doubts: find_doubts(given, covered, yeses, noes) }
   for at, pair in take all_pairs {
     if noes.get(at) is some(no) {
       judgment.rejected.push(Rejection { pair, rejected_by: no })
@@ -61,9 +68,11 @@ fn is_covered(pair: Pair, verdict: Verdict) -> Bool {
 
 fn is_meant(term: Term, cell: [Reading]) -> Bool { cell.any(reading => reading.fits(term)) }
 
-// For the position of each pair that has this answer, cites the first verdict that gives it.
-fn first_with(answer: Answer, given: [Verdict], covered: [List<Int>]) -> Map<Int, Citation> {
-  var first = Map<Int, Citation>()
+// For the position of each pair that has some answer, cites the first verdict that gives it.
+type FirstVerdicts = Map<Int, Citation>
+
+fn first_with(answer: Answer, given: [Verdict], covered: [List<Int>]) -> FirstVerdicts {
+  var first = FirstVerdicts()
   for number, verdict in given {
     if verdict.answer != answer { continue }
     for at in covered[number] {
@@ -72,4 +81,22 @@ fn first_with(answer: Answer, given: [Verdict], covered: [List<Int>]) -> Map<Int
   }
 
   first
+}
+
+fn find_doubts(
+  given: [Verdict],
+  covered: [List<Int>],
+  yeses: FirstVerdicts,
+  noes: FirstVerdicts,
+) -> List<Doubt> {
+  var doubts = Set<Doubt>()
+  for number, verdict in given {
+    if covered[number].is_empty() { doubts.add(:covers_nothing(verdict.citation)) }
+  }
+
+  for at, yes in yeses {
+    if noes.get(at) is some(no) { doubts.add(:overruled(yes, no)) }
+  }
+
+  doubts.keys()
 }

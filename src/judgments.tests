@@ -77,3 +77,26 @@ test "a yes doesn't give its subject to a row, or join two subjects in a concept
     "ratinho tentative zoo 1",
   ]
 }
+
+fn doubted(texts: [Str], lines: Str) -> List<Text> {
+  glossary.build(lists_of(texts), fi_to_pt(), verdicts_of(lines)).doubts
+    .map(doubt => report.doubt_warning(doubt))
+}
+
+test "a yes on a direct row changes nothing, but does cover it" {
+  expect judged(["fi=pt, vero=imposto"], "vero=imposto=yes") == ["vero imposto direct"]
+  expect doubted(["fi=pt, vero=imposto"], "vero=imposto=yes").is_empty()
+}
+
+test "a verdict in another subject, or on several synonyms, covers nothing" {
+  line: Str = each("vero=imposto=no=fish", "vero=imposto [fish]=no", "vero=imposto; taxa=no")
+  expect doubted(["fi=pt, vero=imposto; taxa [law]"], line)
+    == ["v:2: its verdict covers no pair that the lists give"]
+}
+
+test "a yes and a no get one warning, however many rows they share" {
+  texts: List<Str> = ["fi=pt, virus=vírus [health], virus=vírus [it]"]
+  expect doubted(texts, "virus=vírus=no, virus=vírus=yes, virus=vírus=no")
+    == ["v:3: its yes is overruled by the no at v:2"]
+  expect doubted(texts, "virus=vírus=yes=health, virus=vírus=no=it").is_empty()
+}

@@ -172,6 +172,7 @@ fn run(options: Options) -> Exit {
   }
 
   built = glossary.build(term_lists, direction, verdict_files.flat_map(file => file.verdicts))
+  for doubt in built.doubts { tell(report.doubt_warning(doubt)) }
   table = if options.left_out { report.left_out_table(built) } else { report.glossary_table(built) }
   write(
     options.out?.path(),

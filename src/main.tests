@@ -652,6 +652,52 @@ test "the summary counts checked pairs whenever there's a file of verdicts" with
   })
 }
 
+test "a verdict makes no pair, and is named if it covers none" with scenarios {
+  with_lists(() => {
+    write_file("a.tsv", "fi\ten\npankki\tbank [finance]\n")
+    write_file("b.tsv", "en\tpt\nbank\tbanco [finance]\nbank\tmargem [geography]\n")
+    write_file("v.tsv", "fi\tpt\tverdict\npankki\tmargem\tyes\nvero\timposto\tyes\n")
+    write_file("old.tsv", "fi\tpt\tverdict\npankki\tcosta\tno\npankki\tbanco\tno\n")
+
+    result = run_command("-f fi -t pt --verdicts v.tsv a.tsv b.tsv old.tsv")
+    expect result.exit_code == 0
+    expect result.stdout.lines()[1..]
+      == ["pankki\tbanco\ttentative\tfinance\t1\ta.tsv:2 + b.tsv:2 via en: bank"]
+    expect result.stderr.lines()[1..3] == [
+      "glossary-bridge: v.tsv:2: its verdict covers no pair that the lists give",
+      "glossary-bridge: v.tsv:3: its verdict covers no pair that the lists give",
+    ]
+  })
+}
+
+test "a no wins over a yes, but only in its own subject" with scenarios {
+  with_lists(() => {
+    write_file(
+      "a.tsv",
+      "fi\ten\tsubject\nkanta\tstock\tfisheries\nkanta\tstock\ttrade\n"
+        + "saalis\tcatch\tfisheries\n",
+    )
+    write_file("b.tsv", "en\tpt\nstock\tunidade populacional\ncatch\tfecho\n")
+    write_file("s.tsv", "trade\tkauppa\n")
+    write_file(
+      "v.tsv",
+      "fi\tpt\tsubject\tverdict\nkanta\tunidade populacional\tkauppa\tno\n"
+        + "kanta\tunidade populacional\tfisheries\tyes\nsaalis\tfecho\tfisheries\tyes\n",
+    )
+    write_file("w.tsv", "fi\tpt\tverdict\nsaalis\tfecho\tno\n")
+
+    result =
+      run_command("-f fi -t pt --verdicts v.tsv --verdicts w.tsv --subjects s.tsv a.tsv b.tsv")
+    expect result.exit_code == 0
+    expect result.stdout.lines()[1..] == [
+      "kanta\tunidade populacional\tchecked\tfisheries\t1\t"
+        + "a.tsv:2 + b.tsv:2 via en: stock | checked v.tsv:3",
+    ]
+    expect result.stderr.lines()[..1]
+      == ["glossary-bridge: v.tsv:4: its yes is overruled by the no at w.tsv:2"]
+  })
+}
+
 test "whatever fails, the saved glossary is the old one or the new one" with scenarios {
   with_lists(() => {
     write_file("g", header)

@@ -2,7 +2,7 @@
 import csv
 import unicode
 import ./glossary { Glossary }
-import ./judgments { Rejection }
+import ./judgments { Doubt, Rejection }
 import ./links { Direction, Link }
 import ./lists { Side, SkippedLine, TermList }
 import ./omissions { Omission }
@@ -160,4 +160,11 @@ pub fn warnings(term_lists: [TermList], direction: Direction) -> List<Text> {
 
 pub fn skip_warning(line: SkippedLine) -> Text {
   "{line.citation}: skipped, as {line.problem.message}"
+}
+
+pub fn doubt_warning(doubt: Doubt) -> Text {
+  match doubt {
+    :covers_nothing(verdict) => "{verdict}: its verdict covers no pair that the lists give"
+    :overruled(yes, no) => "{yes}: its yes is overruled by the no at {no}"
+  }
 }
