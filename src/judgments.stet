@@ -91,7 +91,9 @@ fn find_doubts(
 ) -> List<Doubt> {
   var doubts = Set<Doubt>()
   for number, verdict in given {
-    if covered[number].is_empty() { doubts.add(:covers_nothing(verdict.citation)) }
+    if covered[number].is_empty() and not verdict.may_be_comment {
+      doubts.add(:covers_nothing(verdict.citation))
+    }
   }
 
   for at, yes in yeses {

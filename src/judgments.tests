@@ -1,6 +1,8 @@
 import ./glossary
+import ./lists
 import ./report
 import ./samples { fi_to_pt, lists_of, verdicts_of }
+import ./subjects { Subjects }
 
 // Shows the terms, mark and subjects of each row, and then of all that's left out.
 fn judged(texts: [Str], lines: Str) -> List<Text> {
@@ -99,4 +101,36 @@ test "a yes and a no get one warning, however many rows they share" {
   expect doubted(texts, "virus=vírus=no, virus=vírus=yes, virus=vírus=no")
     == ["v:3: its yes is overruled by the no at v:2"]
   expect doubted(texts, "virus=vírus=yes=health, virus=vírus=no=it").is_empty()
+}
+
+test "a verdict that's commented out covers nothing, and gets no warning" {
+  line = each("# ", "#; ", "# [old] ", "#=") + "vero=imposto=no"
+  expect judged(["fi=pt, vero=imposto"], line) == ["vero imposto direct"]
+  expect doubted(["fi=pt, vero=imposto"], line).is_empty()
+}
+
+// Saves the glossary of one line with a no on each row, and says whether that rejects them all.
+fn rejects_own_rows(cell: Str, subject: Str) -> Bool {
+  list = lists.read("a", "pt\tfi\tsubject\ntermo\t{cell}\t{subject}") catch _ {
+    panic("it has a header")
+  }
+
+  var table = report.glossary_table(glossary.build([list], fi_to_pt()))
+  for at, edit row in table {
+    row.push(if at == 0 { "verdict" } else { "no" })
+  }
+
+  saved = report.tab_separated(table)
+  file = verdicts.read("v", saved, fi_to_pt(), Subjects.new()) catch _ { panic("it has a header") }
+  built = glossary.build([list], fi_to_pt(), file.verdicts)
+  built.rows.is_empty() and built.doubts.is_empty() and file.skipped.is_empty()
+}
+
+test rejects_own_rows {
+  "# of votes", ""       => true
+  "#MeToo", ""           => true
+  "\"green\" deal", ""   => true
+  "=1+1 rule", "+law"    => true
+  "'-vapaa", "'@home"    => true
+  "vero", "etc..., Fin." => true
 }

@@ -12,6 +12,12 @@ pub data Row { line: Int, cells: List<Text> }
 
 // Returns the rows, apart from blank ones and comments.
 pub fn read(bytes: [u8]) -> List<Row> {
+  var rows = read_all(bytes)
+  rows.retain(row => not row.is_blank_or_comment())
+  rows
+}
+
+pub fn read_all(bytes: [u8]) -> List<Row> {
   decoded = decode(bytes) else fail UnknownEncoding {}
   text = decoded.trim_prefix("\u{feff}").replace("\r\n", "\n").replace("\r", "\n")
 
@@ -23,8 +29,7 @@ pub fn read(bytes: [u8]) -> List<Row> {
     at += size
     if text.get(at) != '\t' {
       line += 1
-      finished = replace(edit row, Row { line, cells: [] })
-      if not finished.is_blank_or_comment() { rows.push(finished) }
+      rows.push(replace(edit row, Row { line, cells: [] }))
     }
 
     at += 1
@@ -110,7 +115,7 @@ pub fn is_formula(cell: Str) -> Bool { cell.get(0) is some('=' | '+' | '-' | '@'
 
 // A row such as "#MeToo<tab>#MeToo" is an entry, so a comment that starts like it has only one
 // cell.
-fn Row.is_blank_or_comment(self) -> Bool {
+pub fn Row.is_blank_or_comment(self) -> Bool {
   has_one_cell = @cells[1..].all(cell => cell.is_blank())
   comment = @cells[0].strip_prefix("#") else return has_one_cell and @cells[0].is_blank()
   has_one_cell or not (comment.char_list().first() is some(c) and terms.is_letter_or_digit(c))

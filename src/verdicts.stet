@@ -12,13 +12,14 @@ import ./tsv { Row }
 
 pub type Answer = yes | no
 
-// A cell can't always be read in just one way, so the last three fields have each reading.
+// A cell can't always be read in just one way, so its terms and subjects have each reading.
 pub data Verdict {
   citation: Citation,
   answer: Answer,
   source: List<Reading>,
   target: List<Reading>,
   subjects: List<Labels>,
+  may_be_comment: Bool = false,
 }
 
 pub data VerdictFile { verdicts: List<Verdict> = [], skipped: List<SkippedLine> = [] }
@@ -28,13 +29,19 @@ type Columns { source: Int, target: Int, answers: List<Int>, subjects: List<Int>
 
 // Fails if the file has no verdicts for these languages. A line that can't be used is only skipped.
 pub fn read(file: Str, bytes: [u8], direction: Direction, known: Subjects) -> VerdictFile {
-  rows = tsv.read(bytes) catch _ { fail ListProblem.unknown_encoding }
-  header = rows.first() else fail ListProblem.no_verdict_header
-  columns = Columns.of(header.cells, direction) else fail ListProblem.no_verdict_header
+  rows = tsv.read_all(bytes) catch _ { fail ListProblem.unknown_encoding }
+  header_at =
+    rows.find_where(row => not row.is_blank_or_comment()) else fail ListProblem.no_verdict_header
+  columns = Columns.of(rows[header_at].cells, direction) else fail ListProblem.no_verdict_header
 
   var found = VerdictFile {}
-  for row in rows[1..] {
+  for row in rows[header_at + 1..] {
     citation = Citation { file, line: row.line }
+    if row.is_blank_or_comment() {
+      found.verdicts.append(columns.read_comment(row, citation, known))
+      continue
+    }
+
     verdicts = columns.read_row(row, citation, known) catch problem {
       found.skipped.push(SkippedLine { citation, problem })
       continue
@@ -82,6 +89,20 @@ fn Columns.read_row(self, row: Row, citation: Citation, known: Subjects) -> List
 
   answers.map(answer => Verdict { citation, answer, source, target, subjects })
 }
+
+// A glossary's row looks like a comment if its term is one such as "# of votes". A verdict that was
+// commented out keeps its # in the same way, and so covers nothing.
+fn Columns.read_comment(self, row: Row, citation: Citation, known: Subjects) -> List<Verdict> {
+  verdicts = @read_row(row, citation, known) catch _ { return [] }
+  verdicts
+    .filter(verdict => {
+      (@source == 0 and keeps_its_hash(verdict.source))
+        or (@target == 0 and keeps_its_hash(verdict.target))
+    })
+    .map(verdict => Verdict { ..verdict, may_be_comment: true })
+}
+
+fn keeps_its_hash(term: [Reading]) -> Bool { term.all(reading => reading.key.starts_with("#")) }
 
 // Returns none for a blank cell.
 fn read_answer(cell: Str) -> Answer? {
