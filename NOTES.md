@@ -104,8 +104,9 @@
   `--verdicts` named it, or without the `./` if it named it both ways.
 - A verdicts file's subject columns are headed as a list's are. If it has two columns in one
   language, the first has the terms. If it has two `verdict` columns, both count.
-- A line with a verdict is skipped if a term or a subject is a ditto mark, or has a control
-  character, or if a list would skip it for a term's brackets. A line with none is never skipped.
+- A line with a verdict is skipped if a term or a subject is a ditto mark or has a control
+  character. So is one that a list would skip for a term's brackets, unless it matches a row. A line
+  with no verdict is never skipped.
 - In a verdict's term, square brackets hold a subject, but round ones never do, since a glossary
   writes abbreviations in them. A cell with several synonyms covers nothing.
 - A verdict on `Article 5 (2)` isn't one on `Article 5`, and one on `ECB (European Central Bank)`

@@ -1,6 +1,6 @@
 // Applies the interpreter's verdicts to the pairs that the lists give.
 import ./labels
-import ./lists { Citation }
+import ./lists { Citation, SkippedLine }
 import ./pairs { Pair }
 import ./readings { Reading }
 import ./terms { Term }
@@ -9,7 +9,10 @@ import ./verdicts { Answer, Verdict }
 pub data Rejection { pair: Pair, rejected_by: Citation }
 
 // A verdict that doesn't do what the interpreter may expect.
-pub type Doubt = covers_nothing(Citation) | overruled(yes: Citation, no: Citation)
+pub type Doubt =
+  | covers_nothing(Citation)
+  | skipped(SkippedLine)
+  | overruled(yes: Citation, no: Citation)
 
 pub data Judgment {
   kept: List<Pair> = [],
@@ -91,8 +94,11 @@ fn find_doubts(
 ) -> List<Doubt> {
   var doubts = Set<Doubt>()
   for number, verdict in given {
-    if covered[number].is_empty() and not verdict.may_be_comment {
-      doubts.add(:covers_nothing(verdict.citation))
+    if covered[number].size > 0 { continue }
+    match verdict.fallback {
+      :warn => doubts.add(:covers_nothing(verdict.citation))
+      :ignore => {}
+      :skip(problem) => doubts.add(:skipped(SkippedLine { citation: verdict.citation, problem }))
     }
   }
 

@@ -1,3 +1,4 @@
+import random { Rng }
 import ./glossary
 import ./lists
 import ./report
@@ -127,10 +128,42 @@ fn rejects_own_rows(cell: Str, subject: Str) -> Bool {
 }
 
 test rejects_own_rows {
-  "# of votes", ""       => true
-  "#MeToo", ""           => true
-  "\"green\" deal", ""   => true
-  "=1+1 rule", "+law"    => true
-  "'-vapaa", "'@home"    => true
-  "vero", "etc..., Fin." => true
+  "# of votes", ""              => true
+  "act (abbr. Art. 5(1,2))", "" => true
+  "AB (alpha beta (x; y))", ""  => true
+  "AB ((alpha beta))", ""       => true
+  "#MeToo", ""                  => true
+  "\"green\" deal", ""          => true
+  "=1+1 rule", "+law"           => true
+  "'-vapaa", "'@home"           => true
+  "vero", "etc..., Fin."        => true
+}
+
+const pieces: List<Str> = [
+  "alpha", "beta", "AB", "EC", "EEC", "A.B.", "m", "5", "€", "ß", " ", " ", ";", ", ", "/", ".",
+  "-", "’", "#", "\"",
+]
+
+// Strings pieces together, with brackets up to this depth.
+fn jumble(edit rng: Rng, depth: Int) -> Text {
+  var text = ""
+  for _ in 0..=rng.below(4) {
+    if depth > 0 and rng.chance(0.35) {
+      (open, close) = [("(", ")"), (" (", ")"), (" (abbr. ", ")"), ("[", "]")][rng.below(4)]
+      text.add("{open}{jumble(edit rng, depth - 1)}{close}")
+    } else {
+      text.add(pieces[rng.below(pieces.size)])
+    }
+  }
+
+  text
+}
+
+test "each line of a glossary matches its own row, whatever its terms and subjects" (seed: u32) {
+  var rng = random.new(seed)
+  for _ in 0..100 {
+    cell = jumble(edit rng, 2)
+    subject = jumble(edit rng, 0)
+    expect rejects_own_rows(cell, subject)
+  }
 }

@@ -179,7 +179,9 @@ fn run(options: Options) -> Exit {
     if options.aligned { report.aligned(table) } else { report.tab_separated(table) },
   )
   tell(report.summary(built, has_verdicts: verdict_files.size > 0))
-  has_skipped = term_lists.any(list => list.skipped.size > 0) or skipped_verdicts.size > 0
+  has_skipped = term_lists.any(list => list.skipped.size > 0)
+    or skipped_verdicts.size > 0
+    or built.doubts.any(doubt => doubt is :skipped(_))
   if has_skipped { :lines_skipped } else { :complete }
 }
 

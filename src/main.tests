@@ -487,6 +487,22 @@ test "a verdict that can't be used is reported, and the rest apply" with scenari
   })
 }
 
+test "a term that no list could have skips its verdict, unless it's a row's" with scenarios {
+  with_lists(() => {
+    write_file("c", "fi\tpt\nlaki (abbr. L 5(1,2))\tlei\n")
+    write_file(
+      "v",
+      "fi\tpt\tverdict\nlaki (L 5(1)\tlei\tno\n[tax]\timposto\tno\nvero (alv\timposto\tno\n",
+    )
+    result = run_command("-f fi -t pt --verdicts v a b c")
+    expect result.exit_code == 1 and result.stdout == header + tax_row
+    expect result.stderr.lines()[..2] == [
+      "glossary-bridge: v:3: skipped, as its verdict needs a term in each language",
+      "glossary-bridge: v:4: skipped, as its brackets don't balance",
+    ]
+  })
+}
+
 test "the first verdict is cited, however the files are named and ordered" with scenarios {
   with_lists(() => {
     write_file("v", "fi\tpt\tverdict\n\nvero\timposto\tno\nvero\timposto\tno\n")

@@ -32,6 +32,21 @@ pub fn of(cell: Str, as_listed: [Meaning]) -> List<Reading> {
   found
 }
 
+// Returns each term that a glossary may have written in a cell that no list could have. Brackets
+// inside brackets can lead to one, as "act (abbr. Art. 5(1,2))" does to "act (Art. 5(1)".
+pub fn of_garbled(cell: Str) -> List<Reading> {
+  plain = terms.normalize(cell)
+  var found = as_written(plain)
+  inside = plain.strip_suffix(")") else return found
+  for at in 0..inside.size {
+    note = inside.bytes[at..].strip_prefix(" (") else continue
+    abbreviation = first_key(inside[inside.size - note.size..])
+    found.append(as_written(inside[..at]).map(name => Reading { ..name, abbreviation }))
+  }
+
+  found
+}
+
 // Reads the whole text as a term, and then what's left as each pair of brackets comes off its end.
 fn as_written(text: Str) -> List<Reading> {
   var found = List<Reading>(), rest = text, abbreviation: Text? = none

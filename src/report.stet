@@ -165,6 +165,7 @@ pub fn skip_warning(line: SkippedLine) -> Text {
 pub fn doubt_warning(doubt: Doubt) -> Text {
   match doubt {
     :covers_nothing(verdict) => "{verdict}: its verdict covers no pair that the lists give"
+    :skipped(line) => skip_warning(line)
     :overruled(yes, no) => "{yes}: its yes is overruled by the no at {no}"
   }
 }

@@ -12,6 +12,10 @@ import ./tsv { Row }
 
 pub type Answer = yes | no
 
+// What becomes of a verdict that covers no pair. A glossary can write a row that a list would take
+// for a comment or would skip, so such a line only gets that treatment if it matches no row.
+pub type Fallback = warn | ignore | skip(LineProblem)
+
 // A cell can't always be read in just one way, so its terms and subjects have each reading.
 pub data Verdict {
   citation: Citation,
@@ -19,7 +23,7 @@ pub data Verdict {
   source: List<Reading>,
   target: List<Reading>,
   subjects: List<Labels>,
-  may_be_comment: Bool = false,
+  fallback: Fallback,
 }
 
 pub data VerdictFile { verdicts: List<Verdict> = [], skipped: List<SkippedLine> = [] }
@@ -80,14 +84,15 @@ fn Columns.read_row(self, row: Row, citation: Citation, known: Subjects) -> List
 
   source_cell = cell_at(row, @source)
   target_cell = cell_at(row, @target)
-  source = read_term(source_cell, known)
-  target = read_term(target_cell, known)
+  var fallback = Fallback.warn
+  source = read_term(source_cell, known, edit fallback)
+  target = read_term(target_cell, known, edit fallback)
 
   for at in @subjects { lists.check_cell(cell_at(row, at)) }
   notes = cells.square_notes(source_cell, known) + cells.square_notes(target_cell, known)
   subjects = read_subjects(@subjects.map(at => cell_at(row, at)).join(", "), notes, known)
 
-  answers.map(answer => Verdict { citation, answer, source, target, subjects })
+  answers.map(answer => Verdict { citation, answer, source, target, subjects, fallback })
 }
 
 // A glossary's row looks like a comment if its term is one such as "# of votes". A verdict that was
@@ -99,7 +104,7 @@ fn Columns.read_comment(self, row: Row, citation: Citation, known: Subjects) -> 
       (@source == 0 and keeps_its_hash(verdict.source))
         or (@target == 0 and keeps_its_hash(verdict.target))
     })
-    .map(verdict => Verdict { ..verdict, may_be_comment: true })
+    .map(verdict => Verdict { ..verdict, fallback: :ignore })
 }
 
 fn keeps_its_hash(term: [Reading]) -> Bool { term.all(reading => reading.key.starts_with("#")) }
@@ -111,10 +116,14 @@ fn read_answer(cell: Str) -> Answer? {
   Answer.from_name(word) else fail LineProblem.unknown_verdict
 }
 
-fn read_term(cell: Str, known: Subjects) -> List<Reading> {
+fn read_term(cell: Str, known: Subjects, edit fallback: Fallback) -> List<Reading> {
+  lists.check_cell(cell)
+  if not terms.has_letter_or_digit(cell) { fail LineProblem.verdict_without_term }
+
   unmarked(cell).flat_map(text => {
-    as_listed = lists.read_cell(text, "", known) catch LineProblem.missing_term {
-      fail LineProblem.verdict_without_term
+    as_listed = lists.read_cell(text, "", known) catch problem {
+      fallback = :skip(if problem == :missing_term { :verdict_without_term } else { problem })
+      return readings.of_garbled(text)
     }
 
     readings.of(text, as_listed)

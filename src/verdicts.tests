@@ -53,9 +53,8 @@ test line {
   "vero\ttaxa\t\tmaybe"    => "v:2 unknown_verdict"
   "vero\ttaxa\t\t\""       => "v:2 unknown_verdict"
   "vero\t\t\tyes"          => "v:2 verdict_without_term"
-  "[tax]\ttaxa\t\tno"      => "v:2 verdict_without_term"
+  "-\ttaxa\t\tno"          => "v:2 verdict_without_term"
   "vero\t\"\t\tno"         => "v:2 ditto_mark"
   "vero\ttaxa\t-\"-\tyes"  => "v:2 ditto_mark"
   "vero\u{1b}\ttaxa\t\tno" => "v:2 control_character"
-  "vero (alv\ttaxa\t\tno"  => "v:2 unbalanced_brackets"
 }
