@@ -132,6 +132,7 @@ test rejects_own_rows {
   "act (abbr. Art. 5(1,2))", "" => true
   "AB (alpha beta (x; y))", ""  => true
   "AB ((alpha beta))", ""       => true
+  "#-EC (abbr. the EC)", ""     => true
   "#MeToo", ""                  => true
   "\"green\" deal", ""          => true
   "=1+1 rule", "+law"           => true

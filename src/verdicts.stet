@@ -98,16 +98,17 @@ fn Columns.read_row(self, row: Row, citation: Citation, known: Subjects) -> List
 // A glossary's row looks like a comment if its term is one such as "# of votes". A verdict that was
 // commented out keeps its # in the same way, and so covers nothing.
 fn Columns.read_comment(self, row: Row, citation: Citation, known: Subjects) -> List<Verdict> {
-  verdicts = @read_row(row, citation, known) catch _ { return [] }
-  verdicts
-    .filter(verdict => {
-      (@source == 0 and keeps_its_hash(verdict.source))
-        or (@target == 0 and keeps_its_hash(verdict.target))
-    })
-    .map(verdict => Verdict { ..verdict, fallback: :ignore })
-}
+  if @source != 0 and @target != 0 { return [] }
 
-fn keeps_its_hash(term: [Reading]) -> Bool { term.all(reading => reading.key.starts_with("#")) }
+  var verdicts = @read_row(row, citation, known) catch _ { return [] }
+  for edit verdict in verdicts {
+    verdict.fallback = :ignore
+    edit first_term = if @source == 0 { verdict.source } else { verdict.target }
+    first_term.retain(reading => reading.key.starts_with("#"))
+  }
+
+  verdicts
+}
 
 // Returns none for a blank cell.
 fn read_answer(cell: Str) -> Answer? {
