@@ -3,9 +3,11 @@
 import random
 import ./glossary
 import ./lists
-import ./random_lists { File, Item, Sample, Word }
+import ./random_lists { File, Item, Ruling, Sample, Word }
 import ./report
 import ./samples
+import ./subjects { Subjects }
+import ./verdicts
 
 // A direct line is both `first` and `last`, and has no `via`.
 data Way { first: Item, last: Item, via: List<Word> = [] }
@@ -47,13 +49,13 @@ fn label_sets(ways: [Way]) -> List<List<Text>> {
 
 fn agree(ways: [Way]) -> Bool { random_lists.labels_agree(label_sets(ways)) }
 
-// Returns 0 for direct, 1 for confirmed and 2 for tentative.
+// Returns 0 for direct, 1 for confirmed and 2 for tentative, before any verdict.
 fn best_rank(ways: [Way]) -> Int {
   if ways.any(way => way.is_direct()) { return 0 }
   if ways.any(a => ways.any(b => a.first.file.to != b.first.file.to)) { 1 } else { 2 }
 }
 
-const statuses: List<Text> = ["direct", "confirmed", "tentative"]
+const statuses: List<Text> = ["direct", "checked", "confirmed", "tentative"]
 
 // Spells a term as the first of the cells does, with the abbreviations that any of them gives it.
 fn term_text(name: Str, cells: [List<Word>]) -> Text {
@@ -67,7 +69,8 @@ fn name_in(cell: Str) -> Text {
   if written == written.upper_ascii() { copy written } else { written.lower_ascii() }
 }
 
-data Written { source: Text, target: Text, cells: List<Text>, cited: List<Way> }
+// `verdict` is what the evidence has after its ways, such as "checked v:2".
+data Written { source: Text, target: Text, cells: List<Text>, cited: List<Way>, verdict: Text? }
 
 fn Written.mark(self) -> Str { @cells[2] }
 fn Written.concept(self) -> Str { @cells[4] }
@@ -77,11 +80,13 @@ fn read_back(cells: [Text], ways: [Way]) -> Written {
   source = name_in(cells[0])
   target = name_in(cells[1])
   giving = ways.filter(way => way.gives(source, target))
-  cited = cells[cells.size - 1].split_text(" | ").map(evidence => {
+  var parts = cells[cells.size - 1].split_text(" | ").map(part => copy part)
+  verdict = if parts[parts.size - 1].contains(" v:") { parts.pop() } else { none }
+  cited = parts.map(evidence => {
     giving.first_where(way => way.evidence() == evidence) else panic("no such way: {evidence}")
   })
 
-  Written { source, target, cells, cited }
+  Written { source, target, cells, cited, verdict }
 }
 
 // What the program makes of a sample, beside the ways that the model finds in it.
@@ -90,31 +95,86 @@ data Outcome {
   ways: List<Way>,
   rows: List<Written>,
   crossed: List<Written>,
+  rejected: List<Written>,
   left_out: List<List<Text>>,
   warnings: List<Text>,
+  doubts: List<Text>,
 }
 
-fn run(seed: u32) -> Outcome {
-  sample = random_lists.sample(seed)
+fn run(seed: u32, has_verdicts: Bool) -> Outcome {
+  sample = random_lists.sample(seed, has_verdicts)
   ways = all_ways(sample.items)
   term_lists = File.all.map(file => lists.read(file.name, sample.texts[Int(file)]))
-  built = glossary.build(term_lists, samples.fi_to_pt())
+  given = verdicts.read("v", sample.verdict_text, samples.fi_to_pt(), Subjects.new())
+  built = glossary.build(term_lists, samples.fi_to_pt(), given.verdicts)
   left_out = report.left_out_table(built).split_off(1)
   crossed = left_out.filter(cells => cells[2] == "another meaning")
+  rejected = left_out.filter(cells => cells[2] == "rejected")
 
   Outcome {
     sample,
     ways,
     rows: report.glossary_table(built)[1..].map(cells => read_back(cells, ways)),
     crossed: crossed.map(cells => read_back(cells, ways)),
+    rejected: rejected.map(cells => read_back(cells, ways)),
     left_out,
     warnings: report.warnings(term_lists, samples.fi_to_pt()),
+    doubts: built.doubts.map(doubt => report.doubt_warning(doubt)),
   }
+}
+
+fn Outcome.all_pairs(self) -> List<Written> { @rows + @crossed + @rejected }
+
+fn Ruling.covers(self, pair: Written) -> Bool {
+  subjects = Set.of(label_sets(pair.cited).flat_map(labels => copy labels)).keys()
+  @source == pair.source
+    and @target == pair.target
+    and random_lists.labels_agree([@labels, subjects])
+}
+
+fn Outcome.first_line(self, pair: Written, is_yes: Bool) -> Int? {
+  @sample.rulings
+    .filter(one => one.is_yes == is_yes and one.covers(pair))
+    .map(one => one.line)
+    .min()
+}
+
+// Returns the position of the row's mark in `statuses`.
+fn Outcome.rank(self, row: Written) -> Int {
+  if best_rank(row.cited) == 0 { return 0 }
+  if @first_line(row, is_yes: true) is none { best_rank(row.cited) + 1 } else { 1 }
+}
+
+// A no rejects just what it covers, and a yes checks the rest of what it covers unless that's
+// direct.
+fn Outcome.check_verdicts(self) {
+  var doubts = Set<Text>()
+  for pair in @all_pairs() {
+    yes = @first_line(pair, is_yes: true)
+    if @first_line(pair, is_yes: false) is some(no) {
+      expect pair.mark() == "rejected" and pair.verdict == "rejected v:{no}"
+      if yes is some(line) {
+        doubts.add("v:{line}: its yes is overruled by the no at v:{no}")
+      }
+    } else if yes is some(line) and best_rank(pair.cited) > 0 {
+      expect pair.mark() == "checked" and pair.verdict == "checked v:{line}"
+    } else {
+      expect pair.mark() is not "checked" | "rejected" and pair.verdict is none
+    }
+  }
+
+  for ruling in @sample.rulings.filter(one => not @all_pairs().any(pair => one.covers(pair))) {
+    doubts.add("v:{ruling.line}: its verdict covers no pair that the lists give")
+  }
+
+  expect @doubts.sorted() == doubts.keys().sorted()
+  expect @left_out.last_items(@rejected.size) == @rejected.map(pair => pair.cells)
+  expect @rejected.map(pair => (pair.source.lower_ascii(), pair.target)).is_sorted()
 }
 
 // Each pair cites every way that fits it, once, and says what those ways say.
 fn Outcome.check_pairs(self) {
-  for pair in @rows + @crossed {
+  for pair in @all_pairs() {
     fitting = @ways.filter(way => way.gives(pair.source, pair.target) and agree(pair.cited + [way]))
     expect pair.cited.map(way => way.evidence()).sorted()
       == fitting.map(way => way.evidence()).sorted()
@@ -130,9 +190,9 @@ fn Outcome.check_pairs(self) {
 // Each mark is true, and the surest rows come first.
 fn Outcome.check_rows(self) {
   for at, row in @rows {
-    expect row.mark() == statuses[best_rank(row.cited)]
+    expect row.mark() == statuses[@rank(row)]
     for earlier in @rows[..at].filter(other => other.source == row.source) {
-      expect (best_rank(earlier.cited), earlier.target) <= (best_rank(row.cited), row.target)
+      expect (@rank(earlier), earlier.target) <= (@rank(row), row.target)
     }
   }
 
@@ -142,7 +202,7 @@ fn Outcome.check_rows(self) {
 // Each way is cited, in a row that has the best mark of any that it could be in. Two terms have
 // several rows only if those conflict.
 fn Outcome.check_complete(self) {
-  written = @rows + @crossed
+  written = @all_pairs()
   for way in @ways {
     for source in way.first.from.map(word => word.name) {
       for target in way.last.to.map(word => word.name) {
@@ -158,7 +218,7 @@ fn Outcome.check_complete(self) {
   }
 }
 
-fn Written.is_settled(self) -> Bool { @mark() is "direct" | "confirmed" }
+fn Written.is_settled(self) -> Bool { @mark() is "direct" | "checked" | "confirmed" }
 
 // Meanings on one line are told apart by their labels.
 fn Item.is_same_entry(self, other: Item) -> Bool {
@@ -329,6 +389,7 @@ fn Outcome.check(self) {
   @check_conflicts()
   @check_gaps()
   @check_warnings()
+  @check_verdicts()
 }
 
 // Some slips only show in one sample of several hundred.
@@ -336,15 +397,20 @@ const samples_per_run = 30
 
 test "the glossary agrees with the model" (seed: u32) {
   var rng = random.new(seed)
-  for _ in 0..samples_per_run { run(u32.wrap(rng.next())).check() }
+  for _ in 0..samples_per_run { run(u32.wrap(rng.next()), has_verdicts: false).check() }
+}
+
+test "so does a glossary with verdicts" (seed: u32) {
+  var rng = random.new(seed)
+  for _ in 0..samples_per_run { run(u32.wrap(rng.next()), has_verdicts: true).check() }
 }
 
 // Without this, a change to the samples could leave the model with nothing to check.
 test "the samples reach every kind of row" {
-  outcomes = List.filled_by(40, seed => run(u32(seed)))
+  outcomes = List.filled_by(40, seed => run(u32(seed), has_verdicts: true))
   rows = outcomes.flat_map(outcome => outcome.rows)
   for status in statuses { expect rows.any(row => row.mark() == status) }
-  for reason in ["no translation", "conflicting subjects", "another meaning"] {
+  for reason in ["no translation", "conflicting subjects", "another meaning", "rejected"] {
     expect outcomes.any(outcome => outcome.left_out_as(reason).size > 0)
   }
 
@@ -358,6 +424,7 @@ test "the samples reach every kind of row" {
   }))
 
   expect outcomes.any(outcome => outcome.sample.skipped.size > 0)
+  expect outcomes.any(outcome => outcome.doubts.any(text => text.contains("overruled")))
 
   // These are a ditto mark for a subject, a forgotten semicolon and a borrowed abbreviation.
   texts = outcomes.flat_map(outcome => outcome.sample.texts)

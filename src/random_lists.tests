@@ -29,8 +29,17 @@ pub data Word { name: Text, written: Text, short: Text? = none }
 // One meaning on one line, turned the way that its File says.
 pub data Item { file: File, line: Int, labels: List<Text>, from: List<Word>, to: List<Word> }
 
+// One verdict. `source` and `target` are the names of its terms.
+pub data Ruling { line: Int, is_yes: Bool, source: Text, target: Text, labels: List<Text> }
+
 // `texts` has a text for each File, and `skipped` cites the lines that can't be used.
-pub data Sample { texts: List<Text> = [], items: List<Item> = [], skipped: List<Text> = [] }
+pub data Sample {
+  texts: List<Text> = [],
+  items: List<Item> = [],
+  skipped: List<Text> = [],
+  verdict_text: Text = "",
+  rulings: List<Ruling> = [],
+}
 
 // A cell is a list of these.
 data Sense { labels: List<Text>, words: List<Word> }
@@ -38,11 +47,12 @@ data Sense { labels: List<Text>, words: List<Word> }
 // Some samples have no labels at all, since routes then cross most often.
 type Author { rng: Rng, label_chance: F64, sample: Sample = Sample {} }
 
-pub fn sample(seed: u32) -> Sample {
+pub fn sample(seed: u32, has_verdicts: Bool) -> Sample {
   var rng = random.new(seed)
   label_chance = [0.0, 0.1, 0.4][rng.below(3)]
   var author = Author { rng, label_chance }
   for file in File.all { author.write_list(file) }
+  author.write_verdicts(if has_verdicts { 1 + author.rng.below(16) } else { 0 })
   author.sample
 }
 
@@ -78,6 +88,30 @@ fn Author.write_list(edit self, file: File) {
   }
 
   @sample.texts.push(text.replace("\n", @pick(["\n", "\r\n", "\r"])))
+}
+
+// A term may have any notes, whatever the lists give it.
+fn Author.write_verdicts(edit self, count: Int) {
+  order = @rng.sample([0, 1, 2, 3, 4], 5)
+  var rows: List<List<Text>> = [["fi", "pt", "subject", "verdict", "evidence"]]
+  for at in 0..count {
+    source = @pick(names + abbreviations)
+    target = @pick(names + abbreviations)
+    labels = @perhaps_labels()
+    answer = @pick(["yes", "yes", "Yes", "no", "NO", ""])
+    notes = List.filled_by(2, _ => @pick(["", "", " (m)", " (XY)", " (f) (ZW, tax)"]))
+    rows.push([source + notes[0], target + notes[1], labels.join(", "), answer, "a:2"])
+    if answer.is_empty() { continue }
+    @sample.rulings.push(Ruling {
+      line: at + 2,
+      is_yes: answer is "yes" | "Yes",
+      source,
+      target,
+      labels,
+    })
+  }
+
+  @sample.verdict_text = rows.map(row => order.map(at => row[at]).join("\t")).join("\n")
 }
 
 // Puts in a ditto mark, or forgets a semicolon.
