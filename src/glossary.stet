@@ -94,6 +94,21 @@ pub fn build(term_lists: [TermList], direction: Direction, given: [Verdict] = []
     }
   }
 
+  // A pair that a no covers has no row. One that a yes covers isn't left out unless it's rejected.
+  claim every row in result.rows { judgments.obeys(row.pair, given) }
+  claim every omission in result.left_out {
+    if omission is :another_meaning(pair) {
+      not judgments.has_answer(pair, :yes, given) and not judgments.has_answer(pair, :no, given)
+    }
+  }
+
+  // Nothing is rejected without a no, so with no verdicts the claims above have no exception.
+  claim every omission in result.left_out {
+    if omission is :rejected(one) {
+      judgments.has_answer_at(one.rejected_by, one.pair, :no, given)
+    }
+  }
+
   // Each source term of a usable list has a row, or is given as a gap.
   claim every list in term_lists {
     every entry: Entry {
@@ -142,9 +157,12 @@ pub fn build(term_lists: [TermList], direction: Direction, given: [Verdict] = []
     has_row(rows, pair) or (pair.status() == :tentative and left_out.has(:another_meaning(pair)))
   }
 
+  built = Glossary { direction, rows, left_out, doubts: judgment.doubts }
+  prove every pair in gathered { ways.has_place(pair, built) }
   proof ways.all_have_pairs(term_lists, direction, all_links, gathered)
+  proof ways.all_have_places(gathered, built)
 
-  Glossary { direction, rows, left_out, doubts: judgment.doubts }
+  built
 }
 
 spec fn has_row(rows: [Row], pair: Pair) -> Bool {
@@ -208,5 +226,7 @@ fn rank(edit rows: [Row]) {
 }
 
 fn sort_rejected(edit rejected: [Rejection]) {
+  claim is_permutation(rejected, old rejected)
+
   rejected.sort_by(one => (text_search.fold(one.pair.source), one.pair.source, one.pair.target))
 }

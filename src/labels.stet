@@ -65,4 +65,10 @@ pub fn Agreement.add_all(edit self, other: Agreement) {
 }
 
 // Returns every label that a member has.
-pub fn Agreement.all(self) -> Labels { of(@members.flat_map(member => copy member)) }
+pub fn Agreement.all(self) -> Labels {
+  claim every name: Text {
+    result.has(name) == any member in @members { member.has(name) }
+  }
+
+  of(@members.flat_map(member => copy member))
+}

@@ -29,6 +29,8 @@ pub fn find(
     result.has(:another_meaning(pair)) == grouping.crossed.has(pair)
   }
 
+  claim every one: Rejection { result.has(:rejected(one)) == rejected.has(one) }
+
   claim every list in term_lists {
     if links.is_usable(list, term_lists, direction) {
       has_gaps_of(result, list, direction, grouping)

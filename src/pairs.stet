@@ -56,7 +56,7 @@ pub proof fn cites_no_conflict(pair: Pair, a: Link, b: Link) {
 fn Pair.around(source: Str, target: Str, seed: Link, partner: Link, found: [Link]) -> Pair {
   proved require every link in found { translates(link, source, target) }
   proved require found.has(seed), agree(seed, partner)
-  claim result.source == source and result.target == target
+  claim result.source == source and result.target == target and result.checked_by is none
   claim cites_only(result, found) and cites_all_that_fit(result, found)
   claim covers(result.agreement, seed) and covers(result.agreement, partner)
 
@@ -112,7 +112,18 @@ pub fn Pair.status(self) -> Status {
 
 // A direct pair needs no check, and is left as it is.
 pub fn Pair.checked(take self, yes: Citation) -> Pair {
+  claim differ_only_in_check(result, old self)
+  claim result.checked_by
+    == if (old self).status() == :direct { (old self).checked_by } else { yes }
+
   if @status() == :direct { self } else { Pair { ..self, checked_by: yes } }
+}
+
+pub spec fn differ_only_in_check(a: Pair, b: Pair) -> Bool {
+  a.source == b.source
+    and a.target == b.target
+    and a.links == b.links
+    and a.agreement == b.agreement
 }
 
 pub fn Pair.source_term(self) -> Term {
@@ -137,7 +148,7 @@ fn merged(key: Str, sides: [Side]) -> Term {
 
 // Returns the pairs that the links give. A link whose own two entries conflict gives none.
 pub fn gather(all_links: [Link]) -> List<Pair> {
-  claim every pair in result { cites_only(pair, all_links) }
+  claim every pair in result { cites_only(pair, all_links) and pair.checked_by is none }
   claim every source: Text {
     every target: Text { are_all_cited(result, source, target, all_links) }
   }
@@ -251,7 +262,7 @@ fn group_by_terms(all_links: [Link]) -> LinksByTerms {
 // shuts out the very route that confirms it.
 fn separate_meanings(source: Str, target: Str, found: [Link]) -> List<Pair> {
   proved require every link in found { translates(link, source, target) }
-  claim every pair in result { cites_only(pair, found) }
+  claim every pair in result { cites_only(pair, found) and pair.checked_by is none }
   claim are_all_cited(result, source, target, found)
 
   seeds = one_of_each_kind(found)
@@ -260,6 +271,7 @@ fn separate_meanings(source: Str, target: Str, found: [Link]) -> List<Pair> {
     invariant every pair in pairs {
       pair.source == source
         and pair.target == target
+        and pair.checked_by is none
         and cites_only(pair, found)
         and cites_all_that_fit(pair, found)
     }

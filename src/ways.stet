@@ -105,3 +105,39 @@ pub proof fn all_have_pairs(
     if way.is_in(term_lists, direction) and not way.has_conflict() { way.has_pair(way, all_pairs) }
   }
 }
+
+// The pair is a row, though perhaps a checked one, or is left out for a reason that suits it.
+pub spec fn has_place(pair: Pair, glossary: Glossary) -> Bool {
+  (any row in glossary.rows {
+    pairs.differ_only_in_check(row.pair, pair) and Int(row.pair.status()) <= Int(pair.status())
+  })
+    or (any omission in glossary.left_out { omission is :rejected(one) and one.pair == pair })
+    or (pair.status() == :tentative and any omission in glossary.left_out {
+      omission is :another_meaning(other) and pairs.differ_only_in_check(other, pair)
+    })
+}
+
+// A way goes where its pair does.
+pub proof fn all_have_places(all_pairs: [Pair], glossary: Glossary) {
+  require every pair in all_pairs { has_place(pair, glossary) }
+  claim every way: Way {
+    if not way.has_conflict() and way.has_pair(way, all_pairs) { way.is_accounted_for(glossary) }
+  }
+
+  claim every way: Way {
+    if way.is_direct() and way.has_pair(way, all_pairs) {
+      way.is_rejected(glossary)
+        or any row in glossary.rows { way.is_cited_by(row.pair) and row.pair.status() == :direct }
+    }
+  }
+
+  claim every way: Way {
+    every other: Way {
+      if way.is_confirmed_by(other) and way.has_pair(other, all_pairs) {
+        way.is_rejected(glossary) or any row in glossary.rows {
+          way.is_cited_by(row.pair) and row.pair.status() != :tentative
+        }
+      }
+    }
+  }
+}
