@@ -58,8 +58,8 @@ pub spec fn has_answer_at(line: Citation, pair: Pair, answer: Answer, given: [Ve
   }
 }
 
-// No `no` covers the pair. It's checked just if it's inferred and a `yes` does, which it then
-// cites.
+// The pair isn't covered by a `no`. It's checked exactly if it's inferred and is covered by a
+// `yes`, which it then cites.
 pub spec fn obeys(pair: Pair, given: [Verdict]) -> Bool {
   not has_answer(pair, :no, given) and match pair.checked_by {
     some(line) => pair.status() == :checked and has_answer_at(line, pair, :yes, given)
@@ -86,10 +86,13 @@ pub fn judge(take all_pairs: List<Pair>, given: [Verdict]) -> Judgment {
   var judgment = Judgment { doubts: find_doubts(given, covered, yeses, noes) }
   for at, pair in take all_pairs {
     invariant every one in judgment.kept { obeys(one, given) }
+
+    // Each pair so far has been kept, or has been rejected by a `no` that covers it.
     invariant every one in judgment.rejected {
       has_answer_at(one.rejected_by, one.pair, :no, given)
     }
 
+    // None of them has been lost, and none made up.
     invariant has_all(judgment, (old all_pairs)[..at]) and keeps_only(judgment, old all_pairs)
 
     if noes.get(at) is some(no) {

@@ -133,6 +133,7 @@ pub fn read(file: Str, bytes: [u8], known: Subjects = Subjects.new()) -> TermLis
   list.unknown_columns = headings.filter(heading => column_for(heading) == :unknown)
 
   for done, row in rows[1..] {
+    // Each entry so far cites the row that it came from.
     invariant every entry in list.entries {
       any at in 1..rows.size { is_read_from(entry, rows[at], known) }
     }
