@@ -27,7 +27,7 @@ data Options {
   from: Text,                // the language to look terms up in, such as fi or Finnish
   to: Text,                  // the language to translate them into
   subjects: cli.File?,       // a file in which each line has the names of one subject
-  verdicts: List<cli.File>,  // a glossary with yes or no in a verdict column; may be repeated
+  verdicts: List<cli.File>,  // a glossary with yes or no in a verdict column
   left_out: Bool,            // list what the glossary leaves out, and why, in its place
   aligned: Bool,             // line the columns up with spaces, for reading or printing
   out: cli.File?,            // write to this file, and not to standard output
