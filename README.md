@@ -27,6 +27,7 @@ those are different meanings, so that pair is left out.
 | Status | Meaning |
 |-|-|
 | direct | One line of a list gives the pair. |
+| checked | It's inferred, and you've said `yes` to it. |
 | confirmed | Routes through two different languages agree on it. |
 | tentative | It has routes through only one language. Check it before you use it. |
 
@@ -37,15 +38,60 @@ Rows that have the same concept number are one meaning.
 | `--from`, `--to` | The two languages. Use a code such as `fi`, or an EU language's name. |
 | `--out FILE` | Saves the result. It replaces an earlier glossary, but no other file. |
 | `--aligned` | Lines the columns up for reading. Otherwise they're separated by tabs. |
-| `--left-out` | Lists the terms with no translation and the joins that were refused, with reasons. |
+| `--left-out` | Lists the terms with no translation, the joins that were refused and the pairs that you rejected, with reasons. |
 | `--subjects FILE` | Says which labels mean the same. Each line has one subject's names, with tabs between them, such as `finance`, `fin.` and `rahoitus`. |
+| `--verdicts FILE` | Applies the verdicts that you've added to a copy of a glossary. It may be repeated. |
 
 The lists may be named as `*.tsv`. An earlier glossary among them is passed over with a warning, and
-the `--subjects` file without one. Save with `--out` then, since `> glossary.tsv` empties the file
-before it's read, and an empty list is refused.
+so is a file with a `verdict` column. The `--subjects` and `--verdicts` files are passed over without
+one. Save with `--out` then, since `> glossary.tsv` empties the file before it's read, and an empty
+list is refused.
 
 It exits with 0 if all went well, 1 if it wrote the glossary but had to skip lines (it names each),
 2 if it can't use the request or a file, and 3 if it couldn't write.
+
+## Checking pairs by hand
+
+1. **Save** the glossary.
+
+       ../tmp/glossary-bridge --from fi --to pt --out glossary.tsv *.tsv
+
+2. **Check** it in a spreadsheet. Add a column headed `verdict`, and write `yes` or `no` beside the
+   pairs that you're sure of. Leave the rest blank. Save it as tab-separated text under another name,
+   such as `checked.tsv`.
+
+       fi          pt                          status     …  verdict
+       esittelijä  relator                     direct     …
+       esittelijä  responsável pelo relatório  tentative  …  no
+       …
+       lasku       fatura                      tentative  …  yes
+
+3. **Run again** with that file.
+
+       ../tmp/glossary-bridge --from fi --to pt --verdicts checked.tsv --out glossary.tsv *.tsv
+
+   The summary now says `6 pairs: 1 direct, 1 checked, 2 confirmed, 2 tentative`. *Responsável pelo
+   relatório* is gone, and *lasku* has this row:
+
+       lasku  fatura  checked  trade  4  fi-en.tsv:7 + pt-en.tsv:5 via en: bill | checked checked.tsv:6
+
+Keep `checked.tsv`, and name it in every run, since the glossary itself remembers nothing. For the
+next round, save another file and give `--verdicts` twice. `--out` never replaces either.
+
+| Verdict | What it does |
+|-|-|
+| `yes` | An inferred pair becomes checked, and ranks just below the direct ones. It tells meanings apart as a confirmed pair does, so accepting two senses of *bill* leaves out the two crossed pairs. A direct row is unchanged. |
+| `no` | The pair leaves the glossary, even if it's direct, and `--left-out` lists it as `rejected`. Any pairs that it kept out come back. A `no` wins over a `yes`, with a warning. |
+
+The file only needs the two languages and `verdict`, in any order, so it serves both directions.
+With a `subject` column, a verdict covers just the rows whose subjects don't conflict with its own.
+Other columns are ignored, so you can also check a `--left-out` table, and say `yes` to a pair that
+was taken for another meaning.
+
+Each cell has one term, and its abbreviations and grammar marks make no difference. A full form and
+its bare abbreviation are two terms. A verdict never makes a pair that the lists don't give, and one
+that covers nothing gets a warning. A line is skipped if it has any other word for a verdict, or a
+verdict that lacks a term.
 
 ## The lists
 
@@ -91,27 +137,31 @@ NOTES.md has the finer rules, and the questions that the spec leaves open.
 
 ## What's proved, and what's tested
 
-These are proved, for entries and labels as they were read:
+These are proved, for entries, labels and verdicts as they were read:
 - **Meanings stay apart.** No two entries with conflicting labels are ever cited in one row, or in
   rows with the same concept number. Labeled entries that have no subject in common always conflict.
-- **Direct comes first.** A term's direct translations come before its inferred ones, and confirmed
-  before tentative.
+- **Direct comes first.** A term's direct translations come before its inferred ones, checked before
+  confirmed, and confirmed before tentative.
 - **Citations are real.** Every row cites at least one line or route. Each cited entry is one of
   the given lists' own, with its file and line. Each line or route leads from the row's source term
   to its target term, in the two languages that were asked for. A route's two entries meet in one
   language, and each word after "via" is a term in one and a term or abbreviation in the other.
-- **Marks are true.** A row is direct exactly when it cites a direct line. Otherwise it's confirmed
-  exactly when it cites routes through two different languages.
-- **Nothing is missed.** Every direct line is cited in a direct row. If two routes through different
-  languages give one pair and none of their labels conflict, each is cited in a row that's confirmed
-  or direct. Any other route is cited in a row, or is left out as "another meaning", or is left out
-  as "conflicting subjects" if its two entries conflict.
+- **Marks are true.** A row is direct exactly when it cites a direct line. Otherwise it's checked
+  exactly when a `yes` covers it, and it cites such a `yes`. Otherwise it's confirmed exactly when it
+  cites routes through two different languages.
+- **Verdicts are obeyed.** Whatever the lists are, no row is covered by a `no`. A pair is listed as
+  rejected only if a `no` covers it, and it cites such a `no`. A pair that any verdict covers is never
+  left out as "another meaning". Which terms and subjects a verdict's cells stand for is only tested.
+- **Nothing is missed,** apart from what's cited in a rejected pair. Every direct line is cited in a
+  direct row. If two routes through different languages give one pair and none of their labels
+  conflict, each is cited in a row that isn't tentative. Any other route is cited in a row, or is
+  left out as "another meaning", or is left out as "conflicting subjects" if its two entries conflict.
 - **No term disappears.** A pair is left out as "another meaning" only if it's tentative and both of
   its terms still have a row. Each source term in a list that's used has a row that fits its
   subjects, or is listed as having no translation.
 
 The proofs stop at both ends:
-- They start once a file has been split into numbered rows. Each row below the header is proved to
+- They start once a list has been split into numbered rows. Each row below the header is proved to
   be skipped, or to give an entry for every meaning that was unpacked from its first two cells. Each
   entry is proved to have that row's number and those terms. Which rows are skipped is only tested.
 - They end at the glossary's table, which is proved to keep the rows' order, marks and concept
@@ -121,17 +171,21 @@ These are only tested:
 - Reading the options, decoding files, counting lines, unpacking cells, which labels an entry gets,
   and which spellings and language codes count as the same.
 - Telling ditto marks from a spreadsheet's quotes, so that no line is lost before it's numbered.
+- Reading a file of verdicts, that a line copied from a glossary matches its row, that the first
+  verdict is the one cited, and the order of the rejected pairs.
 - Which names are one file, which files are passed over, and that a second run gives the same
   glossary.
 - Which rows share a concept, exactly which tentative pairs are "another meaning", that nothing is
   listed as a gap or a conflict without cause, and which lists count as used.
 - The warnings, the exit codes, and laying the tables out as text.
 - That a crash or a full disk leaves the old glossary or the new one, by simulation.
-- Size. Four lists of 50,000 lines each take about two seconds and 600 MB.
+- Size. Four lists of 50,000 lines each take about two seconds and 600 MB. A verdict on each
+  of 150,000 rows adds about two seconds and 300 MB. It adds much more if checked pairs take one word
+  into thousands of different subjects: 30 seconds for 15,000.
 
 Beside examples, thousands of random sets of lists are checked against a slow model, in every column
 of both tables. They have synonyms, abbreviations, cells with several meanings, any mix of three
-labels, blank and comment lines, and lines that have to be skipped.
+labels, blank and comment lines, and lines that have to be skipped. Half of them have verdicts.
 
 That `--out` would replace nothing but an earlier glossary or an empty file is checked on every run,
 by that file's columns. It's proved that the program replaces no file without that check. A file that

@@ -33,6 +33,13 @@ expect_exit 0 "$PROGRAM" --from fi --to pt --subjects subjects.tsv --out glossar
 expect_text err 'glossary.tsv: passed over'
 cmp first glossary.tsv
 
+# A checked copy of the glossary is among the lists too, and isn't replaced.
+{ printf 'verdict\t'; head -n 1 glossary.tsv; printf 'yes\t'; tail -n 1 glossary.tsv; } > mine.tsv
+set -- "$PROGRAM" --from fi --to pt --subjects subjects.tsv --verdicts mine.tsv
+expect_exit 0 "$@" --out glossary.tsv ./*.tsv
+expect_text glossary.tsv 'via en: tax | checked mine.tsv:2'
+expect_exit 2 "$@" --out mine.tsv ./*.tsv
+
 expect_exit 2 "$PROGRAM" --from fi --to pt missing
 expect_text err 'no such file or folder'
 
