@@ -1,12 +1,11 @@
 # Notes
 
 ## Open questions about the spec
-- **Is a column with no heading one of the "other columns" that a verdicts file may have?** Here it
-  is, so a remark beside a verdict is ignored. In a list it would skip the line, but skipping a `no`
-  would put its pair back in the glossary.
-- **Should a `no` in `law, tax` also cover a row in `fish, law`?** Here it doesn't, since those
-  conflict. So a row that I rejected in `law, tax` can come back in a subject that overlaps it. A
-  `no` in `law` covers both, and one with no subject covers every row of its pair.
+- **Should `--meeting` put an inferred row above a direct one?** Here it doesn't. The ticket's groups
+  would, if the inferred row is in an earlier group, but SPEC.md and rule 2 say that a direct
+  translation always ranks first, and the ticket doesn't lift that. So if *kanta* has a direct
+  *posição* (politics) and a tentative *unidade populacional* (fisheries), *posição* is still first
+  at the fisheries committee. A direct line for the fisheries term, with its subject, puts that first.
 
 ## Rules that must always hold
 1. Two entries whose subject labels conflict are never joined, neither in one pair nor in one
@@ -23,6 +22,8 @@
 8. A pair that I've rejected is never in the glossary in that subject, whatever lists I add.
 9. A row is marked checked only if a `yes` of mine covers it. A verdict never makes a pair that the
    lists don't give, and never joins conflicting subjects.
+10. `--meeting` only changes the order of the rows and the concepts' numbers. The pairs, marks,
+    subjects and evidence are the same, and so is which rows share a concept.
 
 ## Other rules
 - Two entries conflict when each has a label that the other lacks. So `[law, tax]` joins `[law]`, but
@@ -86,6 +87,11 @@
   pair stays.
 - Rows are in order of source term, ignoring case and accents, and not by the language's own
   alphabet. Equally sure rows go by target term. The order of the arguments makes no difference.
+- With `--meeting`, a term's direct rows are in three groups, and then so are its inferred ones: those
+  that show one of the meeting's subjects, those that show no subject, and the rest. Showing two of
+  the meeting's subjects is no better than showing one.
+- Each `--meeting` needs a name, even if another has one. A name that no row has gets one warning, as
+  it was typed, even with `--left-out`. A pair that's left out isn't a row here.
 - A term is spelled as on the first line that gives the pair, with the abbreviations of all of them.
 - File names that differ only by a leading `./` are one file. A list is cited as it was named, or
   without the `./` if it was named both ways. Any other path to it counts as another file.
@@ -99,11 +105,14 @@
 - A verdict covers each row of its pair whose `subject` cell doesn't conflict with its own subjects.
   A pair that's left out as "another meaning" is a row here, but a refused join isn't. A verdict's
   subjects are never added to a row.
+- So a `no` in `law, tax` doesn't cover a row in `fish, law`, and a pair that I rejected can come back
+  in a subject that overlaps. A `no` in `law` covers both, and one with no subject covers every row.
 - If a `yes` and a `no` cover one row, the `no` wins, and a warning names the first of each. The
   first verdict is by file name, without any `./`, and then by line. A verdicts file is cited as
   `--verdicts` named it, or without the `./` if it named it both ways.
 - A verdicts file's subject columns are headed as a list's are. If it has two columns in one
   language, the first has the terms. If it has two `verdict` columns, both count.
+- In a verdicts file, a cell in a column with no heading is ignored, and doesn't skip its line.
 - A line with a verdict is skipped if a term or a subject is a ditto mark or has a control
   character. So is one that a list would skip for a term's brackets, unless it matches a row. A line
   with no verdict is never skipped.
