@@ -4,6 +4,7 @@ import ./concepts { Concept }
 import ./judgments { Doubt, Rejection }
 import ./links { Direction }
 import ./lists { Entry, TermList }
+import ./meetings { Meeting }
 import ./omissions { Omission }
 import ./pairs { Pair }
 import ./verdicts { Verdict }
@@ -19,14 +20,24 @@ pub data Glossary {
   doubts: List<Doubt>,
 }
 
-pub spec fn is_ranked(rows: [Row]) -> Bool {
+pub spec fn is_ranked(rows: [Row], meeting: Meeting) -> Bool {
   every later in 0..rows.size {
     every earlier in 0..later {
       if rows[earlier].pair.source == rows[later].pair.source {
-        Int(rows[earlier].pair.status()) <= Int(rows[later].pair.status())
+        may_precede(rows[earlier].pair, rows[later].pair, meeting)
       }
     }
   }
+}
+
+// Direct goes before inferred, then the more relevant goes first, and then the surer.
+spec fn may_precede(a: Pair, b: Pair, meeting: Meeting) -> Bool {
+  if is_direct(a) != is_direct(b) { return is_direct(a) }
+  if meetings.relevance(a, meeting) != meetings.relevance(b, meeting) {
+    return Int(meetings.relevance(a, meeting)) < Int(meetings.relevance(b, meeting))
+  }
+
+  Int(a.status()) <= Int(b.status())
 }
 
 spec fn is_direct(pair: Pair) -> Bool {
@@ -48,7 +59,12 @@ spec fn cite_no_conflict(a: Pair, b: Pair) -> Bool {
   }
 }
 
-pub fn build(term_lists: [TermList], direction: Direction, given: [Verdict] = []) -> Glossary {
+pub fn build(
+  term_lists: [TermList],
+  direction: Direction,
+  given: [Verdict] = [],
+  meeting: Meeting = Set(),
+) -> Glossary {
   claim result.direction == direction
 
   // Whatever a row cites is in the lists, and leads from the one language to the other.
@@ -125,7 +141,7 @@ pub fn build(term_lists: [TermList], direction: Direction, given: [Verdict] = []
   }
 
   claim keeps_subjects_apart(result.rows)
-  claim is_ranked(result.rows)
+  claim is_ranked(result.rows, meeting)
 
   // A guess never stands above a translation that a colleague wrote down.
   claim every later in 0..result.rows.size {
@@ -146,7 +162,7 @@ pub fn build(term_lists: [TermList], direction: Direction, given: [Verdict] = []
   left_out = omissions.find(term_lists, direction, all_links, grouping, judgment.rejected)
 
   var rows = rows_of(grouping.concepts)
-  rank(edit rows)
+  rank(edit rows, meeting)
   renumber_concepts(edit rows)
 
   prove every pair: Pair {
@@ -210,15 +226,18 @@ fn renumber_concepts(edit rows: [Row]) {
   }
 }
 
-// Sorts by source term, whatever its case and accents, and then puts the surest translation first.
-fn rank(edit rows: [Row]) {
-  claim is_ranked(rows)
+// Sorts by source term, whatever its case and accents, and then puts the best translation first.
+// A meeting's subject never lifts an inferred translation above a direct one.
+fn rank(edit rows: [Row], meeting: Meeting) {
+  claim is_ranked(rows, meeting)
   claim is_permutation(rows, old rows)
 
   rows.sort_by(
     row => (
       text_search.fold(row.pair.source),
       row.pair.source,
+      row.pair.status() != :direct,
+      Int(meetings.relevance(row.pair, meeting)),
       Int(row.pair.status()),
       row.pair.target,
     )

@@ -24,13 +24,14 @@ claim before io.save_or_print(target, _) {
 
 // Joins two-language term lists through a shared language, and writes a glossary.
 data Options {
-  from: Text,                // the language to look terms up in, such as fi or Finnish
-  to: Text,                  // the language to translate them into
-  subjects: cli.File?,       // a file in which each line has the names of one subject
+  from: Text,  // the language to look terms up in, such as fi or Finnish
+  to: Text,  // the language to translate them into
+  subjects: cli.File?,  // a file in which each line has the names of one subject
   verdicts: List<cli.File>,  // a glossary with yes or no in a verdict column
-  left_out: Bool,            // list what the glossary leaves out, and why, in its place
-  aligned: Bool,             // line the columns up with spaces, for reading or printing
-  out: cli.File?,            // write to this file, and not to standard output
+  meeting: List<Text>,  // put this subject first among a term's direct rows, and its inferred ones
+  left_out: Bool,  // list what the glossary leaves out, and why, in its place
+  aligned: Bool,  // line the columns up with spaces, for reading or printing
+  out: cli.File?,  // write to this file, and not to standard output
   lists: Files,
 }
 
@@ -42,6 +43,7 @@ Options is cli.Cli {
   out as "-o --out FILE",
   subjects as "-s --subjects FILE",
   verdicts as "--verdicts FILE",
+  meeting as "--meeting SUBJECT",
   lists as "LIST"
 }
 
@@ -65,6 +67,15 @@ fn read_direction(options: Options) -> Direction {
   direction = Direction { from: read_language(options.from), to: read_language(options.to) }
   if direction.from == direction.to { fail bad_input("--from and --to are the same language") }
   direction
+}
+
+// Returns the names of the meeting's subjects. Each --meeting is read as a subject cell is.
+fn read_meeting(options: Options) -> List<Text> {
+  options.meeting.flat_map(written => {
+    names = subjects.names_in(written)
+    if names.is_empty() { fail bad_input("--meeting needs the name of a subject") }
+    names
+  })
 }
 
 fn name_of(file: cli.File) -> Text { printf.replace_control_chars(file.text()) }
@@ -161,6 +172,7 @@ fn tell(message: Str) { Log.line("glossary-bridge: {system.unquoted_line(message
 
 fn run(options: Options) -> Exit {
   direction = read_direction(options)
+  meeting_names = read_meeting(options)
   known = if options.subjects is some(file) { read_subjects(file) } else { Subjects.new() }
   term_lists = list_files(options).filter_map(file => read_list(file, known))
   verdict_files = each_once(options.verdicts).map(file => read_verdicts(file, direction, known))
@@ -171,7 +183,8 @@ fn run(options: Options) -> Exit {
     fail bad_input("these lists don't link {direction.from} to {direction.to}")
   }
 
-  built = glossary.build(term_lists, direction, verdict_files.flat_map(file => file.verdicts))
+  given = verdict_files.flat_map(file => file.verdicts)
+  built = glossary.build(term_lists, direction, given, Set.of(known.labels(meeting_names)))
   for doubt in built.doubts { tell(report.doubt_warning(doubt)) }
   table = if options.left_out { report.left_out_table(built) } else { report.glossary_table(built) }
   write(
