@@ -186,6 +186,7 @@ fn run(options: Options) -> Exit {
   given = verdict_files.flat_map(file => file.verdicts)
   built = glossary.build(term_lists, direction, given, Set.of(known.labels(meeting_names)))
   for doubt in built.doubts { tell(report.doubt_warning(doubt)) }
+  for warning in report.meeting_warnings(built, meeting_names, known) { tell(warning) }
   table = if options.left_out { report.left_out_table(built) } else { report.glossary_table(built) }
   write(
     options.out?.path(),

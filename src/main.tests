@@ -884,6 +884,64 @@ test "--meeting works with --aligned and --out" with scenarios {
   })
 }
 
+test "a misspelled subject gets a warning, and the groups still apply" with scenarios {
+  with_lists(() => {
+    write_file("a.tsv", "fi\ten\nkanta\tstock\n")
+    write_file(
+      "b.tsv",
+      "en\tpt\tsubject\nstock\tunidade populacional\tfisheries\nstock\tação\tfinance\n"
+        + "stock\treserva\n",
+    )
+
+    result = run_command("-f fi -t pt --meeting fishries a.tsv b.tsv")
+    expect result.exit_code == 0
+    expect result.stdout.lines()[1..] == [
+      "kanta\treserva\ttentative\t\t1\ta.tsv:2 + b.tsv:4 via en: stock",
+      "kanta\tação\ttentative\tfinance\t2\ta.tsv:2 + b.tsv:3 via en: stock",
+      "kanta\tunidade populacional\ttentative\tfisheries\t3\ta.tsv:2 + b.tsv:2 via en: stock",
+    ]
+    expect result.stderr.lines() == [
+      "glossary-bridge: --meeting: no row has the subject \"fishries\"",
+      "glossary-bridge: 3 pairs: 0 direct, 0 confirmed, 3 tentative",
+    ]
+  })
+}
+
+test "each name that no row has gets one warning, as it was typed" with scenarios {
+  with_lists(() => {
+    write_file("s", "finance\trahoitus\nfisheries\tkalastus\n")
+    meeting: Text = each(
+      "--meeting 'Trade, rahoitus; Kalastus'",
+      "--meeting Kalastus --meeting Trade --meeting FINANCE --meeting Trade",
+    )
+
+    expect run_command("-f fi -t pt -s s {meeting} a b") == CommandResult {
+      stdout: header + tax_row,
+      stderr: "glossary-bridge: --meeting: no row has the subject \"Kalastus\"\n"
+        + "glossary-bridge: --meeting: no row has the subject \"Trade\"\n{tax_summary}",
+    }
+  })
+}
+
+test "a subject that's only in a pair that's left out gets the warning" with scenarios {
+  with_lists(() => {
+    write_file("v", "fi\tpt\tverdict\nvero\timposto\tno\n")
+    command = "-f fi -t pt {each("", "--left-out")} --verdicts v a b"
+    plain = run_command(command)
+    expect run_command("{command} --meeting finance") == CommandResult {
+      ..plain,
+      stderr: "glossary-bridge: --meeting: no row has the subject \"finance\"\n{plain.stderr}",
+    }
+  })
+}
+
+test "a meeting's name can't get a control character printed" with scenarios {
+  with_lists(() => {
+    result = run_command("-f fi -t pt --meeting 'law\u{1b}c' a b")
+    expect result.stderr.contains("no row has") and not result.stderr.contains("\u{1b}")
+  })
+}
+
 test "nothing is written if a --meeting has no name" with scenarios {
   with_lists(() => {
     nameless: Text = each("", " ", " , ", "[]", "-", "\"")

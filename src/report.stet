@@ -7,6 +7,7 @@ import ./links { Direction, Link }
 import ./lists { Side, SkippedLine, TermList }
 import ./omissions { Omission }
 import ./pairs { Pair, Status }
+import ./subjects { Subjects }
 import ./tsv
 
 // The first row is the header.
@@ -156,6 +157,15 @@ pub fn warnings(term_lists: [TermList], direction: Direction) -> List<Text> {
   }
 
   messages
+}
+
+// Returns a message for each of the meeting's subjects that no row shows, by the name it was given.
+pub fn meeting_warnings(glossary: Glossary, names: [Text], known: Subjects) -> List<Text> {
+  if names.is_empty() { return [] }
+
+  shown = Set.of(glossary.rows.flat_map(row => row.pair.agreement.all()))
+  missing = Set.of(names.filter(name => not shown.has(known.label(name))))
+  missing.keys().sorted().map(name => "--meeting: no row has the subject \"{name}\"")
 }
 
 pub fn skip_warning(line: SkippedLine) -> Text {

@@ -29,9 +29,9 @@ pub fn Subjects.of(rows: [Row]) -> Subjects {
 
 pub fn Subjects.has(self, name: Str) -> Bool { @label_by_name.has(key(name)) }
 
-pub fn Subjects.labels(self, names: [Text]) -> Labels {
-  labels.of(names.map(name => @label_by_name.get(key(name)) else key(name)))
-}
+pub fn Subjects.label(self, name: Str) -> Text { @label_by_name.get(key(name)) else key(name) }
+
+pub fn Subjects.labels(self, names: [Text]) -> Labels { labels.of(names.map(name => @label(name))) }
 
 // Splits a note such as "law, tax".
 pub fn names_in(note: Str) -> List<Text> {
