@@ -101,12 +101,12 @@ data Outcome {
   doubts: List<Text>,
 }
 
-fn run(seed: u32, has_verdicts: Bool) -> Outcome {
+fn run(seed: u32, has_verdicts: Bool, meeting: [Text] = []) -> Outcome {
   sample = random_lists.sample(seed, has_verdicts)
   ways = all_ways(sample.items)
   term_lists = File.all.map(file => lists.read(file.name, sample.texts[Int(file)]))
   given = verdicts.read("v", sample.verdict_text, samples.fi_to_pt(), Subjects.new())
-  built = glossary.build(term_lists, samples.fi_to_pt(), given.verdicts)
+  built = glossary.build(term_lists, samples.fi_to_pt(), given.verdicts, Set.of(meeting))
   left_out = report.left_out_table(built).split_off(1)
   crossed = left_out.filter(cells => cells[2] == "another meaning")
   rejected = left_out.filter(cells => cells[2] == "rejected")
@@ -392,6 +392,31 @@ fn Outcome.check(self) {
   @check_verdicts()
 }
 
+fn Written.group(self, meeting: [Text]) -> Int {
+  if @cells[3].split_text(", ").any(subject => meeting.has(subject)) { return 0 }
+  if @cells[3].is_empty() { 1 } else { 2 }
+}
+
+// Returns the table that a meeting makes of these rows, by dealing each term's into their groups.
+fn Outcome.rows_for(self, meeting: [Text]) -> List<List<Text>> {
+  var dealt = List<Written>()
+  for source in Set.of(@rows.map(row => row.source)) {
+    for is_direct in [true, false] {
+      part = @rows.filter(row => row.source == source and (row.mark() == "direct") == is_direct)
+      for group in 0..3 {
+        dealt.append(part.filter(row => row.group(meeting) == group))
+      }
+    }
+  }
+
+  numbers = Set.of(dealt.map(row => copy row.concept())).keys()
+  dealt.map(row => {
+    var cells = row.cells
+    cells[4] = "{1 + (numbers.find(row.concept()) else panic("every concept is listed"))}"
+    cells
+  })
+}
+
 // Some slips only show in one sample of several hundred.
 const samples_per_run = 30
 
@@ -403,6 +428,22 @@ test "the glossary agrees with the model" (seed: u32) {
 test "so does a glossary with verdicts" (seed: u32) {
   var rng = random.new(seed)
   for _ in 0..samples_per_run { run(u32.wrap(rng.next()), has_verdicts: true).check() }
+}
+
+// No list has a row in trade.
+const meeting_subjects: List<Text> = ["fish", "law", "tax", "trade"]
+
+test "a meeting only moves each term's rows into their groups" (seed: u32, has_verdicts: Bool) {
+  var rng = random.new(seed)
+  for _ in 0..samples_per_run {
+    sample_seed = u32.wrap(rng.next())
+    count = 1 + rng.below(3)
+    meeting = rng.sample(meeting_subjects, count)
+    plain = run(sample_seed, has_verdicts)
+    moved = run(sample_seed, has_verdicts, meeting)
+    expect moved.rows.map(row => row.cells) == plain.rows_for(meeting)
+    expect moved.left_out == plain.left_out and moved.doubts == plain.doubts
+  }
 }
 
 // Without this, a change to the samples could leave the model with nothing to check.
@@ -425,6 +466,15 @@ test "the samples reach every kind of row" {
 
   expect outcomes.any(outcome => outcome.sample.skipped.size > 0)
   expect outcomes.any(outcome => outcome.doubts.any(text => text.contains("overruled")))
+
+  // A meeting moves some rows, and would lift some above a direct one if it could.
+  expect outcomes.any(outcome => outcome.rows_for(["law"]) != outcome.rows.map(row => row.cells))
+  expect outcomes.any(outcome => outcome.rows.any(a => outcome.rows.any(b => {
+    a.source == b.source
+      and a.mark() == "direct"
+      and b.mark() != "direct"
+      and b.group(["law"]) < a.group(["law"])
+  })))
 
   // These are a ditto mark for a subject, a forgotten semicolon and a borrowed abbreviation.
   texts = outcomes.flat_map(outcome => outcome.sample.texts)
