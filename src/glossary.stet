@@ -140,6 +140,14 @@ pub fn build(
     }
   }
 
+  // The rows and their concepts are those that were found, without regard to the meeting.
+  claim shows_just(
+    result.rows,
+    concepts.group(
+      judgments.judge(pairs.gather(links.find(term_lists, direction)), given).kept
+    ).concepts,
+  )
+
   claim keeps_subjects_apart(result.rows)
   claim is_ranked(result.rows, meeting)
 
@@ -163,6 +171,7 @@ pub fn build(
 
   var rows = rows_of(grouping.concepts)
   rank(edit rows, meeting)
+  prove shows_just(rows, grouping.concepts)
   renumber_concepts(edit rows)
 
   prove every pair: Pair {
@@ -181,17 +190,65 @@ pub fn build(
   built
 }
 
+// A meeting loses no row and changes none, and neither parts two rows of a concept nor joins any.
+pub proof fn meeting_only_reorders(
+  term_lists: [TermList],
+  direction: Direction,
+  given: [Verdict],
+  meeting: Meeting,
+) {
+  claim if build(term_lists, direction, given, meeting) returns moved
+      and build(term_lists, direction, given) returns plain {
+    differ_only_in_order(moved, plain)
+  }
+}
+
+spec fn differ_only_in_order(a: Glossary, b: Glossary) -> Bool {
+  a.direction == b.direction
+    and a.left_out == b.left_out
+    and a.doubts == b.doubts
+    and a.rows.size == b.rows.size
+    and (every pair: Pair { has_row(a.rows, pair) == has_row(b.rows, pair) })
+    and every x: Pair {
+      every y: Pair {
+        share_a_concept(a.rows, x, y) == share_a_concept(b.rows, x, y)
+      }
+    }
+}
+
+spec fn share_a_concept(rows: [Row], x: Pair, y: Pair) -> Bool {
+  any a in rows {
+    any b in rows { a.pair == x and b.pair == y and a.concept == b.concept }
+  }
+}
+
+spec fn shows_just(rows: [Row], found: [Concept]) -> Bool {
+  every x: Pair {
+    every y: Pair {
+      share_a_concept(rows, x, y)
+        == any concept in found { concept.pairs.has(x) and concept.pairs.has(y) }
+    }
+  }
+}
+
 spec fn has_row(rows: [Row], pair: Pair) -> Bool {
   any row in rows { row.pair == pair }
 }
 
 fn rows_of(found: [Concept]) -> List<Row> {
   claim keeps_subjects_apart(result)
+  claim shows_just(result, found)
   claim every pair: Pair { has_row(result, pair) == concepts.has_pair(found, pair) }
 
   var rows = List<Row>()
   for at, concept in found {
     for pair in concept.pairs { rows.push(Row { pair, concept: at }) }
+  }
+
+  prove every at, concept in found {
+    every pair in concept.pairs {
+      any row in rows { row.pair == pair and row.concept == at }
+    }
   }
 
   prove every row in rows {
