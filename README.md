@@ -41,6 +41,7 @@ Rows that have the same concept number are one meaning.
 | `--left-out` | Lists the terms with no translation, the joins that were refused and the pairs that you rejected, with reasons. |
 | `--subjects FILE` | Says which labels mean the same. Each line has one subject's names, with tabs between them, such as `finance`, `fin.` and `rahoitus`. |
 | `--verdicts FILE` | Applies the verdicts that you've added to a copy of a glossary. It may be repeated. |
+| `--meeting SUBJECT` | Puts each term's rows in that subject first, though never an inferred row above a direct one. It may be repeated. |
 
 The lists may be named as `*.tsv`. An earlier glossary among them is passed over with a warning, and
 so is a file with a `verdict` column. The `--subjects` and `--verdicts` files are passed over without
@@ -49,6 +50,28 @@ list is refused.
 
 It exits with 0 if all went well, 1 if it wrote the glossary but had to skip lines (it names each),
 2 if it can't use the request or a file, and 3 if it couldn't write.
+
+## Putting the meeting's subject first
+
+With `--meeting fisheries`, each term's rows in that subject come first, then those with no subject,
+and then the rest. Each group keeps its usual order. A row in `fisheries, law` counts.
+
+    fi     pt                    status     subject    concept
+    kanta  unidade populacional  tentative  fisheries  1
+    kanta  base                  tentative             2
+    kanta  posição               confirmed  politics   3
+
+**A direct translation still ranks above an inferred one,** whatever their subjects. So a term's
+direct rows come first, in those three groups, and then its inferred ones. If *posição* were direct,
+it would stay on top. To put *unidade populacional* above it, give that pair a line in a list of your
+own, with its subject. A `yes` isn't enough.
+
+For a joint meeting, repeat the option or write `--meeting "fisheries, trade"`. The subjects count
+alike. Names are compared as labels are, and `--subjects` applies. One that no row has gets a
+warning, and the groups still apply. A `--meeting` with no name in it exits with 2.
+
+Only the order of the rows and the concepts' numbers change. The `--left-out` table and the summary
+stay the same.
 
 ## Checking pairs by hand
 
@@ -140,8 +163,14 @@ NOTES.md has the finer rules, and the questions that the spec leaves open.
 These are proved, for entries, labels and verdicts as they were read:
 - **Meanings stay apart.** No two entries with conflicting labels are ever cited in one row, or in
   rows with the same concept number. Labeled entries that have no subject in common always conflict.
-- **Direct comes first.** A term's direct translations come before its inferred ones, checked before
-  confirmed, and confirmed before tentative.
+- **Direct comes first.** A term's direct translations come before its inferred ones, whatever
+  the meeting. Within each of those, the rows in the meeting's subjects come first, then those with no
+  subject, and then the rest. Within a group, or with no meeting, checked comes before confirmed, and
+  confirmed before tentative.
+- **A meeting only changes the order.** With it and without it, the glossary has as many rows, and
+  the same pairs with the same marks, subjects and evidence. The same pairs share a concept, and the
+  same things are left out. That the source terms and equally sure rows keep their order is only
+  tested, and so is which labels the meeting's names stand for.
 - **Citations are real.** Every row cites at least one line or route. Each cited entry is one of
   the given lists' own, with its file and line. Each line or route leads from the row's source term
   to its target term, in the two languages that were asked for. A route's two entries meet in one
@@ -181,11 +210,13 @@ These are only tested:
 - That a crash or a full disk leaves the old glossary or the new one, by simulation.
 - Size. Four lists of 50,000 lines each take about two seconds and 600 MB. A verdict on each
   of 150,000 rows adds about two seconds and 300 MB. It adds much more if checked pairs take one word
-  into thousands of different subjects: 30 seconds for 15,000.
+  into thousands of different subjects: 30 seconds for 15,000. `--meeting` adds under a second to
+  200,000 rows.
 
 Beside examples, thousands of random sets of lists are checked against a slow model, in every column
 of both tables. They have synonyms, abbreviations, cells with several meanings, any mix of three
 labels, blank and comment lines, and lines that have to be skipped. Half of them have verdicts.
+Others are run with and without a meeting, and the two glossaries are compared.
 
 That `--out` would replace nothing but an earlier glossary or an empty file is checked on every run,
 by that file's columns. It's proved that the program replaces no file without that check. A file that
