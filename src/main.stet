@@ -24,14 +24,14 @@ claim before io.save_or_print(target, _) {
 
 // Joins two-language term lists through a shared language, and writes a glossary.
 data Options {
-  from: Text,  // the language to look terms up in, such as fi or Finnish
-  to: Text,  // the language to translate them into
-  subjects: cli.File?,  // a file in which each line has the names of one subject
+  from: Text,                // the language to look terms up in, such as fi or Finnish
+  to: Text,                  // the language to translate them into
+  subjects: cli.File?,       // a file in which each line has the names of one subject
   verdicts: List<cli.File>,  // a glossary with yes or no in a verdict column
-  meeting: List<Text>,  // put this subject first among a term's direct rows, and its inferred ones
-  left_out: Bool,  // list what the glossary leaves out, and why, in its place
-  aligned: Bool,  // line the columns up with spaces, for reading or printing
-  out: cli.File?,  // write to this file, and not to standard output
+  meeting: List<Text>,       // put this subject's rows first, though direct rows stay on top
+  left_out: Bool,            // list what the glossary leaves out, and why, in its place
+  aligned: Bool,             // line the columns up with spaces, for reading or printing
+  out: cli.File?,            // write to this file, and not to standard output
   lists: Files,
 }
 
