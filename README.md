@@ -160,48 +160,57 @@ NOTES.md has the finer rules, and the questions that the spec leaves open.
 
 ## What's proved, and what's tested
 
-These are proved, for entries, labels and verdicts as they were read:
-- **Meanings stay apart.** No two entries with conflicting labels are ever cited in one row, or in
-  rows with the same concept number. Labeled entries that have no subject in common always conflict.
-- **Direct comes first.** A term's direct translations come before its inferred ones, whatever
-  the meeting. Within each of those, the rows in the meeting's subjects come first, then those with no
-  subject, and then the rest. Within a group, or with no meeting, checked comes before confirmed, and
-  confirmed before tentative.
-- **A meeting only changes the order.** With it and without it, the glossary has as many rows, and
-  the same pairs with the same marks, subjects and evidence. The same pairs share a concept, and the
-  same things are left out. That the source terms and equally sure rows keep their order is only
-  tested, and so is which labels the meeting's names stand for.
-- **Citations are real.** Every row cites at least one line or route. Each cited entry is one of
-  the given lists' own, with its file and line. Each line or route leads from the row's source term
-  to its target term, in the two languages that were asked for. A route's two entries meet in one
-  language, and each word after "via" is a term in one and a term or abbreviation in the other.
+An *entry* is one meaning on one line of a list, and a *route* is two entries that share a word. Two
+sets of subjects *conflict* if each has one that the other lacks. So `law` conflicts with `tax`, but
+not with `law, tax` or with no subject. A verdict *covers* a row if it names the row's two terms, and
+their subjects don't conflict.
+
+The proofs are about the lists, verdicts and options as the program read them. If it misreads a term
+or a subject, or overlooks a verdict, they won't catch that. These are proved:
+- **Meanings stay apart.** Two entries whose subjects conflict are never cited in one row, or in rows
+  with the same concept number.
+- **Direct comes first.** A term's direct rows come before its inferred ones, whatever the meeting.
+  Among the direct rows, and again among the inferred, those in the meeting's subjects come first,
+  then those with no subject, and then the rest. Within each group, or with no meeting, checked comes
+  before confirmed, and confirmed before tentative.
+- **A meeting only changes the order,** and the concepts' numbers. The glossary has the same pairs,
+  with the same marks, subjects and evidence. The same pairs share a concept, and the same things are
+  left out.
+- **Citations are real.** Every row cites at least one line or route, which leads from the row's
+  source term to its target term, in the two languages that you asked for. Each cited entry is in one
+  of your lists, at that file and line. A route's two entries meet in one language, and both have each
+  word after "via", though one may have it as an abbreviation.
 - **Marks are true.** A row is direct exactly when it cites a direct line. Otherwise it's checked
   exactly when a `yes` covers it, and it cites such a `yes`. Otherwise it's confirmed exactly when it
   cites routes through two different languages.
-- **Verdicts are obeyed.** Whatever the lists are, no row is covered by a `no`. A pair is listed as
-  rejected only if a `no` covers it, and it cites such a `no`. A pair that any verdict covers is never
-  left out as "another meaning". Which terms and subjects a verdict's cells stand for is only tested.
-- **Nothing is missed,** apart from what's cited in a rejected pair. Every direct line is cited in a
-  direct row. If two routes through different languages give one pair and none of their labels
-  conflict, each is cited in a row that isn't tentative. Any other route is cited in a row, or is
-  left out as "another meaning", or is left out as "conflicting subjects" if its two entries conflict.
+- **Verdicts are obeyed.** Whatever the lists are, the glossary has no row that a `no` covers. A pair
+  is listed as rejected only if a `no` covers it, and it cites such a `no`. A pair that any verdict
+  covers is never left out as "another meaning".
+- **Nothing is missed,** unless you rejected it. Every direct line is cited in a direct row. If routes
+  through two different languages give one pair, and none of their subjects conflict, each is cited in
+  a row that isn't tentative. Any other route is cited in a row, or is left out as "another meaning",
+  or as "conflicting subjects" if its two entries conflict.
 - **No term disappears.** A pair is left out as "another meaning" only if it's tentative and both of
-  its terms still have a row. Each source term in a list that's used has a row that fits its
-  subjects, or is listed as having no translation.
+  its terms still have a row. Each source term in a list that's used has a row that doesn't conflict
+  with its subjects, or is listed as having no translation.
 
 The proofs stop at both ends:
-- They start once a list has been split into numbered rows. Each row below the header is proved to
-  be skipped, or to give an entry for every meaning that was unpacked from its first two cells. Each
-  entry is proved to have that row's number and those terms. Which rows are skipped is only tested.
+- They start once a list has been split into rows and cells, and its blank lines and comments have
+  been dropped. Each row below the header is then proved to be skipped, or to give an entry for every
+  meaning that was found in its first two cells, with that row's line number and those terms.
 - They end at the glossary's table, which is proved to keep the rows' order, marks and concept
   numbers. The text of its other columns, and all of the `--left-out` table's, is only tested.
 
 These are only tested:
-- Reading the options, decoding files, counting lines, unpacking cells, which labels an entry gets,
-  and which spellings and language codes count as the same.
-- Telling ditto marks from a spreadsheet's quotes, so that no line is lost before it's numbered.
-- Reading a file of verdicts, that a line copied from a glossary matches its row, that the first
-  verdict is the one cited, and the order of the rejected pairs.
+- Reading the options, decoding files, counting lines, unpacking cells, which lines are skipped, and
+  which subjects an entry gets.
+- Which spellings, language codes and names of subjects count as the same, including a meeting's.
+- Splitting a file into rows and cells, and telling ditto marks from a spreadsheet's quotes.
+- Reading a file of verdicts: that none is overlooked, which terms and subjects each names, and that
+  a line copied from a glossary matches its row. Also that the first verdict is the one cited.
+- That a row shows no subject beyond those of the entries that it cites.
+- The order of the source terms, of equally sure rows and of the rejected pairs, with a meeting or
+  without.
 - Which names are one file, which files are passed over, and that a second run gives the same
   glossary.
 - Which rows share a concept, exactly which tentative pairs are "another meaning", that nothing is
@@ -218,7 +227,7 @@ of both tables. They have synonyms, abbreviations, cells with several meanings, 
 labels, blank and comment lines, and lines that have to be skipped. Half of them have verdicts.
 Others are run with and without a meeting, and the two glossaries are compared.
 
-That `--out` would replace nothing but an earlier glossary or an empty file is checked on every run,
-by that file's columns. It's proved that the program replaces no file without that check. A file that
-takes a free name during the run is checked too, but one that takes the place of a file that has
-just passed the check isn't noticed.
+Before `--out` replaces a file, the program checks that the file is empty, or has just the columns of
+a glossary or a `--left-out` table. It's proved that no file is replaced without that check, but the
+check itself is only tested. It doesn't notice if another program changes the file between the check
+and the save.
