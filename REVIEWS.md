@@ -88,3 +88,101 @@ They don't name these:
   `kanta→reserva` that has no subject.
 - **Meanings with no semicolon, in round brackets.** `banco (finance) margem (river)` is one direct term,
   `banco (finance) margem`. With square brackets the line is skipped.
+
+## 2027-01-09, a second review, of 2ef397c
+
+The code is the same as above, so those findings stand, and aren't repeated. The notation is the same.
+
+Tried on the built program: what a subjects file may hold; cells in which two rules meet; which other
+rows a verdict reaches; odd file names, line ends and output streams; a list or the `--out` file
+replaced or removed while the run waited on a pipe; 3,000 files; and lists with synonyms and subjects
+that give 630,000 rows (7 s, 1.1 GB). On 3,000 random sets of lists there was no panic, and shuffling
+the lines and files, or swapping the columns, changed no pair or mark. In one set, swapping `--from`
+and `--to` changed whether a tentative pair was left out, which no rule forbids.
+
+### Bugs
+
+All five exit with 0, and give no warning.
+
+**1. A subjects file merges two subjects whose names start alike, and so joins conflicting entries.**
+a.tsv has `fi→en` and `syyte→charge [rikosoikeus]`, b.tsv has `en→pt` and
+`charge→ónus [siviilioikeus]`, and s is
+
+    law (criminal)→rikosoikeus
+    law (civil)→siviilioikeus
+
+`--subjects s a.tsv b.tsv` should give no pair, as it does without s, since criminal and civil law are
+on different lines (SPEC.md, and rule 1). Or s should be refused, as it is with its columns swapped.
+The glossary has `syyte ónus tentative law`. `transport, air` and `transport, sea` are merged too.
+
+**2. An abbreviation that follows its term's label goes to the next meaning.** a.tsv has `fi→en` and
+`komissio→European Commission [politics]; EC; commission [trade]`, and b.tsv is
+
+    en→pt
+    EC [trade]→comércio eletrónico
+    EC [politics]→Comissão Europeia
+
+*Komissio* should be *Comissão Europeia*. NOTES.md says that an abbreviation goes with the synonym
+before it, unless it only spells another, and here it spells only the one before. (NOTES.md also lets a
+label cover the synonyms before it, but no owner would want this result.) The only row is
+`komissio comércio eletrónico tentative trade`. With `--to en`, a direct row has `commission (EC)`.
+
+**3. A ditto mark in a subject's brackets is read as no subject.** b.tsv has `en→pt` and
+`bank→margem [geography]`, and a.tsv is
+
+    fi→en
+    korko→interest [finance]
+    pankki→bank ["]
+
+Line 3 should be named as skipped, with exit code 1, as README.md says of a ditto mark for a subject.
+The glossary has `pankki margem tentative geography`. Likewise `", law` in a subject column is read
+as just `law`.
+
+**4. A verdict on a term that ends with a sign in brackets also hits the term without it.** a.tsv is
+
+    fi→pt
+    korko→juro
+    korko (%)→taxa de juro; juro
+
+and v has `fi→pt→verdict` and `korko (%)→juro→no`. The glossary treats *korko* and *korko (%)* as two
+terms, so `--verdicts v a.tsv` should keep `korko juro direct`, as NOTES.md says of `Article 5 (2)`.
+Both `juro` rows go, and *korko* has none left. In the same way, a `yes` on `osuus (%)` marks an
+inferred row of *osuus* as checked, against rule 9. `(€)`, `(+)` and `(?)` reach the bare term too.
+
+**5. Lists whose names aren't UTF-8 can be cited alike, and then share concepts.** `Мария.tsv` and
+`Елена.tsv` are named in Windows-1251, as an old archive may leave them. Below `fi→pt`, one has
+`pankki→banco` and the other `vero→imposto`. `*.tsv` should give two concepts, with citations that can
+be told apart, or be refused. Both rows are in concept 1, and both cite `�����.tsv:2`.
+
+### For the owner to decide
+
+Each of these was seen, and could hurt a user, but may be what you want. All exit with 0.
+
+The documents name these:
+- **A subject in round brackets is missed unless it's at the very end or start.** `banco (finance).`,
+  `caixa (finance) f` and `liitäntä(IT)` are unlabeled terms, even if the subjects file has the name.
+  So `ranta→bank [geography]` is joined to the first two.
+- **A ditto mark can swallow the next line,** if that line's first cell ends with `"`. Under
+  `de→pt→note→subject`, the lines `Bank→banco→"` and `„Fit für 55"→Objetivo 55` give one row, *Bank*,
+  in the subject `objetivo 55`. The second line isn't named, despite rule 5.
+- **A verdicts file's subject column under another heading,** such as `aihe`, gets no warning, as a
+  list's would. A `no` in fisheries then rejects the pair in politics too.
+- **A slip with `*` loses a file.** `--subjects *.tsv` takes the first list for the subjects file, in
+  silence. `--verdicts checked*.tsv` applies only the first, and passes over the rest with a warning.
+- **Any code is a language.** Lists headed `sv` and `SE`, both Swedish, confirm each other.
+- **One label in mid-cell makes up a word.** `banco [finance] margem` is the direct term `banco margem`.
+
+They don't name these:
+- **A placeholder is a shared word.** A spreadsheet's `#N/A` in the English and French columns gives
+  `pankki margem confirmed`. With 1,000 in each of two lists, there are a million tentative rows.
+- **A subject after a full form and a comma becomes part of the term.**
+  `EC (electrical conductivity, physics)` is joined to `EC [politics]`, though
+  `electrical conductivity (EC, physics)` isn't.
+- **A slash in the subjects file makes two subjects one.** After `agriculture/fisheries→AGRIFISH`,
+  `stock [agriculture]` is joined to `stock [fisheries]`.
+- **Numbered meanings get the wrong label.** In `1. [finance] banco; caixa; 2. [geography] margem`,
+  *caixa* is in geography, and the numbers stay in the terms.
+- **What's settled for a term isn't for its synonym.** With `pankki; rahalaitos→bank`, a French route
+  for *pankki* alone leaves out *pankki*, *margem*, but *rahalaitos*, *margem* stays as tentative.
+  NOTES.md's rule for "another meaning" reads as if both would go.
+- **Romanian `ş` and `ș` are different letters,** as are `ţ` and `ț`, so `ştiinţă` doesn't meet `știință`.
