@@ -174,6 +174,12 @@ test "a line that can't be used is reported, and the rest is written" with scena
   })
 }
 
+// Returns what standard error has before the summary.
+fn warnings_in(result: CommandResult) -> List<Text> {
+  lines = result.stderr.lines()
+  lines[..lines.size - 1].map(line => copy line)
+}
+
 // Returns the lines that standard error names as skipped.
 fn skipped_in(result: CommandResult) -> List<Text> {
   result.stderr.lines().filter(line => line.contains(": skipped, as ")).map(line => {
@@ -264,6 +270,55 @@ test "a forgotten semicolon doesn't make up a word" with scenarios {
     expect result.stdout.lines()[1..]
       == ["pankki\tinstituição de crédito\ttentative\teu, finance\t1\ta:2 + b:3 via en: bank"]
     expect result.exit_code == 1 and skipped_in(result) == ["b:2"]
+  })
+}
+
+// The warning for a quoted cell that holds both a tab and a line break.
+fn run_on(citation: Str, last_line: Int) -> Text {
+  "glossary-bridge: {citation}: a quoted cell that has a tab runs on to line {last_line}."
+    + " Check that stray quotes haven't run lines together"
+}
+
+test "a note with a tab doesn't cost a line its subject" with scenarios {
+  with_lists(() => {
+    write_file(
+      "a.tsv",
+      "fi\ten\tnote\tsubject\npankki\tbank\t\"See:\n1.\tAino\"\tfinance\n"
+        + "vero\ttax\t\"1.\tEero\"\tfinance\nlaki\tact\t\"ask Aino\tlaw\nranta\tbank\t\tgeography\n",
+    )
+    write_file(
+      "b.tsv",
+      "en\tpt\nbank\tmargem [geography]\ntax\timposto\nact\tlei\nbank\tbanco [finance]\n",
+    )
+
+    result = run_command("-f fi -t pt a.tsv b.tsv")
+    expect result.stdout.lines()[1..] == [
+      "laki\tlei\ttentative\tlaw\t1\ta.tsv:5 + b.tsv:4 via en: act",
+      "pankki\tbanco\ttentative\tfinance\t2\ta.tsv:2 + b.tsv:5 via en: bank",
+      "ranta\tmargem\ttentative\tgeography\t3\ta.tsv:6 + b.tsv:2 via en: bank",
+      "vero\timposto\ttentative\tfinance\t4\ta.tsv:4 + b.tsv:3 via en: tax",
+    ]
+    expect result.exit_code == 0 and warnings_in(result) == [run_on("a.tsv:2", 3)]
+  })
+}
+
+test "a note with a tab makes up no pair, and loses no verdict" with scenarios {
+  with_lists(() => {
+    write_file(
+      "a.tsv",
+      "fi\tpt\tnote\npankki\tbanco\t\"Two uses:\n1.\tinstitution\n2.\tbuilding\"\n"
+        + "pankki\tmargem\t\"\nranta\tmargem\t\"\n",
+    )
+    write_file(
+      "v.tsv",
+      "fi\tpt\tnote\tverdict\npankki\tmargem\t\"Wrong:\n1.\tthat is \"\"ranta\"\"\"\tno\n",
+    )
+
+    result = run_command("-f fi -t pt --verdicts v.tsv a.tsv")
+    expect result.stdout.lines()[1..]
+      == ["pankki\tbanco\tdirect\t\t1\ta.tsv:2", "ranta\tmargem\tdirect\t\t2\ta.tsv:6"]
+    expect result.exit_code == 0
+    expect warnings_in(result) == [run_on("a.tsv:2", 4), run_on("v.tsv:2", 3)]
   })
 }
 
