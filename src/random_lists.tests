@@ -67,7 +67,7 @@ fn Author.write_list(edit self, file: File) {
   is_turned = @rng.chance(0.5)
   var text = @filler()
   text.add(if is_turned { "{file.to}\t{file.from}" } else { "{file.from}\t{file.to}" })
-  text.add("\tsubject\n")
+  text.add("\tnote\tsubject\n")
 
   for _ in 0..@rng.below(7) {
     text.add(@filler())
@@ -80,6 +80,7 @@ fn Author.write_list(edit self, file: File) {
     cells.push(column.join(", "))
     is_spoiled = @rng.chance(0.1)
     if is_spoiled { @spoil(edit cells) }
+    cells.insert(2, @note())
     text.add("{cells.join("\t")}\n")
 
     items = if is_spoiled { [] } else { items_on(file, line, from, to, column) }
@@ -93,17 +94,18 @@ fn Author.write_list(edit self, file: File) {
 // A term may have any notes, whatever the lists give it.
 fn Author.write_verdicts(edit self, count: Int) {
   order = @rng.sample([0, 1, 2, 3, 4], 5)
-  var rows: List<List<Text>> = [["fi", "pt", "subject", "verdict", "evidence"]]
-  for at in 0..count {
+  var rows: List<List<Text>> = [["fi", "pt", "subject", "verdict", "note"]]
+  for _ in 0..count {
+    line = 1 + rows.sum(row => 1 + row.join("").count("\n"))
     source = @pick(names + abbreviations)
     target = @pick(names + abbreviations)
     labels = @perhaps_labels()
     answer = @pick(["yes", "yes", "Yes", "no", "NO", ""])
     notes = List.filled_by(2, _ => @pick(["", "", " (m)", " (XY)", " (f) (ZW, tax)"]))
-    rows.push([source + notes[0], target + notes[1], labels.join(", "), answer, "a:2"])
+    rows.push([source + notes[0], target + notes[1], labels.join(", "), answer, @note()])
     if answer.is_empty() { continue }
     @sample.rulings.push(Ruling {
-      line: at + 2,
+      line,
       is_yes: answer is "yes" | "Yes",
       source,
       target,
@@ -121,6 +123,11 @@ fn Author.spoil(edit self, edit cells: [Text]) {
   } else {
     cells[@rng.below(2)] = @pick(["aa [law] bb [tax]", "[law] aa [tax] bb"])
   }
+}
+
+// A spreadsheet's note says nothing, though its parts look like cells and rows.
+fn Author.note(edit self) -> Text {
+  @pick(["", "", "a:2", "\"1.\tlaw\"", "\"See:\naa\tbb\"", "\"1.\t\"\"no\"\"\naa\tbb\t\n\""])
 }
 
 // Lines that say nothing, but count.

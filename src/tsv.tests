@@ -86,6 +86,33 @@ test "rows that lib/csv writes are read back, each with its line" (generated: Li
   expect read(text) == expected
 }
 
+table NotePiece | text: Str {
+  letter        | "ä"
+  quote         | "\""
+  hyphen        | "-"
+  space         | " "
+  tab           | "\t"
+  line_break    | "\n"
+}
+
+// README.md's limit: the note's opening quote can't be told from a ditto mark.
+fn starts_like_a_ditto_mark(note: [NotePiece]) -> Bool {
+  note.first_where(piece => piece is not :hyphen | :space) is some(:tab | :line_break)
+}
+
+test "a note that lib/csv writes is one cell, in any column" (notes: List<List<NotePiece>>) {
+  column = each(0..=2)
+  var text = "", expected = List<Row>()
+  for note in notes.filter(note => not starts_like_a_ditto_mark(note)) {
+    var cells: List<Text> = ["x", "y"]
+    cells.insert(column, note.map(piece => piece.text).join(""))
+    expected.push(Row { line: text.count("\n") + 1, cells })
+    csv.add_exact_row(edit text, cells, '\t')
+  }
+
+  expect read(text) == expected
+}
+
 test "any line can be commented out, and the next keeps its number" (cells: List<Text>) {
   mark = each("# ", "#\t", "## ", "#\u{a0}", "#- ")
   line = cells.map(cell => cell.replace("\n", "").replace("\r", "")).join("\t")
