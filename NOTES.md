@@ -24,6 +24,8 @@
    lists don't give, and never joins conflicting subjects.
 10. `--meeting` only changes the order of the rows and the concepts' numbers. The pairs, marks,
     subjects and evidence are the same, and so is which rows share a concept.
+11. A tab in a spreadsheet's note never changes a pair, a subject or a verdict, unless the note starts
+    like a ditto mark, as README.md's limits say.
 
 ## Other rules
 - Two entries conflict when each has a label that the other lacks. So `[law, tax]` joins `[law]`, but
@@ -60,7 +62,10 @@
   but no tab, the quotes are ditto marks if both have other cells on their lines. So a spreadsheet's
   row is named as skipped if a cell in the middle of it both starts and ends with a line break.
   Otherwise they're a quoted cell, as they are if the closing quote follows a word.
-- A subjects file is refused if it has a control character, or gives one name to two subjects.
+- The warning for a quoted cell with a tab and a line break names that cell's last line. It's given
+  for a comment and for a skipped row too, and in a verdicts file or a subjects file as in a list.
+- A subjects file is refused if it has a control character or a tab inside a name, or gives one name
+  to two subjects.
 - A line that starts with `#` is a comment, unless a letter or digit follows at once and the line
   has a second cell, as an entry for `#MeToo` does.
 - A comma or an unspaced slash separates synonyms only beside a note, which the brackets of
@@ -115,7 +120,8 @@
 - In a verdicts file, a cell in a column with no heading is ignored, and doesn't skip its line.
 - A line with a verdict is skipped if a term or a subject is a ditto mark or has a control
   character. So is one that a list would skip for a term's brackets, unless it matches a row. A line
-  with no verdict is never skipped.
+  with no verdict is only skipped for a tab in a term or a subject, since stray quotes may have taken
+  its verdict into that cell.
 - In a verdict's term, square brackets hold a subject, but round ones never do, since a glossary
   writes abbreviations in them. A cell with several synonyms covers nothing.
 - A verdict on `Article 5 (2)` isn't one on `Article 5`, and one on `ECB (European Central Bank)`

@@ -5,7 +5,7 @@ import ./labels { Labels }
 import ./languages { Language }
 import ./subjects { Subjects }
 import ./terms { Term }
-import ./tsv { Row }
+import ./tsv { Row, RunOn }
 
 const subject_headings: List<Text> = ["subject", "subjects", "domain", "field", "topic", "label"]
 const note_headings: List<Text> = ["note", "notes", "comment", "comments", "definition", "source"]
@@ -29,6 +29,7 @@ pub type TermList {
   pub readonly entries: List<Entry> = [],
   pub readonly skipped: List<SkippedLine> = [],
   pub readonly unknown_columns: List<Text> = [],
+  pub readonly run_ons: List<RunOn> = [],
 }
   claim @from != @to
   claim every entry in @entries {
@@ -46,6 +47,7 @@ pub table LineProblem  | message: Str {
   label_without_term   | "one of its subject notes has no term"
   missing_separator    | "two of its meanings seem to have no semicolon between them"
   control_character    | "it has a control character"
+  quoted_tab           | "it has a tab inside the quotes of a term or a subject"
   unmatched_meaning    | "one of its meanings has no counterpart with the same subject"
   unknown_verdict      | "its verdict isn't yes or no"
   verdict_without_term | "its verdict needs a term in each language"
@@ -118,7 +120,9 @@ pub fn read(file: Str, bytes: [u8], known: Subjects = Subjects.new()) -> TermLis
     every at in 1..rows.size { accounts_for(result, rows[at], known) }
   }
 
-  rows = tsv.read(bytes) catch _ { fail ListProblem.unknown_encoding }
+  all_rows = tsv.read_all(bytes) catch _ { fail ListProblem.unknown_encoding }
+  run_ons = tsv.run_ons(all_rows)
+  rows = tsv.without_comments(all_rows)
   header = rows.first() else fail ListProblem.no_header
   if has_verdict_column(header) { fail ListProblem.has_verdicts }
   if is_own_header(header) or has_inferred_pairs(header, rows[1..]) { fail ListProblem.own_output }
@@ -127,7 +131,7 @@ pub fn read(file: Str, bytes: [u8], known: Subjects = Subjects.new()) -> TermLis
   to = languages.parse(second) else fail ListProblem.no_header
   if from == to { fail ListProblem.one_language }
 
-  var list = TermList { file, from, to }
+  var list = TermList { file, from, to, run_ons }
   headings = header.cells[2..]
   columns = headings.map(heading => column_for(heading))
   list.unknown_columns = headings.filter(heading => column_for(heading) == :unknown)
@@ -296,8 +300,13 @@ fn subject_names(row_cells: [Text], columns: [Column]) -> List<Text> {
 
 // Checks a cell in a term column or a subject column.
 pub fn check_cell(cell: Str) {
-  if terms.has_control_character(cell) { fail LineProblem.control_character }
+  check_characters(cell)
   if tsv.is_ditto_mark(cell) { fail LineProblem.ditto_mark }
+}
+
+pub fn check_characters(cell: Str) {
+  if terms.has_control_character(cell) { fail LineProblem.control_character }
+  if cell.has('\t') { fail LineProblem.quoted_tab }
 }
 
 // Two cells that each have one meaning translate each other, whatever their labels. Where a cell

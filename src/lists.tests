@@ -124,6 +124,8 @@ test problem {
   "bank\t”"              => :ditto_mark
   "bank [finance\tbanco" => :unbalanced_brackets
   "bank\u{1b}c\tbanco"   => :control_character
+  "\"ba\tnk\"\tbanco"    => :quoted_tab
+  "bank\t\"banco\t\""    => :quoted_tab
   "bank [finance]\tbanco [finance]; margem [river]" => :unmatched_meaning
 }
 
@@ -173,6 +175,11 @@ test "a subject column has several names" {
 test "a line is skipped if its subject has a control character, or no heading" {
   list = read("a.tsv", "fi\ten\t\tsubject\nvero\ttax\t\tlaw\u{1b}c\nvero\ttax\tlaw")
   expect list.skipped.map(line => line.problem) == [:control_character, :extra_cell]
+}
+
+test "so it is if its subject has a tab" {
+  list = read("a.tsv", "fi\ten\tsubject\nvero\ttax\t\"law\tfinance\"")
+  expect list.skipped.map(line => line.problem) == [:quoted_tab]
 }
 
 test "a column that isn't understood is reported" {
@@ -249,5 +256,25 @@ test "whatever one line ends with and the next starts with, they stay two lines"
         }
       }
     }
+  }
+}
+
+type Stray = neither | opens | closes
+type StrayRow { is_comment: Bool, cells: [Stray; 4] }
+
+test "whatever stray quotes do, each line is used, skipped or warned of" (rows: List<StrayRow>) {
+  var text = "fi\ten\tsubject\tnote\tsource\n"
+  for row in rows {
+    written = row.cells.map(stray => ["aa", "\"aa", "aa\""][Int(stray)])
+    text.add("{if row.is_comment { "# " } else { "" }}{written.join("\t")}\taa\n")
+  }
+
+  list = read("a.tsv", text)
+  for at, row in rows {
+    line = at + 2
+    expect row.is_comment
+      or list.entries.any(entry => entry.citation.line == line)
+      or list.skipped.any(skipped => skipped.citation.line == line)
+      or list.run_ons.any(cell => cell.line < line <= cell.last_line)
   }
 }

@@ -11,7 +11,6 @@ import ./links { Direction }
 import ./lists { TermList }
 import ./report
 import ./subjects { Subjects }
-import ./terms
 import ./tsv
 import ./verdicts { VerdictFile }
 
@@ -86,13 +85,18 @@ fn read_bytes(file: cli.File) -> List<u8> {
 
 fn read_subjects(file: cli.File) -> Subjects {
   bytes = read_bytes(file)
-  rows = tsv.read(bytes) catch _ {
+  all_rows = tsv.read_all(bytes) catch _ {
     fail bad_input("{name_of(file)}: {lists.ListProblem.unknown_encoding.message}")
   }
 
-  if rows.first_where(row => row.cells.any(cell => terms.has_control_character(cell)))
-      is some(row) {
-    fail bad_input("{name_of(file)}:{row.line}: {lists.LineProblem.control_character.message}")
+  for warning in report.run_on_warnings(name_of(file), tsv.run_ons(all_rows)) { tell(warning) }
+  rows = tsv.without_comments(all_rows)
+  for row in rows {
+    for cell in row.cells {
+      lists.check_characters(cell) catch problem {
+        fail bad_input("{name_of(file)}:{row.line}: {problem.message}")
+      }
+    }
   }
 
   Subjects.of(rows) catch e {
@@ -178,6 +182,10 @@ fn run(options: Options) -> Exit {
   verdict_files = each_once(options.verdicts).map(file => read_verdicts(file, direction, known))
   skipped_verdicts = verdict_files.flat_map(file => file.skipped)
   for warning in report.warnings(term_lists, direction) { tell(warning) }
+  for warning in verdict_files.flat_map(one => report.run_on_warnings(one.file, one.run_ons)) {
+    tell(warning)
+  }
+
   for line in skipped_verdicts { tell(report.skip_warning(line)) }
   if not term_lists.any(list => links.is_usable(list, term_lists, direction)) {
     fail bad_input("these lists don't link {direction.from} to {direction.to}")

@@ -322,6 +322,26 @@ test "a note with a tab makes up no pair, and loses no verdict" with scenarios {
   })
 }
 
+test "a comment that runs on gets the warning, in each kind of file" with scenarios {
+  with_lists(() => {
+    for name, start in Map.of_pairs([("c", "fi\tpt"), ("s", "law"), ("v", "fi\tpt\tverdict")]) {
+      write_file(name, "{start}\n# ask\t\"Aino\nvero\timposto\tno\"\n")
+    }
+
+    result = run_command("-f fi -t pt -s s --verdicts v a b c")
+    expect result.exit_code == 0 and result.stdout == header + tax_row
+    expect warnings_in(result) == [run_on("s:2", 3), run_on("c:2", 3), run_on("v:2", 3)]
+  })
+}
+
+test "a subjects file is refused if a name has a tab" with scenarios {
+  with_lists(() => {
+    write_file("s", "finance\n\"law\toikeus\"\n")
+    expect run_command("-f fi -t pt -s s a b")
+      == refusal("s:2: it has a tab inside the quotes of a term or a subject")
+  })
+}
+
 test "--aligned lines the columns up" with scenarios {
   with_lists(() => {
     expect run_command("-f fi -t pt --aligned a b").stdout.lines() == [

@@ -448,7 +448,7 @@ test "a meeting only moves each term's rows into their groups" (seed: u32, has_v
 
 // Without this, a change to the samples could leave the model with nothing to check.
 test "the samples reach every kind of row" {
-  outcomes = List.filled_by(40, seed => run(u32(seed), has_verdicts: true))
+  outcomes = List.filled_by(150, seed => run(u32(seed), has_verdicts: true))
   rows = outcomes.flat_map(outcome => outcome.rows)
   for status in statuses { expect rows.any(row => row.mark() == status) }
   for reason in ["no translation", "conflicting subjects", "another meaning", "rejected"] {

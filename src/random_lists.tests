@@ -104,13 +104,7 @@ fn Author.write_verdicts(edit self, count: Int) {
     notes = List.filled_by(2, _ => @pick(["", "", " (m)", " (XY)", " (f) (ZW, tax)"]))
     rows.push([source + notes[0], target + notes[1], labels.join(", "), answer, @note()])
     if answer.is_empty() { continue }
-    @sample.rulings.push(Ruling {
-      line,
-      is_yes: answer is "yes" | "Yes",
-      source,
-      target,
-      labels,
-    })
+    @sample.rulings.push(Ruling { line, is_yes: answer is "yes" | "Yes", source, target, labels })
   }
 
   @sample.verdict_text = rows.map(row => order.map(at => row[at]).join("\t")).join("\n")

@@ -8,7 +8,7 @@ import ./lists { Side, SkippedLine, TermList }
 import ./omissions { Omission }
 import ./pairs { Pair, Status }
 import ./subjects { Subjects }
-import ./tsv
+import ./tsv { RunOn }
 
 // The first row is the header.
 pub type Table = List<List<Text>>
@@ -136,7 +136,7 @@ pub fn summary(glossary: Glossary, has_verdicts: Bool = false) -> Text {
   "{kept}; {glossary.left_out.size.with_commas()} left out (see --left-out)"
 }
 
-// Returns a message for each list, column and line that the glossary doesn't use.
+// Returns a message for each list, column and line that the glossary doesn't use, or may not.
 pub fn warnings(term_lists: [TermList], direction: Direction) -> List<Text> {
   var messages = List<Text>()
   for list in term_lists {
@@ -153,6 +153,7 @@ pub fn warnings(term_lists: [TermList], direction: Direction) -> List<Text> {
       )
     }
 
+    messages.append(run_on_warnings(list.file, list.run_ons))
     for line in list.skipped { messages.push(skip_warning(line)) }
   }
 
@@ -166,6 +167,13 @@ pub fn meeting_warnings(glossary: Glossary, names: [Text], known: Subjects) -> L
   shown = Set.of(glossary.rows.flat_map(row => row.pair.agreement.all()))
   missing = Set.of(names.filter(name => not shown.has(known.label(name))))
   missing.keys().sorted().map(name => "--meeting: no row has the subject \"{name}\"")
+}
+
+pub fn run_on_warnings(file: Str, run_ons: [RunOn]) -> List<Text> {
+  run_ons.map(cell => {
+    "{file}:{cell.line}: a quoted cell that has a tab runs on to line {cell.last_line}."
+      + " Check that stray quotes haven't run lines together"
+  })
 }
 
 pub fn skip_warning(line: SkippedLine) -> Text {

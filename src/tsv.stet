@@ -10,9 +10,14 @@ pub data UnknownEncoding {}
 // `line` is where the row starts, counting from 1 as an editor does.
 pub data Row { line: Int, cells: List<Text> }
 
+// A quoted cell that holds both a tab and a line break, as two stray quotes would make of the lines
+// between them. `line` is where its row starts, and `last_line` is where the cell ends.
+pub data RunOn { line: Int, last_line: Int }
+
 // Returns the rows, apart from blank ones and comments.
-pub fn read(bytes: [u8]) -> List<Row> {
-  var rows = read_all(bytes)
+pub fn read(bytes: [u8]) -> List<Row> { without_comments(read_all(bytes)) }
+
+pub fn without_comments(take rows: List<Row>) -> List<Row> {
   rows.retain(row => not row.is_blank_or_comment())
   rows
 }
@@ -38,6 +43,20 @@ pub fn read_all(bytes: [u8]) -> List<Row> {
   rows
 }
 
+// A comment can run on too, so this needs all of a file's rows.
+pub fn run_ons(all_rows: [Row]) -> List<RunOn> {
+  var found = List<RunOn>()
+  for row in all_rows {
+    var last_line = row.line
+    for cell in row.cells {
+      last_line += cell.count("\n")
+      if cell.has('\t') and cell.has('\n') { found.push(RunOn { line: row.line, last_line }) }
+    }
+  }
+
+  found
+}
+
 // Excel saves "Unicode Text" as UTF-16 with a byte-order mark.
 fn decode(bytes: [u8]) -> Text? {
   mark = bytes.be16(0)
@@ -55,23 +74,25 @@ fn decode(bytes: [u8]) -> Text? {
 
 // Returns the cell that the text starts with, and how many bytes it takes there.
 fn first_cell(text: Str, starts_row: Bool) -> (Text, Int) {
-  if closing_quote(text) is some(end) {
+  unquoted = text[..text.bytes.find_where(c => c is '\t' | '\n') else text.size]
+  if closing_quote(text, unquoted) is some(end) {
     is_mid_row = not starts_row and text.get(end + 1) == '\t'
     if not is_two_ditto_marks(text[..end + 1], is_mid_row) {
       return (text[1..end].replace("\"\"", "\""), end + 1)
     }
   }
 
-  end = text.bytes.find_where(c => c is '\t' | '\n') else text.size
-  (copy text[..end], end)
+  (copy unquoted, unquoted.size)
 }
 
-// Returns none unless a whole cell is in quotes. Those may hold a line break, but never a tab.
-fn closing_quote(text: Str) -> Int? {
+// Returns none unless a whole cell is in quotes. Those may hold line breaks, and also tabs unless
+// the text up to the first of either, `unquoted`, is a ditto mark.
+fn closing_quote(text: Str, unquoted: Str) -> Int? {
   if not text.starts_with("\"") { return none }
 
+  may_hold_tabs = not is_ditto_mark(unquoted)
   var at = 1
-  while at < text.size and text[at] != '\t' {
+  while at < text.size and (may_hold_tabs or text[at] != '\t') {
     if text[at] == '"' {
       next = text.get(at + 1)
       if next != '"' {

@@ -19,7 +19,21 @@ test "a spreadsheet's quotes are removed, and its line breaks are counted" {
 }
 
 test "other quotes are text, and never take the next row" {
-  expect shown("\"green\" deal\tb\nc\t\"d\ne\tf\"") == "1:\"green\" deal|b 2:c|\"d 3:e|f\""
+  expect shown("\"green\" deal\tb\nc\t\"d\ne\tf") == "1:\"green\" deal|b 2:c|\"d 3:e|f"
+  expect shown("c\t\"d\n\"e\"\tf") == "1:c|\"d 2:e|f"
+}
+
+test "nor does a ditto mark open a cell that has a tab" {
+  mark: Text = each("\"", "\" ", "\"-", "\" \u{2013}")
+  expect shown("a\t{mark}\tb\"") == "1:a|{mark}|b\""
+  expect shown("a\t{mark}\nb\tc\"") == "1:a|{mark} 2:b|c\""
+}
+
+test "a cell that holds both a tab and a line break runs on, and no other does" {
+  expect run_ons(read_all("\"a\tb\"\t\"c\nd\"")) == []
+  expect run_ons(read_all("c\t\"d\ne\tf\"")) == [RunOn { line: 1, last_line: 2 }]
+  expect run_ons(read_all("\n\"a\nb\"\t\"c\td\n\ne\"\t\"f\ng\""))
+    == [RunOn { line: 2, last_line: 5 }]
 }
 
 test "words between two lone quotes are a cell, unless both quotes have cells beside them" {

@@ -8,7 +8,7 @@ import ./lists { Citation, LineProblem, ListProblem, SkippedLine }
 import ./readings { Reading }
 import ./subjects { Subjects }
 import ./terms
-import ./tsv { Row }
+import ./tsv { Row, RunOn }
 
 pub type Answer = yes | no
 
@@ -26,7 +26,12 @@ pub data Verdict {
   fallback: Fallback,
 }
 
-pub data VerdictFile { verdicts: List<Verdict> = [], skipped: List<SkippedLine> = [] }
+pub data VerdictFile {
+  file: Text,
+  verdicts: List<Verdict> = [],
+  skipped: List<SkippedLine> = [],
+  run_ons: List<RunOn>,
+}
 
 // The positions of the columns that are read.
 type Columns { source: Int, target: Int, answers: List<Int>, subjects: List<Int> }
@@ -38,7 +43,7 @@ pub fn read(file: Str, bytes: [u8], direction: Direction, known: Subjects) -> Ve
     rows.find_where(row => not row.is_blank_or_comment()) else fail ListProblem.no_verdict_header
   columns = Columns.of(rows[header_at].cells, direction) else fail ListProblem.no_verdict_header
 
-  var found = VerdictFile {}
+  var found = VerdictFile { file, run_ons: tsv.run_ons(rows) }
   for row in rows[header_at + 1..] {
     citation = Citation { file, line: row.line }
     if row.is_blank_or_comment() {
@@ -79,18 +84,25 @@ fn cell_at(row: Row, at: Int) -> Str {
 }
 
 fn Columns.read_row(self, row: Row, citation: Citation, known: Subjects) -> List<Verdict> {
+  source_cell = cell_at(row, @source)
+  target_cell = cell_at(row, @target)
+  subject_cells = @subjects.map(at => cell_at(row, at))
+
+  // Even if the row seems to have no verdict, since stray quotes may have taken it into that cell.
+  if source_cell.has('\t') or target_cell.has('\t') or subject_cells.any(cell => cell.has('\t')) {
+    fail LineProblem.quoted_tab
+  }
+
   answers = @answers.filter_map(at => read_answer(cell_at(row, at)))
   if answers.is_empty() { return [] }
 
-  source_cell = cell_at(row, @source)
-  target_cell = cell_at(row, @target)
   var fallback = Fallback.warn
   source = read_term(source_cell, known, edit fallback)
   target = read_term(target_cell, known, edit fallback)
 
-  for at in @subjects { lists.check_cell(cell_at(row, at)) }
+  for cell in subject_cells { lists.check_cell(cell) }
   notes = cells.square_notes(source_cell, known) + cells.square_notes(target_cell, known)
-  subjects = read_subjects(@subjects.map(at => cell_at(row, at)).join(", "), notes, known)
+  subjects = read_subjects(subject_cells.join(", "), notes, known)
 
   answers.map(answer => Verdict { citation, answer, source, target, subjects, fallback })
 }

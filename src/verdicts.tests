@@ -58,3 +58,10 @@ test line {
   "vero\ttaxa\t-\"-\tyes"  => "v:2 ditto_mark"
   "vero\u{1b}\ttaxa\t\tno" => "v:2 control_character"
 }
+
+// A tab in a term or a subject, which may have taken the verdict with it
+test line {
+  "\"ve\tro\"\ttaxa\t\tno"        => "v:2 quoted_tab"
+  "vero\t\"taxa\t\tno\""          => "v:2 quoted_tab"
+  "vero\ttaxa\t\"law\tno\tAino\"" => "v:2 quoted_tab"
+}
