@@ -342,6 +342,33 @@ test "a subjects file is refused if a name has a tab" with scenarios {
   })
 }
 
+test "a placeholder neither links two lines nor confirms a pair" with scenarios {
+  with_lists(() => {
+    write_file(
+      "a.tsv",
+      "fi\ten\npankki\t#N/A\ntulli\tn/a\nvero\ttax\nei sovelleta\tnot applicable; n/a\n",
+    )
+    write_file(
+      "b.tsv",
+      "en\tpt\n#N/A\tmargem\nN/A [law]\tcosta\ntax\timposto\nnot applicable\tnão aplicável\n",
+    )
+    write_file("c.tsv", "fi\tfr\npankki\t#N/A\nvero\timpôt\n")
+    write_file("d.tsv", "pt\tfr\nmargem\t#N/D\nimposto\timpôt\n")
+    write_file("e.tsv", "fi\tpt\nlaki\t#PUUTTUU!\nasetus\t#NAME?\nme too -liike\t#MeToo\n")
+
+    result = run_command("-f fi -t pt a.tsv b.tsv c.tsv d.tsv e.tsv")
+    expect result.stdout.lines()[1..] == [
+      "ei sovelleta\tnão aplicável\ttentative\t\t1\ta.tsv:5 + b.tsv:5 via en: not applicable",
+      "me too -liike\t#MeToo\tdirect\t\t2\te.tsv:4",
+      "vero\timposto\tconfirmed\t\t3\t"
+        + "a.tsv:4 + b.tsv:4 via en: tax | c.tsv:3 + d.tsv:3 via fr: impôt",
+    ]
+    expect result.exit_code == 1
+    expect skipped_in(result).join(" ")
+      == "a.tsv:2 a.tsv:3 b.tsv:2 b.tsv:3 c.tsv:2 d.tsv:2 e.tsv:2 e.tsv:3"
+  })
+}
+
 test "--aligned lines the columns up" with scenarios {
   with_lists(() => {
     expect run_command("-f fi -t pt --aligned a b").stdout.lines() == [
