@@ -141,6 +141,62 @@ test "a line isn't used with one of its labels missing" {
   expect problem("bank [eu]; [finance]\tbanco") == :label_without_term
 }
 
+// Returns a list in which this cell stands beside a real term, in either column.
+fn list_with(cell: Str) -> TermList {
+  line: Text = each("{cell}\tbanco", "bank\t{cell}")
+  read("a.tsv", "en\tpt\n{line}") catch _ { panic("the header is valid") }
+}
+
+fn each_labeled(term: Str) -> Text {
+  each("{term}", " {term}\u{a0}", "{term} [law]", "(law) {term}", "{term}(law)", "{term}; [law]")
+}
+
+test "a line whose term is only a placeholder is named, and gives no entry" {
+  placeholder: Text = each(
+    "n/a",
+    "N/A",
+    "N/a",
+    "#N/A",
+    "#n/a",
+    "#N/D",
+    "#n/D",
+    "#REF!",
+    "#DIV/0!",
+    "#NAME?",
+    "#PUUTTUU!",
+    "#ЗНАЧ!",
+    "#¡VALOR!",
+    "#¿NOMBRE?",
+    "#?",
+    "n/\u{200b}a",
+    "n/a; #N/A",
+  )
+
+  list = list_with(each_labeled(placeholder))
+  expect list.entries == [] and list.skipped.map(line => line.citation.line) == [2]
+}
+
+test "anything else is a term" {
+  term: Text = each(
+    "TBD",
+    "n/d",
+    "NA",
+    "n/a value",
+    "#MeToo",
+    "#N/A/B",
+    "#Me too!",
+    "REF!",
+    "why?",
+    "not applicable; n/a",
+    "N/A; not applicable",
+    "n/a; EKP",
+    "#REF!; bank",
+  )
+
+  list = list_with(each_labeled(term))
+  expect list.entries.size == 1 and list.skipped == []
+}
+
 table Piece | text: Str {
   word      | "banco"
   subject   | "[finance]"

@@ -110,9 +110,11 @@ fn Author.write_verdicts(edit self, count: Int) {
   @sample.verdict_text = rows.map(row => order.map(at => row[at]).join("\t")).join("\n")
 }
 
-// Puts in a ditto mark, or forgets a semicolon.
+// Puts in a ditto mark or a placeholder, or forgets a semicolon.
 fn Author.spoil(edit self, edit cells: [Text]) {
-  if @rng.chance(0.8) {
+  if @rng.chance(0.3) {
+    cells[@rng.below(2)] = @pick(["n/a", "#N/A", "#N/A [law]", "#REF!", "#¡REF!"])
+  } else if @rng.chance(0.8) {
     cells[@rng.below(3)] = @pick(["\"", "\"", "\"", "”", "\u{3003}", "-\"-"])
   } else {
     cells[@rng.below(2)] = @pick(["aa [law] bb [tax]", "[law] aa [tax] bb"])
