@@ -123,6 +123,10 @@ two columns, in either order. A `subject` column may follow, and a `note` column
 Blank lines and comments that start with `#` are fine. A line is skipped if it has a ditto mark (`"`,
 `”` or `〃`, perhaps as `-"-`) for a term or a subject, so write those out.
 
+A line is also skipped if a term cell has only a placeholder, with or without a label. The placeholders
+are `n/a`, `#N/A` and `#N/D` in any case, and anything without spaces that starts with `#` and ends
+with `!` or `?`, such as `#REF!`.
+
 A cell in quotes may hold line breaks and tabs, as a spreadsheet saves them. One that holds both gets a
 warning that names its last line, since two stray quotes could have run lines together. That doesn't
 change the exit code. A tab in a term or a subject skips its row. A quote that's never closed is text.
@@ -157,6 +161,8 @@ There are other limits too:
   or line break, because its opening quote then passes for a ditto mark. A pasted list with `-` for
   its bullets is such a note. It's taken apart, perhaps with no warning, so a subject or a verdict
   after it may be lost, and its lines may be read as pairs. Start the note with a word or a number.
+- Other placeholders, such as `TBD`, count as words, so they can link two lines and confirm a pair. So
+  does one that's beside a term, as in `not applicable; n/a`. Leave the cell empty instead.
 - A subject column under an unknown heading, such as `aihe`, gets only a warning, and exit code 0.
   Its labels aren't read, so different meanings may be joined. Head it `subject`.
 - Grammar marks keep no words apart, so French `livre (m)` meets `livre (f)`, and a book is

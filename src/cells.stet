@@ -57,6 +57,25 @@ pub fn square_notes(cell: Str, known: Subjects) -> List<Text> {
   synonyms.flat_map(parts => parts.square_notes.map(note => note.text))
 }
 
+// Says whether the cell has a placeholder, and no other term.
+pub fn has_only_placeholder(cell: Str, known: Subjects) -> Bool {
+  // Most cells can't have one, and it would double the work to look.
+  if not cell.has('#') and not cell.has('/') { return false }
+  if terms.is_placeholder(cell) { return true }
+
+  // A fault in the cell is reported when it's unpacked.
+  synonyms = split(as_it_looks(cell), known) catch _ { return false }
+  synonyms.any(parts => parts.is_placeholder(known))
+    and synonyms.all(parts => parts.is_placeholder(known) or not has_words(parts.words))
+}
+
+// "N/A (not applicable)" is a term with its abbreviation, but a spreadsheet's error never is.
+fn Parts.is_placeholder(self, known: Subjects) -> Bool {
+  if not terms.is_placeholder(@words) { return false }
+  notes = @round_notes.flat_map(note => notes_in(note))
+  @words.starts_with("#") or not notes.any(note => is_full_form_of(note, @words, known))
+}
+
 // Returns the keys of the cell's abbreviations that spell a term with enough words.
 fn abbreviations_to_lend(cell: Str, known: Subjects) -> List<Text> {
   // A fault in this cell is reported when its own turn comes.

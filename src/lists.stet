@@ -42,6 +42,7 @@ pub data SkippedLine { citation: Citation, problem: LineProblem }
 pub table LineProblem  | message: Str {
   missing_term         | "it needs a term in each of the first two columns"
   ditto_mark           | "it has a ditto mark in place of a term or a subject"
+  placeholder          | "it has a placeholder such as #N/A in place of a term"
   extra_cell           | "it has a cell in a column with no heading"
   unbalanced_brackets  | "its brackets don't balance"
   label_without_term   | "one of its subject notes has no term"
@@ -109,20 +110,22 @@ pub fn read(file: Str, bytes: [u8], known: Subjects = Subjects.new()) -> TermLis
   claim if succeeds { result.file == file }
 
   // Each entry cites the row that it came from.
-  claim if succeeds and tsv.read(bytes) returns rows {
+  claim if succeeds and tsv.read_all(bytes) returns all_rows {
+    rows = rows_to_read(all_rows, known)
     every entry in result.entries {
       any at in 1..rows.size { is_read_from(entry, rows[at], known) }
     }
   }
 
   // No row below the header is dropped in silence, and nor is one of its meanings.
-  claim if succeeds and tsv.read(bytes) returns rows {
+  claim if succeeds and tsv.read_all(bytes) returns all_rows {
+    rows = rows_to_read(all_rows, known)
     every at in 1..rows.size { accounts_for(result, rows[at], known) }
   }
 
   all_rows = tsv.read_all(bytes) catch _ { fail ListProblem.unknown_encoding }
   run_ons = tsv.run_ons(all_rows)
-  rows = tsv.without_comments(all_rows)
+  rows = rows_to_read(all_rows, known)
   header = rows.first() else fail ListProblem.no_header
   if has_verdict_column(header) { fail ListProblem.has_verdicts }
   if is_own_header(header) or has_inferred_pairs(header, rows[1..]) { fail ListProblem.own_output }
@@ -154,6 +157,19 @@ pub fn read(file: Str, bytes: [u8], known: Subjects = Subjects.new()) -> TermLis
   }
 
   list
+}
+
+// Returns the header and the rows below it, apart from blank ones and comments. A placeholder such
+// as #¡REF! starts like a comment, but its row is kept, so that it's named as skipped.
+fn rows_to_read(take rows: List<Row>, known: Subjects) -> List<Row> {
+  header_at = rows.find_where(row => not row.is_blank_or_comment()) else return []
+  rows.remove_range(0, header_at)
+  rows.retain(row => {
+    not row.is_blank_or_comment()
+      or (not row.has_one_cell() and cells.has_only_placeholder(row.cells[0], known))
+  })
+
+  rows
 }
 
 // Says whether a file is a glossary, or a table of what one left out. Such a file may be replaced,
@@ -232,6 +248,10 @@ fn TermList.read_row(
   claim if succeeds { has_every_meaning(result, row, known) }
 
   [from_cell, to_cell, ..] = row.cells else fail LineProblem.missing_term
+  if cells.has_only_placeholder(from_cell, known) or cells.has_only_placeholder(to_cell, known) {
+    fail LineProblem.placeholder
+  }
+
   from_meanings = read_cell(from_cell, to_cell, known)
   to_meanings = read_cell(to_cell, from_cell, known)
   row_labels = known.labels(subject_names(row.cells[2..], columns))

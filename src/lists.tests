@@ -197,6 +197,17 @@ test "anything else is a term" {
   expect list.entries.size == 1 and list.skipped == []
 }
 
+test "only a placeholder that could be an abbreviation has a full form" {
+  expect entries("N/A (not applicable)\tnão aplicável")
+    == "a.tsv:2 not applicable (N/A) = não aplicável "
+  expect problem("#N/A (natural resources)\tbanco") == :placeholder
+}
+
+test "a comment that looks like a placeholder is one if it's alone, or above the header" {
+  list = read("a.tsv", "#?\task Aino\nen\tpt\n#TODO!\n# why?\tbanco\nbank\tbanco")
+  expect list.entries.size == 1 and list.skipped == []
+}
+
 table Piece | text: Str {
   word      | "banco"
   subject   | "[finance]"

@@ -369,6 +369,16 @@ test "a placeholder neither links two lines nor confirms a pair" with scenarios 
   })
 }
 
+test "a placeholder beside a synonym has a row, which takes a verdict" with scenarios {
+  with_lists(() => {
+    write_file("c", "fi\tpt\nei sovelleta\tnão aplicável; n/a\n")
+    write_file("v", "fi\tpt\tverdict\nei sovelleta\tn/a\tno\n")
+    result = run_command("-f fi -t pt --verdicts v c")
+    expect result.stdout == header + "ei sovelleta\tnão aplicável\tdirect\t\t1\tc:2\n"
+    expect result.exit_code == 0 and warnings_in(result) == []
+  })
+}
+
 test "--aligned lines the columns up" with scenarios {
   with_lists(() => {
     expect run_command("-f fi -t pt --aligned a b").stdout.lines() == [

@@ -54,6 +54,13 @@ fn without_case(text: Str) -> Text {
   unicode.nfc(parts.join("ß"))
 }
 
+// Says whether this stands for a missing term, as n/a or a spreadsheet's error such as #REF! does.
+pub fn is_placeholder(written: Str) -> Bool {
+  key = Spelling.of(written).key.lower_ascii()
+  key is "n/a" | "#n/a" | "#n/d"
+    or (key.starts_with("#") and (key.ends_with("!") or key.ends_with("?")) and not key.has(' '))
+}
+
 // Two terms are the same word if they have one name, or if one is just the other's abbreviation.
 // A shared abbreviation isn't enough, since EC is both the Commission and the Community.
 pub spec fn is_same_word(a: Term, b: Term) -> Bool {
