@@ -95,6 +95,23 @@ test "--subjects joins entries whose labels are two names for one subject" with 
   })
 }
 
+test "a subjects file can't merge two subjects whose names start alike" with scenarios {
+  with_lists(() => {
+    write_file("a.tsv", "fi\ten\nsyyte\tcharge [rikosoikeus]\n")
+    write_file("b.tsv", "en\tpt\ncharge\tónus [siviilioikeus]\n")
+    write_file(
+      "s.tsv",
+      "finance\tfin.\trahoitus\nlaw (criminal)\trikosoikeus\nlaw (civil)\tsiviilioikeus\n",
+    )
+
+    expect run_command("-f fi -t pt --subjects s.tsv a.tsv b.tsv") == refusal(
+      "s.tsv:2: \"law (criminal)\" would be several subjects in a list. Write one name in each"
+        + " cell, with no brackets or separators, such as \"criminal law\". Put a tab between one"
+        + " subject's names, and give each subject its own line"
+    )
+  })
+}
+
 test "an abbreviation that's borrowed from the other cell isn't a subject" with scenarios {
   with_lists(() => {
     write_file(
