@@ -65,7 +65,8 @@
 - The warning for a quoted cell with a tab and a line break names that cell's last line. It's given
   for a comment and for a skipped row too, and in a verdicts file or a subjects file as in a list.
 - A subjects file is refused if it has a control character or a tab inside a name, or gives one name
-  to two subjects.
+  to two subjects. Two of its lines that start with the same name are one subject. A cell that only
+  repeats a name, as `law; Law` does, is one name.
 - A line that starts with `#` is a comment, unless a letter or digit follows at once and the line
   has a second cell, as an entry for `#MeToo` does. Below a list's header, a placeholder such as
   `#¡REF!` with a second cell isn't a comment either, and its line is named as skipped.

@@ -39,7 +39,7 @@ Rows that have the same concept number are one meaning.
 | `--out FILE` | Saves the result. It replaces an earlier glossary, but no other file. |
 | `--aligned` | Lines the columns up for reading. Otherwise they're separated by tabs. |
 | `--left-out` | Lists the terms with no translation, the joins that were refused and the pairs that you rejected, with reasons. |
-| `--subjects FILE` | Says which labels mean the same. Each line has one subject's names, with tabs between them, such as `finance`, `fin.` and `rahoitus`. |
+| `--subjects FILE` | Says which labels mean the same. Each line has one subject's names, with tabs between them, such as `finance`, `fin.` and `rahoitus`. The file is refused if a cell would be several subjects in a list, as `law (criminal)`, `transport, air` and `agriculture/fisheries` would. Write `criminal law`. |
 | `--verdicts FILE` | Applies the verdicts that you've added to a copy of a glossary. It may be repeated. |
 | `--meeting SUBJECT` | Puts each term's rows in that subject first, though never an inferred row above a direct one. It may be repeated. |
 

@@ -100,7 +100,14 @@ fn read_subjects(file: cli.File) -> Subjects {
   }
 
   Subjects.of(rows) catch e {
-    fail bad_input("{name_of(file)}:{e.line}: \"{e.name}\" already names another subject")
+    fail bad_input(match e {
+      subjects.NameInTwoSubjects(at) =>
+        "{name_of(file)}:{at.line}: \"{at.name}\" already names another subject"
+      subjects.SeveralSubjectsInCell(at) =>
+        "{name_of(file)}:{at.line}: \"{at.cell}\" would be several subjects in a list. Write one"
+          + " name in each cell, with no brackets or separators, such as \"criminal law\". Put a"
+          + " tab between one subject's names, and give each subject its own line"
+    })
   }
 }
 

@@ -8,11 +8,20 @@ pub type Subjects { label_by_name: Map<Text, Text> }
 
 pub data NameInTwoSubjects { line: Int, name: Text }
 
+// A list would read "law (civil)" as two subjects, so it can't be a name for one.
+pub data SeveralSubjectsInCell { line: Int, cell: Text }
+
 // With no file of subjects, each name is a subject of its own.
 pub fn Subjects.new() -> Subjects { Subjects { label_by_name: Map() } }
 
 // Each row has the names of one subject, of which the first is the one to show.
 pub fn Subjects.of(rows: [Row]) -> Subjects {
+  for row in rows {
+    if row.cells.first_where(cell => has_several_subjects(cell)) is some(cell) {
+      fail SeveralSubjectsInCell { line: row.line, cell: terms.tidy(cell) }
+    }
+  }
+
   var subjects = Subjects.new()
   for row in rows {
     names = row.cells.flat_map(cell => names_in(cell))
@@ -26,6 +35,8 @@ pub fn Subjects.of(rows: [Row]) -> Subjects {
 
   subjects
 }
+
+fn has_several_subjects(cell: Str) -> Bool { Subjects.new().labels(names_in(cell)).size > 1 }
 
 pub fn Subjects.has(self, name: Str) -> Bool { @label_by_name.has(key(name)) }
 

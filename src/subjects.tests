@@ -1,5 +1,5 @@
 fn labels_of(note: Str) -> Labels {
-  rows = tsv.read("# Subjects\nFinance\tfin.\trahoitus\n\nlaw\tdroit; JUR\nlaw\toikeus")
+  rows = tsv.read("# Subjects\nFinance\tfin.\trahoitus\n\nlaw\tdroit\tJUR\nlaw\toikeus")
   Subjects.of(rows).labels(names_in(note))
 }
 
@@ -59,4 +59,15 @@ test "a file that's accepted only joins the names that it gives one subject" (li
       expect known.label(name) == name or is_name_of(name, known.label(name), lines)
     }
   }
+}
+
+test "a file is refused at its first cell with several subjects, if it has one" (lines: Lines) {
+  first = lines.find_where(line => line.any(cell => cell.subjects.has(',')))
+  var cited: Int? = none
+  _ = Subjects.of(rows_of(lines)) catch e {
+    if e is SeveralSubjectsInCell(cell) { cited = cell.line }
+    Subjects.new()
+  }
+
+  expect cited == first.map(at => at + 1)
 }
