@@ -226,6 +226,27 @@ test "a line with a ditto mark for its subject is skipped, but not one for its n
   })
 }
 
+test "so is one with a ditto mark among its subjects, or a word processor's" with scenarios {
+  with_lists(() => {
+    write_file(
+      "a.tsv",
+      "fi\ten\tsubject\nkorko\tinterest\tfinance\npankki\tbank [\"]\nluotto\tcredit\tlaw, \"\n"
+        + "vero\ttax\t“\nranta\tbank\t-\n",
+    )
+    write_file(
+      "b.tsv",
+      "en\tpt\nbank\tmargem [geography]\ninterest\tjuro\ncredit\tcrédito\ntax\timposto\n",
+    )
+
+    result = run_command("-f fi -t pt a.tsv b.tsv")
+    expect result.stdout.lines()[1..] == [
+      "korko\tjuro\ttentative\tfinance\t1\ta.tsv:2 + b.tsv:3 via en: interest",
+      "ranta\tmargem\ttentative\tgeography\t2\ta.tsv:6 + b.tsv:2 via en: bank",
+    ]
+    expect result.exit_code == 1 and skipped_in(result) == ["a.tsv:3", "a.tsv:4", "a.tsv:5"]
+  })
+}
+
 test "two ditto marks don't run their lines together, as a quoted cell does" with scenarios {
   with_lists(() => {
     write_file("b", english_to_portuguese)
