@@ -1,3 +1,5 @@
+import ./samples
+
 fn shown(side: Side) -> Text { side.terms.map(term => term.text()).join("; ") }
 
 // Reads these lines under a header with every kind of column.
@@ -247,6 +249,16 @@ test "a line is skipped if its subject has a control character, or no heading" {
 test "so it is if its subject has a tab" {
   list = read("a.tsv", "fi\ten\tsubject\nvero\ttax\t\"law\tfinance\"")
   expect list.skipped.map(line => line.problem) == [:quoted_tab]
+}
+
+test "a ditto mark skips its line wherever a subject could stand" {
+  list = read("a.tsv", "fi\tpt\tsubject\n" + samples.each_with_subject(samples.each_ditto_mark()))
+  expect list.entries == [] and list.skipped.map(line => line.problem) == [:ditto_mark]
+}
+
+test "no other sign does" {
+  list = read("a.tsv", "fi\tpt\tsubject\n" + samples.each_with_subject(samples.each_other_sign()))
+  expect list.entries.size > 0 and list.skipped == []
 }
 
 test "a column that isn't understood is reported" {

@@ -115,7 +115,7 @@ fn Author.spoil(edit self, edit cells: [Text]) {
   if @rng.chance(0.3) {
     cells[@rng.below(2)] = @pick(["n/a", "#N/A", "#N/A [law]", "#REF!", "#¡REF!"])
   } else if @rng.chance(0.8) {
-    cells[@rng.below(3)] = @pick(["\"", "\"", "\"", "”", "\u{3003}", "-\"-"])
+    cells[@rng.below(3)] = @pick(["\"", "\"", "\"", "”", "\u{3003}", "-\"-", "„", "aa [\"]"])
   } else {
     cells[@rng.below(2)] = @pick(["aa [law] bb [tax]", "[law] aa [tax] bb"])
   }

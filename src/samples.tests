@@ -23,3 +23,24 @@ pub fn verdicts_of(lines: Str) -> List<Verdict> {
   file = verdicts.read("v", text, fi_to_pt(), Subjects.new()) catch _ { panic("it has a header") }
   file.verdicts
 }
+
+pub fn each_ditto_mark() -> Text {
+  mark: Text = each("\"", "”", "“", "„", "«", "»", "\u{3003}")
+  each("{mark}", "-{mark}-", "\u{a0}{mark} ")
+}
+
+// Signs that mean no subject, and a subject that's in quotation marks.
+pub fn each_other_sign() -> Text { each("-", "?", "…", "''", "«»", "„tax“", "12\"") }
+
+// Returns two term cells and a subject cell, in which this stands where one subject could.
+pub fn each_with_subject(name: Str) -> Text {
+  note: Text =
+    each("{name}", "law, {name}", "{name}; law", "law/{name}|tax", "law [{name}]", "({name}) law")
+  each(
+    "vero\ttaxa\t{note}",
+    "vero [{note}]\ttaxa\t",
+    "vero\t[{note}] taxa\tlaw",
+    "vero\ttaxa [law]; imposto [m] [{note}]\t",
+    "vero\tTX (taxa [{note}])\t",
+  )
+}

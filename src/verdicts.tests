@@ -65,3 +65,13 @@ test line {
   "vero\t\"taxa\t\tno\""          => "v:2 quoted_tab"
   "vero\ttaxa\t\"law\tno\tAino\"" => "v:2 quoted_tab"
 }
+
+test "a ditto mark skips a verdict wherever a subject could stand" {
+  cells = samples.each_with_subject(samples.each_ditto_mark())
+  expect line("{cells}\t{each("yes", "no")}") == "v:2 ditto_mark"
+  expect line(cells) == ""
+}
+
+test "no other sign does" {
+  expect line("{samples.each_with_subject(samples.each_other_sign())}\tno").starts_with("v:2 no ")
+}
