@@ -57,7 +57,8 @@
   isn't a subject note, and neither a note in round brackets nor punctuation is a word.
 - A ditto mark may have spaces, hyphens or dashes on either side. Two of them never run their lines
   together, even with blank lines or comments between them. One in a list's column with no heading
-  skips its line, since it may stand for a subject.
+  skips its line, since it may stand for a subject. One in a term's round brackets, as in `inch (")`,
+  doesn't.
 - If one line ends with a lone `"`, a later one starts with one, and the lines between have words
   but no tab, the quotes are ditto marks if both have other cells on their lines. So a spreadsheet's
   row is named as skipped if a cell in the middle of it both starts and ends with a line break.

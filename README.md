@@ -113,15 +113,16 @@ was taken for another meaning.
 
 Each cell has one term, and its abbreviations and grammar marks make no difference. A full form and
 its bare abbreviation are two terms. A verdict never makes a pair that the lists don't give, and one
-that covers nothing gets a warning. A line is skipped if it has any other word for a verdict, or a
-verdict that lacks a term.
+that covers nothing gets a warning. A line is skipped if it has any other word for a verdict, a verdict
+that lacks a term, or a verdict and a ditto mark that would skip a list's line.
 
 ## The lists
 
 A list is a tab-separated file in UTF-8 or UTF-16. Its first line names the languages of the first
 two columns, in either order. A `subject` column may follow, and a `note` column, which is ignored.
 Blank lines and comments that start with `#` are fine. A line is skipped if it has a ditto mark (`"`,
-`”` or `〃`, perhaps as `-"-`) for a term or a subject, so write those out.
+`”`, `“`, `„`, `«`, `»` or `〃`, perhaps as `-"-`) for a term, or for any one of its subjects in square
+brackets or a subject column, so write those out. Other signs, such as `-`, mean no subject.
 
 A line is also skipped if a term cell has only a placeholder, with or without a label. The placeholders
 are `n/a`, `#N/A` and `#N/D` in any case, and anything without spaces that starts with `#` and ends

@@ -57,6 +57,17 @@ pub fn square_notes(cell: Str, known: Subjects) -> List<Text> {
   synonyms.flat_map(parts => parts.square_notes.map(note => note.text))
 }
 
+// Says whether a subject in square brackets is a ditto mark, even if those are inside round ones.
+pub fn has_ditto_subject(cell: Str) -> Bool {
+  var rest = cell
+  while rest.find('[') is some(open) and closing_bracket(rest, open) is some(close) {
+    if subjects.has_ditto_mark(rest[open + 1..close]) { return true }
+    rest = rest[close + 1..]
+  }
+
+  false
+}
+
 // Says whether the cell has a placeholder, and no other term.
 pub fn has_only_placeholder(cell: Str, known: Subjects) -> Bool {
   // Most cells can't have one, and it would double the work to look.

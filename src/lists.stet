@@ -288,7 +288,7 @@ pub fn read_cell(cell: Str, other_cell: Str, known: Subjects) -> List<Meaning> {
 
   claim if succeeds { result == meanings_in(cell, other_cell, known) }
 
-  check_cell(cell)
+  check_term_cell(cell)
   meanings = cells.unpack_beside(cell, other_cell, known) catch e {
     match e {
       cells.UnbalancedBrackets(_) => fail LineProblem.unbalanced_brackets
@@ -306,7 +306,7 @@ fn subject_names(row_cells: [Text], columns: [Column]) -> List<Text> {
   for at, cell in row_cells {
     match columns.get(at) {
       some(:subject) => {
-        check_cell(cell)
+        check_subject_cell(cell)
         found.append(subjects.names_in(cell))
       }
       some(:note | :unknown) => {}
@@ -318,10 +318,14 @@ fn subject_names(row_cells: [Text], columns: [Column]) -> List<Text> {
   found
 }
 
-// Checks a cell in a term column or a subject column.
-pub fn check_cell(cell: Str) {
+pub fn check_term_cell(cell: Str) {
   check_characters(cell)
-  if tsv.is_ditto_mark(cell) { fail LineProblem.ditto_mark }
+  if tsv.is_ditto_mark(cell) or cells.has_ditto_subject(cell) { fail LineProblem.ditto_mark }
+}
+
+pub fn check_subject_cell(cell: Str) {
+  check_characters(cell)
+  if subjects.has_ditto_mark(cell) { fail LineProblem.ditto_mark }
 }
 
 pub fn check_characters(cell: Str) {

@@ -46,10 +46,14 @@ pub fn Subjects.labels(self, names: [Text]) -> Labels { labels.of(names.map(name
 
 // Splits a note such as "law, tax".
 pub fn names_in(note: Str) -> List<Text> {
-  unicode
-    .split_where(note, c => c is ',' | ';' | '/' | '|' | '\n' | '[' | ']' | '(' | ')')
-    .filter(name => terms.has_letter_or_digit(name))
-    .map(name => terms.tidy(name))
+  parts_of(note).filter(name => terms.has_letter_or_digit(name)).map(name => terms.tidy(name))
+}
+
+// Says whether one of the note's subjects is a ditto mark, which `names_in` would pass over.
+pub fn has_ditto_mark(note: Str) -> Bool { parts_of(note).any(part => tsv.is_ditto_mark(part)) }
+
+fn parts_of(note: Str) -> List<Str> {
+  unicode.split_where(note, c => c is ',' | ';' | '/' | '|' | '\n' | '[' | ']' | '(' | ')')
 }
 
 // "Fin." and "FIN" are one name.

@@ -122,7 +122,7 @@ pub fn is_ditto_mark(cell: Str) -> Bool {
   var marks = 0
   for c in cell.chars {
     match c {
-      '"' | '”' | '\u{3003}' => marks += 1
+      '"' | '”' | '“' | '„' | '«' | '»' | '\u{3003}' => marks += 1
       '-' | '\u{2010}'..='\u{2014}' => {}  // A word processor turns hyphens into dashes.
       else => if not c.is_space() and not unicode.is_default_ignorable(c) { return false }
     }

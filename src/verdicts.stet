@@ -100,7 +100,7 @@ fn Columns.read_row(self, row: Row, citation: Citation, known: Subjects) -> List
   source = read_term(source_cell, known, edit fallback)
   target = read_term(target_cell, known, edit fallback)
 
-  for cell in subject_cells { lists.check_cell(cell) }
+  for cell in subject_cells { lists.check_subject_cell(cell) }
   notes = cells.square_notes(source_cell, known) + cells.square_notes(target_cell, known)
   subjects = read_subjects(subject_cells.join(", "), notes, known)
 
@@ -130,7 +130,7 @@ fn read_answer(cell: Str) -> Answer? {
 }
 
 fn read_term(cell: Str, known: Subjects, edit fallback: Fallback) -> List<Reading> {
-  lists.check_cell(cell)
+  lists.check_term_cell(cell)
   if not terms.has_letter_or_digit(cell) { fail LineProblem.verdict_without_term }
 
   unmarked(cell).flat_map(text => {
