@@ -136,6 +136,28 @@ test "an abbreviation that's borrowed from the other cell isn't a subject" with 
   })
 }
 
+test "an abbreviation after its term's label stays with that term" with scenarios {
+  with_lists(() => {
+    write_file(
+      "a.tsv",
+      "fi\ten\nkomissio\tEuropean Commission [politics]; EC; commission [trade]\n",
+    )
+    write_file(
+      "b.tsv",
+      "en\tpt\nEC [trade]\tcomércio eletrónico\nEC [politics]\tComissão Europeia\n",
+    )
+
+    result = run_command("-f fi -t pt a.tsv b.tsv")
+    expect result.exit_code == 0
+    expect result.stdout.lines()[1..]
+      == ["komissio\tComissão Europeia\ttentative\tpolitics\t1\ta.tsv:2 + b.tsv:3 via en: EC"]
+    expect run_command("-f fi -t en a.tsv").stdout.lines()[1..] == [
+      "komissio\tcommission\tdirect\ttrade\t1\ta.tsv:2",
+      "komissio\tEuropean Commission (EC)\tdirect\tpolitics\t2\ta.tsv:2",
+    ]
+  })
+}
+
 test "a subject that both cells have is still a subject" with scenarios {
   with_lists(() => {
     write_file(
