@@ -230,6 +230,25 @@ test "capitals go with the synonym that they spell, wherever they stand" {
   expect unpacked(synonyms.join("; ")) == shown
 }
 
+test "capitals that spell the term before them mean the same on either side of its label" {
+  term: Text = each("European Commission", "aa; European Commission (m)")
+  label: Text = each(" [law]", " (law)", ", [law]")
+  short: Text = each("EC", "E.C.", "EC; COM", "KOM; EC")
+  rest: Text = each("", "; bb [road]", "; bb; cc (road)", "; e-commerce [road]; ECM; dd [tax]")
+  (start, separator) = (each("", "ee [sea]; "), each("; ", " / ", "\n"))
+  expect unpacked("{start}{term}{label}; {short}{rest}".replace("; ", separator))
+    == unpacked("{start}{term}; {short}{label}{rest}")
+}
+
+// Capitals that have their own label, or don't spell the term just before them
+test unpacked {
+  "euro coin [law]; EC [tax]; bb [road]"  => "euro coin #law || EC #tax || bb #road"
+  "euro coin [law]; EC, [tax]; bb [road]" => "euro coin #law || EC #tax || bb #road"
+  "[law] euro coin; [tax]; EC"            => "euro coin #law || EC #tax"
+  "euro coin [law]; WTO; bb [road]"       => "euro coin #law || bb=WTO #road"
+  "euro coin [law]; aa; EC; bb [road]"    => "euro coin #law || aa=EC + bb #road"
+}
+
 test "brackets have to balance" {
   expect unpack(
     each("bank [finance", "bank)", "bank (finance]", "a ([b)]"),

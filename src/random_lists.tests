@@ -167,7 +167,14 @@ fn Author.cell_text(edit self, senses: [Sense], other_cell: [Sense]) -> Text {
       words = sense.words.map(word => @word_text(word, sense, may_borrow)).join(separator)
       note = @pick(["[{sense.labels.join(", ")}]", "({sense.labels.join("; ")})"])
       if sense.labels.is_empty() { return words }
-      if has_labels_first { "{note} {words}" } else { "{words} {note}" }
+      if has_labels_first { return "{note} {words}" }
+
+      // The label may also come between a term and the abbreviation that spells it.
+      if words.strip_suffix("-ze; XY") is some(start) and @rng.chance(0.5) {
+        return "{start}-ze {note}; XY"
+      }
+
+      "{words} {note}"
     })
     .join(separator)
 
