@@ -70,7 +70,7 @@
   repeats a name, as `law; Law` does, is one name.
 - A line that starts with `#` is a comment, unless a letter or digit follows at once and the line
   has a second cell, as an entry for `#MeToo` does. Below a list's header, a placeholder such as
-  `#¡REF!` with a second cell isn't a comment either, and its line is named as skipped.
+  `#¡REF!` with a tab after it is never a comment, and its line is named as skipped.
 - A cell of several placeholders skips its line too. `N/A (not applicable)` is a term with its
   abbreviation. A placeholder never skips a verdict, and in a subject column it's read as subjects.
 - A comma or an unspaced slash separates synonyms only beside a note, which the brackets of

@@ -166,7 +166,7 @@ fn rows_to_read(take rows: List<Row>, known: Subjects) -> List<Row> {
   rows.remove_range(0, header_at)
   rows.retain(row => {
     not row.is_blank_or_comment()
-      or (not row.has_one_cell() and cells.has_only_placeholder(row.cells[0], known))
+      or (row.cells.size > 1 and cells.has_only_placeholder(row.cells[0], known))
   })
 
   rows

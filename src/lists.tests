@@ -205,7 +205,11 @@ test "only a placeholder that could be an abbreviation has a full form" {
   expect problem("#N/A (natural resources)\tbanco") == :placeholder
 }
 
-test "a comment that looks like a placeholder is one if it's alone, or above the header" {
+test "a placeholder is named even if the rest of its row is blank" {
+  expect problem("#REF!\t\t\t") == :placeholder
+}
+
+test "a comment that looks like a placeholder is one if it has no tab, or is above the header" {
   list = read("a.tsv", "#?\task Aino\nen\tpt\n#TODO!\n# why?\tbanco\nbank\tbanco")
   expect list.entries.size == 1 and list.skipped == []
 }

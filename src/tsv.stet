@@ -137,9 +137,7 @@ pub fn is_formula(cell: Str) -> Bool { cell.get(0) is some('=' | '+' | '-' | '@'
 // A row such as "#MeToo<tab>#MeToo" is an entry, so a comment that starts like it has only one
 // cell.
 pub fn Row.is_blank_or_comment(self) -> Bool {
-  has_one_cell = @has_one_cell()
+  has_one_cell = @cells[1..].all(cell => cell.is_blank())
   comment = @cells[0].strip_prefix("#") else return has_one_cell and @cells[0].is_blank()
   has_one_cell or not (comment.char_list().first() is some(c) and terms.is_letter_or_digit(c))
 }
-
-pub fn Row.has_one_cell(self) -> Bool { @cells[1..].all(cell => cell.is_blank()) }
