@@ -46,7 +46,9 @@
 - A note that the subjects file names is always a subject. So is a grammar mark in capitals of two
   letters or more, such as `PL`.
 - A label covers the unlabeled synonyms before it, or after it if the cell starts with a label. Any
-  that are left over take the nearest one.
+  that are left over take the nearest one. But an unlabeled abbreviation that spells the term just
+  before it takes that term's label, even if other abbreviations stand between them. One that doesn't
+  spell it is labeled as any synonym is.
 - A line whose synonyms have different labels is one entry for each meaning. It's skipped if one of
   those conflicts with everything in the other cell.
 - A line is also skipped if it lacks a term, has unbalanced brackets or a control character, has a

@@ -146,6 +146,9 @@ words or more (a hyphen parts words too). So `Maailman kauppajärjestö (WTO)` h
 it's beside `World Trade Organization (WTO)`. Otherwise they're a subject, and a name in the
 `--subjects` file always is.
 
+An abbreviation with no label that spells the term just before it goes with that term, and takes its
+label. So in `European Commission [politics]; EC; commission [trade]`, EC is in politics.
+
 ### Limits
 
 Round brackets can't always be told apart, and the rule errs both ways:

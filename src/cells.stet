@@ -114,6 +114,8 @@ fn unpack(written: Str, known: Subjects, borrowed: [Text] = []) -> List<Meaning>
   var synonyms = rejoin_notes(split(cell, known), known, borrowed)
     .map(parts => interpret(parts, known, borrowed))
 
+  label_abbreviations(edit synonyms)
+
   // A label covers the unlabeled synonyms before it, or after it if this cell puts labels first.
   if starts_with_label(cell, synonyms[0].labels, known) { carry_labels(edit synonyms) }
   synonyms.reverse()
@@ -425,6 +427,30 @@ fn words_of(text: Str) -> List<Text> {
     .split_where(folded, c => not terms.is_letter_or_digit(c))
     .filter(word => not word.is_empty())
     .map(word => copy word)
+}
+
+// In "European Commission [politics]; EC", gives EC the labels of the term that it spells, so that
+// a later label can't take it away. Other abbreviations may stand between the two.
+fn label_abbreviations(edit synonyms: [Synonym]) {
+  var name_before = "", labels_before: Labels = []
+  for at in 0..synonyms.size {
+    has_label_next = synonyms.get(at + 1) is some(next) and next.term is none and next.labels != []
+    edit synonym = synonyms[at]
+    if synonym.term is some(term) {
+      is_short = is_bare_abbreviation(term) and not name_before.is_empty()
+      if is_short and synonym.labels.is_empty() {
+        if not has_label_next and spells(term.name.key, name_before) {
+          synonym.labels = labels_before
+        }
+      } else if not is_short or labels_before.size > 0 {
+        name_before = term.name.key
+        labels_before = []
+      }
+    }
+
+    // A term's label may come later, as in "bank; [finance]" or "bank; BK [finance]".
+    if synonym.labels.size > 0 { labels_before = synonym.labels }
+  }
 }
 
 // Gives each unlabeled synonym the labels of the one before it.

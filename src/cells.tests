@@ -231,7 +231,8 @@ test "capitals go with the synonym that they spell, wherever they stand" {
 }
 
 test "capitals that spell the term before them mean the same on either side of its label" {
-  term: Text = each("European Commission", "aa; European Commission (m)")
+  term: Text =
+    each("European Commission", "aa; European Commission (m)", "European Commission; KOM")
   label: Text = each(" [law]", " (law)", ", [law]")
   short: Text = each("EC", "E.C.", "EC; COM", "KOM; EC")
   rest: Text = each("", "; bb [road]", "; bb; cc (road)", "; e-commerce [road]; ECM; dd [tax]")
