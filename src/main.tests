@@ -151,9 +151,24 @@ test "an abbreviation after its term's label stays with that term" with scenario
     expect result.exit_code == 0
     expect result.stdout.lines()[1..]
       == ["komissio\tComissão Europeia\ttentative\tpolitics\t1\ta.tsv:2 + b.tsv:3 via en: EC"]
-    expect run_command("-f fi -t en a.tsv").stdout.lines()[1..] == [
+  })
+}
+
+test "a comma in an abbreviation's own brackets doesn't start a subject" with scenarios {
+  with_lists(() => {
+    write_file(
+      "a.tsv",
+      "fi\ten\nkomissio\tEuropean Commission [politics]; EC; commission [trade]\n"
+        + "laki\tact (abbr. Art. 5(1,2))\nsääntö\trule (abbr. R 5(1,2), law)\n",
+    )
+
+    result = run_command("-f fi -t en a.tsv")
+    expect result.exit_code == 0
+    expect result.stdout.lines()[1..] == [
       "komissio\tcommission\tdirect\ttrade\t1\ta.tsv:2",
       "komissio\tEuropean Commission (EC)\tdirect\tpolitics\t2\ta.tsv:2",
+      "laki\tact (Art. 5(1,2))\tdirect\t\t3\ta.tsv:3",
+      "sääntö\trule (R 5(1,2))\tdirect\tlaw\t4\ta.tsv:4",
     ]
   })
 }
