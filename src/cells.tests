@@ -222,6 +222,21 @@ test "a marked abbreviation is kept whole, with the term before it" {
   expect unpacked("{term}{gap}(abbr. {short}); cc") == "{shown}={short} + cc"
 }
 
+test "whatever its own brackets hold, and whichever notes are beside it" {
+  sign: Text = each(",", ", ", ";", " | ", "/")
+  short: Text = each("art. 5(1{sign}2)", "5(1(a{sign}b){sign}2)(c{sign}d)", "r (1{sign}[a])")
+  (notes, shown) = each(
+    ("abbr. %", "%"),
+    ("abbr. %, law", "% #law"),
+    ("law, abbr. %; tax", "% #law #tax"),
+    ("law (eu{sign}tax) | abbr. %", "% #eu #law #tax"),
+    ("abbr. % [law]", "% #law"),
+    ("abbr. %, abbr. a%", "%=a%"),
+  )
+
+  expect unpacked("act ({notes})".replace("%", short)) == "act={shown}".replace("%", short)
+}
+
 test "capitals go with the synonym that they spell, wherever they stand" {
   var synonyms: List<Text> = ["the lender", "Frankfurt"]
   synonyms.insert(each(0..=2), "European Central Bank")

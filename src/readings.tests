@@ -55,6 +55,8 @@ fn each_note() -> Text {
     " (abbr. 112, abbr. §)",
     " (abbr. §, abbr. 112)",
     " (abbr. European Community)",
+    " (abbr. Art. 5(1,2))",
+    " (abbr. 5(1;2, 3), abbr. 6)",
     " (m) (abbr. ec., abbr. Eur. Com.)",
   )
 }
