@@ -83,6 +83,7 @@
   keeps its case and loses its dots, so `CAP` isn't `cap`.
 - An abbreviation that's listed as a synonym goes with the one before it, unless it only spells
   another. A bracketed abbreviation or grammar mark with no term goes with the synonym before it.
+- Nothing in the round brackets of an abbreviation that's marked `abbr.` is a separator or a subject.
 - An abbreviation links two lines only if one of them has it without a full form.
 - A language's region is ignored, so `pt-BR` is `pt`. A three-letter code stands for the two-letter
   one if there is one, so `rus` is `ru`. `nb` is `no`.
@@ -133,6 +134,8 @@
   writes abbreviations in them. A cell with several synonyms covers nothing.
 - A verdict on `Article 5 (2)` isn't one on `Article 5`, and one on `ECB (European Central Bank)`
   isn't one on `ECB`, unless the lists give that term what's in the brackets as its abbreviation.
+- A verdict on a row that an older glossary cut short, as in `act (Art. 5(1)`, covers the whole
+  `act (Art. 5(1,2))`.
 - A glossary's row may start with a term such as `# of votes`. So a comment in a verdicts file counts
   if it's a verdict on a term that starts with its `#`. It never gets a warning of its own.
 - Rejected pairs come last in `--left-out`, by source and then target term, in the glossary's order.

@@ -13,6 +13,9 @@ const grammar_marks: List<Text> = [
 
 const abbreviation_mark = "abbr. "
 
+// What parts the things in one pair of round brackets.
+pub const item_breaks = ascii_set(",;|[]")
+
 // A subject may well spell a shorter term by chance, as IT does "interface".
 const min_words_to_lend = 3
 
@@ -367,18 +370,38 @@ fn interpret(parts: Parts, known: Subjects, borrowed: [Text]) -> Synonym {
 // One pair of brackets may hold several. A comma doesn't part them here, as a full form may have
 // one.
 fn notes_in(text: Str) -> List<Text> {
-  unicode.split_where(text, c => c is ';' | '|' | '[' | ']').map(note => terms.tidy(note))
+  split_note(text, c => c != ',').map(note => terms.tidy(note))
 }
 
 // A slash parts two subjects, but not "abbr. km/h".
 fn items_in(note: Str) -> List<Text> {
-  note.split(',').list().flat_map(item => {
+  split_note(note, c => c == ',').flat_map(item => {
     if item.trim().starts_with(abbreviation_mark) {
       [terms.tidy(item)]
     } else {
       subjects.names_in(item)
     }
   })
+}
+
+// Splits at the chosen kinds of `item_breaks`, but never in the brackets of "abbr. Art. 5(1,2)".
+fn split_note(text: Str, splits_at: fn(u8) -> Bool) -> List<Str> {
+  var parts = List<Str>(), part_start = 0, item_start = 0, at = 0
+  while at < text.size {
+    if item_breaks.has(text[at]) {
+      item_start = at + 1
+      if splits_at(text[at]) { parts.push(text[replace(edit part_start, item_start)..at]) }
+    } else if text[at] == '('
+        and text[item_start..at].trim_start().starts_with(abbreviation_mark)
+        and closing_bracket(text, at) is some(close) {
+      at = close
+    }
+
+    at += 1
+  }
+
+  parts.push(text[part_start..])
+  parts
 }
 
 // In capitals, "PL" and "SE" are more likely to be countries.

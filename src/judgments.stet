@@ -42,8 +42,9 @@ pub spec fn covers(verdict: Verdict, pair: Pair) -> Bool {
 spec fn names_a_term(reading: Reading, side: Side) -> Bool {
   any term in side.terms {
     term.name.key == reading.key
-      and (reading.abbreviation is none
-        or any short in term.abbreviations { reading.abbreviation == short.key })
+      and if reading.abbreviation is some(key) {
+        any short in term.abbreviations { readings.is_key_for(key, short) }
+      }
   }
 }
 

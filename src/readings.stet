@@ -9,8 +9,21 @@ import ./terms { Spelling, Term }
 pub data Reading { key: Text, abbreviation: Text? = none }
 
 pub fn Reading.fits(self, term: Term) -> Bool {
-  if @abbreviation is some(short) and not term.has_abbreviation(short) { return false }
+  if @abbreviation is some(key) and not term.abbreviations.any(short => is_key_for(key, short)) {
+    return false
+  }
+
   term.name.key == @key
+}
+
+// The key may stop at a separator in the abbreviation's own brackets. `first_key` stops at one, and
+// so did older glossaries, whose verdicts still count.
+pub fn is_key_for(key: Str, short: Spelling) -> Bool {
+  for at, c in short.text.bytes {
+    if cells.item_breaks.has(c) and Spelling.of(short.text[..at]).key == key { return true }
+  }
+
+  short.key == key
 }
 
 // Returns each term that the cell may mean. `as_listed` is what it would mean in a list. This
@@ -33,7 +46,7 @@ pub fn of(cell: Str, as_listed: [Meaning]) -> List<Reading> {
 }
 
 // Returns each term that a glossary may have written in a cell that no list could have. Brackets
-// inside brackets can lead to one, as "act (abbr. Art. 5(1,2))" does to "act (Art. 5(1)".
+// inside brackets can lead to one, and older glossaries have "act (Art. 5(1)" for "Art. 5(1,2)".
 pub fn of_garbled(cell: Str) -> List<Reading> {
   plain = terms.normalize(cell)
   var found = as_written(plain)

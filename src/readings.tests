@@ -41,6 +41,7 @@ test means {
   "Article 5 (2)", "Article 5"             => false
   "Article 5 (2) (A5)", "Article 5; A5"    => false
   "Article 5", "Article 5 (2)"             => false
+  "act (5(1))", "act (abbr. 5(1,2))"       => false
   "member(s)", "member"                    => false
   "Regulation (EU) 2016/679", "Regulation" => false
   "banco; margem", "banco"                 => false
