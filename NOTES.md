@@ -1,21 +1,22 @@
 # Notes
 
 ## Open questions about the spec
-- **Should `--meeting` put an inferred row above a direct one?** Here it doesn't. The ticket's groups
-  would, if the inferred row is in an earlier group, but SPEC.md and rule 2 say that a direct
-  translation always ranks first, and the ticket doesn't lift that. So if *kanta* has a direct
-  *posição* (politics) and a tentative *unidade populacional* (fisheries), *posição* is still first
-  at the fisheries committee. A direct line for the fisheries term, with its subject, puts that first.
+- **Should a cell that opens with a lone `"` and a line break get a warning too?** Here it doesn't,
+  since the owner asked that such a quote be read as before. So if a line ends with a ditto mark, and
+  the next line's first cell ends with `"`, as `„Fit für 55"` does, the two are one row, and the second
+  line isn't named, despite rule 5. A warning would also be given for each note that starts with a line
+  break.
 
 ## Rules that must always hold
 1. Two entries whose subject labels conflict are never joined, neither in one pair nor in one
    concept, and not by way of an unlabeled entry either.
-2. A term's direct translations always come before its inferred ones.
+2. A term's direct translations always come before its inferred ones, even with `--meeting`.
 3. Every inferred pair, checked or not, cites the lines that connect it, and those lines really do.
 4. A pair is marked direct only if one line gives it, and confirmed only if routes through two
    different languages agree on it.
 5. Nothing goes missing in silence. Every line of a list, apart from its header, blank lines and
-   comments, is either used or named as skipped. I can see each pair that was left out, and why.
+   comments, is either used or named as skipped. If stray quotes could have taken it into a cell, a
+   warning says so. I can see each pair that was left out, and why.
 6. My colleagues' lists are never changed, and nor is a file with a `verdict` column.
 7. Nothing in an earlier glossary ever comes back as evidence, and running the same command twice
    gives the same glossary. A file with a `verdict` column is never read as a list.

@@ -1059,6 +1059,21 @@ test "a meeting never lifts an inferred row above a direct one" with scenarios {
   })
 }
 
+test "not even if the inferred row is the only one in its subject" with scenarios {
+  with_lists(() => {
+    write_file("a.tsv", "fi\tpt\tsubject\nkanta\tposição\tpolitics\n")
+    write_file("b.tsv", "fi\ten\tsubject\nkanta\tstock\tfisheries\n")
+    write_file("c.tsv", "en\tpt\nstock\tunidade populacional\n")
+
+    result = run_command("-f fi -t pt --meeting fisheries a.tsv b.tsv c.tsv")
+    expect result.exit_code == 0
+    expect result.stdout.lines()[1..] == [
+      "kanta\tposição\tdirect\tpolitics\t1\ta.tsv:2",
+      "kanta\tunidade populacional\ttentative\tfisheries\t2\tb.tsv:2 + c.tsv:2 via en: stock",
+    ]
+  })
+}
+
 test "--meeting works with --aligned and --out" with scenarios {
   with_lists(() => {
     write_file("c", "fi\tpt\nkanta\tação [finance]; cardume [fish]\n")
