@@ -41,10 +41,7 @@ pub spec fn covers(verdict: Verdict, pair: Pair) -> Bool {
 
 spec fn names_a_term(reading: Reading, side: Side) -> Bool {
   any term in side.terms {
-    term.name.key == reading.key
-      and if reading.abbreviation is some(key) {
-        any short in term.abbreviations { readings.is_key_for(key, short) }
-      }
+    term.name.key == reading.key and readings.has_abbreviation_of(reading, term)
   }
 }
 

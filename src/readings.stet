@@ -9,6 +9,8 @@ import ./terms { Spelling, Term }
 pub data Reading { key: Text, abbreviation: Text? = none }
 
 pub fn Reading.fits(self, term: Term) -> Bool {
+  claim result == (term.name.key == @key and has_abbreviation_of(self, term))
+
   if @abbreviation is some(key) and not term.abbreviations.any(short => is_key_for(key, short)) {
     return false
   }
@@ -16,9 +18,17 @@ pub fn Reading.fits(self, term: Term) -> Bool {
   term.name.key == @key
 }
 
+// The term has the reading's abbreviation, if the reading asks for one.
+pub spec fn has_abbreviation_of(reading: Reading, term: Term) -> Bool {
+  opaque
+  if reading.abbreviation is some(key) {
+    any short in term.abbreviations { is_key_for(key, short) }
+  }
+}
+
 // The key may stop at a separator in the abbreviation's own brackets. `first_key` stops at one, and
 // so did older glossaries, whose verdicts still count.
-pub fn is_key_for(key: Str, short: Spelling) -> Bool {
+fn is_key_for(key: Str, short: Spelling) -> Bool {
   for at, c in short.text.bytes {
     if cells.item_breaks.has(c) and Spelling.of(short.text[..at]).key == key { return true }
   }
