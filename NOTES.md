@@ -15,7 +15,7 @@
 4. A pair is marked direct only if one line gives it, and confirmed only if routes through two
    different languages agree on it.
 5. Nothing goes missing in silence. Every line of a list, apart from its header, blank lines and
-   comments, is either used or named as skipped. If stray quotes could have taken it into a cell, a
+   comments, is either used or named as skipped. If it's inside a quoted cell that has tabs, a
    warning says so. I can see each pair that was left out, and why.
 6. My colleagues' lists are never changed, and nor is a file with a `verdict` column.
 7. Nothing in an earlier glossary ever comes back as evidence, and running the same command twice
@@ -67,7 +67,8 @@
   row is named as skipped if a cell in the middle of it both starts and ends with a line break.
   Otherwise they're a quoted cell, as they are if the closing quote follows a word.
 - The warning for a quoted cell with a tab and a line break names that cell's last line. It's given
-  for a comment and for a skipped row too, and in a verdicts file or a subjects file as in a list.
+  for a comment and for a skipped row too, and in a verdicts file or a subjects file as in a list. A
+  lone `"` can close such a cell, since a note may end with a tab or a line break.
 - A subjects file is refused if it has a control character or a tab inside a name, or gives one name
   to two subjects. Two of its lines that start with the same name are one subject. A cell that only
   repeats a name, as `law; Law` does, is one name.
@@ -84,7 +85,7 @@
   keeps its case and loses its dots, so `CAP` isn't `cap`.
 - An abbreviation that's listed as a synonym goes with the one before it, unless it only spells
   another. A bracketed abbreviation or grammar mark with no term goes with the synonym before it.
-- Nothing in the round brackets of an abbreviation that's marked `abbr.` is a separator or a subject.
+- An abbreviation that's marked `abbr.` keeps whatever its own round brackets hold, as `5(1,2)` does.
 - An abbreviation links two lines only if one of them has it without a full form.
 - A language's region is ignored, so `pt-BR` is `pt`. A three-letter code stands for the two-letter
   one if there is one, so `rus` is `ru`. `nb` is `no`.

@@ -223,7 +223,9 @@ These are only tested:
 - Reading the options, decoding files, counting lines, unpacking cells, which lines are skipped, and
   which subjects an entry gets.
 - Which spellings, language codes and names of subjects count as the same, including a meeting's.
-- Splitting a file into rows and cells, and telling ditto marks from a spreadsheet's quotes.
+- Splitting a file into rows and cells, and telling ditto marks from a spreadsheet's quotes. That a tab
+  in a note changes nothing, and that lines which stray quotes run together get a warning.
+- Which cells are placeholders or ditto marks, and which subjects files are refused.
 - Reading a file of verdicts: that none is overlooked, which terms and subjects each names, and that
   a line copied from a glossary matches its row. Also that the first verdict is the one cited.
 - That a row shows no subject beyond those of the entries that it cites.
@@ -242,8 +244,8 @@ These are only tested:
 
 Beside examples, thousands of random sets of lists are checked against a slow model, in every column
 of both tables. They have synonyms, abbreviations, cells with several meanings, any mix of three
-labels, blank and comment lines, and lines that have to be skipped. Half of them have verdicts.
-Others are run with and without a meeting, and the two glossaries are compared.
+labels, notes with tabs, blank and comment lines, and lines that have to be skipped. Half of them have
+verdicts. Others are run with and without a meeting, and the two glossaries are compared.
 
 Before `--out` replaces a file, the program checks that the file is empty, or has just the columns of
 a glossary or a `--left-out` table. It's proved that no file is replaced without that check, but the
