@@ -1,11 +1,7 @@
 # Notes
 
 ## Open questions about the spec
-- **Should a cell that opens with a lone `"` and a line break get a warning too?** Here it doesn't,
-  since the owner asked that such a quote be read as before. So if a line ends with a ditto mark, and
-  the next line's first cell ends with `"`, as `„Fit für 55"` does, the two are one row, and the second
-  line isn't named, despite rule 5. A warning would also be given for each note that starts with a line
-  break.
+There are none.
 
 ## Rules that must always hold
 1. Two entries whose subject labels conflict are never joined, neither in one pair nor in one
@@ -16,7 +12,8 @@
    different languages agree on it.
 5. Nothing goes missing in silence. Every line of a list, apart from its header, blank lines and
    comments, is either used or named as skipped. If it's inside a quoted cell that has tabs, a
-   warning says so. I can see each pair that was left out, and why.
+   warning says so. Two lines that can't be told from a spreadsheet's two-line cell are one row, with
+   no warning, as README.md's limits say. I can see each pair that was left out, and why.
 6. My colleagues' lists are never changed, and nor is a file with a `verdict` column.
 7. Nothing in an earlier glossary ever comes back as evidence, and running the same command twice
    gives the same glossary. A file with a `verdict` column is never read as a list.

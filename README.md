@@ -165,6 +165,10 @@ There are other limits too:
   or line break, because its opening quote then passes for a ditto mark. A pasted list with `-` for
   its bullets is such a note. It's taken apart, perhaps with no warning, so a subject or a verdict
   after it may be lost, and its lines may be read as pairs. Start the note with a word or a number.
+- If a quote opens a line's last cell, and the next line's first cell ends with one, as `„Fit für 55"`
+  does, they can't be told from a spreadsheet's two-line cell. That's so whether or not the first quote
+  is a ditto mark. The two lines are read as one row, with no warning. Write the ditto mark out, close
+  the quote, or use curly quotes.
 - Other placeholders, such as `TBD`, count as words, so they can link two lines and confirm a pair. So
   does one that's beside a term, as in `not applicable; n/a`. Leave the cell empty instead.
 - A subject column under an unknown heading, such as `aihe`, gets only a warning, and exit code 0.
@@ -174,7 +178,7 @@ There are other limits too:
 - `--out` replaces a glossary whose cells you've corrected, or to which you've added rows. Keep your
   corrections in a list of your own, or in a copy of the glossary under another name.
 
-NOTES.md has the finer rules, and the questions that the spec leaves open.
+NOTES.md has the finer rules.
 
 ## What's proved, and what's tested
 

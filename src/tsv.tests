@@ -29,6 +29,14 @@ test "nor does a ditto mark open a cell that has a tab" {
   expect shown("a\t{mark}\nb\tc\"") == "1:a|{mark} 2:b|c\""
 }
 
+// README.md gives this as a limit.
+test "a quote that opens a line's last cell is closed by one that ends the next line's first" {
+  opening: Text = each("", "ask Aino")
+  text = "a\t\"{opening}\n„Fit für 55\"\tb"
+  expect shown(text) == "1:a|{opening}\n„Fit für 55|b"
+  expect run_ons(read_all(text)) == []
+}
+
 test "a cell that holds both a tab and a line break runs on, and no other does" {
   expect run_ons(read_all("\"a\tb\"\t\"c\nd\"")) == []
   expect run_ons(read_all("c\t\"d\ne\tf\"")) == [RunOn { line: 1, last_line: 2 }]
