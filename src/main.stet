@@ -214,7 +214,7 @@ fn run(options: Options) -> Exit {
   if has_skipped { :lines_skipped } else { :complete }
 }
 
-fn main() -> u8 {
+pub fn main() -> u8 {
   options = cli.read<Options>("glossary-bridge") catch e { return cli.report(e) }
   exit = run(options) catch failure {
     tell(failure.message)

@@ -4,27 +4,13 @@ import server/scenarios {
   CommandResult, check_all_or_nothing, check_concurrent, read_file, run_command, start_command,
   write_file,
 }
-
-const header = "fi\tpt\tstatus\tsubject\tconcept\tevidence\n"
-const tax_row = "vero\timposto\ttentative\tfinance\t1\ta:2 + b:2 via en: tax\n"
-const tax_summary = "glossary-bridge: 1 pair: 0 direct, 0 confirmed, 1 tentative\n"
-
-// Runs a test's commands on a machine that has the lists a and b.
-fn with_lists(scene: fn()) {
-  scenarios.run(
-    main,
-    autostart: false,
-    files: [("a", "fi\ten\tsubject\nvero\ttax\tfinance\n"), ("b", "pt\ten\nimposto\ttax\n")],
-    scene,
-  )
-}
-
-fn refusal(message: Str) -> CommandResult {
-  CommandResult { exit_code: 2, stderr: "glossary-bridge: {message}\n" }
+import ./command/machine {
+  header, in_empty_folder, refusal, run_on, skipped_in, tax_row, tax_summary, warnings_in,
+  with_tax_lists,
 }
 
 test "it writes the glossary, however the lists and languages are named" with scenarios {
-  with_lists(() => {
+  with_tax_lists(() => {
     for arguments in ["--from fi --to pt a b", "b a b -f Finnish -t PT"] {
       expect run_command(arguments)
         == CommandResult { stdout: header + tax_row, stderr: tax_summary }
@@ -33,7 +19,7 @@ test "it writes the glossary, however the lists and languages are named" with sc
 }
 
 test "the order of the lists makes no difference, and nor does naming one twice" with scenarios {
-  with_lists(() => {
+  with_tax_lists(() => {
     write_file("c", "fi\ten\nVero\ttax\nranta\tshore\n")
     for names in ["a b c", "c b a", "c a b a c"] {
       expect run_command("-f fi -t pt {names}") == CommandResult {
@@ -45,7 +31,7 @@ test "the order of the lists makes no difference, and nor does naming one twice"
 }
 
 test "a list that's named with and without ./ is cited once" with scenarios {
-  with_lists(() => {
+  in_empty_folder(() => {
     write_file("a", "fi\tpt\nesittelijä\trelator\n")
     result = run_command("-f fi -t pt ./a a")
     expect result.stdout.lines()[1..] == ["esittelijä\trelator\tdirect\t\t1\ta:2"]
@@ -54,7 +40,7 @@ test "a list that's named with and without ./ is cited once" with scenarios {
 }
 
 test "a file's name can't put a control character in the glossary" with scenarios {
-  with_lists(() => {
+  in_empty_folder(() => {
     write_file("c\u{1b}", "fi\tpt\nvero\timposto\n")
     result = run_command("-f fi -t pt c\u{1b}")
     expect result.exit_code == 0 and result.stdout.contains("\tdirect\t")
@@ -63,7 +49,7 @@ test "a file's name can't put a control character in the glossary" with scenario
 }
 
 test "the same lists work in the other direction" with scenarios {
-  with_lists(() => {
+  with_tax_lists(() => {
     expect run_command("-f pt -t fi a b").stdout.lines() == [
       "pt\tfi\tstatus\tsubject\tconcept\tevidence",
       "imposto\tvero\ttentative\tfinance\t1\tb:2 + a:2 via en: tax",
@@ -72,7 +58,7 @@ test "the same lists work in the other direction" with scenarios {
 }
 
 test "--left-out lists what the summary counts" with scenarios {
-  with_lists(() => {
+  with_tax_lists(() => {
     write_file("c", "fi\ten\nranta\tshore\n")
     expect run_command("-f fi -t pt --left-out a b c") == CommandResult {
       stdout: "fi\tpt\treason\tsubject\tevidence\nranta\t\tno translation\t\tc:2\n",
@@ -82,7 +68,8 @@ test "--left-out lists what the summary counts" with scenarios {
 }
 
 test "--subjects joins entries whose labels are two names for one subject" with scenarios {
-  with_lists(() => {
+  in_empty_folder(() => {
+    write_file("a", "fi\ten\tsubject\nvero\ttax\tfinance\n")
     write_file("b", "pt\ten\nimposto [finanças]\ttax\n")
     expect run_command("-f fi -t pt a b").stdout == header
 
@@ -96,7 +83,7 @@ test "--subjects joins entries whose labels are two names for one subject" with 
 }
 
 test "a subjects file can't merge two subjects whose names start alike" with scenarios {
-  with_lists(() => {
+  in_empty_folder(() => {
     write_file("a.tsv", "fi\ten\nsyyte\tcharge [rikosoikeus]\n")
     write_file("b.tsv", "en\tpt\ncharge\tónus [siviilioikeus]\n")
     write_file(
@@ -113,7 +100,7 @@ test "a subjects file can't merge two subjects whose names start alike" with sce
 }
 
 test "an abbreviation that's borrowed from the other cell isn't a subject" with scenarios {
-  with_lists(() => {
+  in_empty_folder(() => {
     write_file(
       "a",
       "fi\ten\nMaailman kauppajärjestö (WTO)\tWorld Trade Organization (WTO)\n"
@@ -137,7 +124,7 @@ test "an abbreviation that's borrowed from the other cell isn't a subject" with 
 }
 
 test "an abbreviation after its term's label stays with that term" with scenarios {
-  with_lists(() => {
+  in_empty_folder(() => {
     write_file(
       "a.tsv",
       "fi\ten\nkomissio\tEuropean Commission [politics]; EC; commission [trade]\n",
@@ -155,7 +142,7 @@ test "an abbreviation after its term's label stays with that term" with scenario
 }
 
 test "a comma in an abbreviation's own brackets doesn't start a subject" with scenarios {
-  with_lists(() => {
+  in_empty_folder(() => {
     write_file(
       "a.tsv",
       "fi\ten\nkomissio\tEuropean Commission [politics]; EC; commission [trade]\n"
@@ -174,7 +161,7 @@ test "a comma in an abbreviation's own brackets doesn't start a subject" with sc
 }
 
 test "a subject that both cells have is still a subject" with scenarios {
-  with_lists(() => {
+  in_empty_folder(() => {
     write_file(
       "a",
       "fi\ten\nrajapinta (IT)\tinterface (IT)\ntuottoaste (ECON)\trate of return (ECON)\n",
@@ -195,14 +182,14 @@ test "a subject that both cells have is still a subject" with scenarios {
 }
 
 test "a subjects file can't put a control character in the glossary" with scenarios {
-  with_lists(() => {
+  with_tax_lists(() => {
     write_file("s", "money\u{1b}c\tfinance\n")
     expect run_command("-f fi -t pt -s s a b") == refusal("s:1: it has a control character")
   })
 }
 
 test "no cell of any file gets a control character printed" with scenarios {
-  with_lists(() => {
+  in_empty_folder(() => {
     var cells: List<Text> = [
       "fi", "pt", "subject", "aihe", "vero", "imposto", "tax", "x", "law", "tax",
     ]
@@ -217,7 +204,7 @@ test "no cell of any file gets a control character printed" with scenarios {
 }
 
 test "a line that can't be used is reported, and the rest is written" with scenarios {
-  with_lists(() => {
+  with_tax_lists(() => {
     write_file("c", "fi\tpt\npankki\n")
     expect run_command("-f fi -t pt a b c") == CommandResult {
       exit_code: 1,
@@ -228,25 +215,12 @@ test "a line that can't be used is reported, and the rest is written" with scena
   })
 }
 
-// Returns what standard error has before the summary.
-fn warnings_in(result: CommandResult) -> List<Text> {
-  lines = result.stderr.lines()
-  lines[..lines.size - 1].map(line => copy line)
-}
-
-// Returns the lines that standard error names as skipped.
-fn skipped_in(result: CommandResult) -> List<Text> {
-  result.stderr.lines().filter(line => line.contains(": skipped, as ")).map(line => {
-    copy line.trim_prefix("glossary-bridge: ").cut_text(": skipped").0
-  })
-}
-
 const english_to_portuguese =
   "en\tpt\ntax\timposto\nbank\tmargem [geography]\nlender\tcredor\ninterest\tjuro\nshore\tcosta\n"
 
 test "a line with a ditto mark for its subject is skipped, but not one for its note"
     with scenarios {
-  with_lists(() => {
+  in_empty_folder(() => {
     write_file("b", english_to_portuguese)
     write_file(
       "a",
@@ -264,7 +238,7 @@ test "a line with a ditto mark for its subject is skipped, but not one for its n
 }
 
 test "so is one with a ditto mark among its subjects, or a word processor's" with scenarios {
-  with_lists(() => {
+  in_empty_folder(() => {
     write_file(
       "a.tsv",
       "fi\ten\tsubject\nkorko\tinterest\tfinance\npankki\tbank [\"]\nluotto\tcredit\tlaw, \"\n"
@@ -285,7 +259,7 @@ test "so is one with a ditto mark among its subjects, or a word processor's" wit
 }
 
 test "two ditto marks don't run their lines together, as a quoted cell does" with scenarios {
-  with_lists(() => {
+  in_empty_folder(() => {
     write_file("b", english_to_portuguese)
     write_file(
       "a",
@@ -304,7 +278,7 @@ test "two ditto marks don't run their lines together, as a quoted cell does" wit
 }
 
 test "so are a list and a column that aren't used" with scenarios {
-  with_lists(() => {
+  with_tax_lists(() => {
     write_file("c", "fi\tde\taihe\n")
     result = run_command("-f fi -t pt a b c")
     expect result.exit_code == 0 and result.stdout == header + tax_row
@@ -316,7 +290,7 @@ test "so are a list and a column that aren't used" with scenarios {
 }
 
 test "nothing is written if the request or a list makes no sense" with scenarios {
-  with_lists(() => {
+  with_tax_lists(() => {
     write_file("latin", [0xe4])
     expect run_command("-f fi -t pt a x") == refusal("x: no such file or folder")
     expect run_command("-f fi -t pt a b latin") == refusal("latin: it isn't UTF-8 or UTF-16 text")
@@ -334,7 +308,7 @@ test "nothing is written if the request or a list makes no sense" with scenarios
 }
 
 test "a forgotten semicolon doesn't make up a word" with scenarios {
-  with_lists(() => {
+  in_empty_folder(() => {
     write_file("a", "fi\ten\npankki\tbank [finance]\nranta\tbank [river]\n")
     write_file(
       "b",
@@ -348,14 +322,8 @@ test "a forgotten semicolon doesn't make up a word" with scenarios {
   })
 }
 
-// The warning for a quoted cell that holds both a tab and a line break.
-fn run_on(citation: Str, last_line: Int) -> Text {
-  "glossary-bridge: {citation}: a quoted cell that has a tab runs on to line {last_line}."
-    + " Check that stray quotes haven't run lines together"
-}
-
 test "a note with a tab doesn't cost a line its subject" with scenarios {
-  with_lists(() => {
+  in_empty_folder(() => {
     write_file(
       "a.tsv",
       "fi\ten\tnote\tsubject\npankki\tbank\t\"See:\n1.\tAino\"\tfinance\n"
@@ -378,7 +346,7 @@ test "a note with a tab doesn't cost a line its subject" with scenarios {
 }
 
 test "a note with a tab makes up no pair, and loses no verdict" with scenarios {
-  with_lists(() => {
+  in_empty_folder(() => {
     write_file(
       "a.tsv",
       "fi\tpt\tnote\npankki\tbanco\t\"Two uses:\n1.\tinstitution\n2.\tbuilding\"\n"
@@ -398,7 +366,7 @@ test "a note with a tab makes up no pair, and loses no verdict" with scenarios {
 }
 
 test "a comment that runs on gets the warning, in each kind of file" with scenarios {
-  with_lists(() => {
+  with_tax_lists(() => {
     for name, start in Map.of_pairs([("c", "fi\tpt"), ("s", "law"), ("v", "fi\tpt\tverdict")]) {
       write_file(name, "{start}\n# ask\t\"Aino\nvero\timposto\tno\"\n")
     }
@@ -410,7 +378,7 @@ test "a comment that runs on gets the warning, in each kind of file" with scenar
 }
 
 test "a subjects file is refused if a name has a tab" with scenarios {
-  with_lists(() => {
+  with_tax_lists(() => {
     write_file("s", "finance\n\"law\toikeus\"\n")
     expect run_command("-f fi -t pt -s s a b")
       == refusal("s:2: it has a tab inside the quotes of a term or a subject")
@@ -418,7 +386,7 @@ test "a subjects file is refused if a name has a tab" with scenarios {
 }
 
 test "a placeholder neither links two lines nor confirms a pair" with scenarios {
-  with_lists(() => {
+  in_empty_folder(() => {
     write_file(
       "a.tsv",
       "fi\ten\npankki\t#N/A\ntulli\tn/a\nvero\ttax\nei sovelleta\tnot applicable; n/a\n",
@@ -445,7 +413,7 @@ test "a placeholder neither links two lines nor confirms a pair" with scenarios 
 }
 
 test "a placeholder beside a synonym has a row, which takes a verdict" with scenarios {
-  with_lists(() => {
+  in_empty_folder(() => {
     write_file("c", "fi\tpt\nei sovelleta\tnão aplicável; n/a\n")
     write_file("v", "fi\tpt\tverdict\nei sovelleta\tn/a\tno\n")
     result = run_command("-f fi -t pt --verdicts v c")
@@ -455,7 +423,7 @@ test "a placeholder beside a synonym has a row, which takes a verdict" with scen
 }
 
 test "--aligned lines the columns up" with scenarios {
-  with_lists(() => {
+  with_tax_lists(() => {
     expect run_command("-f fi -t pt --aligned a b").stdout.lines() == [
       "fi    pt       status     subject  concept  evidence",
       "vero  imposto  tentative  finance  1        a:2 + b:2 via en: tax",
@@ -464,7 +432,7 @@ test "--aligned lines the columns up" with scenarios {
 }
 
 test "--out replaces an empty file, or any earlier output" with scenarios {
-  with_lists(() => {
+  with_tax_lists(() => {
     write_file("g", "")
     for flags in ["--aligned", "--left-out", "", ""] {
       expect run_command("-f fi -t pt -o g {flags} a b") == CommandResult { stderr: tax_summary }
@@ -478,7 +446,7 @@ test "--out replaces an empty file, or any earlier output" with scenarios {
 }
 
 test "--out never replaces a list, whether or not it's read" with scenarios {
-  with_lists(() => {
+  with_tax_lists(() => {
     write_file("c", "fi\tde\n")
     write_file("latin", [0xe4])
     write_file("sourced", "fi\tde\tstatus\tevidence\nvero\tSteuer\tchecked\tIATE\n")
@@ -494,7 +462,7 @@ test "--out never replaces a list, whether or not it's read" with scenarios {
 }
 
 test "--out leaves a glossary alone if it has notes in a column with no heading" with scenarios {
-  with_lists(() => {
+  with_tax_lists(() => {
     annotated = header + tax_row.replace("\n", "\task Anna\n")
     write_file("g", annotated)
     expect run_command("-f fi -t pt -o g a b").exit_code == 2
@@ -503,7 +471,7 @@ test "--out leaves a glossary alone if it has notes in a column with no heading"
 }
 
 test "a glossary isn't read as a list" with scenarios {
-  with_lists(() => {
+  with_tax_lists(() => {
     for columns in [header, "fi\tpt\tstatus\tevidence\tnote\n"] {
       write_file("g", columns + tax_row)
       expect run_command("-f fi -t pt a b g")
@@ -514,7 +482,7 @@ test "a glossary isn't read as a list" with scenarios {
 
 // Runs a test's commands on a machine that also has an earlier glossary g and a subjects file s.
 fn with_whole_folder(scene: fn()) {
-  with_lists(() => {
+  in_empty_folder(() => {
     write_file("a", "fi\ten\tsubject\nvero\ttax\trahoitus\n")
     write_file("b", "en\tpt\ntax\timposto [finance]\n")
     write_file("g", header + "pankki\tmargem\ttentative\t\t1\ta:3 + b:3 via en: bank\n")
@@ -569,7 +537,7 @@ test "naming any file again with ./ before it changes nothing" with scenarios {
 }
 
 test "any other name is another file, and a list is cited as it was named" with scenarios {
-  with_lists(() => {
+  in_empty_folder(() => {
     (name, other) = each(("./c", ".c"), ("./c", "d/c"), ("./d/c", "c"), (".//d/c", "/d/c"))
     write_file(name, "fi\tpt\nkorko\tjuro\n")
     write_file(other, "fi\tpt\nvero\timposto\n")
@@ -604,21 +572,21 @@ test "nor does being passed over let --out replace a file" with scenarios {
 }
 
 test "a list isn't taken for a glossary because of its headings" with scenarios {
-  with_lists(() => {
+  in_empty_folder(() => {
     write_file("c", "fi\tpt\tstatus\tevidence\nvero\ttributo\tconfirmed\tIATE:750475\n")
     expect run_command("-f fi -t pt c").stdout == header + "vero\ttributo\tdirect\t\t1\tc:2\n"
   })
 }
 
 test "a glossary isn't taken for a list because it has lost its marks" with scenarios {
-  with_lists(() => {
+  in_empty_folder(() => {
     write_file("g", header.replace("status\t", "") + tax_row.replace("tentative\t", ""))
     expect run_command("-f fi -t pt g").exit_code == 2
   })
 }
 
 test "a file with a verdict column is never a list, and is never replaced" with scenarios {
-  with_lists(() => {
+  with_tax_lists(() => {
     text: Text = each(
       "fi\tpt\tverdict\nvero\ttaxa\tno\n",
       "# Checked in May\n Verdict\tpt\tfi\nno\ttaxa\tvero\n",
@@ -643,7 +611,7 @@ const bills_in_finnish = "fi\ten\nlakiesitys\tbill\nlasku\tbill\n"
 const bills_in_portuguese = "en\tpt\nbill\tproposta de lei\nbill\tfatura\n"
 
 test "one file of verdicts serves both directions" with scenarios {
-  with_lists(() => {
+  with_tax_lists(() => {
     write_file("v", "fi\tpt\tverdict\nvero\timposto\tno\n")
     result = run_command("{each("-f fi -t pt", "-f pt -t fi")} --verdicts v a b")
     expect result.exit_code == 0 and result.stdout.lines().size == 1
@@ -651,7 +619,7 @@ test "one file of verdicts serves both directions" with scenarios {
 }
 
 test "nothing is written if a file of verdicts can't be used" with scenarios {
-  with_lists(() => {
+  in_empty_folder(() => {
     write_file("a", bills_in_finnish)
     write_file("b", bills_in_portuguese)
     write_file("v", "fi\tes\tverdict\nlasku\tfactura\tyes\n")
@@ -666,7 +634,7 @@ test "nothing is written if a file of verdicts can't be used" with scenarios {
 }
 
 test "a verdict that can't be used is reported, and the rest apply" with scenarios {
-  with_lists(() => {
+  with_tax_lists(() => {
     write_file("v", "fi\tpt\tverdict\nvero\timposto\tmaybe\nvero\t\tno\nvero\timposto\tno\n")
     result = run_command("-f fi -t pt --verdicts v a b")
     expect result.exit_code == 1 and skipped_in(result) == ["v:2", "v:3"]
@@ -675,7 +643,7 @@ test "a verdict that can't be used is reported, and the rest apply" with scenari
 }
 
 test "a term that no list could have skips its verdict, unless it's a row's" with scenarios {
-  with_lists(() => {
+  with_tax_lists(() => {
     write_file("c", "fi\tpt\nlaki (abbr. L 5(1,2))\tlei\n")
     write_file(
       "v",
@@ -691,7 +659,7 @@ test "a term that no list could have skips its verdict, unless it's a row's" wit
 }
 
 test "the first verdict is cited, however the files are named and ordered" with scenarios {
-  with_lists(() => {
+  with_tax_lists(() => {
     write_file("v", "fi\tpt\tverdict\n\nvero\timposto\tno\nvero\timposto\tno\n")
     write_file("w", "fi\tpt\tverdict\nvero\timposto\tno\n")
     names: Text = each(
@@ -710,7 +678,7 @@ test "the first verdict is cited, however the files are named and ordered" with 
 }
 
 test "a glossary with a verdict column checks and rejects its own rows" with scenarios {
-  with_lists(() => {
+  in_empty_folder(() => {
     write_file("a.tsv", bills_in_finnish)
     write_file("b.tsv", bills_in_portuguese)
     write_file(
@@ -737,7 +705,7 @@ test "a glossary with a verdict column checks and rejects its own rows" with sce
 }
 
 test "checking two senses of a word leaves out the crossed pairs" with scenarios {
-  with_lists(() => {
+  in_empty_folder(() => {
     write_file("a.tsv", "fi\ten\nlakiesitys\tbill\nlasku\tbill\ntulli\tduty\n")
     write_file("b.tsv", "en\tpt\nbill\tproposta de lei\nbill\tfatura\nduty\tdever\n")
     write_file(
@@ -758,7 +726,7 @@ test "checking two senses of a word leaves out the crossed pairs" with scenarios
 }
 
 test "a checked pair ranks between direct and confirmed ones" with scenarios {
-  with_lists(() => {
+  in_empty_folder(() => {
     write_file("a.tsv", "fi\ten\nlausunto\topinion; statement; testimony\n")
     write_file("b.tsv", "en\tpt\nopinion\topinião\nstatement\tdeclaração\ntestimony\ttestemunho\n")
     write_file("c.tsv", "fi\tfr\nlausunto\tavis\n")
@@ -783,7 +751,7 @@ test "a checked pair ranks between direct and confirmed ones" with scenarios {
 }
 
 test "a term is matched as the glossary wrote it" with scenarios {
-  with_lists(() => {
+  in_empty_folder(() => {
     write_file(
       "a.tsv",
       "fi\ten\n-vapaa\tfree\narvonlisävero (abbr. alv)\tvalue added tax\n"
@@ -821,7 +789,7 @@ test "a term is matched as the glossary wrote it" with scenarios {
 }
 
 test "a yes brings back a pair that was left out as another meaning" with scenarios {
-  with_lists(() => {
+  in_empty_folder(() => {
     write_file("a.tsv", "fi\ten\nmietintö\treport\nkertomus\treport\n")
     write_file("b.tsv", "en\tpt\nreport\trelatório\nreport\trelato\n")
     write_file("c.tsv", "fi\tfr\nmietintö\trapport\nkertomus\trécit\n")
@@ -846,7 +814,7 @@ test "a yes brings back a pair that was left out as another meaning" with scenar
 }
 
 test "the summary counts checked pairs whenever there's a file of verdicts" with scenarios {
-  with_lists(() => {
+  with_tax_lists(() => {
     write_file("v", "fi\tpt\tverdict\n")
     expect run_command("-f fi -t pt --verdicts v a b") == CommandResult {
       stdout: header + tax_row,
@@ -856,7 +824,7 @@ test "the summary counts checked pairs whenever there's a file of verdicts" with
 }
 
 test "a verdict makes no pair, and is named if it covers none" with scenarios {
-  with_lists(() => {
+  in_empty_folder(() => {
     write_file("a.tsv", "fi\ten\npankki\tbank [finance]\n")
     write_file("b.tsv", "en\tpt\nbank\tbanco [finance]\nbank\tmargem [geography]\n")
     write_file("v.tsv", "fi\tpt\tverdict\npankki\tmargem\tyes\nvero\timposto\tyes\n")
@@ -874,7 +842,7 @@ test "a verdict makes no pair, and is named if it covers none" with scenarios {
 }
 
 test "a no wins over a yes, but only in its own subject" with scenarios {
-  with_lists(() => {
+  in_empty_folder(() => {
     write_file(
       "a.tsv",
       "fi\ten\tsubject\nkanta\tstock\tfisheries\nkanta\tstock\ttrade\n"
@@ -903,7 +871,7 @@ test "a no wins over a yes, but only in its own subject" with scenarios {
 
 test "--meeting puts its subject first, and the concepts are numbered in that order"
     with scenarios {
-  with_lists(() => {
+  in_empty_folder(() => {
     write_file(
       "a.tsv",
       "fi\ten\tsubject\nkanta\tposition\tpolitics\nkanta\tstock\tfisheries\n"
@@ -931,7 +899,7 @@ test "--meeting puts its subject first, and the concepts are numbered in that or
 }
 
 test "rows with no subject come next, and each group keeps its order" with scenarios {
-  with_lists(() => {
+  in_empty_folder(() => {
     write_file("a.tsv", "fi\ten\nkanta\tstock\nkanta\tbase\n")
     write_file(
       "b.tsv",
@@ -959,7 +927,7 @@ test "rows with no subject come next, and each group keeps its order" with scena
 }
 
 test "a meeting's subject may be one of a row's several, and go by another name" with scenarios {
-  with_lists(() => {
+  in_empty_folder(() => {
     write_file("s.tsv", "fisheries\tkalastus\tpesca\n")
     write_file("a.tsv", "fi\ten\nlupa\tlicence\n")
     write_file(
@@ -979,7 +947,7 @@ test "a meeting's subject may be one of a row's several, and go by another name"
 }
 
 test "the subjects of a joint meeting count alike" with scenarios {
-  with_lists(() => {
+  in_empty_folder(() => {
     write_file(
       "a.tsv",
       "fi\tpt\tsubject\nkanta\tbase\tchemistry\nkanta\tposição\n"
@@ -1000,7 +968,7 @@ test "the subjects of a joint meeting count alike" with scenarios {
 }
 
 test "a checked row is only first in its own group" with scenarios {
-  with_lists(() => {
+  in_empty_folder(() => {
     write_file("a.tsv", "fi\ten\nkanta\tstock\n")
     write_file(
       "b.tsv",
@@ -1028,7 +996,7 @@ test "a checked row is only first in its own group" with scenarios {
 }
 
 test "--meeting makes no difference to --left-out" with scenarios {
-  with_lists(() => {
+  in_empty_folder(() => {
     write_file("a.tsv", "fi\ten\nkanta\tstock\n")
     write_file(
       "b.tsv",
@@ -1047,7 +1015,7 @@ test "--meeting makes no difference to --left-out" with scenarios {
 }
 
 test "a meeting never lifts an inferred row above a direct one" with scenarios {
-  with_lists(() => {
+  in_empty_folder(() => {
     write_file("a", "fi\ten\nkanta\tstock\n")
     write_file("b", "en\tpt\nstock\tação [finance]; cardume [fish]\nstock\treserva\n")
     write_file("c", "fi\tpt\nkanta\tbase [chemistry]\nkanta\tposição\n")
@@ -1060,7 +1028,7 @@ test "a meeting never lifts an inferred row above a direct one" with scenarios {
 }
 
 test "not even if the inferred row is the only one in its subject" with scenarios {
-  with_lists(() => {
+  in_empty_folder(() => {
     write_file("a.tsv", "fi\tpt\tsubject\nkanta\tposição\tpolitics\n")
     write_file("b.tsv", "fi\ten\tsubject\nkanta\tstock\tfisheries\n")
     write_file("c.tsv", "en\tpt\nstock\tunidade populacional\n")
@@ -1075,7 +1043,7 @@ test "not even if the inferred row is the only one in its subject" with scenario
 }
 
 test "--meeting works with --aligned and --out" with scenarios {
-  with_lists(() => {
+  in_empty_folder(() => {
     write_file("c", "fi\tpt\nkanta\tação [finance]; cardume [fish]\n")
     write_file("g", header)
     expect run_command("-f fi -t pt --meeting fish --aligned -o g c").exit_code == 0
@@ -1087,7 +1055,7 @@ test "--meeting works with --aligned and --out" with scenarios {
 }
 
 test "a misspelled subject gets a warning, and the groups still apply" with scenarios {
-  with_lists(() => {
+  in_empty_folder(() => {
     write_file("a.tsv", "fi\ten\nkanta\tstock\n")
     write_file(
       "b.tsv",
@@ -1110,7 +1078,7 @@ test "a misspelled subject gets a warning, and the groups still apply" with scen
 }
 
 test "each name that no row has gets one warning, as it was typed" with scenarios {
-  with_lists(() => {
+  with_tax_lists(() => {
     write_file("s", "finance\trahoitus\nfisheries\tkalastus\n")
     meeting: Text = each(
       "--meeting 'Trade, rahoitus; Kalastus'",
@@ -1126,7 +1094,7 @@ test "each name that no row has gets one warning, as it was typed" with scenario
 }
 
 test "a subject that's only in a pair that's left out gets the warning" with scenarios {
-  with_lists(() => {
+  with_tax_lists(() => {
     write_file("v", "fi\tpt\tverdict\nvero\timposto\tno\n")
     command = "-f fi -t pt {each("", "--left-out")} --verdicts v a b"
     plain = run_command(command)
@@ -1138,14 +1106,14 @@ test "a subject that's only in a pair that's left out gets the warning" with sce
 }
 
 test "a meeting's name can't get a control character printed" with scenarios {
-  with_lists(() => {
+  with_tax_lists(() => {
     result = run_command("-f fi -t pt --meeting 'law\u{1b}c' a b")
     expect result.stderr.contains("no row has") and not result.stderr.contains("\u{1b}")
   })
 }
 
 test "nothing is written if a --meeting has no name" with scenarios {
-  with_lists(() => {
+  with_tax_lists(() => {
     nameless: Text = each("", " ", " , ", "[]", "-", "\"")
     other: Text = each("", "--meeting finance")
     expect run_command("-f fi -t pt {other} --meeting '{nameless}' a b")
@@ -1154,18 +1122,18 @@ test "nothing is written if a --meeting has no name" with scenarios {
 }
 
 test "whatever fails, the saved glossary is the old one or the new one" with scenarios {
-  with_lists(() => {
+  with_tax_lists(() => {
     write_file("g", header)
     check_all_or_nothing("-f fi -t pt -o g a b")
   })
 }
 
 test "two runs that save one file act as if one ran after the other" with scenarios {
-  with_lists(() => check_concurrent("-f fi -t pt -o g a b", "-f pt -t fi -o g a b"))
+  with_tax_lists(() => check_concurrent("-f fi -t pt -o g a b", "-f pt -t fi -o g a b"))
 }
 
 test "a list that takes a free --out name during the run is kept" with scenarios {
-  with_lists(() => {
+  with_tax_lists(() => {
     last_operation = 30
     operation = each(1..=last_operation)
     (_, saved) = sim.pause_at_file_operation(
@@ -1181,7 +1149,7 @@ test "a list that takes a free --out name during the run is kept" with scenarios
 }
 
 test "a reader that goes away ends the tool with 141" with scenarios {
-  with_lists(() => {
+  with_tax_lists(() => {
     process = start_command("-f fi -t pt a b")
     process.close_output()
     expect process.wait_for_exit(1m) == 141
