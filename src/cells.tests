@@ -139,7 +139,7 @@ test "a name in the subjects file is a label on any term" {
   expect labels_from(term, name, known) == ["topic"]
 }
 
-test "so is any other name, unless it and the term spell each other" {
+test "with no subjects file, a name is a label unless it and the term spell each other" {
   term: Text = each("bank", "rate of return", "the right of way", "BK", "BK (bank)", "bank (BK)")
   name: Text = each("finance", "Fin.", "IT", "ECON", "PL", "SE", "ADV")
   expect labels_from(term, name, Subjects.new()) == [subjects.key(name)]
@@ -192,7 +192,7 @@ test "beside a note, a comma or a slash is as good as a semicolon" {
   expect unpacked(cell.replace(";", each_weak_separator())) == unpacked(cell)
 }
 
-test "anywhere else, it's part of the term" {
+test "with no note beside it, a comma or a slash is part of the term" {
   before: Text = each("aa", "aa(s)", "aa 5(2)", "aa (2)", "aa 5(2)(b)")
   after: Text = each("bb", "(re)bb", "(3) bb")
   term = before + each_weak_separator() + after
@@ -222,7 +222,7 @@ test "a marked abbreviation is kept whole, with the term before it" {
   expect unpacked("{term}{gap}(abbr. {short}); cc") == "{shown}={short} + cc"
 }
 
-test "whatever its own brackets hold, and whichever notes are beside it" {
+test "a marked abbreviation keeps what its own brackets hold, whichever notes are beside it" {
   sign: Text = each(",", ", ", ";", " | ", "/")
   short: Text = each("art. 5(1{sign}2)", "5(1(a{sign}b){sign}2)(c{sign}d)", "r (1{sign}[a])")
   (notes, shown) = each(

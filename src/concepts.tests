@@ -29,7 +29,7 @@ test "a second route separates the meanings" {
   ]) == ["pankki=banco", "ranta=margem", "crossed: pankki=margem ranta=banco"]
 }
 
-test "so do direct lines, even where one cell has both meanings" {
+test "direct lines separate the meanings, even where one cell has both" {
   expect grouped([
     banks_in_finnish,
     "en=pt, bank=banco; margem",

@@ -71,7 +71,7 @@ test "capitals are borrowed from a term of three words or more that they spell" 
   expect read_beside(each_borrower(), each_abbreviated(term)) == ("järjestö (WTO)", [])
 }
 
-test "beside any other term, they're a subject" {
+test "capitals are a subject beside a term that's too short, or that they don't spell" {
   term: Text = each(
     "Worldtradeorganization",
     "Worldtrade Organization",
@@ -85,7 +85,7 @@ test "beside any other term, they're a subject" {
   expect finnish == "järjestö" and found.has("wto")
 }
 
-test "so they are if that term hasn't the same capitals as its abbreviation" {
+test "capitals are a subject unless the long term beside them has them as its abbreviation" {
   english: Text = each(
     "World Trade Organization",
     "World Trade Organization (WO)",
@@ -97,7 +97,7 @@ test "so they are if that term hasn't the same capitals as its abbreviation" {
   expect read_beside(each_borrower(), english) == ("järjestö", ["wto"])
 }
 
-test "and if they're in square brackets, or in the subjects file" {
+test "capitals in square brackets, or in the subjects file, are never borrowed" {
   english = each_abbreviated("World Trade Organization")
   expect read_beside("järjestö [WTO]", english) == ("järjestö", ["wto"])
 
@@ -178,7 +178,7 @@ test "a line whose term is only a placeholder is named, and gives no entry" {
   expect list.entries == [] and list.skipped.map(line => line.citation.line) == [2]
 }
 
-test "anything else is a term" {
+test "a cell that only resembles a placeholder, or has one beside a term, gives an entry" {
   term: Text = each(
     "TBD",
     "n/d",
@@ -250,7 +250,7 @@ test "a line is skipped if its subject has a control character, or no heading" {
   expect list.skipped.map(line => line.problem) == [:control_character, :extra_cell]
 }
 
-test "so it is if its subject has a tab" {
+test "a line is skipped if its subject has a tab" {
   list = read("a.tsv", "fi\ten\tsubject\nvero\ttax\t\"law\tfinance\"")
   expect list.skipped.map(line => line.problem) == [:quoted_tab]
 }
@@ -260,7 +260,7 @@ test "a ditto mark skips its line wherever a subject could stand" {
   expect list.entries == [] and list.skipped.map(line => line.problem) == [:ditto_mark]
 }
 
-test "no other sign does" {
+test "a sign that isn't a ditto mark doesn't skip its line" {
   list = read("a.tsv", "fi\tpt\tsubject\n" + samples.each_with_subject(samples.each_other_sign()))
   expect list.entries.size > 0 and list.skipped == []
 }

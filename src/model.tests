@@ -425,7 +425,7 @@ test "the glossary agrees with the model" (seed: u32) {
   for _ in 0..samples_per_run { run(u32.wrap(rng.next()), has_verdicts: false).check() }
 }
 
-test "so does a glossary with verdicts" (seed: u32) {
+test "a glossary with verdicts agrees with the model" (seed: u32) {
   var rng = random.new(seed)
   for _ in 0..samples_per_run { run(u32.wrap(rng.next()), has_verdicts: true).check() }
 }

@@ -21,7 +21,7 @@ test "routes through two languages confirm a pair" {
   ]) == ["vero = imposto confirmed"]
 }
 
-test "two routes through one language don't" {
+test "two routes through one language don't confirm a pair" {
   expect gathered([
     "fi=en, vero=tax",
     "en=pt, tax=imposto",
@@ -30,7 +30,7 @@ test "two routes through one language don't" {
   ]) == ["vero = imposto tentative"]
 }
 
-test "nor do they when two colleagues have different codes for it" {
+test "routes through two codes for one language don't confirm a pair" {
   expect gathered([
     "fi=ru, vero=налог",
     "pt=ru, imposto=налог",

@@ -18,12 +18,12 @@ test "a spreadsheet's quotes are removed, and its line breaks are counted" {
   expect shown("\"a \"\"b\"\"\"\t\"c\r\nd\"\ne\tf") == "1:a \"b\"|c\nd 3:e|f"
 }
 
-test "other quotes are text, and never take the next row" {
+test "quotes that don't enclose a whole cell are text, and never take the next row" {
   expect shown("\"green\" deal\tb\nc\t\"d\ne\tf") == "1:\"green\" deal|b 2:c|\"d 3:e|f"
   expect shown("c\t\"d\n\"e\"\tf") == "1:c|\"d 2:e|f"
 }
 
-test "nor does a ditto mark open a cell that has a tab" {
+test "a ditto mark never opens a cell that has a tab" {
   mark: Text = each("\"", "\" ", "\"-", "\" \u{2013}")
   expect shown("a\t{mark}\tb\"") == "1:a|{mark}|b\""
   expect shown("a\t{mark}\nb\tc\"") == "1:a|{mark} 2:b|c\""
@@ -68,7 +68,7 @@ test "UTF-16 is read in both byte orders" {
   expect shown([0xfe, 0xff, 0, 0xe4, 0, '\t', 0, 'b']) == "1:ä|b"
 }
 
-test "other encodings are refused, and not guessed" {
+test "a file that isn't UTF-8 or UTF-16 is refused, and its encoding isn't guessed" {
   expect read([0xe4, '\t', 'b']) fails UnknownEncoding {}
   expect read([0xff, 0xfe, 'a']) fails UnknownEncoding {}
   expect read([0xff, 0xfe, 0, 0xd8]) fails UnknownEncoding {}

@@ -72,6 +72,6 @@ test "a ditto mark skips a verdict wherever a subject could stand" {
   expect line(cells) == ""
 }
 
-test "no other sign does" {
+test "a sign that isn't a ditto mark doesn't skip a verdict" {
   expect line("{samples.each_with_subject(samples.each_other_sign())}\tno").starts_with("v:2 no ")
 }

@@ -5,7 +5,8 @@ import ./machine { header, in_empty_folder, tax_row, tax_summary, with_tax_lists
 const passed_over = "glossary-bridge: g: passed over, as it was written by this program, and its"
   + " inferred pairs would pass for direct ones\n"
 
-// Runs a test's commands on a machine that also has an earlier glossary g and a subjects file s.
+// Runs a test's commands on a machine that has the lists a and b, an earlier glossary g and a
+// subjects file s.
 fn with_whole_folder(scene: fn()) {
   in_empty_folder(() => {
     write_file("a", "fi\ten\tsubject\nvero\ttax\trahoitus\n")
