@@ -1,4 +1,4 @@
-import ./samples { fi_to_pt, lists_of }
+import ./samples { banks_in_finnish, banks_in_portuguese, fi_to_pt, lists_of }
 
 fn shown(found: [Pair]) -> Text {
   found.map(pair => "{pair.source}={pair.target}").sorted().join(" ")
@@ -11,9 +11,6 @@ fn grouped(texts: [Str]) -> List<Text> {
   if grouping.crossed.size > 0 { lines.push("crossed: {shown(grouping.crossed)}") }
   lines
 }
-
-const banks_in_finnish = "fi=en, pankki=bank, ranta=bank"
-const banks_in_portuguese = "en=pt, bank=banco, bank=margem"
 
 test "with one route and no labels, each pair of lines is a concept of its own" {
   expect grouped([banks_in_finnish, banks_in_portuguese])

@@ -2,7 +2,7 @@ import random { Rng }
 import ./glossary
 import ./lists
 import ./report
-import ./samples { fi_to_pt, lists_of, verdicts_of }
+import ./samples { banks_in_finnish, banks_in_portuguese, fi_to_pt, lists_of, verdicts_of }
 import ./subjects { Subjects }
 
 // Shows the terms, mark and subjects of each row, and then of all that's left out.
@@ -11,9 +11,6 @@ fn judged(texts: [Str], lines: Str) -> List<Text> {
   rows = report.glossary_table(built)[1..] + report.left_out_table(built)[1..]
   rows.map(cells => cells[..4].filter(cell => not cell.is_empty()).join(" "))
 }
-
-const banks_in_finnish = "fi=en, pankki=bank, ranta=bank"
-const banks_in_portuguese = "en=pt, bank=banco, bank=margem"
 
 test "a rejected pair settles no meaning, so the pairs that it kept out come back" {
   texts: List<Str> = [banks_in_finnish, banks_in_portuguese, "fi=pt, pankki=margem, ranta=banco"]

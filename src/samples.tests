@@ -17,6 +17,10 @@ pub fn lists_of(texts: [Str]) -> List<TermList> {
   })
 }
 
+// Two lists for `lists_of`, in which "bank" has two meanings and no labels.
+pub const banks_in_finnish = "fi=en, pankki=bank, ranta=bank"
+pub const banks_in_portuguese = "en=pt, bank=banco, bank=margem"
+
 // Reads lines such as "pankki=banco=no=finance", which are written in the same way, from a file v.
 pub fn verdicts_of(lines: Str) -> List<Verdict> {
   text = "fi=pt=verdict=subject, {lines}".replace("=", "\t").replace(", ", "\n")
