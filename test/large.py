@@ -3,8 +3,7 @@
 
 Each English word has two meanings, which only the route through French can tell apart.
 """
-import os
-import subprocess
+from harness import HEADER, expect_lines, run, write_table
 
 COUNT = 50_000
 
@@ -18,16 +17,13 @@ LISTS = ["fi-en", "en-pt", "fi-fr", "fr-pt"]
 
 for name in LISTS:
     left, right = name.split("-")
-    with open(name, "w", encoding="utf-8") as file:
-        file.write(f"{left}\t{right}\n")
-        file.writelines(f"{CELLS[left](n)}\t{CELLS[right](n)}\n" for n in range(COUNT))
+    rows = (f"{CELLS[left](n)}\t{CELLS[right](n)}" for n in range(COUNT))
+    write_table(name, f"{left}\t{right}", rows)
 
-command = [os.environ["PROGRAM"], "--from", "fi", "--to", "pt", "--out", "glossary", *LISTS]
-result = subprocess.run(command, capture_output=True, text=True, timeout=300)
-assert result.returncode == 0, result.stderr
-assert f"{COUNT:,} confirmed, 0 tentative; {COUNT:,} left out" in result.stderr, result.stderr
+_, messages = run("--out", "glossary", *LISTS)
+assert f"{COUNT:,} confirmed, 0 tentative; {COUNT:,} left out" in messages, messages
 
-expected = ["fi\tpt\tstatus\tsubject\tconcept\tevidence"]
+expected = [HEADER]
 for concept, n in enumerate(sorted(range(COUNT), key=str), start=1):
     line = n + 2
     expected.append(
@@ -37,5 +33,4 @@ for concept, n in enumerate(sorted(range(COUNT), key=str), start=1):
     )
 
 with open("glossary", encoding="utf-8") as file:
-    for got, wanted in zip(file.read().splitlines(), expected, strict=True):
-        assert got == wanted, (got, wanted)
+    expect_lines(file.read(), expected)
