@@ -93,6 +93,22 @@ test "--aligned lines the columns up" with scenarios {
   })
 }
 
+test "--aligned lines up the --left-out table too" with scenarios {
+  in_empty_folder(() => {
+    write_file("a.tsv", "fi\ten\nkurssi\tcourse [education]\nvero\ttax\n")
+    write_file("b.tsv", "en\tpt\ncourse\trumo; rota [shipping]\ntax\timposto\n")
+    write_file("c.tsv", "fi\tde\nkorko\tZins\n")
+
+    result = run_command("-f fi -t pt --left-out --aligned a.tsv b.tsv c.tsv")
+    expect result.stdout.lines() == [
+      "fi      pt          reason                subject                evidence",
+      "kurssi              no translation        education              a.tsv:2",
+      "kurssi  rumo; rota  conflicting subjects  education vs shipping  a.tsv:2 + b.tsv:2 via en: course",
+    ]
+    expect result.exit_code == 0 and result.stderr.contains("c.tsv: not used")
+  })
+}
+
 test "a reader that goes away ends the tool with 141" with scenarios {
   with_tax_lists(() => {
     process = start_command("-f fi -t pt a b")

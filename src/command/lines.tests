@@ -130,6 +130,22 @@ test "a placeholder beside a synonym has a row, which takes a verdict" with scen
   })
 }
 
+test "a list's comments are told from its hashtags and its placeholders" with scenarios {
+  in_empty_folder(() => {
+    write_file(
+      "a.tsv",
+      "\u{feff}# From Aino\r\nfi\tpt\tsubject\r\n#MeToo\t#MeToo\r\n# vero\ttaxa\r\n"
+        + "#¡REF!\tbanco\r\nvero\timposto\trahoitus\r\n",
+    )
+    write_file("s.tsv", "# law, tax\n\nfinance\trahoitus\n")
+
+    result = run_command("-f fi -t pt --subjects s.tsv a.tsv")
+    expect result.stdout.lines()[1..]
+      == ["#MeToo\t#MeToo\tdirect\t\t1\ta.tsv:3", "vero\timposto\tdirect\tfinance\t2\ta.tsv:6"]
+    expect result.exit_code == 1 and skipped_in(result) == ["a.tsv:5"]
+  })
+}
+
 test "a note with a tab doesn't cost a line its subject" with scenarios {
   in_empty_folder(() => {
     write_file(

@@ -3,7 +3,7 @@ import sim
 import server/scenarios {
   CommandResult, check_all_or_nothing, check_concurrent, read_file, run_command, write_file,
 }
-import ./machine { header, refusal, tax_row, tax_summary, with_tax_lists }
+import ./machine { header, in_empty_folder, refusal, tax_row, tax_summary, with_tax_lists }
 
 test "--out replaces an empty file, or any earlier output" with scenarios {
   with_tax_lists(() => {
@@ -41,6 +41,25 @@ test "--out leaves a glossary alone if it has notes in a column with no heading"
     write_file("g", annotated)
     expect run_command("-f fi -t pt -o g a b").exit_code == 2
     expect read_file("g") == annotated
+  })
+}
+
+test "--out leaves a list alone though it has some of a glossary's headings" with scenarios {
+  in_empty_folder(() => {
+    list = "fi\tpt\tstatus\tevidence\nvero\ttributo\tconfirmed\tIATE:750475\n"
+    write_file("a.tsv", list)
+    write_file(
+      "g.tsv",
+      "fi\tpt\tevidence\tmy notes\npankki\tmargem\tx.tsv:3 + y.tsv:3 via en: bank\task Aino\n",
+    )
+
+    refused = run_command("-f fi -t pt --out a.tsv a.tsv g.tsv")
+    expect refused.exit_code == 2 and refused.stdout == ""
+    expect refused.stderr.ends_with("so it's left alone\n") and read_file("a.tsv") == list
+
+    result = run_command("-f fi -t pt a.tsv g.tsv")
+    expect result.stdout == header + "vero\ttributo\tdirect\t\t1\ta.tsv:2\n"
+    expect result.exit_code == 0 and result.stderr.contains("g.tsv: passed over")
   })
 }
 

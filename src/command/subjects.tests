@@ -130,3 +130,41 @@ test "a comma in an abbreviation's own brackets doesn't start a subject" with sc
     ]
   })
 }
+
+test "a subjects file is refused at its line, counting its comments" with scenarios {
+  in_empty_folder(() => {
+    write_file("a.tsv", "fi\tpt\nvero\timposto\n")
+    write_file("s.tsv", "# Subjects\nfinance\tfin.\nFinland\tFIN\n")
+    expect run_command("-f fi -t pt --subjects s.tsv a.tsv")
+      == refusal("s.tsv:3: \"FIN\" already names another subject")
+  })
+}
+
+test "each synonym gets the subject that covers it, and keeps its own brackets" with scenarios {
+  in_empty_folder(() => {
+    write_file(
+      "a.tsv",
+      "fi\ten\nkanta\t[fish] stock; population; [politics] position; stance\n"
+        + "keskuspankki\tEuropean Central Bank; the Bank; ECB\njäsen\tmember(s)\n"
+        + "asetus\tRegulation (EU) 2016/679 (law)\n"
+        + "tulli\tduty; tariff [tax]/customs [trade]; border post\n",
+    )
+
+    result = run_command("-f fi -t en a.tsv")
+    expect result.exit_code == 0
+    expect result.stdout.lines()[1..] == [
+      "asetus\tRegulation (EU) 2016/679\tdirect\tlaw\t1\ta.tsv:5",
+      "jäsen\tmember(s)\tdirect\t\t2\ta.tsv:4",
+      "kanta\tpopulation\tdirect\tfish\t3\ta.tsv:2",
+      "kanta\tposition\tdirect\tpolitics\t4\ta.tsv:2",
+      "kanta\tstance\tdirect\tpolitics\t4\ta.tsv:2",
+      "kanta\tstock\tdirect\tfish\t3\ta.tsv:2",
+      "keskuspankki\tEuropean Central Bank (ECB)\tdirect\t\t5\ta.tsv:3",
+      "keskuspankki\tthe Bank\tdirect\t\t5\ta.tsv:3",
+      "tulli\tborder post\tdirect\ttrade\t6\ta.tsv:6",
+      "tulli\tcustoms\tdirect\ttrade\t6\ta.tsv:6",
+      "tulli\tduty\tdirect\ttax\t7\ta.tsv:6",
+      "tulli\ttariff\tdirect\ttax\t7\ta.tsv:6",
+    ]
+  })
+}

@@ -265,3 +265,31 @@ test "a no wins over a yes, but only in its own subject" with scenarios {
       == ["glossary-bridge: v.tsv:4: its yes is overruled by the no at w.tsv:2"]
   })
 }
+
+test "a comment counts only if it's a verdict on a term that starts with its #" with scenarios {
+  in_empty_folder(() => {
+    write_file("a.tsv", "pt\ten\nnúmero de votos\t# of votes\ncontagem\t# of votes\nimposto\ttax\n")
+    write_file(
+      "v.tsv",
+      "# Checked in May\nen\tpt\tverdict\n# of votes\tcontagem\tno\n# tax\timposto\tno\n",
+    )
+
+    expect run_command("-f en -t pt --verdicts v.tsv a.tsv") == CommandResult {
+      stdout: "en\tpt\tstatus\tsubject\tconcept\tevidence\n"
+        + "# of votes\tnúmero de votos\tdirect\t\t1\ta.tsv:2\ntax\timposto\tdirect\t\t2\ta.tsv:4\n",
+      stderr: "glossary-bridge: 2 pairs: 2 direct, 0 checked, 0 confirmed, 0 tentative;"
+        + " 1 left out (see --left-out)\n",
+    }
+  })
+}
+
+test "a verdict on a row that an older glossary cut short still counts" with scenarios {
+  in_empty_folder(() => {
+    write_file("a.tsv", "fi\tpt\nlaki (abbr. L 5(1,2))\tlei\nvero\timposto\n")
+    write_file("v.tsv", "fi\tpt\tverdict\nlaki (L 5(1)\tlei\tno\nvero (alv\timposto\tno\n")
+
+    result = run_command("-f fi -t pt --verdicts v.tsv a.tsv")
+    expect result.stdout == header + "vero\timposto\tdirect\t\t1\ta.tsv:3\n"
+    expect result.exit_code == 1 and skipped_in(result) == ["v.tsv:3"]
+  })
+}
