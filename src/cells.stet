@@ -2,8 +2,10 @@
 import text_search
 import unicode
 import ./labels { Labels }
+import ./lines { LineProblem }
 import ./subjects { Subjects }
 import ./terms { Spelling, Term }
+import ./tsv
 
 // Notes that say how a word is used in a sentence, and not what it's about.
 const grammar_marks: List<Text> = [
@@ -23,14 +25,6 @@ const min_words_to_lend = 3
 const max_ending_size = 2
 const word_breaks = ascii_set(" \n;|,/[]")
 
-pub data UnbalancedBrackets {}
-
-// In "banco [finance]; [river]", the last label may be banco's, or that of a missing translation.
-pub data LabelWithoutTerm {}
-
-// "banco [finance] margem [river]" is two meanings, and not the term "banco margem".
-pub data MissingSeparator {}
-
 // The synonyms in a cell that have the same labels.
 pub data Meaning { labels: Labels, terms: List<Term> }
 
@@ -42,6 +36,33 @@ type Parts { words: Text = "", square_notes: List<SquareNote> = [], round_notes:
 
 // `at` is where it stood in the words, before the round notes were taken off them.
 type SquareNote { text: Text, at: Int }
+
+pub spec fn meanings_in(cell: Str, other_cell: Str, known: Subjects) -> List<Meaning> {
+  opaque
+  if unpack_beside(cell, other_cell, known) returns meanings { meanings } else { [] }
+}
+
+// Returns the cell's meanings, or fails with the reason to skip its line.
+pub fn read(cell: Str, other_cell: Str, known: Subjects) -> List<Meaning> {
+  claim if succeeds {
+    result.size > 0
+      and unpack_beside(cell, other_cell, known) returns meanings
+      and meanings == result
+  }
+
+  claim if succeeds { result == meanings_in(cell, other_cell, known) }
+
+  check(cell)
+  meanings = unpack_beside(cell, other_cell, known)
+  if meanings.is_empty() { fail LineProblem.missing_term }
+  meanings
+}
+
+// Fails if the cell can't be used, however it's unpacked.
+pub fn check(cell: Str) {
+  lines.check_characters(cell)
+  if tsv.is_ditto_mark(cell) or has_ditto_subject(cell) { fail LineProblem.ditto_mark }
+}
 
 // Unpacks one of a line's two cells, which may borrow an abbreviation from the other, as
 // "Maailman kauppajärjestö (WTO)" does from "World Trade Organization (WTO)".
@@ -61,7 +82,7 @@ pub fn square_notes(cell: Str, known: Subjects) -> List<Text> {
 }
 
 // Says whether a subject in square brackets is a ditto mark, even if those are inside round ones.
-pub fn has_ditto_subject(cell: Str) -> Bool {
+fn has_ditto_subject(cell: Str) -> Bool {
   var rest = cell
   while rest.find('[') is some(open) and closing_bracket(rest, open) is some(close) {
     if subjects.has_ditto_mark(rest[open + 1..close]) { return true }
@@ -132,9 +153,10 @@ fn unpack(written: Str, known: Subjects, borrowed: [Text] = []) -> List<Meaning>
     by_labels.get_or_insert(synonym.labels, []).push(term)
   }
 
+  // In "banco [finance]; [river]", the last label may be banco's, or that of a missing translation.
   for synonym in synonyms {
     if synonym.term is none and by_labels.size > 0 and not by_labels.has(synonym.labels) {
-      fail LabelWithoutTerm {}
+      fail LineProblem.label_without_term
     }
   }
 
@@ -173,9 +195,9 @@ fn starts_with_label(cell: Str, first_labels: Labels, known: Subjects) -> Bool {
 fn split(cell: Str, known: Subjects) -> List<Parts> {
   var synonyms = List<Parts>(), current = Parts {}, start = 0, at = 0
   while at < cell.size {
-    if cell[at] is ')' | ']' { fail UnbalancedBrackets {} }
+    if cell[at] is ')' | ']' { fail LineProblem.unbalanced_brackets }
     if cell[at] is '(' | '[' {
-      end = closing_bracket(cell, at) else fail UnbalancedBrackets {}
+      end = closing_bracket(cell, at) else fail LineProblem.unbalanced_brackets
       if cell[at] == '[' {
         current.words.add("{cell[start..at]} ")
         current.square_notes.push(SquareNote { text: cell[at + 1..end], at: current.words.size })
@@ -194,12 +216,13 @@ fn split(cell: Str, known: Subjects) -> List<Parts> {
 
   current.words.add(cell[start..])
   synonyms.push(current)
-  if synonyms.any(parts => parts.lacks_a_separator(known)) { fail MissingSeparator {} }
+  if synonyms.any(parts => parts.lacks_a_separator(known)) { fail LineProblem.missing_separator }
   for edit parts in synonyms { parts.take_round_notes() }
   synonyms
 }
 
 // Says whether there are several subject notes in square brackets, and one has words on both sides.
+// "banco [finance] margem [river]" is two meanings, and not the term "banco margem".
 fn Parts.lacks_a_separator(self, known: Subjects) -> Bool {
   if @square_notes.size < 2 { return false }
 

@@ -1,5 +1,3 @@
-import ./tsv
-
 // Shows each meaning as its terms' keys, with an = before each abbreviation, and then its labels.
 fn unpacked(cell: Str) -> Text {
   unpack(cell, Subjects.new())
@@ -269,7 +267,7 @@ test "brackets have to balance" {
   expect unpack(
     each("bank [finance", "bank)", "bank (finance]", "a ([b)]"),
     Subjects.new(),
-  ) fails UnbalancedBrackets {}
+  ) fails LineProblem.unbalanced_brackets
 }
 
 table Piece    | text: Str {

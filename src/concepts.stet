@@ -4,8 +4,9 @@
 // shared word has on each of their lines. A tentative pair may join a concept, but never merges
 // two.
 import ./labels { Agreement, Labels }
+import ./lines { Citation }
 import ./links { Link, Route }
-import ./lists { Citation, Entry }
+import ./lists { Entry }
 import ./pairs { Pair }
 import ./terms { Spelling }
 

@@ -1,6 +1,7 @@
 // Applies the interpreter's verdicts to the pairs that the lists give.
 import ./labels
-import ./lists { Citation, Side, SkippedLine }
+import ./lines { Citation, SkippedLine }
+import ./lists { Side }
 import ./pairs { Pair }
 import ./readings { Reading }
 import ./verdicts { Answer, Verdict }

@@ -3,18 +3,13 @@ import unicode
 import ./cells { Meaning }
 import ./labels { Labels }
 import ./languages { Language }
+import ./lines { Citation, LineProblem, SkippedLine }
 import ./subjects { Subjects }
 import ./terms { Term }
 import ./tsv { Row, RunOn }
 
 const subject_headings: List<Text> = ["subject", "subjects", "domain", "field", "topic", "label"]
 const note_headings: List<Text> = ["note", "notes", "comment", "comments", "definition", "source"]
-
-pub data Citation { file: Text, line: Int }
-
-pub Citation is Shown {
-  fn text(self) -> Text { "{@file}:{@line}" }
-}
 
 // An entry's synonyms in one of its languages.
 pub data Side { language: Language, terms: List<Term> }
@@ -36,23 +31,6 @@ pub type TermList {
     entry.citation.file == @file and entry.from.language == @from and entry.to.language == @to
   }
   claim every line in @skipped { line.citation.file == @file }
-
-pub data SkippedLine { citation: Citation, problem: LineProblem }
-
-pub table LineProblem  | message: Str {
-  missing_term         | "it needs a term in each of the first two columns"
-  ditto_mark           | "it has a ditto mark in place of a term or a subject"
-  placeholder          | "it has a placeholder such as #N/A in place of a term"
-  extra_cell           | "it has a cell in a column with no heading"
-  unbalanced_brackets  | "its brackets don't balance"
-  label_without_term   | "one of its subject notes has no term"
-  missing_separator    | "two of its meanings seem to have no semicolon between them"
-  control_character    | "it has a control character"
-  quoted_tab           | "it has a tab inside the quotes of a term or a subject"
-  unmatched_meaning    | "one of its meanings has no counterpart with the same subject"
-  unknown_verdict      | "its verdict isn't yes or no"
-  verdict_without_term | "its verdict needs a term in each language"
-}
 
 pub table ListProblem | message: Str {
   unknown_encoding    | "it isn't UTF-8 or UTF-16 text"
@@ -88,21 +66,16 @@ spec fn accounts_for(list: TermList, row: Row, known: Subjects) -> Bool {
 spec fn has_every_meaning(entries: [Entry], row: Row, known: Subjects) -> Bool {
   (any entry in entries { entry.citation.line == row.line })
     and row.cells.size >= 2
-    and (every meaning in meanings_in(row.cells[0], row.cells[1], known) {
+    and (every meaning in cells.meanings_in(row.cells[0], row.cells[1], known) {
       any entry in entries {
         entry.citation.line == row.line and entry.from.terms == meaning.terms
       }
     })
-    and every meaning in meanings_in(row.cells[1], row.cells[0], known) {
+    and every meaning in cells.meanings_in(row.cells[1], row.cells[0], known) {
       any entry in entries {
         entry.citation.line == row.line and entry.to.terms == meaning.terms
       }
     }
-}
-
-spec fn meanings_in(cell: Str, other_cell: Str, known: Subjects) -> List<Meaning> {
-  opaque
-  if cells.unpack_beside(cell, other_cell, known) returns meanings { meanings } else { [] }
 }
 
 // Fails if the file isn't a term list. A line that can't be used is only skipped.
@@ -252,8 +225,8 @@ fn TermList.read_row(
     fail LineProblem.placeholder
   }
 
-  from_meanings = read_cell(from_cell, to_cell, known)
-  to_meanings = read_cell(to_cell, from_cell, known)
+  from_meanings = cells.read(from_cell, to_cell, known)
+  to_meanings = cells.read(to_cell, from_cell, known)
   row_labels = known.labels(subject_names(row.cells[2..], columns))
 
   match_meanings(from_meanings, to_meanings).map(((from, to)) => {
@@ -279,34 +252,12 @@ fn marks_a_rival(name: Text, meaning: Meaning, cell: [Meaning]) -> Bool {
     and cell.any(other => other.labels.has(name) and labels.conflict(meaning.labels, other.labels))
 }
 
-pub fn read_cell(cell: Str, other_cell: Str, known: Subjects) -> List<Meaning> {
-  claim if succeeds {
-    result.size > 0
-      and cells.unpack_beside(cell, other_cell, known) returns meanings
-      and meanings == result
-  }
-
-  claim if succeeds { result == meanings_in(cell, other_cell, known) }
-
-  check_term_cell(cell)
-  meanings = cells.unpack_beside(cell, other_cell, known) catch e {
-    match e {
-      cells.UnbalancedBrackets(_) => fail LineProblem.unbalanced_brackets
-      cells.MissingSeparator(_) => fail LineProblem.missing_separator
-      cells.LabelWithoutTerm(_) => fail LineProblem.label_without_term
-    }
-  }
-
-  if meanings.is_empty() { fail LineProblem.missing_term }
-  meanings
-}
-
 fn subject_names(row_cells: [Text], columns: [Column]) -> List<Text> {
   var found = List<Text>()
   for at, cell in row_cells {
     match columns.get(at) {
       some(:subject) => {
-        check_subject_cell(cell)
+        subjects.check_cell(cell)
         found.append(subjects.names_in(cell))
       }
       some(:note | :unknown) => {}
@@ -316,21 +267,6 @@ fn subject_names(row_cells: [Text], columns: [Column]) -> List<Text> {
   }
 
   found
-}
-
-pub fn check_term_cell(cell: Str) {
-  check_characters(cell)
-  if tsv.is_ditto_mark(cell) or cells.has_ditto_subject(cell) { fail LineProblem.ditto_mark }
-}
-
-pub fn check_subject_cell(cell: Str) {
-  check_characters(cell)
-  if subjects.has_ditto_mark(cell) { fail LineProblem.ditto_mark }
-}
-
-pub fn check_characters(cell: Str) {
-  if terms.has_control_character(cell) { fail LineProblem.control_character }
-  if cell.has('\t') { fail LineProblem.quoted_tab }
 }
 
 // Two cells that each have one meaning translate each other, whatever their labels. Where a cell

@@ -7,6 +7,7 @@ import printf
 import system
 import ./glossary
 import ./languages { Language }
+import ./lines
 import ./links { Direction }
 import ./lists { TermList }
 import ./report
@@ -93,7 +94,7 @@ fn read_subjects(file: cli.File) -> Subjects {
   rows = tsv.without_comments(all_rows)
   for row in rows {
     for cell in row.cells {
-      lists.check_characters(cell) catch problem {
+      lines.check_characters(cell) catch problem {
         fail bad_input("{name_of(file)}:{row.line}: {problem.message}")
       }
     }

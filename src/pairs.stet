@@ -1,7 +1,8 @@
 // A source term and a target term in one meaning, with the links that say so.
 import ./labels { Agreement }
+import ./lines { Citation }
 import ./links { Link }
-import ./lists { Citation, Side }
+import ./lists { Side }
 import ./terms { Term }
 
 // From the surest to the least sure.

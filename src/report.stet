@@ -3,8 +3,9 @@ import csv
 import unicode
 import ./glossary { Glossary }
 import ./judgments { Doubt, Rejection }
+import ./lines { SkippedLine }
 import ./links { Direction, Link }
-import ./lists { Side, SkippedLine, TermList }
+import ./lists { Side, TermList }
 import ./omissions { Omission }
 import ./pairs { Pair, Status }
 import ./subjects { Subjects }

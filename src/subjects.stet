@@ -1,6 +1,7 @@
 // The names that different colleagues have for one subject.
 import unicode
 import ./labels { Labels }
+import ./lines { LineProblem }
 import ./terms
 import ./tsv { Row }
 
@@ -47,6 +48,12 @@ pub fn Subjects.labels(self, names: [Text]) -> Labels { labels.of(names.map(name
 // Splits a note such as "law, tax".
 pub fn names_in(note: Str) -> List<Text> {
   parts_of(note).filter(name => terms.has_letter_or_digit(name)).map(name => terms.tidy(name))
+}
+
+// Fails if a cell in a subject column can't be used.
+pub fn check_cell(cell: Str) {
+  lines.check_characters(cell)
+  if has_ditto_mark(cell) { fail LineProblem.ditto_mark }
 }
 
 // Says whether one of the note's subjects is a ditto mark, which `names_in` would pass over.

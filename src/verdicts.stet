@@ -3,8 +3,9 @@ import unicode
 import ./cells
 import ./labels { Labels }
 import ./languages { Language }
+import ./lines { Citation, LineProblem, SkippedLine }
 import ./links { Direction }
-import ./lists { Citation, LineProblem, ListProblem, SkippedLine }
+import ./lists { ListProblem }
 import ./readings { Reading }
 import ./subjects { Subjects }
 import ./terms
@@ -100,7 +101,7 @@ fn Columns.read_row(self, row: Row, citation: Citation, known: Subjects) -> List
   source = read_term(source_cell, known, edit fallback)
   target = read_term(target_cell, known, edit fallback)
 
-  for cell in subject_cells { lists.check_subject_cell(cell) }
+  for cell in subject_cells { subjects.check_cell(cell) }
   notes = cells.square_notes(source_cell, known) + cells.square_notes(target_cell, known)
   subjects = read_subjects(subject_cells.join(", "), notes, known)
 
@@ -130,11 +131,11 @@ fn read_answer(cell: Str) -> Answer? {
 }
 
 fn read_term(cell: Str, known: Subjects, edit fallback: Fallback) -> List<Reading> {
-  lists.check_term_cell(cell)
+  cells.check(cell)
   if not terms.has_letter_or_digit(cell) { fail LineProblem.verdict_without_term }
 
   unmarked(cell).flat_map(text => {
-    as_listed = lists.read_cell(text, "", known) catch problem {
+    as_listed = cells.read(text, "", known) catch problem {
       fallback = :skip(if problem == :missing_term { :verdict_without_term } else { problem })
       return readings.of_garbled(text)
     }
