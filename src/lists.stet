@@ -1,15 +1,13 @@
 // Reads a colleague's term list into entries.
-import unicode
 import ./cells { Meaning }
+import ./headings { Column }
 import ./labels { Labels }
 import ./languages { Language }
 import ./lines { Citation, LineProblem, SkippedLine }
+import ./own_output
 import ./subjects { Subjects }
 import ./terms { Term }
 import ./tsv { Row, RunOn }
-
-const subject_headings: List<Text> = ["subject", "subjects", "domain", "field", "topic", "label"]
-const note_headings: List<Text> = ["note", "notes", "comment", "comments", "definition", "source"]
 
 // An entry's synonyms in one of its languages.
 pub data Side { language: Language, terms: List<Term> }
@@ -40,8 +38,6 @@ pub table ListProblem | message: Str {
   one_language        | "its first two columns are in the same language"
   no_verdict_header   | "its first line has to name both languages and a verdict column, with tabs between them"
 }
-
-type Column = subject | note | unknown | unnamed
 
 // The entry's terms are those of one meaning in each of the row's first two cells.
 spec fn is_read_from(entry: Entry, row: Row, known: Subjects) -> Bool {
@@ -100,17 +96,19 @@ pub fn read(file: Str, bytes: [u8], known: Subjects = Subjects.new()) -> TermLis
   run_ons = tsv.run_ons(all_rows)
   rows = rows_to_read(all_rows, known)
   header = rows.first() else fail ListProblem.no_header
-  if has_verdict_column(header) { fail ListProblem.has_verdicts }
-  if is_own_header(header) or has_inferred_pairs(header, rows[1..]) { fail ListProblem.own_output }
+
+  // If a file of verdicts were read as a list, its rejected pairs would turn direct.
+  if headings.has_verdict_column(header) { fail ListProblem.has_verdicts }
+  if own_output.was_written_by_us(header, rows[1..]) { fail ListProblem.own_output }
   [first, second, ..] = header.cells else fail ListProblem.no_header
   from = languages.parse(first) else fail ListProblem.no_header
   to = languages.parse(second) else fail ListProblem.no_header
   if from == to { fail ListProblem.one_language }
 
   var list = TermList { file, from, to, run_ons }
-  headings = header.cells[2..]
-  columns = headings.map(heading => column_for(heading))
-  list.unknown_columns = headings.filter(heading => column_for(heading) == :unknown)
+  others = header.cells[2..]
+  columns = others.map(heading => headings.column_for(heading))
+  list.unknown_columns = others.filter(heading => headings.column_for(heading) == :unknown)
 
   for done, row in rows[1..] {
     // Each entry so far cites the row that it came from.
@@ -143,61 +141,6 @@ fn rows_to_read(take rows: List<Row>, known: Subjects) -> List<Row> {
   })
 
   rows
-}
-
-// Says whether a file is a glossary, or a table of what one left out. Such a file may be replaced,
-// so it has to have exactly our columns, in every row.
-pub fn is_own_output(bytes: [u8]) -> Bool {
-  rows = tsv.read(bytes) catch _ { return false }
-  header = rows.first() else return false
-  is_own_header(header)
-    and not has_verdict_column(header)
-    and rows.all(row => row.cells.size <= header.cells.size)
-}
-
-pub fn is_subject_heading(heading: Str) -> Bool { column_for(heading) == :subject }
-pub fn is_verdict_heading(heading: Str) -> Bool { unicode.name_key(heading) == "verdict" }
-
-// If such a file were read as a list, its rejected pairs would turn direct.
-fn has_verdict_column(header: Row) -> Bool {
-  header.cells.any(heading => is_verdict_heading(heading))
-}
-
-fn is_own_header(header: Row) -> Bool {
-  // An aligned table has no tabs.
-  headings = if header.cells is [line] {
-    unicode.words(line).map(word => copy word)
-  } else {
-    header.cells
-  }
-
-  headings is [_, _, "status", "subject", "concept", "evidence"]
-    | [_, _, "reason", "subject", "evidence"]
-}
-
-// A glossary still has them after its columns have been moved, deleted or added to.
-fn has_inferred_pairs(header: Row, rows: [Row]) -> Bool {
-  header.cells.any(heading => unicode.name_key(heading) == "evidence")
-    and rows.any(row => row.cells.any(cell => cites_a_route(cell)))
-}
-
-// Recognizes "fi-en.tsv:4 + pt-en.tsv:3 via en: bank".
-fn cites_a_route(cell: Str) -> Bool {
-  cell.contains(" via ") and cell.split_text(" via ").any(part => {
-    part.contains(" + ") and part.cut_last(':').1?.to_u64() is not none
-  })
-}
-
-fn column_for(heading: Str) -> Column {
-  key = unicode.name_key(heading)
-  if key.is_empty() { return :unnamed }
-  if subject_headings.has(key) {
-    :subject
-  } else if note_headings.has(key) {
-    :note
-  } else {
-    :unknown
-  }
 }
 
 fn TermList.read_row(

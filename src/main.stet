@@ -10,6 +10,7 @@ import ./languages { Language }
 import ./lines
 import ./links { Direction }
 import ./lists { TermList }
+import ./own_output
 import ./report
 import ./subjects { Subjects }
 import ./tsv
@@ -157,7 +158,7 @@ fn read_verdicts(file: cli.File, direction: Direction, known: Subjects) -> Verdi
 // A slip such as `--out *.tsv` names a colleague's list, so only our own output is ever replaced.
 fn is_replaceable(path: Path) -> Bool {
   stat = io.stat(path) else return true
-  stat.kind != :file or stat.size == 0 or lists.is_own_output(io.read(path))
+  stat.kind != :file or stat.size == 0 or own_output.has_just_our_columns(io.read(path))
 }
 
 // Returns false if a file has that name, even one that only got it during the save.

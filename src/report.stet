@@ -7,6 +7,7 @@ import ./lines { SkippedLine }
 import ./links { Direction, Link }
 import ./lists { Side, TermList }
 import ./omissions { Omission }
+import ./own_output
 import ./pairs { Pair, Status }
 import ./subjects { Subjects }
 import ./tsv { RunOn }
@@ -23,17 +24,7 @@ pub fn glossary_table(glossary: Glossary) -> Table {
       and number == "{row.concept}"
   }
 
-  var table: Table = [
-    [
-      "{glossary.direction.from}",
-      "{glossary.direction.to}",
-      "status",
-      "subject",
-      "concept",
-      "evidence",
-    ],
-  ]
-
+  var table: Table = [header(glossary.direction, own_output.glossary_headings)]
   for row in glossary.rows {
     table.push([
       row.pair.source_term().text(),
@@ -49,14 +40,12 @@ pub fn glossary_table(glossary: Glossary) -> Table {
 }
 
 pub fn left_out_table(glossary: Glossary) -> Table {
-  header: List<Text> = [
-    "{glossary.direction.from}",
-    "{glossary.direction.to}",
-    "reason",
-    "subject",
-    "evidence",
-  ]
-  [header] + glossary.left_out.map(omission => left_out_row(omission))
+  [header(glossary.direction, own_output.left_out_headings)]
+    + glossary.left_out.map(omission => left_out_row(omission))
+}
+
+fn header(direction: Direction, headings: [Text]) -> List<Text> {
+  ["{direction.from}", "{direction.to}"] + headings
 }
 
 fn left_out_row(omission: Omission) -> List<Text> {

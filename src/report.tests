@@ -44,13 +44,14 @@ test "each of our tables may be replaced, until a column is added anywhere in it
   built =
     glossary.build(lists_of(["fi=pt, vero=imposto", "fi=en, ranta=bank", "en=pt"]), fi_to_pt())
   var table = each(glossary_table(built), left_out_table(built))
-  expect lists.is_own_output(tab_separated(table)) and lists.is_own_output(aligned(table))
+  expect own_output.has_just_our_columns(tab_separated(table))
+    and own_output.has_just_our_columns(aligned(table))
 
   at = each(0..=table[0].size)
   table[1].insert(at, "ask Anna")
   heading: Text? = each("note", "my notes", "", " ", none)
   if heading is some(text) { table[0].insert(at, text) }
-  expect not lists.is_own_output(tab_separated(table))
+  expect not own_output.has_just_our_columns(tab_separated(table))
 }
 
 // Keeps the two languages, and then these columns in this order.

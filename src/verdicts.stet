@@ -1,6 +1,7 @@
 // Reads a file of pairs that the interpreter has checked by hand.
 import unicode
 import ./cells
+import ./headings
 import ./labels { Labels }
 import ./languages { Language }
 import ./lines { Citation, LineProblem, SkippedLine }
@@ -63,20 +64,20 @@ pub fn read(file: Str, bytes: [u8], direction: Direction, known: Subjects) -> Ve
   found
 }
 
-fn Columns.of(headings: [Text], direction: Direction) -> Columns? {
-  all = List.filled_by(headings.size, at => at)
+fn Columns.of(header: [Text], direction: Direction) -> Columns? {
+  all = List.filled_by(header.size, at => at)
   columns = Columns {
-    source: try column_in(direction.from, headings),
-    target: try column_in(direction.to, headings),
-    answers: all.filter(at => lists.is_verdict_heading(headings[at])),
-    subjects: all.filter(at => lists.is_subject_heading(headings[at])),
+    source: try column_in(direction.from, header),
+    target: try column_in(direction.to, header),
+    answers: all.filter(at => headings.is_verdict(header[at])),
+    subjects: all.filter(at => headings.is_subject(header[at])),
   }
 
   if columns.answers.is_empty() { none } else { columns }
 }
 
-fn column_in(language: Language, headings: [Text]) -> Int? {
-  headings.find_where(heading => languages.parse(heading) == language)
+fn column_in(language: Language, header: [Text]) -> Int? {
+  header.find_where(heading => languages.parse(heading) == language)
 }
 
 // A row may leave off its blank cells at the end.
