@@ -1,3 +1,5 @@
+import ./samples { read_subjects }
+
 // Shows each meaning as its terms' keys, with an = before each abbreviation, and then its labels.
 fn unpacked(cell: Str) -> Text {
   unpack(cell, Subjects.new())
@@ -66,7 +68,7 @@ test unpacked {
 }
 
 test "a name in the subjects file is never a full form or a grammar mark" {
-  known = Subjects.of(tsv.read("advertising\tadv\nagriculture"))
+  known = read_subjects("advertising\tadv\nagriculture")
   expect unpack("spot [adv.]", known)[0].labels == ["advertising"]
   expect unpack("AI (agriculture, food)", known)[0].labels == ["agriculture", "food"]
 }
@@ -118,7 +120,7 @@ test "a grammar mark is shown, but is neither compared nor a subject" {
 test "capitals that name a known subject aren't an abbreviation" {
   cell = "freedom of information (FIN)"
   expect unpack(cell, Subjects.new())[0].labels == []
-  expect unpack(cell, Subjects.of(tsv.read("finance\tfin")))[0].labels == ["finance"]
+  expect unpack(cell, read_subjects("finance\tfin"))[0].labels == ["finance"]
 }
 
 // Returns the labels that a term gets from a note, which is written in each way that lists do.
@@ -133,7 +135,7 @@ test "a name in the subjects file is a label on any term" {
   term: Text =
     each("bank", "interface", "freedom of information", "AI", "IT (information technology)")
   name: Text = each("agriculture", "internet", "IT", "FIN", "ECON", "adv.", "se", "PL")
-  known = Subjects.of(tsv.read("topic\t{name}"))
+  known = read_subjects("topic\t{name}")
   expect labels_from(term, name, known) == ["topic"]
 }
 

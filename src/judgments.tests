@@ -1,9 +1,7 @@
 import random { Rng }
 import ./glossary
-import ./lists
 import ./report
 import ./samples { banks_in_finnish, banks_in_portuguese, fi_to_pt, lists_of, verdicts_of }
-import ./subjects { Subjects }
 
 // Shows the terms, mark and subjects of each row, and then of all that's left out.
 fn judged(texts: [Str], lines: Str) -> List<Text> {
@@ -109,7 +107,7 @@ test "a verdict that's commented out covers nothing, and gets no warning" {
 
 // Saves the glossary of one line with a no on each row, and says whether that rejects them all.
 fn rejects_own_rows(cell: Str, subject: Str) -> Bool {
-  list = lists.read("a", "pt\tfi\tsubject\ntermo\t{cell}\t{subject}") catch _ {
+  list = samples.read_list("a", "pt\tfi\tsubject\ntermo\t{cell}\t{subject}") catch _ {
     panic("it has a header")
   }
 
@@ -119,7 +117,7 @@ fn rejects_own_rows(cell: Str, subject: Str) -> Bool {
   }
 
   saved = report.tab_separated(table)
-  file = verdicts.read("v", saved, fi_to_pt(), Subjects.new()) catch _ { panic("it has a header") }
+  file = samples.read_verdicts(saved) catch _ { panic("it has a header") }
   built = glossary.build([list], fi_to_pt(), file.verdicts)
   built.rows.is_empty() and built.doubts.is_empty() and file.skipped.is_empty()
 }

@@ -7,7 +7,7 @@ import ./lines { Citation, LineProblem, SkippedLine }
 import ./own_output
 import ./subjects { Subjects }
 import ./terms { Term }
-import ./tsv { Row, RunOn }
+import ./tsv { Row, RunOn, Sheet }
 
 // An entry's synonyms in one of its languages.
 pub data Side { language: Language, terms: List<Term> }
@@ -31,12 +31,10 @@ pub type TermList {
   claim every line in @skipped { line.citation.file == @file }
 
 pub table ListProblem | message: Str {
-  unknown_encoding    | "it isn't UTF-8 or UTF-16 text"
   no_header           | "its first line has to name two languages with a tab between them, such as fi and en"
   own_output          | "it was written by this program, and its inferred pairs would pass for direct ones"
   has_verdicts        | "it has a verdict column, so it isn't a list. To use it, name it with --verdicts"
   one_language        | "its first two columns are in the same language"
-  no_verdict_header   | "its first line has to name both languages and a verdict column, with tabs between them"
 }
 
 // The entry's terms are those of one meaning in each of the row's first two cells.
@@ -75,26 +73,24 @@ spec fn has_every_meaning(entries: [Entry], row: Row, known: Subjects) -> Bool {
 }
 
 // Fails if the file isn't a term list. A line that can't be used is only skipped.
-pub fn read(file: Str, bytes: [u8], known: Subjects = Subjects.new()) -> TermList {
-  claim if succeeds { result.file == file }
+pub fn read(take whole: Sheet, known: Subjects) -> TermList {
+  claim if succeeds { result.file == (old whole).file }
 
   // Each entry cites the row that it came from.
-  claim if succeeds and tsv.read_all(bytes) returns all_rows {
-    rows = rows_to_read(all_rows, known)
+  claim if succeeds {
+    rows = without_comments(old whole, known).rows
     every entry in result.entries {
       any at in 1..rows.size { is_read_from(entry, rows[at], known) }
     }
   }
 
   // No row below the header is dropped in silence, and nor is one of its meanings.
-  claim if succeeds and tsv.read_all(bytes) returns all_rows {
-    rows = rows_to_read(all_rows, known)
+  claim if succeeds {
+    rows = without_comments(old whole, known).rows
     every at in 1..rows.size { accounts_for(result, rows[at], known) }
   }
 
-  all_rows = tsv.read_all(bytes) catch _ { fail ListProblem.unknown_encoding }
-  run_ons = tsv.run_ons(all_rows)
-  rows = rows_to_read(all_rows, known)
+  Sheet { file, rows, run_ons } = without_comments(whole, known)
   header = rows.first() else fail ListProblem.no_header
 
   // If a file of verdicts were read as a list, its rejected pairs would turn direct.
@@ -130,17 +126,12 @@ pub fn read(file: Str, bytes: [u8], known: Subjects = Subjects.new()) -> TermLis
   list
 }
 
-// Returns the header and the rows below it, apart from blank ones and comments. A placeholder such
-// as #¡REF! starts like a comment, but its row is kept, so that it's named as skipped.
-fn rows_to_read(take rows: List<Row>, known: Subjects) -> List<Row> {
-  header_at = rows.find_where(row => not row.is_blank_or_comment()) else return []
-  rows.remove_range(0, header_at)
-  rows.retain(row => {
-    not row.is_blank_or_comment()
-      or (row.cells.size > 1 and cells.has_only_placeholder(row.cells[0], known))
-  })
-
-  rows
+// A placeholder such as #¡REF! starts like a comment, but its row is kept, so that it's named as
+// skipped.
+fn without_comments(take sheet: Sheet, known: Subjects) -> Sheet {
+  sheet.without_comments(
+    except: row => row.cells.size > 1 and cells.has_only_placeholder(row.cells[0], known)
+  )
 }
 
 fn TermList.read_row(

@@ -1,10 +1,10 @@
-import ./samples
+import ./samples { read_list, read_subjects }
 
 fn shown(side: Side) -> Text { side.terms.map(term => term.text()).join("; ") }
 
 // Reads these lines under a header with every kind of column.
 fn entries(lines: Str) -> Text {
-  read("a.tsv", "en\tpt\tSubject\tnote\n{lines}").entries
+  read_list("a.tsv", "en\tpt\tSubject\tnote\n{lines}").entries
     .map(
       entry => "{entry.citation} {shown(entry.from)} = {shown(entry.to)} {entry.labels.join("+")}"
     )
@@ -42,7 +42,7 @@ test "meanings that don't conflict both take the line's subjects" {
 // Reads a line that has these cells in either order. Returns the Finnish terms and the labels.
 fn read_beside(finnish: Str, english: Str, known: Subjects = Subjects.new()) -> (Text, Labels) {
   text: Text = each("fi\ten\n{finnish}\t{english}", "en\tfi\n{english}\t{finnish}")
-  list = read("a.tsv", text, known) catch _ { panic("the header is valid") }
+  list = read_list("a.tsv", text, known) catch _ { panic("the header is valid") }
   [entry] = list.entries else panic("the line has one meaning")
   (shown(if text.starts_with("fi") { entry.from } else { entry.to }), entry.labels)
 }
@@ -101,7 +101,7 @@ test "capitals in square brackets, or in the subjects file, are never borrowed" 
   english = each_abbreviated("World Trade Organization")
   expect read_beside("järjestö [WTO]", english) == ("järjestö", ["wto"])
 
-  (finnish, found) = read_beside(each_borrower(), english, Subjects.of(tsv.read("trade\tWTO")))
+  (finnish, found) = read_beside(each_borrower(), english, read_subjects("trade\tWTO"))
   expect finnish == "järjestö" and found.has("trade")
 }
 
@@ -111,7 +111,10 @@ test "a borrowed abbreviation takes no subject with it" {
 }
 
 fn problem(line: Str) -> LineProblem? {
-  list = read("a.tsv", "en\tpt\n{line}\ntax\timposto\t\n") catch _ { panic("the header is valid") }
+  list = read_list("a.tsv", "en\tpt\n{line}\ntax\timposto\t\n") catch _ {
+    panic("the header is valid")
+  }
+
   expect list.entries.size + list.skipped.size == 2
   list.skipped.first()?.problem
 }
@@ -146,7 +149,7 @@ test "a line isn't used with one of its labels missing" {
 // Returns a list in which this cell stands beside a real term, in either column.
 fn list_with(cell: Str) -> TermList {
   line: Text = each("{cell}\tbanco", "bank\t{cell}")
-  read("a.tsv", "en\tpt\n{line}") catch _ { panic("the header is valid") }
+  read_list("a.tsv", "en\tpt\n{line}") catch _ { panic("the header is valid") }
 }
 
 fn each_labeled(term: Str) -> Text {
@@ -210,7 +213,7 @@ test "a placeholder is named even if the rest of its row is blank" {
 }
 
 test "a comment that looks like a placeholder is one if it has no tab, or is above the header" {
-  list = read("a.tsv", "#?\task Aino\nen\tpt\n#TODO!\n# why?\tbanco\nbank\tbanco")
+  list = read_list("a.tsv", "#?\task Aino\nen\tpt\n#TODO!\n# why?\tbanco\nbank\tbanco")
   expect list.entries.size == 1 and list.skipped == []
 }
 
@@ -232,7 +235,7 @@ test "a line is skipped just if one of a synonym's several subject notes is amon
     notes.size >= 2 and notes.any(at => pieces[..at].has(:word) and pieces[at..].has(:word))
 
   synonym = pieces.map(piece => piece.text).join(" ")
-  list = read("a.tsv", "en\tpt\nbank\t{synonym}\naa [law]; {synonym}; bb [tax]\tbanco")
+  list = read_list("a.tsv", "en\tpt\nbank\t{synonym}\naa [law]; {synonym}; bb [tax]\tbanco")
   expect list.skipped.size == if is_run_on { 2 } else { 0 }
 }
 
@@ -242,40 +245,42 @@ test "a line that has been commented out isn't an entry" {
 
 test "a subject column has several names" {
   heading = each("subject", "Subjects", "DOMAIN", "field", "topic", "label")
-  expect read("a.tsv", "fi\ten\t{heading}\nvero\ttax\tlaw").entries[0].labels == ["law"]
+  expect read_list("a.tsv", "fi\ten\t{heading}\nvero\ttax\tlaw").entries[0].labels == ["law"]
 }
 
 test "a line is skipped if its subject has a control character, or no heading" {
-  list = read("a.tsv", "fi\ten\t\tsubject\nvero\ttax\t\tlaw\u{1b}c\nvero\ttax\tlaw")
+  list = read_list("a.tsv", "fi\ten\t\tsubject\nvero\ttax\t\tlaw\u{1b}c\nvero\ttax\tlaw")
   expect list.skipped.map(line => line.problem) == [:control_character, :extra_cell]
 }
 
 test "a line is skipped if its subject has a tab" {
-  list = read("a.tsv", "fi\ten\tsubject\nvero\ttax\t\"law\tfinance\"")
+  list = read_list("a.tsv", "fi\ten\tsubject\nvero\ttax\t\"law\tfinance\"")
   expect list.skipped.map(line => line.problem) == [:quoted_tab]
 }
 
 test "a ditto mark skips its line wherever a subject could stand" {
-  list = read("a.tsv", "fi\tpt\tsubject\n" + samples.each_with_subject(samples.each_ditto_mark()))
+  list =
+    read_list("a.tsv", "fi\tpt\tsubject\n" + samples.each_with_subject(samples.each_ditto_mark()))
   expect list.entries == [] and list.skipped.map(line => line.problem) == [:ditto_mark]
 }
 
 test "a sign that isn't a ditto mark doesn't skip its line" {
-  list = read("a.tsv", "fi\tpt\tsubject\n" + samples.each_with_subject(samples.each_other_sign()))
+  list =
+    read_list("a.tsv", "fi\tpt\tsubject\n" + samples.each_with_subject(samples.each_other_sign()))
   expect list.entries.size > 0 and list.skipped == []
 }
 
 test "a column that isn't understood is reported" {
-  expect read("a.tsv", "fi\ten\taihe\tnote\t\n").unknown_columns == ["aihe"]
+  expect read_list("a.tsv", "fi\ten\taihe\tnote\t\n").unknown_columns == ["aihe"]
 }
 
 test "a file that isn't a term list is refused" {
-  expect read(
+  expect read_list(
     "a.tsv",
     each("", "fi,en\n", "pankki\tbank\n", "työ\twork\n", "EU\tEuropean Union\n"),
   ) fails ListProblem.no_header
-  expect read("a.tsv", "pt-PT\tpt-BR\n") fails ListProblem.one_language
-  expect read("a.tsv", [0xe4]) fails ListProblem.unknown_encoding
+  expect read_list("a.tsv", "pt-PT\tpt-BR\n") fails ListProblem.one_language
+  expect read_list("a.tsv", [0xe4]) fails tsv.UnknownEncoding {}
 }
 
 // What a cell holds as it's typed, or as a spreadsheet saves it.
@@ -319,7 +324,7 @@ fn expect_every_line_accounted_for(lines: [Line]) {
     text.add("\n")
   }
 
-  list = read("a.tsv", text)
+  list = read_list("a.tsv", text)
   expect list.skipped.map(line => line.citation.line) == skipped
   expect list.entries.map(entry => entry.citation.line) == used
 }
@@ -352,7 +357,7 @@ test "whatever stray quotes do, each line is used, skipped or warned of" (rows: 
     text.add("{if row.is_comment { "# " } else { "" }}{written.join("\t")}\taa\n")
   }
 
-  list = read("a.tsv", text)
+  list = read_list("a.tsv", text)
   for at, row in rows {
     line = at + 2
     expect row.is_comment

@@ -13,7 +13,7 @@ import ./lists { TermList }
 import ./own_output
 import ./report
 import ./subjects { Subjects }
-import ./tsv
+import ./tsv { Sheet }
 import ./verdicts { VerdictFile }
 
 // A colleague's list is never changed. There's one way to replace a file, and it's checked first.
@@ -81,18 +81,17 @@ fn read_meeting(options: Options) -> List<Text> {
 
 fn name_of(file: cli.File) -> Text { printf.replace_control_chars(file.text()) }
 
-fn read_bytes(file: cli.File) -> List<u8> {
-  io.read(file.path()) catch e { fail bad_input(e.unquoted()) }
+fn unusable(file: cli.File, reason: Str) -> Failure { bad_input("{name_of(file)}: {reason}") }
+
+fn read_sheet(file: cli.File) -> Sheet {
+  bytes = io.read(file.path()) catch e { fail bad_input(e.unquoted()) }
+  tsv.read(name_of(file), bytes) catch _ { fail unusable(file, "it isn't UTF-8 or UTF-16 text") }
 }
 
 fn read_subjects(file: cli.File) -> Subjects {
-  bytes = read_bytes(file)
-  all_rows = tsv.read_all(bytes) catch _ {
-    fail bad_input("{name_of(file)}: {lists.ListProblem.unknown_encoding.message}")
-  }
-
-  for warning in report.run_on_warnings(name_of(file), tsv.run_ons(all_rows)) { tell(warning) }
-  rows = tsv.without_comments(all_rows)
+  sheet = read_sheet(file)
+  for warning in report.run_on_warnings(sheet.file, sheet.run_ons) { tell(warning) }
+  rows = sheet.without_comments(except: _ => false).rows
   for row in rows {
     for cell in row.cells {
       lines.check_characters(cell) catch problem {
@@ -137,22 +136,17 @@ fn list_files(options: Options) -> List<cli.File> {
 
 // Returns none for an earlier glossary or a file of verdicts, which `*.tsv` names with the lists.
 fn read_list(file: cli.File, known: Subjects) -> TermList? {
-  bytes = read_bytes(file)
-  lists.read(name_of(file), bytes, known) catch problem {
-    if problem is not :own_output | :has_verdicts {
-      fail bad_input("{name_of(file)}: {problem.message}")
-    }
-
+  sheet = read_sheet(file)
+  lists.read(sheet, known) catch problem {
+    if problem is not :own_output | :has_verdicts { fail unusable(file, problem.message) }
     tell("{name_of(file)}: passed over, as {problem.message}")
     return none
   }
 }
 
 fn read_verdicts(file: cli.File, direction: Direction, known: Subjects) -> VerdictFile {
-  bytes = read_bytes(file)
-  verdicts.read(name_of(file), bytes, direction, known) catch problem {
-    fail bad_input("{name_of(file)}: {problem.message}")
-  }
+  sheet = read_sheet(file)
+  verdicts.read(sheet, direction, known) catch problem { fail unusable(file, "{problem}") }
 }
 
 // A slip such as `--out *.tsv` names a colleague's list, so only our own output is ever replaced.

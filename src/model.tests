@@ -2,12 +2,9 @@
 // model works from the lines before they're written to files, and shares no code with the program.
 import random
 import ./glossary
-import ./lists
 import ./random_lists { File, Item, Ruling, Sample, Word }
 import ./report
 import ./samples
-import ./subjects { Subjects }
-import ./verdicts
 
 // A direct line is both `first` and `last`, and has no `via`.
 data Way { first: Item, last: Item, via: List<Word> = [] }
@@ -104,8 +101,8 @@ data Outcome {
 fn run(seed: u32, has_verdicts: Bool, meeting: [Text] = []) -> Outcome {
   sample = random_lists.sample(seed, has_verdicts)
   ways = all_ways(sample.items)
-  term_lists = File.all.map(file => lists.read(file.name, sample.texts[Int(file)]))
-  given = verdicts.read("v", sample.verdict_text, samples.fi_to_pt(), Subjects.new())
+  term_lists = File.all.map(file => samples.read_list(file.name, sample.texts[Int(file)]))
+  given = samples.read_verdicts(sample.verdict_text)
   built = glossary.build(term_lists, samples.fi_to_pt(), given.verdicts, Set.of(meeting))
   left_out = report.left_out_table(built).split_off(1)
   crossed = left_out.filter(cells => cells[2] == "another meaning")

@@ -10,7 +10,8 @@ pub const left_out_headings: List<Text> = ["reason", "subject", "evidence"]
 // Says whether a file is a glossary, or a table of what one left out. Such a file may be replaced,
 // so it has to have exactly our columns, in every row.
 pub fn has_just_our_columns(bytes: [u8]) -> Bool {
-  rows = tsv.read(bytes) catch _ { return false }
+  sheet = tsv.read("", bytes) catch _ { return false }
+  rows = sheet.without_comments(except: _ => false).rows
   header = rows.first() else return false
   is_our_header(header)
     and not headings.has_verdict_column(header)

@@ -1,5 +1,5 @@
 import ./lists
-import ./samples { fi_to_pt, lists_of }
+import ./samples { fi_to_pt, lists_of, read_list }
 
 fn written(texts: [Str]) -> Text {
   tab_separated(glossary_table(glossary.build(lists_of(texts), fi_to_pt())))
@@ -65,9 +65,9 @@ test "a glossary is refused as a list just while it has its evidence" (columns: 
   built = glossary.build(lists_of(["fi=en, vero=tax", "en=pt, tax=imposto"]), fi_to_pt())
   text = with_columns(glossary_table(built), columns.map(at => Int(at)))
   if columns.has(5) {
-    expect lists.read("g", text) fails lists.ListProblem.own_output
+    expect read_list("g", text) fails lists.ListProblem.own_output
   } else {
-    expect lists.read("g", text).entries.size == 1
+    expect read_list("g", text).entries.size == 1
   }
 }
 
@@ -80,7 +80,7 @@ test "a colleague's evidence is no reason to refuse a list" (columns: List<Colum
 
   // The note column keeps the header from being exactly ours.
   text = with_columns(table, columns.map(at => Int(at))).replace("\n", "\tnote\n")
-  expect lists.read("a", text).entries.size == 1
+  expect read_list("a", text).entries.size == 1
 }
 
 test "a spreadsheet reads each term back, and runs none" {

@@ -3,15 +3,29 @@ import ./languages { Language }
 import ./links { Direction }
 import ./lists { TermList }
 import ./subjects { Subjects }
-import ./verdicts { Verdict }
+import ./tsv
+import ./verdicts { Verdict, VerdictFile }
 
 pub fn fi_to_pt() -> Direction { Direction { from: Language("fi"), to: Language("pt") } }
+
+pub fn read_list(file: Str, bytes: [u8], known: Subjects = Subjects.new()) -> TermList {
+  lists.read(tsv.read(file, bytes), known)
+}
+
+// Reads a file v, for a glossary from Finnish to Portuguese.
+pub fn read_verdicts(bytes: [u8], known: Subjects = Subjects.new()) -> VerdictFile {
+  verdicts.read(tsv.read("v", bytes), fi_to_pt(), known)
+}
+
+pub fn read_subjects(bytes: [u8]) -> Subjects {
+  Subjects.of(tsv.read("s", bytes).without_comments(except: _ => false).rows)
+}
 
 // Each text is a list such as "fi=en, pankki=bank", where = is a tab and a comma ends a line. Its
 // file is named after its languages, as fi-en.
 pub fn lists_of(texts: [Str]) -> List<TermList> {
   texts.map(text => {
-    lists.read(text[..5].replace("=", "-"), text.replace("=", "\t").replace(", ", "\n")) catch _ {
+    read_list(text[..5].replace("=", "-"), text.replace("=", "\t").replace(", ", "\n")) catch _ {
       panic("a sample has a header")
     }
   })
@@ -24,7 +38,7 @@ pub const banks_in_portuguese = "en=pt, bank=banco, bank=margem"
 // Reads lines such as "pankki=banco=no=finance", which are written in the same way, from a file v.
 pub fn verdicts_of(lines: Str) -> List<Verdict> {
   text = "fi=pt=verdict=subject, {lines}".replace("=", "\t").replace(", ", "\n")
-  file = verdicts.read("v", text, fi_to_pt(), Subjects.new()) catch _ { panic("it has a header") }
+  file = read_verdicts(text) catch _ { panic("it has a header") }
   file.verdicts
 }
 

@@ -1,6 +1,8 @@
+import ./samples { read_subjects }
+
 fn labels_of(note: Str) -> Labels {
-  rows = tsv.read("# Subjects\nFinance\tfin.\trahoitus\n\nlaw\tdroit\tJUR\nlaw\toikeus")
-  Subjects.of(rows).labels(names_in(note))
+  known = read_subjects("# Subjects\nFinance\tfin.\trahoitus\n\nlaw\tdroit\tJUR\nlaw\toikeus")
+  known.labels(names_in(note))
 }
 
 test labels_of {
@@ -11,7 +13,7 @@ test labels_of {
 }
 
 test "a name can't stand for two subjects" {
-  expect Subjects.of(tsv.read("finance\tfin\nFinland\tFIN")) fails NameInTwoSubjects {
+  expect read_subjects("finance\tfin\nFinland\tFIN") fails NameInTwoSubjects {
     line: 2,
     name: "FIN",
   }

@@ -14,15 +14,26 @@ pub data Row { line: Int, cells: List<Text> }
 // between them. `line` is where its row starts, and `last_line` is where the cell ends.
 pub data RunOn { line: Int, last_line: Int }
 
-// Returns the rows, apart from blank ones and comments.
-pub fn read(bytes: [u8]) -> List<Row> { without_comments(read_all(bytes)) }
+// A file as each of its readers gets it. It has no blank rows, and no comments above its first row,
+// which is the header if it has one. `file` is the name by which it's cited.
+pub data Sheet { file: Text, rows: List<Row>, run_ons: List<RunOn> }
 
-pub fn without_comments(take rows: List<Row>) -> List<Row> {
-  rows.retain(row => not row.is_blank_or_comment())
-  rows
+pub fn read(file: Str, bytes: [u8]) -> Sheet {
+  var rows = read_all(bytes)
+  found = run_ons(rows)
+  rows.retain(row => not row.is_blank())
+  rows.remove_range(0, rows.find_where(row => not row.is_comment()) else rows.size)
+  Sheet { file, rows, run_ons: found }
 }
 
-pub fn read_all(bytes: [u8]) -> List<Row> {
+// A row may only look like a comment. Each kind of file says by `except` which those are, and
+// that's the only way in which their rows are chosen differently.
+pub fn Sheet.without_comments(take self, except: fn(Row) -> Bool) -> Sheet {
+  @rows.retain(row => not row.is_comment() or except(row))
+  self
+}
+
+fn read_all(bytes: [u8]) -> List<Row> {
   decoded = decode(bytes) else fail UnknownEncoding {}
   text = decoded.trim_prefix("\u{feff}").replace("\r\n", "\n").replace("\r", "\n")
 
@@ -44,7 +55,7 @@ pub fn read_all(bytes: [u8]) -> List<Row> {
 }
 
 // A comment can run on too, so this needs all of a file's rows.
-pub fn run_ons(all_rows: [Row]) -> List<RunOn> {
+fn run_ons(all_rows: [Row]) -> List<RunOn> {
   var found = List<RunOn>()
   for row in all_rows {
     var last_line = row.line
@@ -134,10 +145,12 @@ pub fn is_ditto_mark(cell: Str) -> Bool {
 // Says whether a spreadsheet would run the cell.
 pub fn is_formula(cell: Str) -> Bool { cell.get(0) is some('=' | '+' | '-' | '@') }
 
+fn Row.is_blank(self) -> Bool { @cells.all(cell => cell.is_blank()) }
+
 // A row such as "#MeToo<tab>#MeToo" is an entry, so a comment that starts like it has only one
 // cell.
-pub fn Row.is_blank_or_comment(self) -> Bool {
-  has_one_cell = @cells[1..].all(cell => cell.is_blank())
-  comment = @cells[0].strip_prefix("#") else return has_one_cell and @cells[0].is_blank()
-  has_one_cell or not (comment.char_list().first() is some(c) and terms.is_letter_or_digit(c))
+pub fn Row.is_comment(self) -> Bool {
+  comment = @cells[0].strip_prefix("#") else return false
+  @cells[1..].all(cell => cell.is_blank())
+    or not (comment.char_list().first() is some(c) and terms.is_letter_or_digit(c))
 }

@@ -1,12 +1,20 @@
 import csv
 
+fn rows_in(bytes: [u8]) -> List<Row> { read("a", bytes).without_comments(except: _ => false).rows }
+
 fn shown(bytes: [u8]) -> Text {
-  read(bytes).map(row => "{row.line}:{row.cells.join("|")}").join(" ")
+  rows_in(bytes).map(row => "{row.line}:{row.cells.join("|")}").join(" ")
 }
 
 test "blank lines and comments are left out, but counted" {
   expect shown("# Anna's list\t\na\tb\n\n \t\n#c\td") == "2:a|b 5:#c|d"
   expect shown("") == ""
+}
+
+test "a reader may keep comments, but not those above the first row" {
+  sheet = read("a", "# above\na\tb\n\n# kept\n# dropped\nc")
+  kept = sheet.without_comments(except: row => row.cells[0] != "# dropped")
+  expect kept.rows.map(row => row.line) == [2, 4, 6]
 }
 
 test "any kind of line ending counts as one" {
@@ -34,13 +42,13 @@ test "a quote that opens a line's last cell is closed by one that ends the next 
   opening: Text = each("", "ask Aino")
   text = "a\t\"{opening}\n„Fit für 55\"\tb"
   expect shown(text) == "1:a|{opening}\n„Fit für 55|b"
-  expect run_ons(read_all(text)) == []
+  expect read("a", text).run_ons == []
 }
 
 test "a cell that holds both a tab and a line break runs on, and no other does" {
-  expect run_ons(read_all("\"a\tb\"\t\"c\nd\"")) == []
-  expect run_ons(read_all("c\t\"d\ne\tf\"")) == [RunOn { line: 1, last_line: 2 }]
-  expect run_ons(read_all("\n\"a\nb\"\t\"c\td\n\ne\"\t\"f\ng\""))
+  expect read("a", "\"a\tb\"\t\"c\nd\"").run_ons == []
+  expect read("a", "c\t\"d\ne\tf\"").run_ons == [RunOn { line: 1, last_line: 2 }]
+  expect read("a", "\n\"a\nb\"\t\"c\td\n\ne\"\t\"f\ng\"").run_ons
     == [RunOn { line: 2, last_line: 5 }]
 }
 
@@ -69,9 +77,9 @@ test "UTF-16 is read in both byte orders" {
 }
 
 test "a file that isn't UTF-8 or UTF-16 is refused, and its encoding isn't guessed" {
-  expect read([0xe4, '\t', 'b']) fails UnknownEncoding {}
-  expect read([0xff, 0xfe, 'a']) fails UnknownEncoding {}
-  expect read([0xff, 0xfe, 0, 0xd8]) fails UnknownEncoding {}
+  expect rows_in([0xe4, '\t', 'b']) fails UnknownEncoding {}
+  expect rows_in([0xff, 0xfe, 'a']) fails UnknownEncoding {}
+  expect rows_in([0xff, 0xfe, 0, 0xd8]) fails UnknownEncoding {}
 }
 
 table Piece  | text: Str {
@@ -105,7 +113,7 @@ test "rows that lib/csv writes are read back, each with its line" (generated: Li
     csv.add_exact_row(edit text, cells, '\t')
   }
 
-  expect read(text) == expected
+  expect rows_in(text) == expected
 }
 
 table NotePiece | text: Str {
@@ -132,7 +140,7 @@ test "a note that lib/csv writes is one cell, in any column" (notes: List<List<N
     csv.add_exact_row(edit text, cells, '\t')
   }
 
-  expect read(text) == expected
+  expect rows_in(text) == expected
 }
 
 test "any line can be commented out, and the next keeps its number" (cells: List<Text>) {

@@ -6,11 +6,10 @@ import ./labels { Labels }
 import ./languages { Language }
 import ./lines { Citation, LineProblem, SkippedLine }
 import ./links { Direction }
-import ./lists { ListProblem }
 import ./readings { Reading }
 import ./subjects { Subjects }
 import ./terms
-import ./tsv { Row, RunOn }
+import ./tsv { Row, RunOn, Sheet }
 
 pub type Answer = yes | no
 
@@ -35,20 +34,30 @@ pub data VerdictFile {
   run_ons: List<RunOn>,
 }
 
+pub data NoHeader {}
+
+pub NoHeader is Shown {
+  fn text(self) -> Text {
+    "its first line has to name both languages and a verdict column, with tabs between them"
+  }
+}
+
 // The positions of the columns that are read.
 type Columns { source: Int, target: Int, answers: List<Int>, subjects: List<Int> }
 
 // Fails if the file has no verdicts for these languages. A line that can't be used is only skipped.
-pub fn read(file: Str, bytes: [u8], direction: Direction, known: Subjects) -> VerdictFile {
-  rows = tsv.read_all(bytes) catch _ { fail ListProblem.unknown_encoding }
-  header_at =
-    rows.find_where(row => not row.is_blank_or_comment()) else fail ListProblem.no_verdict_header
-  columns = Columns.of(rows[header_at].cells, direction) else fail ListProblem.no_verdict_header
+pub fn read(take whole: Sheet, direction: Direction, known: Subjects) -> VerdictFile {
+  header = whole.rows.first() else fail NoHeader {}
+  columns = Columns.of(header.cells, direction) else fail NoHeader {}
 
-  var found = VerdictFile { file, run_ons: tsv.run_ons(rows) }
-  for row in rows[header_at + 1..] {
+  // A glossary's row looks like a comment if it starts with a term such as "# of votes".
+  starts_with_term = columns.source == 0 or columns.target == 0
+  Sheet { file, rows, run_ons } = whole.without_comments(except: _ => starts_with_term)
+
+  var found = VerdictFile { file, run_ons }
+  for row in rows[1..] {
     citation = Citation { file, line: row.line }
-    if row.is_blank_or_comment() {
+    if row.is_comment() {
       found.verdicts.append(columns.read_comment(row, citation, known))
       continue
     }
@@ -109,11 +118,9 @@ fn Columns.read_row(self, row: Row, citation: Citation, known: Subjects) -> List
   answers.map(answer => Verdict { citation, answer, source, target, subjects, fallback })
 }
 
-// A glossary's row looks like a comment if its term is one such as "# of votes". A verdict that was
-// commented out keeps its # in the same way, and so covers nothing.
+// Reads the row as a verdict on a term that starts with its #. So a verdict that was commented out
+// covers nothing.
 fn Columns.read_comment(self, row: Row, citation: Citation, known: Subjects) -> List<Verdict> {
-  if @source != 0 and @target != 0 { return [] }
-
   var verdicts = @read_row(row, citation, known) catch _ { return [] }
   for edit verdict in verdicts {
     verdict.fallback = :ignore

@@ -1,7 +1,7 @@
-import ./samples { fi_to_pt }
+import ./samples
 
 fn file_of(text: Str) -> VerdictFile {
-  read("v", text, fi_to_pt(), Subjects.of(tsv.read("trade\tkauppa")))
+  samples.read_verdicts(text, samples.read_subjects("trade\tkauppa"))
 }
 
 // Shows the last reading of each verdict's terms, and the first of its subjects.
