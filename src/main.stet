@@ -7,7 +7,6 @@ import printf
 import system
 import ./glossary
 import ./languages { Language }
-import ./lines
 import ./links { Direction }
 import ./lists { TermList }
 import ./own_output
@@ -91,24 +90,8 @@ fn read_sheet(file: cli.File) -> Sheet {
 fn read_subjects(file: cli.File) -> Subjects {
   sheet = read_sheet(file)
   for warning in report.run_on_warnings(sheet.file, sheet.run_ons) { tell(warning) }
-  rows = sheet.without_comments(except: _ => false).rows
-  for row in rows {
-    for cell in row.cells {
-      lines.check_characters(cell) catch problem {
-        fail bad_input("{name_of(file)}:{row.line}: {problem.message}")
-      }
-    }
-  }
-
-  Subjects.of(rows) catch e {
-    fail bad_input(match e {
-      subjects.NameInTwoSubjects(at) =>
-        "{name_of(file)}:{at.line}: \"{at.name}\" already names another subject"
-      subjects.SeveralSubjectsInCell(at) =>
-        "{name_of(file)}:{at.line}: \"{at.cell}\" would be several subjects in a list. Write one"
-          + " name in each cell, with no brackets or separators, such as \"criminal law\". Put a"
-          + " tab between one subject's names, and give each subject its own line"
-    })
+  subjects.read(sheet) catch refusal {
+    fail bad_input("{name_of(file)}:{refusal.line}: {refusal.problem.message()}")
   }
 }
 

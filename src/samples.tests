@@ -17,9 +17,7 @@ pub fn read_verdicts(bytes: [u8], known: Subjects = Subjects.new()) -> VerdictFi
   verdicts.read(tsv.read("v", bytes), fi_to_pt(), known)
 }
 
-pub fn read_subjects(bytes: [u8]) -> Subjects {
-  Subjects.of(tsv.read("s", bytes).without_comments(except: _ => false).rows)
-}
+pub fn read_subjects(bytes: [u8]) -> Subjects { subjects.read(tsv.read("s", bytes)) }
 
 // Each text is a list such as "fi=en, pankki=bank", where = is a tab and a comma ends a line. Its
 // file is named after its languages, as fi-en.

@@ -3,25 +3,36 @@ import unicode
 import ./labels { Labels }
 import ./lines { LineProblem }
 import ./terms
-import ./tsv { Row }
+import ./tsv { Row, Sheet }
 
 pub type Subjects { label_by_name: Map<Text, Text> }
 
-pub data NameInTwoSubjects { line: Int, name: Text }
+// Why a file of subjects can't be used.
+pub data Refusal { line: Int, problem: Problem }
 
-// A list would read "law (civil)" as two subjects, so it can't be a name for one.
-pub data SeveralSubjectsInCell { line: Int, cell: Text }
+pub type Problem =
+  | unusable_cell(LineProblem)
+  | several_subjects(cell: Text)
+  | name_in_two_subjects(name: Text)
+
+pub fn Problem.message(self) -> Text {
+  match self {
+    :unusable_cell(problem) => problem.message
+    :several_subjects(cell) =>
+      "\"{cell}\" would be several subjects in a list. Write one name in each cell, with no"
+        + " brackets or separators, such as \"criminal law\". Put a tab between one subject's"
+        + " names, and give each subject its own line"
+    :name_in_two_subjects(name) => "\"{name}\" already names another subject"
+  }
+}
 
 // With no file of subjects, each name is a subject of its own.
 pub fn Subjects.new() -> Subjects { Subjects { label_by_name: Map() } }
 
 // Each row has the names of one subject, of which the first is the one to show.
-pub fn Subjects.of(rows: [Row]) -> Subjects {
-  for row in rows {
-    if row.cells.first_where(cell => has_several_subjects(cell)) is some(cell) {
-      fail SeveralSubjectsInCell { line: row.line, cell: terms.tidy(cell) }
-    }
-  }
+pub fn read(take sheet: Sheet) -> Subjects {
+  rows = sheet.without_comments(except: _ => false).rows
+  check_rows(rows)
 
   var subjects = Subjects.new()
   for row in rows {
@@ -29,12 +40,29 @@ pub fn Subjects.of(rows: [Row]) -> Subjects {
     label = key(names.first() else continue)
     for name in names {
       if subjects.label_by_name.get_or_insert(key(name), label) != label {
-        fail NameInTwoSubjects { line: row.line, name }
+        fail Refusal { line: row.line, problem: :name_in_two_subjects(name) }
       }
     }
   }
 
   subjects
+}
+
+fn check_rows(rows: [Row]) {
+  for row in rows {
+    for cell in row.cells {
+      lines.check_characters(cell) catch problem {
+        fail Refusal { line: row.line, problem: :unusable_cell(problem) }
+      }
+    }
+  }
+
+  // A list would read "law (civil)" as two subjects, so it can't be a name for one.
+  for row in rows {
+    if row.cells.first_where(cell => has_several_subjects(cell)) is some(cell) {
+      fail Refusal { line: row.line, problem: :several_subjects(terms.tidy(cell)) }
+    }
+  }
 }
 
 fn has_several_subjects(cell: Str) -> Bool { Subjects.new().labels(names_in(cell)).size > 1 }

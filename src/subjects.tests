@@ -13,9 +13,9 @@ test labels_of {
 }
 
 test "a name can't stand for two subjects" {
-  expect read_subjects("finance\tfin\nFinland\tFIN") fails NameInTwoSubjects {
+  expect read_subjects("finance\tfin\nFinland\tFIN") fails Refusal {
     line: 2,
-    name: "FIN",
+    problem: :name_in_two_subjects("FIN"),
   }
 }
 
@@ -39,11 +39,13 @@ table Cell     | text: Str        | subjects: Str {
 type Line = List<Cell> where 1 <= it.size <= 3
 type Lines = List<Line> where it.size <= 4
 
-fn rows_of(lines: Lines) -> List<Row> {
-  List.filled_by(lines.size, at => Row {
+fn sheet_of(lines: Lines) -> Sheet {
+  rows = List.filled_by(lines.size, at => Row {
     line: at + 1,
     cells: lines[at].map(cell => copy cell.text),
   })
+
+  Sheet { file: "s", rows, run_ons: [] }
 }
 
 // A name is that of a subject if it's a whole cell on a line that starts with the subject.
@@ -55,7 +57,7 @@ fn is_name_of(name: Str, label: Str, lines: Lines) -> Bool {
 }
 
 test "a file that's accepted only joins the names that it gives one subject" (lines: Lines) {
-  known = Subjects.of(rows_of(lines)) catch _ { Subjects.new() }
+  known = read(sheet_of(lines)) catch _ { Subjects.new() }
   for cell in Cell.all {
     for name in cell.subjects.split(',') {
       expect known.label(name) == name or is_name_of(name, known.label(name), lines)
@@ -66,8 +68,8 @@ test "a file that's accepted only joins the names that it gives one subject" (li
 test "a file is refused at its first cell with several subjects, if it has one" (lines: Lines) {
   first = lines.find_where(line => line.any(cell => cell.subjects.has(',')))
   var cited: Int? = none
-  _ = Subjects.of(rows_of(lines)) catch e {
-    if e is SeveralSubjectsInCell(cell) { cited = cell.line }
+  _ = read(sheet_of(lines)) catch e {
+    if e.problem is :several_subjects(_) { cited = e.line }
     Subjects.new()
   }
 
