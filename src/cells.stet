@@ -1,6 +1,7 @@
 // Takes a cell apart into its synonyms, their abbreviations and their subject notes.
-import text_search
 import unicode
+import ./abbreviations
+import ./brackets
 import ./labels { Labels }
 import ./lines { LineProblem }
 import ./subjects { Subjects }
@@ -17,13 +18,6 @@ const abbreviation_mark = "abbr. "
 
 // What parts the things in one pair of round brackets.
 pub const item_breaks = ascii_set(",;|[]")
-
-// A subject may well spell a shorter term by chance, as IT does "interface".
-const min_words_to_lend = 3
-
-// The "(s)" of "member(s)" is part of the word.
-const max_ending_size = 2
-const word_breaks = ascii_set(" \n;|,/[]")
 
 // The synonyms in a cell that have the same labels.
 pub data Meaning { labels: Labels, terms: List<Term> }
@@ -84,7 +78,7 @@ pub fn square_notes(cell: Str, known: Subjects) -> List<Text> {
 // Says whether a subject in square brackets is a ditto mark, even if those are inside round ones.
 fn has_ditto_subject(cell: Str) -> Bool {
   var rest = cell
-  while rest.find('[') is some(open) and closing_bracket(rest, open) is some(close) {
+  while rest.find('[') is some(open) and brackets.closing(rest, open) is some(close) {
     if subjects.has_ditto_mark(rest[open + 1..close]) { return true }
     rest = rest[close + 1..]
   }
@@ -111,24 +105,10 @@ fn Parts.is_placeholder(self, known: Subjects) -> Bool {
   @words.starts_with("#") or not notes.any(note => is_full_form_of(note, @words, known))
 }
 
-// Returns the keys of the cell's abbreviations that spell a term with enough words.
 fn abbreviations_to_lend(cell: Str, known: Subjects) -> List<Text> {
   // A fault in this cell is reported when its own turn comes.
   meanings = unpack(cell, known) catch _ { return [] }
-  var keys = List<Text>()
-  for term in meanings.flat_map(meaning => meaning.terms) {
-    if word_count(term.name.key) < min_words_to_lend { continue }
-    for short in term.abbreviations {
-      if is_abbreviation_of(short.key, term.name.key) { keys.push(short.key) }
-    }
-  }
-
-  keys
-}
-
-// A hyphen parts two words, but an apostrophe doesn't.
-fn word_count(key: Str) -> Int {
-  unicode.split_where(key, c => c is ' ' | '-').count(word => terms.has_letter_or_digit(word))
+  abbreviations.keys_to_lend(meanings.flat_map(meaning => meaning.terms))
 }
 
 // Returns the cell's meanings, which are none if it has no term. `borrowed` has the keys of
@@ -160,7 +140,7 @@ fn unpack(written: Str, known: Subjects, borrowed: [Text] = []) -> List<Meaning>
     }
   }
 
-  by_labels.map((labels, terms) => Meaning { labels, terms: attach_abbreviations(terms) })
+  by_labels.map((labels, terms) => Meaning { labels, terms: abbreviations.attach(terms) })
 }
 
 // Makes each space a plain one, and drops the invisible marks that could hide a note or a
@@ -182,7 +162,7 @@ fn as_it_looks(cell: Str) -> Text {
 // Says whether one of the first synonym's labels comes before its words.
 fn starts_with_label(cell: Str, first_labels: Labels, known: Subjects) -> Bool {
   var rest = cell.trim()
-  while rest.get(0) is some('(' | '[') and closing_bracket(rest, 0) is some(close) {
+  while rest.get(0) is some('(' | '[') and brackets.closing(rest, 0) is some(close) {
     names = subjects.names_in(rest[..close])
     if known.labels(names).any(label => first_labels.has(label)) { return true }
     rest = rest[close + 1..].trim()
@@ -197,7 +177,7 @@ fn split(cell: Str, known: Subjects) -> List<Parts> {
   while at < cell.size {
     if cell[at] is ')' | ']' { fail LineProblem.unbalanced_brackets }
     if cell[at] is '(' | '[' {
-      end = closing_bracket(cell, at) else fail LineProblem.unbalanced_brackets
+      end = brackets.closing(cell, at) else fail LineProblem.unbalanced_brackets
       if cell[at] == '[' {
         current.words.add("{cell[start..at]} ")
         current.square_notes.push(SquareNote { text: cell[at + 1..end], at: current.words.size })
@@ -260,54 +240,8 @@ fn is_beside_note(cell: Str, at: Int) -> Bool {
   after = cell[at + 1..].trim_start()
   before.ends_with("]")
     or after.starts_with("[")
-    or last_round_note(before) is not none
-    or first_round_note(after) is not none
-}
-
-// If the text ends with a note in round brackets, returns the position of its "(".
-fn last_round_note(text: Str) -> Int? {
-  open = try opening_bracket(text)
-  note = text[open + 1..text.size - 1]
-  is_ending = is_word_at(text, open - 1) and note.size <= max_ending_size
-  if is_ending or not terms.has_letter(note) { none } else { open }
-}
-
-// If the text starts with a note in round brackets, returns the position of its ")".
-fn first_round_note(text: Str) -> Int? {
-  if not text.starts_with("(") { return none }
-  close = try closing_bracket(text, 0)
-  if is_word_at(text, close + 1) or not terms.has_letter(text[1..close]) { none } else { close }
-}
-
-fn is_word_at(text: Str, at: Int) -> Bool { text.get(at) is some(c) and not word_breaks.has(c) }
-
-fn closing_bracket(text: Str, open_at: Int) -> Int? {
-  var awaited = List<u8>()
-  for at in open_at..text.size {
-    match text[at] {
-      '(' => awaited.push(')')
-      '[' => awaited.push(']')
-      ')' | ']' => if awaited.pop() != text[at] { return none }
-      else => {}
-    }
-
-    if awaited.is_empty() { return at }
-  }
-
-  none
-}
-
-// Returns the position of the "(" that the text's last byte closes.
-pub fn opening_bracket(text: Str) -> Int? {
-  var depth = 0
-  for at in reverse 0..text.size {
-    if text[at] == ')' { depth += 1 } else if text[at] == '(' { depth -= 1 }
-    if depth == 0 {
-      return if text[at] == '(' { at } else { none }
-    }
-  }
-
-  none
+    or brackets.last_round_note(before) is not none
+    or brackets.first_round_note(after) is not none
 }
 
 // Takes the notes in round brackets off both ends of the words. Those in the middle stay, as in
@@ -315,13 +249,13 @@ pub fn opening_bracket(text: Str) -> Int? {
 fn Parts.take_round_notes(edit self) {
   tidied = terms.tidy(@words)
   var rest = tidied[..]
-  while last_round_note(rest) is some(open) {
+  while brackets.last_round_note(rest) is some(open) {
     @round_notes.push(rest[open + 1..rest.size - 1])
     rest = rest[..open].trim()
   }
 
   @round_notes.reverse()
-  while first_round_note(rest) is some(close) {
+  while brackets.first_round_note(rest) is some(close) {
     @round_notes.push(rest[1..close])
     rest = rest[close + 1..].trim()
   }
@@ -352,19 +286,19 @@ fn has_subject_for(notes: Parts, words: Str, known: Subjects, borrowed: [Text]) 
 // Decides what each note is. One that could be a subject is taken for one, since a wrong label only
 // keeps entries apart, where a missed one could join two meanings.
 fn interpret(parts: Parts, known: Subjects, borrowed: [Text]) -> Synonym {
-  var name = parts.words, abbreviations = List<Text>(), others = List<Text>()
+  var name = parts.words, shorts = List<Text>(), others = List<Text>()
   for note in parts.round_notes.flat_map(notes => notes_in(notes)) {
     if is_full_form_of(note, name, known) {
-      abbreviations.push(replace(edit name, note))
+      shorts.push(replace(edit name, note))
       continue
     }
 
     for item in items_in(note) {
       if item.strip_prefix(abbreviation_mark) is some(short) {
-        abbreviations.push(short)
-      } else if (is_abbreviation_of(item, name) or is_borrowed(item, borrowed))
+        shorts.push(short)
+      } else if (abbreviations.stands_for(item, name) or abbreviations.is_borrowed(item, borrowed))
           and not known.has(item) {
-        abbreviations.push(item)
+        shorts.push(item)
       } else {
         others.push(item)
       }
@@ -386,7 +320,7 @@ fn interpret(parts: Parts, known: Subjects, borrowed: [Text]) -> Synonym {
   }
 
   var term = Term { name: spelling }
-  for short in abbreviations { term.add_abbreviation(Spelling.of(short)) }
+  for short in shorts { term.add_abbreviation(Spelling.of(short)) }
   Synonym { term, labels: known.labels(subject_names) }
 }
 
@@ -416,7 +350,7 @@ fn split_note(text: Str, splits_at: fn(u8) -> Bool) -> List<Str> {
       if splits_at(text[at]) { parts.push(text[replace(edit part_start, item_start)..at]) }
     } else if text[at] == '('
         and text[item_start..at].trim_start().starts_with(abbreviation_mark)
-        and closing_bracket(text, at) is some(close) {
+        and brackets.closing(text, at) is some(close) {
       at = close
     }
 
@@ -433,46 +367,9 @@ fn is_grammar_mark(note: Str, known: Subjects) -> Bool {
 }
 
 fn is_full_form_of(note: Str, name: Str, known: Subjects) -> Bool {
-  is_abbreviation_of(name, note) and not items_in(note).any(item => {
+  abbreviations.stands_for(name, note) and not items_in(note).any(item => {
     known.has(item) or is_grammar_mark(item, known) or item.starts_with(abbreviation_mark)
   })
-}
-
-// Capitals have to spell the term, so that "rate of return (ECON)" has a subject.
-fn is_abbreviation_of(short: Str, name: Str) -> Bool {
-  terms.is_in_capitals(short) and spells(short, name)
-}
-
-fn is_borrowed(short: Str, borrowed: [Text]) -> Bool {
-  borrowed.size > 0 and borrowed.has(Spelling.of(short).key)
-}
-
-// Says whether the short form's letters come in order in the name, from the start of a word. The
-// start of a single word doesn't count, since subjects are clipped that way, as in "financing
-// (FIN)".
-fn spells(short: Str, name: Str) -> Bool {
-  letters = words_of(short).join("")
-  words = words_of(name)
-  if words.size == 1 and words[0].starts_with(letters) { return false }
-
-  wanted = letters.char_list()
-  var found = 0
-  for word in words {
-    for at, c in word.char_list() {
-      if wanted.get(found) == c and (found > 0 or at == 0) { found += 1 }
-    }
-  }
-
-  found == wanted.size
-}
-
-// Returns the runs of letters and digits, in lower case and without accents.
-fn words_of(text: Str) -> List<Text> {
-  folded = text_search.fold(terms.normalize(text))
-  unicode
-    .split_where(folded, c => not terms.is_letter_or_digit(c))
-    .filter(word => not word.is_empty())
-    .map(word => copy word)
 }
 
 // In "European Commission [politics]; EC", gives EC the labels of the term that it spells, so that
@@ -483,9 +380,9 @@ fn label_abbreviations(edit synonyms: [Synonym]) {
     has_label_next = synonyms.get(at + 1) is some(next) and next.term is none and next.labels != []
     edit synonym = synonyms[at]
     if synonym.term is some(term) {
-      is_short = is_bare_abbreviation(term) and not name_before.is_empty()
+      is_short = abbreviations.is_bare(term) and not name_before.is_empty()
       if is_short and synonym.labels.is_empty() {
-        if not has_label_next and spells(term.name.key, name_before) {
+        if not has_label_next and abbreviations.spells(term.name.key, name_before) {
           synonym.labels = labels_before
         }
       } else if not is_short or labels_before.size > 0 {
@@ -504,31 +401,4 @@ fn carry_labels(edit synonyms: [Synonym]) {
   for at in 1..synonyms.size {
     if synonyms[at].labels.is_empty() { synonyms[at].labels = synonyms[at - 1].labels }
   }
-}
-
-// Reads "European Commission; EC" as "European Commission (EC)". An abbreviation goes with the
-// synonym before it, unless it only spells another.
-fn attach_abbreviations(synonyms: [Term]) -> List<Term> {
-  var full = synonyms.filter(term => not is_bare_abbreviation(term)), passed = 0
-  if full.is_empty() { return copy synonyms }
-
-  for term in synonyms {
-    if not is_bare_abbreviation(term) {
-      passed += 1
-      continue
-    }
-
-    var owner = max(passed - 1, 0)
-    if not spells(term.name.key, full[owner].name.key) {
-      owner = full.find_where(other => spells(term.name.key, other.name.key)) else owner
-    }
-
-    full[owner].add_abbreviation(term.name)
-  }
-
-  full
-}
-
-fn is_bare_abbreviation(term: Term) -> Bool {
-  term.abbreviations.is_empty() and terms.is_in_capitals(term.name.key)
 }

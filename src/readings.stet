@@ -2,6 +2,7 @@
 //
 // A list's reader can't do that alone. A glossary writes "alv" in the same round brackets that a
 // list has for a subject, and the brackets of "Article 5 (2)" may be part of the term.
+import ./brackets
 import ./cells { Meaning }
 import ./terms { Spelling, Term }
 
@@ -84,7 +85,7 @@ fn as_written(text: Str) -> List<Reading> {
 // Splits "banco (m)" into "banco" and "m". A glossary puts a space before any brackets that it
 // adds.
 fn cut_brackets(text: Str) -> (Str, Str)? {
-  open = try cells.opening_bracket(text)
+  open = try brackets.opening(text)
   (try text[..open].strip_suffix(" "), text[open + 1..text.size - 1])
 }
 
