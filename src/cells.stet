@@ -4,32 +4,17 @@ import ./abbreviations
 import ./brackets
 import ./labels { Labels }
 import ./lines { LineProblem }
+import ./notes
+import ./separators { Parts }
 import ./subjects { Subjects }
 import ./terms { Spelling, Term }
 import ./tsv
-
-// Notes that say how a word is used in a sentence, and not what it's about.
-const grammar_marks: List<Text> = [
-  "m", "f", "n", "nt", "mf", "sg", "pl", "mpl", "fpl", "v", "vt", "vi", "adj", "adv", "noun",
-  "verb", "to", "the", "se",
-]
-
-const abbreviation_mark = "abbr. "
-
-// What parts the things in one pair of round brackets.
-pub const item_breaks = ascii_set(",;|[]")
 
 // The synonyms in a cell that have the same labels.
 pub data Meaning { labels: Labels, terms: List<Term> }
 
 // What stands between two separators. It has no term if it's only a note, as in "bank; [finance]".
 type Synonym { term: Term?, labels: Labels }
-
-// A synonym's words, and the notes that have been taken out of them.
-type Parts { words: Text = "", square_notes: List<SquareNote> = [], round_notes: List<Text> = [] }
-
-// `at` is where it stood in the words, before the round notes were taken off them.
-type SquareNote { text: Text, at: Int }
 
 pub spec fn meanings_in(cell: Str, other_cell: Str, known: Subjects) -> List<Meaning> {
   opaque
@@ -71,7 +56,7 @@ pub fn square_notes(cell: Str, known: Subjects) -> List<Text> {
   if not cell.has('[') { return [] }
 
   // A fault in the cell is reported when it's unpacked.
-  synonyms = split(as_it_looks(cell), known) catch _ { return [] }
+  synonyms = separators.split(separators.as_it_looks(cell), known) catch _ { return [] }
   synonyms.flat_map(parts => parts.square_notes.map(note => note.text))
 }
 
@@ -93,16 +78,9 @@ pub fn has_only_placeholder(cell: Str, known: Subjects) -> Bool {
   if terms.is_placeholder(cell) { return true }
 
   // A fault in the cell is reported when it's unpacked.
-  synonyms = split(as_it_looks(cell), known) catch _ { return false }
+  synonyms = separators.split(separators.as_it_looks(cell), known) catch _ { return false }
   synonyms.any(parts => parts.is_placeholder(known))
-    and synonyms.all(parts => parts.is_placeholder(known) or not has_words(parts.words))
-}
-
-// "N/A (not applicable)" is a term with its abbreviation, but a spreadsheet's error never is.
-fn Parts.is_placeholder(self, known: Subjects) -> Bool {
-  if not terms.is_placeholder(@words) { return false }
-  notes = @round_notes.flat_map(note => notes_in(note))
-  @words.starts_with("#") or not notes.any(note => is_full_form_of(note, @words, known))
+    and synonyms.all(parts => parts.is_placeholder(known) or not separators.has_words(parts.words))
 }
 
 fn abbreviations_to_lend(cell: Str, known: Subjects) -> List<Text> {
@@ -114,8 +92,8 @@ fn abbreviations_to_lend(cell: Str, known: Subjects) -> List<Text> {
 // Returns the cell's meanings, which are none if it has no term. `borrowed` has the keys of
 // capitals that are an abbreviation here even if they don't spell their term.
 fn unpack(written: Str, known: Subjects, borrowed: [Text] = []) -> List<Meaning> {
-  cell = as_it_looks(written)
-  var synonyms = rejoin_notes(split(cell, known), known, borrowed)
+  cell = separators.as_it_looks(written)
+  var synonyms = rejoin_notes(separators.split(cell, known), known, borrowed)
     .map(parts => interpret(parts, known, borrowed))
 
   label_abbreviations(edit synonyms)
@@ -143,22 +121,6 @@ fn unpack(written: Str, known: Subjects, borrowed: [Text] = []) -> List<Meaning>
   by_labels.map((labels, terms) => Meaning { labels, terms: abbreviations.attach(terms) })
 }
 
-// Makes each space a plain one, and drops the invisible marks that could hide a note or a
-// separator. Those that follow a character outside ASCII stay, since they may change how it's
-// drawn.
-fn as_it_looks(cell: Str) -> Text {
-  var plain = ""
-  for c in cell.chars {
-    if c.is_space() and c != '\n' {
-      plain.push(' ')
-    } else if not unicode.is_default_ignorable(c) or not plain.bytes.last_items(1).is_ascii() {
-      plain.push_char(c)
-    }
-  }
-
-  plain
-}
-
 // Says whether one of the first synonym's labels comes before its words.
 fn starts_with_label(cell: Str, first_labels: Labels, known: Subjects) -> Bool {
   var rest = cell.trim()
@@ -169,98 +131,6 @@ fn starts_with_label(cell: Str, first_labels: Labels, known: Subjects) -> Bool {
   }
 
   false
-}
-
-// Splits the cell at each separator that's outside brackets.
-fn split(cell: Str, known: Subjects) -> List<Parts> {
-  var synonyms = List<Parts>(), current = Parts {}, start = 0, at = 0
-  while at < cell.size {
-    if cell[at] is ')' | ']' { fail LineProblem.unbalanced_brackets }
-    if cell[at] is '(' | '[' {
-      end = brackets.closing(cell, at) else fail LineProblem.unbalanced_brackets
-      if cell[at] == '[' {
-        current.words.add("{cell[start..at]} ")
-        current.square_notes.push(SquareNote { text: cell[at + 1..end], at: current.words.size })
-        start = end + 1
-      }
-
-      at = end
-    } else if is_separator(cell, at) {
-      current.words.add(cell[start..at])
-      synonyms.push(replace(edit current, Parts {}))
-      start = at + 1
-    }
-
-    at += 1
-  }
-
-  current.words.add(cell[start..])
-  synonyms.push(current)
-  if synonyms.any(parts => parts.lacks_a_separator(known)) { fail LineProblem.missing_separator }
-  for edit parts in synonyms { parts.take_round_notes() }
-  synonyms
-}
-
-// Says whether there are several subject notes in square brackets, and one has words on both sides.
-// "banco [finance] margem [river]" is two meanings, and not the term "banco margem".
-fn Parts.lacks_a_separator(self, known: Subjects) -> Bool {
-  if @square_notes.size < 2 { return false }
-
-  var stretches = List<Str>(), start = 0
-  for note in @square_notes {
-    if subjects.names_in(note.text).all(name => is_grammar_mark(name, known)) { continue }
-    stretches.push(@words[start..note.at])
-    start = note.at
-  }
-
-  if stretches.size < 2 { return false }
-  stretches.push(@words[start..])
-  stretches.count(stretch => has_words(stretch)) >= 2
-}
-
-// Neither a note in round brackets nor punctuation is a word.
-fn has_words(text: Str) -> Bool {
-  var parts = Parts { words: text }
-  parts.take_round_notes()
-  terms.has_letter_or_digit(parts.words)
-}
-
-// Commas and slashes are common inside terms, so they only separate where that's plain.
-fn is_separator(cell: Str, at: Int) -> Bool {
-  match cell[at] {
-    ';' | '|' | '\n' => true
-    '/' => is_beside_note(cell, at) or (cell.get(at - 1) == ' ' and cell.get(at + 1) == ' ')
-    ',' => is_beside_note(cell, at)
-    else => false
-  }
-}
-
-fn is_beside_note(cell: Str, at: Int) -> Bool {
-  before = cell[..at].trim_end()
-  after = cell[at + 1..].trim_start()
-  before.ends_with("]")
-    or after.starts_with("[")
-    or brackets.last_round_note(before) is not none
-    or brackets.first_round_note(after) is not none
-}
-
-// Takes the notes in round brackets off both ends of the words. Those in the middle stay, as in
-// "Regulation (EU) 2016/679", and so do those of "Article 5 (2)" and "(re)insurance".
-fn Parts.take_round_notes(edit self) {
-  tidied = terms.tidy(@words)
-  var rest = tidied[..]
-  while brackets.last_round_note(rest) is some(open) {
-    @round_notes.push(rest[open + 1..rest.size - 1])
-    rest = rest[..open].trim()
-  }
-
-  @round_notes.reverse()
-  while brackets.first_round_note(rest) is some(close) {
-    @round_notes.push(rest[1..close])
-    rest = rest[close + 1..].trim()
-  }
-
-  @words = rest
 }
 
 // An abbreviation or a grammar mark that stands by itself belongs to the synonym before it.
@@ -279,22 +149,22 @@ fn rejoin_notes(synonyms: [Parts], known: Subjects, borrowed: [Text]) -> List<Pa
   joined
 }
 
-fn has_subject_for(notes: Parts, words: Str, known: Subjects, borrowed: [Text]) -> Bool {
-  interpret(Parts { ..notes, words }, known, borrowed).labels.size > 0
+fn has_subject_for(lone_notes: Parts, words: Str, known: Subjects, borrowed: [Text]) -> Bool {
+  interpret(Parts { ..lone_notes, words }, known, borrowed).labels.size > 0
 }
 
 // Decides what each note is. One that could be a subject is taken for one, since a wrong label only
 // keeps entries apart, where a missed one could join two meanings.
 fn interpret(parts: Parts, known: Subjects, borrowed: [Text]) -> Synonym {
   var name = parts.words, shorts = List<Text>(), others = List<Text>()
-  for note in parts.round_notes.flat_map(notes => notes_in(notes)) {
-    if is_full_form_of(note, name, known) {
+  for note in parts.round_notes.flat_map(text => notes.separate(text)) {
+    if notes.is_full_form_of(note, name, known) {
       shorts.push(replace(edit name, note))
       continue
     }
 
-    for item in items_in(note) {
-      if item.strip_prefix(abbreviation_mark) is some(short) {
+    for item in notes.items_in(note) {
+      if notes.marked_abbreviation(item) is some(short) {
         shorts.push(short)
       } else if (abbreviations.stands_for(item, name) or abbreviations.is_borrowed(item, borrowed))
           and not known.has(item) {
@@ -308,7 +178,7 @@ fn interpret(parts: Parts, known: Subjects, borrowed: [Text]) -> Synonym {
   for note in parts.square_notes { others.append(subjects.names_in(note.text)) }
   var spelling = Spelling.of(name), subject_names = List<Text>()
   for item in others {
-    if is_grammar_mark(item, known) {
+    if notes.is_grammar_mark(item, known) {
       spelling.text.add(" ({item})")
     } else {
       subject_names.push(item)
@@ -322,54 +192,6 @@ fn interpret(parts: Parts, known: Subjects, borrowed: [Text]) -> Synonym {
   var term = Term { name: spelling }
   for short in shorts { term.add_abbreviation(Spelling.of(short)) }
   Synonym { term, labels: known.labels(subject_names) }
-}
-
-// One pair of brackets may hold several. A comma doesn't part them here, as a full form may have
-// one.
-fn notes_in(text: Str) -> List<Text> {
-  split_note(text, c => c != ',').map(note => terms.tidy(note))
-}
-
-// A slash parts two subjects, but not "abbr. km/h".
-fn items_in(note: Str) -> List<Text> {
-  split_note(note, c => c == ',').flat_map(item => {
-    if item.trim().starts_with(abbreviation_mark) {
-      [terms.tidy(item)]
-    } else {
-      subjects.names_in(item)
-    }
-  })
-}
-
-// Splits at the chosen kinds of `item_breaks`, but never in the brackets of "abbr. Art. 5(1,2)".
-fn split_note(text: Str, splits_at: fn(u8) -> Bool) -> List<Str> {
-  var parts = List<Str>(), part_start = 0, item_start = 0, at = 0
-  while at < text.size {
-    if item_breaks.has(text[at]) {
-      item_start = at + 1
-      if splits_at(text[at]) { parts.push(text[replace(edit part_start, item_start)..at]) }
-    } else if text[at] == '('
-        and text[item_start..at].trim_start().starts_with(abbreviation_mark)
-        and brackets.closing(text, at) is some(close) {
-      at = close
-    }
-
-    at += 1
-  }
-
-  parts.push(text[part_start..])
-  parts
-}
-
-// In capitals, "PL" and "SE" are more likely to be countries.
-fn is_grammar_mark(note: Str, known: Subjects) -> Bool {
-  grammar_marks.has(subjects.key(note)) and not terms.is_in_capitals(note) and not known.has(note)
-}
-
-fn is_full_form_of(note: Str, name: Str, known: Subjects) -> Bool {
-  abbreviations.stands_for(name, note) and not items_in(note).any(item => {
-    known.has(item) or is_grammar_mark(item, known) or item.starts_with(abbreviation_mark)
-  })
 }
 
 // In "European Commission [politics]; EC", gives EC the labels of the term that it spells, so that

@@ -4,6 +4,7 @@
 // list has for a subject, and the brackets of "Article 5 (2)" may be part of the term.
 import ./brackets
 import ./cells { Meaning }
+import ./notes
 import ./terms { Spelling, Term }
 
 // The term that has this key. If there's an `abbreviation`, the term also has to go by that key.
@@ -31,7 +32,7 @@ pub spec fn has_abbreviation_of(reading: Reading, term: Term) -> Bool {
 // so did older glossaries, whose verdicts still count.
 fn is_key_for(key: Str, short: Spelling) -> Bool {
   for at, c in short.text.bytes {
-    if cells.item_breaks.has(c) and Spelling.of(short.text[..at]).key == key { return true }
+    if notes.item_breaks.has(c) and Spelling.of(short.text[..at]).key == key { return true }
   }
 
   short.key == key
