@@ -4,17 +4,14 @@ import ./abbreviations
 import ./brackets
 import ./labels { Labels }
 import ./lines { LineProblem }
-import ./notes
-import ./separators { Parts }
+import ./separators
 import ./subjects { Subjects }
-import ./terms { Spelling, Term }
+import ./synonyms { Synonym }
+import ./terms { Term }
 import ./tsv
 
 // The synonyms in a cell that have the same labels.
 pub data Meaning { labels: Labels, terms: List<Term> }
-
-// What stands between two separators. It has no term if it's only a note, as in "bank; [finance]".
-type Synonym { term: Term?, labels: Labels }
 
 pub spec fn meanings_in(cell: Str, other_cell: Str, known: Subjects) -> List<Meaning> {
   opaque
@@ -56,8 +53,8 @@ pub fn square_notes(cell: Str, known: Subjects) -> List<Text> {
   if not cell.has('[') { return [] }
 
   // A fault in the cell is reported when it's unpacked.
-  synonyms = separators.split(separators.as_it_looks(cell), known) catch _ { return [] }
-  synonyms.flat_map(parts => parts.square_notes.map(note => note.text))
+  split = separators.split(separators.as_it_looks(cell), known) catch _ { return [] }
+  split.flat_map(parts => parts.square_notes.map(note => note.text))
 }
 
 // Says whether a subject in square brackets is a ditto mark, even if those are inside round ones.
@@ -78,9 +75,9 @@ pub fn has_only_placeholder(cell: Str, known: Subjects) -> Bool {
   if terms.is_placeholder(cell) { return true }
 
   // A fault in the cell is reported when it's unpacked.
-  synonyms = separators.split(separators.as_it_looks(cell), known) catch _ { return false }
-  synonyms.any(parts => parts.is_placeholder(known))
-    and synonyms.all(parts => parts.is_placeholder(known) or not separators.has_words(parts.words))
+  split = separators.split(separators.as_it_looks(cell), known) catch _ { return false }
+  split.any(parts => parts.is_placeholder(known))
+    and split.all(parts => parts.is_placeholder(known) or not separators.has_words(parts.words))
 }
 
 fn abbreviations_to_lend(cell: Str, known: Subjects) -> List<Text> {
@@ -89,30 +86,27 @@ fn abbreviations_to_lend(cell: Str, known: Subjects) -> List<Text> {
   abbreviations.keys_to_lend(meanings.flat_map(meaning => meaning.terms))
 }
 
-// Returns the cell's meanings, which are none if it has no term. `borrowed` has the keys of
-// capitals that are an abbreviation here even if they don't spell their term.
+// Returns the cell's meanings, which are none if it has no term.
 fn unpack(written: Str, known: Subjects, borrowed: [Text] = []) -> List<Meaning> {
   cell = separators.as_it_looks(written)
-  var synonyms = rejoin_notes(separators.split(cell, known), known, borrowed)
-    .map(parts => interpret(parts, known, borrowed))
-
-  label_abbreviations(edit synonyms)
+  var found = synonyms.of(separators.split(cell, known), known, borrowed)
+  label_abbreviations(edit found)
 
   // A label covers the unlabeled synonyms before it, or after it if this cell puts labels first.
-  if starts_with_label(cell, synonyms[0].labels, known) { carry_labels(edit synonyms) }
-  synonyms.reverse()
-  carry_labels(edit synonyms)
-  synonyms.reverse()
-  carry_labels(edit synonyms)
+  if starts_with_label(cell, found[0].labels, known) { carry_labels(edit found) }
+  found.reverse()
+  carry_labels(edit found)
+  found.reverse()
+  carry_labels(edit found)
 
   var by_labels = Map<Labels, List<Term>>()
-  for synonym in synonyms {
+  for synonym in found {
     term = synonym.term else continue
     by_labels.get_or_insert(synonym.labels, []).push(term)
   }
 
   // In "banco [finance]; [river]", the last label may be banco's, or that of a missing translation.
-  for synonym in synonyms {
+  for synonym in found {
     if synonym.term is none and by_labels.size > 0 and not by_labels.has(synonym.labels) {
       fail LineProblem.label_without_term
     }
@@ -131,67 +125,6 @@ fn starts_with_label(cell: Str, first_labels: Labels, known: Subjects) -> Bool {
   }
 
   false
-}
-
-// An abbreviation or a grammar mark that stands by itself belongs to the synonym before it.
-fn rejoin_notes(synonyms: [Parts], known: Subjects, borrowed: [Text]) -> List<Parts> {
-  var joined = List<Parts>()
-  for parts in synonyms {
-    if parts.words.is_empty()
-        and joined.last() is some(before)
-        and not has_subject_for(parts, before.words, known, borrowed) {
-      joined[joined.size - 1].round_notes.extend(parts.round_notes)
-    } else {
-      joined.push(parts)
-    }
-  }
-
-  joined
-}
-
-fn has_subject_for(lone_notes: Parts, words: Str, known: Subjects, borrowed: [Text]) -> Bool {
-  interpret(Parts { ..lone_notes, words }, known, borrowed).labels.size > 0
-}
-
-// Decides what each note is. One that could be a subject is taken for one, since a wrong label only
-// keeps entries apart, where a missed one could join two meanings.
-fn interpret(parts: Parts, known: Subjects, borrowed: [Text]) -> Synonym {
-  var name = parts.words, shorts = List<Text>(), others = List<Text>()
-  for note in parts.round_notes.flat_map(text => notes.separate(text)) {
-    if notes.is_full_form_of(note, name, known) {
-      shorts.push(replace(edit name, note))
-      continue
-    }
-
-    for item in notes.items_in(note) {
-      if notes.marked_abbreviation(item) is some(short) {
-        shorts.push(short)
-      } else if (abbreviations.stands_for(item, name) or abbreviations.is_borrowed(item, borrowed))
-          and not known.has(item) {
-        shorts.push(item)
-      } else {
-        others.push(item)
-      }
-    }
-  }
-
-  for note in parts.square_notes { others.append(subjects.names_in(note.text)) }
-  var spelling = Spelling.of(name), subject_names = List<Text>()
-  for item in others {
-    if notes.is_grammar_mark(item, known) {
-      spelling.text.add(" ({item})")
-    } else {
-      subject_names.push(item)
-    }
-  }
-
-  if not terms.has_letter_or_digit(spelling.key) {
-    return Synonym { term: none, labels: known.labels(subject_names) }
-  }
-
-  var term = Term { name: spelling }
-  for short in shorts { term.add_abbreviation(Spelling.of(short)) }
-  Synonym { term, labels: known.labels(subject_names) }
 }
 
 // In "European Commission [politics]; EC", gives EC the labels of the term that it spells, so that

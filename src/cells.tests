@@ -1,4 +1,5 @@
 import ./samples { read_subjects }
+import ./terms { Spelling }
 
 // Shows each meaning as its terms' keys, with an = before each abbreviation, and then its labels.
 fn unpacked(cell: Str) -> Text {
@@ -263,6 +264,15 @@ test unpacked {
   "[law] euro coin; [tax]; EC"            => "euro coin #law || EC #tax"
   "euro coin [law]; WTO; bb [road]"       => "euro coin #law || bb=WTO #road"
   "euro coin [law]; aa; EC; bb [road]"    => "euro coin #law || aa=EC + bb #road"
+}
+
+// Capitals that spell the term before them take its latest label, wherever that stands
+test unpacked {
+  "euro coin; EC [law]; ECN; bb [road]"      => "euro coin=EC=ECN #law || bb #road"
+  "euro coin; EC; [law]; ECN; bb [road]"     => "euro coin=EC=ECN #law || bb #road"
+  "euro coin [law]; ECN [tax]; EN; bb [sea]" => "euro coin #law || ECN + EN #tax || bb #sea"
+  "euro coin [law]; WTO [tax]; EC; bb [sea]" => "euro coin #law || WTO #tax || bb=EC #sea"
+  "ECN [law]; EN; bb [road]"                 => "ECN + EN #law || bb #road"
 }
 
 test "brackets have to balance" {
