@@ -1,12 +1,13 @@
-// Takes a cell apart into its synonyms, their abbreviations and their subject notes.
+// Reads a term cell into its meanings. `unpack` has the steps, and each of those is a module.
 import unicode
 import ./abbreviations
 import ./brackets
+import ./label_scope
 import ./labels { Labels }
 import ./lines { LineProblem }
 import ./separators
 import ./subjects { Subjects }
-import ./synonyms { Synonym }
+import ./synonyms
 import ./terms { Term }
 import ./tsv
 
@@ -90,14 +91,7 @@ fn abbreviations_to_lend(cell: Str, known: Subjects) -> List<Text> {
 fn unpack(written: Str, known: Subjects, borrowed: [Text] = []) -> List<Meaning> {
   cell = separators.as_it_looks(written)
   var found = synonyms.of(separators.split(cell, known), known, borrowed)
-  label_abbreviations(edit found)
-
-  // A label covers the unlabeled synonyms before it, or after it if this cell puts labels first.
-  if starts_with_label(cell, found[0].labels, known) { carry_labels(edit found) }
-  found.reverse()
-  carry_labels(edit found)
-  found.reverse()
-  carry_labels(edit found)
+  label_scope.spread(edit found, cell, known)
 
   var by_labels = Map<Labels, List<Term>>()
   for synonym in found {
@@ -113,47 +107,4 @@ fn unpack(written: Str, known: Subjects, borrowed: [Text] = []) -> List<Meaning>
   }
 
   by_labels.map((labels, terms) => Meaning { labels, terms: abbreviations.attach(terms) })
-}
-
-// Says whether one of the first synonym's labels comes before its words.
-fn starts_with_label(cell: Str, first_labels: Labels, known: Subjects) -> Bool {
-  var rest = cell.trim()
-  while rest.get(0) is some('(' | '[') and brackets.closing(rest, 0) is some(close) {
-    names = subjects.names_in(rest[..close])
-    if known.labels(names).any(label => first_labels.has(label)) { return true }
-    rest = rest[close + 1..].trim()
-  }
-
-  false
-}
-
-// In "European Commission [politics]; EC", gives EC the labels of the term that it spells, so that
-// a later label can't take it away. Other abbreviations may stand between the two.
-fn label_abbreviations(edit synonyms: [Synonym]) {
-  var name_before = "", labels_before: Labels = []
-  for at in 0..synonyms.size {
-    has_label_next = synonyms.get(at + 1) is some(next) and next.term is none and next.labels != []
-    edit synonym = synonyms[at]
-    if synonym.term is some(term) {
-      is_short = abbreviations.is_bare(term) and not name_before.is_empty()
-      if is_short and synonym.labels.is_empty() {
-        if not has_label_next and abbreviations.spells(term.name.key, name_before) {
-          synonym.labels = labels_before
-        }
-      } else if not is_short or labels_before.size > 0 {
-        name_before = term.name.key
-        labels_before = []
-      }
-    }
-
-    // A term's label may come later, as in "bank; [finance]" or "bank; BK [finance]".
-    if synonym.labels.size > 0 { labels_before = synonym.labels }
-  }
-}
-
-// Gives each unlabeled synonym the labels of the one before it.
-fn carry_labels(edit synonyms: [Synonym]) {
-  for at in 1..synonyms.size {
-    if synonyms[at].labels.is_empty() { synonyms[at].labels = synonyms[at - 1].labels }
-  }
 }

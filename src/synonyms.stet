@@ -9,6 +9,8 @@ import ./terms { Spelling, Term }
 // What stands between two separators. It has no term if it's only a note, as in "bank; [finance]".
 pub data Synonym { term: Term?, labels: Labels }
 
+pub fn Synonym.is_labeled(self) -> Bool { @labels.size > 0 }
+
 // `borrowed` has the keys of capitals that are an abbreviation here even if they don't spell their
 // term.
 pub fn of(split: [Parts], known: Subjects, borrowed: [Text]) -> List<Synonym> {
