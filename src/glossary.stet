@@ -1,13 +1,14 @@
 // Builds the glossary from the lists, and puts it in order.
 import text_search
 import ./concepts { Concept }
-import ./judgments { Doubt, Rejection }
+import ./judgments { Rejection }
 import ./links { Direction }
 import ./lists { Entry, TermList }
 import ./meetings { Meeting }
 import ./omissions { Omission }
 import ./pairs { Pair }
 import ./verdicts { Verdict }
+import ./warnings { Warning }
 import ./ways { Way }
 
 // Concepts are numbered from 1, in the order of their first rows.
@@ -17,7 +18,7 @@ pub data Glossary {
   direction: Direction,
   rows: List<Row>,
   left_out: List<Omission>,
-  doubts: List<Doubt>,
+  warnings: List<Warning>,  // about the verdicts
 }
 
 pub spec fn is_ranked(rows: [Row], meeting: Meeting) -> Bool {
@@ -182,7 +183,7 @@ pub fn build(
     has_row(rows, pair) or (pair.status() == :tentative and left_out.has(:another_meaning(pair)))
   }
 
-  built = Glossary { direction, rows, left_out, doubts: judgment.doubts }
+  built = Glossary { direction, rows, left_out, warnings: judgment.warnings }
   prove every pair in gathered { ways.has_place(pair, built) }
   proof ways.all_have_pairs(term_lists, direction, all_links, gathered)
   proof ways.all_have_places(gathered, built)
@@ -206,7 +207,7 @@ pub proof fn meeting_only_reorders(
 spec fn differ_only_in_order(a: Glossary, b: Glossary) -> Bool {
   a.direction == b.direction
     and a.left_out == b.left_out
-    and a.doubts == b.doubts
+    and a.warnings == b.warnings
     and a.rows.size == b.rows.size
     and (every pair: Pair { has_row(a.rows, pair) == has_row(b.rows, pair) })
     and every x: Pair {

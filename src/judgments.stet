@@ -5,19 +5,14 @@ import ./lists { Side }
 import ./pairs { Pair }
 import ./readings { Reading }
 import ./verdicts { Answer, Verdict }
+import ./warnings { Warning }
 
 pub data Rejection { pair: Pair, rejected_by: Citation }
-
-// A verdict that doesn't do what the interpreter may expect.
-pub type Doubt =
-  | covers_nothing(Citation)
-  | skipped(SkippedLine)
-  | overruled(yes: Citation, no: Citation)
 
 pub data Judgment {
   kept: List<Pair> = [],
   rejected: List<Rejection> = [],
-  doubts: List<Doubt> = [],
+  warnings: List<Warning> = [],
 }
 
 // The verdict names the pair's two terms, and its subjects don't conflict with the pair's.
@@ -82,7 +77,7 @@ pub fn judge(take all_pairs: List<Pair>, given: [Verdict]) -> Judgment {
   noes = first_with(:no, given, covered)
   yeses = first_with(:yes, given, covered)
 
-  var judgment = Judgment { doubts: find_doubts(given, covered, yeses, noes) }
+  var judgment = Judgment { warnings: find_warnings(given, covered, yeses, noes) }
   for at, pair in take all_pairs {
     invariant every one in judgment.kept { obeys(one, given) }
 
@@ -207,25 +202,26 @@ fn first_with(answer: Answer, given: [Verdict], covered: [List<Int>]) -> FirstVe
   first
 }
 
-fn find_doubts(
+// Returns a warning for each verdict that doesn't do what the interpreter may expect.
+fn find_warnings(
   given: [Verdict],
   covered: [List<Int>],
   yeses: FirstVerdicts,
   noes: FirstVerdicts,
-) -> List<Doubt> {
-  var doubts = Set<Doubt>()
+) -> List<Warning> {
+  var found = Set<Warning>()
   for number, verdict in given {
     if covered[number].size > 0 { continue }
     match verdict.fallback {
-      :warn => doubts.add(:covers_nothing(verdict.citation))
+      :warn => found.add(:covers_nothing(verdict.citation))
       :ignore => {}
-      :skip(problem) => doubts.add(:skipped(SkippedLine { citation: verdict.citation, problem }))
+      :skip(problem) => found.add(:skipped(SkippedLine { citation: verdict.citation, problem }))
     }
   }
 
   for at, yes in yeses {
-    if noes.get(at) is some(no) { doubts.add(:overruled(yes, no)) }
+    if noes.get(at) is some(no) { found.add(:overruled(yes, no)) }
   }
 
-  doubts.keys()
+  found.keys()
 }

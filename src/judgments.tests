@@ -76,33 +76,33 @@ test "a yes doesn't give its subject to a row, or join two subjects in a concept
   ]
 }
 
-fn doubted(texts: [Str], lines: Str) -> List<Text> {
-  glossary.build(lists_of(texts), fi_to_pt(), verdicts_of(lines)).doubts
-    .map(doubt => report.doubt_warning(doubt))
+fn warned(texts: [Str], lines: Str) -> List<Text> {
+  glossary.build(lists_of(texts), fi_to_pt(), verdicts_of(lines)).warnings
+    .map(warning => warning.message())
 }
 
 test "a yes on a direct row changes nothing, but does cover it" {
   expect judged(["fi=pt, vero=imposto"], "vero=imposto=yes") == ["vero imposto direct"]
-  expect doubted(["fi=pt, vero=imposto"], "vero=imposto=yes").is_empty()
+  expect warned(["fi=pt, vero=imposto"], "vero=imposto=yes").is_empty()
 }
 
 test "a verdict in another subject, or on several synonyms, covers nothing" {
   line: Str = each("vero=imposto=no=fish", "vero=imposto [fish]=no", "vero=imposto; taxa=no")
-  expect doubted(["fi=pt, vero=imposto; taxa [law]"], line)
+  expect warned(["fi=pt, vero=imposto; taxa [law]"], line)
     == ["v:2: its verdict covers no pair that the lists give"]
 }
 
 test "a yes and a no get one warning, however many rows they share" {
   texts: List<Str> = ["fi=pt, virus=vírus [health], virus=vírus [it]"]
-  expect doubted(texts, "virus=vírus=no, virus=vírus=yes, virus=vírus=no")
+  expect warned(texts, "virus=vírus=no, virus=vírus=yes, virus=vírus=no")
     == ["v:3: its yes is overruled by the no at v:2"]
-  expect doubted(texts, "virus=vírus=yes=health, virus=vírus=no=it").is_empty()
+  expect warned(texts, "virus=vírus=yes=health, virus=vírus=no=it").is_empty()
 }
 
 test "a verdict that's commented out covers nothing, and gets no warning" {
   line = each("# ", "#; ", "# [old] ", "#=") + "vero=imposto=no"
   expect judged(["fi=pt, vero=imposto"], line) == ["vero imposto direct"]
-  expect doubted(["fi=pt, vero=imposto"], line).is_empty()
+  expect warned(["fi=pt, vero=imposto"], line).is_empty()
 }
 
 // Saves the glossary of one line with a no on each row, and says whether that rejects them all.
@@ -119,7 +119,7 @@ fn rejects_own_rows(cell: Str, subject: Str) -> Bool {
   saved = report.tab_separated(table)
   file = samples.read_verdicts(saved) catch _ { panic("it has a header") }
   built = glossary.build([list], fi_to_pt(), file.verdicts)
-  built.rows.is_empty() and built.doubts.is_empty() and file.skipped.is_empty()
+  built.rows.is_empty() and built.warnings.is_empty() and file.warnings.is_empty()
 }
 
 test rejects_own_rows {

@@ -5,7 +5,7 @@ import cli
 import io
 import printf
 import system
-import ./glossary
+import ./glossary { Glossary }
 import ./languages { Language }
 import ./links { Direction }
 import ./lists { TermList }
@@ -14,6 +14,7 @@ import ./report
 import ./subjects { Subjects }
 import ./tsv { Sheet }
 import ./verdicts { VerdictFile }
+import ./warnings { Warning }
 
 // A colleague's list is never changed. There's one way to replace a file, and it's checked first.
 claim never uses files except [files.read, io.save_new, io.save_or_print]
@@ -89,7 +90,7 @@ fn read_sheet(file: cli.File) -> Sheet {
 
 fn read_subjects(file: cli.File) -> Subjects {
   sheet = read_sheet(file)
-  for warning in report.run_on_warnings(sheet.file, sheet.run_ons) { tell(warning) }
+  warn(warnings.about_run_ons(sheet.file, sheet.run_ons))
   subjects.read(sheet) catch refusal {
     fail bad_input("{name_of(file)}:{refusal.line}: {refusal.problem.message()}")
   }
@@ -122,7 +123,7 @@ fn read_list(file: cli.File, known: Subjects) -> TermList? {
   sheet = read_sheet(file)
   lists.read(sheet, known) catch problem {
     if problem is not :own_output | :has_verdicts { fail unusable(file, problem.message) }
-    tell("{name_of(file)}: passed over, as {problem.message}")
+    warn([:passed_over(name_of(file), problem)])
     return none
   }
 }
@@ -160,37 +161,41 @@ fn write(out: Path?, text: Str) {
 
 fn tell(message: Str) { Log.line("glossary-bridge: {system.unquoted_line(message)}") }
 
+fn warn(found: [Warning]) {
+  for warning in found { tell(warning.message()) }
+}
+
+fn render(built: Glossary, options: Options) -> Text {
+  table = if options.left_out { report.left_out_table(built) } else { report.glossary_table(built) }
+  if options.aligned { report.aligned(table) } else { report.tab_separated(table) }
+}
+
+fn exit_after(found: [Warning]) -> Exit {
+  if found.any(warning => warning is :skipped(_)) { :lines_skipped } else { :complete }
+}
+
 fn run(options: Options) -> Exit {
   direction = read_direction(options)
   meeting_names = read_meeting(options)
   known = if options.subjects is some(file) { read_subjects(file) } else { Subjects.new() }
   term_lists = list_files(options).filter_map(file => read_list(file, known))
   verdict_files = each_once(options.verdicts).map(file => read_verdicts(file, direction, known))
-  skipped_verdicts = verdict_files.flat_map(file => file.skipped)
-  for warning in report.warnings(term_lists, direction) { tell(warning) }
-  for warning in verdict_files.flat_map(one => report.run_on_warnings(one.file, one.run_ons)) {
-    tell(warning)
-  }
 
-  for line in skipped_verdicts { tell(report.skip_warning(line)) }
+  // These come first, since they may explain why the lists don't link the languages.
+  about_input = report.input_warnings(term_lists, verdict_files, direction)
+  warn(about_input)
   if not term_lists.any(list => links.is_usable(list, term_lists, direction)) {
     fail bad_input("these lists don't link {direction.from} to {direction.to}")
   }
 
   given = verdict_files.flat_map(file => file.verdicts)
   built = glossary.build(term_lists, direction, given, Set.of(known.labels(meeting_names)))
-  for doubt in built.doubts { tell(report.doubt_warning(doubt)) }
-  for warning in report.meeting_warnings(built, meeting_names, known) { tell(warning) }
-  table = if options.left_out { report.left_out_table(built) } else { report.glossary_table(built) }
-  write(
-    options.out?.path(),
-    if options.aligned { report.aligned(table) } else { report.tab_separated(table) },
-  )
+  about_glossary = report.glossary_warnings(built, meeting_names, known)
+  warn(about_glossary)
+
+  write(options.out?.path(), render(built, options))
   tell(report.summary(built, has_verdicts: verdict_files.size > 0))
-  has_skipped = term_lists.any(list => list.skipped.size > 0)
-    or skipped_verdicts.size > 0
-    or built.doubts.any(doubt => doubt is :skipped(_))
-  if has_skipped { :lines_skipped } else { :complete }
+  exit_after(about_input + about_glossary)
 }
 
 pub fn main() -> u8 {

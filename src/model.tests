@@ -5,6 +5,7 @@ import ./glossary
 import ./random_lists { File, Item, Ruling, Sample, Word }
 import ./report
 import ./samples
+import ./warnings
 
 // A direct line is both `first` and `last`, and has no `via`.
 data Way { first: Item, last: Item, via: List<Word> = [] }
@@ -115,8 +116,8 @@ fn run(seed: u32, has_verdicts: Bool, meeting: [Text] = []) -> Outcome {
     crossed: crossed.map(cells => read_back(cells, ways)),
     rejected: rejected.map(cells => read_back(cells, ways)),
     left_out,
-    warnings: report.warnings(term_lists, samples.fi_to_pt()),
-    doubts: built.doubts.map(doubt => report.doubt_warning(doubt)),
+    warnings: warnings.about_lists(term_lists, samples.fi_to_pt()).map(one => one.message()),
+    doubts: built.warnings.map(one => one.message()),
   }
 }
 

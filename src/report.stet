@@ -2,15 +2,16 @@
 import csv
 import unicode
 import ./glossary { Glossary }
-import ./judgments { Doubt, Rejection }
-import ./lines { SkippedLine }
+import ./judgments { Rejection }
 import ./links { Direction, Link }
 import ./lists { Side, TermList }
 import ./omissions { Omission }
 import ./own_output
 import ./pairs { Pair, Status }
 import ./subjects { Subjects }
-import ./tsv { RunOn }
+import ./tsv
+import ./verdicts { VerdictFile }
+import ./warnings { Warning }
 
 // The first row is the header.
 pub type Table = List<List<Text>>
@@ -126,54 +127,28 @@ pub fn summary(glossary: Glossary, has_verdicts: Bool = false) -> Text {
   "{kept}; {glossary.left_out.size.with_commas()} left out (see --left-out)"
 }
 
-// Returns a message for each list, column and line that the glossary doesn't use, or may not.
-pub fn warnings(term_lists: [TermList], direction: Direction) -> List<Text> {
-  var messages = List<Text>()
-  for list in term_lists {
-    if not links.is_usable(list, term_lists, direction) {
-      messages.push(
-        "{list.file}: not used, as no route from {direction.from} to {direction.to} has a step"
-          + " between {list.from} and {list.to}"
-      )
-    }
-
-    for heading in list.unknown_columns {
-      messages.push(
-        "{list.file}: the column \"{heading}\" is ignored. If it has subjects, call it \"subject\""
-      )
-    }
-
-    messages.append(run_on_warnings(list.file, list.run_ons))
-    for line in list.skipped { messages.push(skip_warning(line)) }
-  }
-
-  messages
+// Returns the warnings that come from reading the lists and the verdicts.
+pub fn input_warnings(
+  term_lists: [TermList],
+  verdict_files: [VerdictFile],
+  direction: Direction,
+) -> List<Warning> {
+  // The skipped verdicts of all the files come last, together.
+  var about_verdicts = verdict_files.flat_map(file => file.warnings)
+  about_verdicts.sort_by(warning => warning is :skipped(_))
+  warnings.about_lists(term_lists, direction) + about_verdicts
 }
 
-// Returns a message for each of the meeting's subjects that no row shows, by the name it was given.
-pub fn meeting_warnings(glossary: Glossary, names: [Text], known: Subjects) -> List<Text> {
-  if names.is_empty() { return [] }
+// Returns the warnings that come from building the glossary. Each of the meeting's subjects that no
+// row shows gets one, by the name that it was given.
+pub fn glossary_warnings(
+  glossary: Glossary,
+  meeting_names: [Text],
+  known: Subjects,
+) -> List<Warning> {
+  if meeting_names.is_empty() { return glossary.warnings }
 
   shown = Set.of(glossary.rows.flat_map(row => row.pair.agreement.all()))
-  missing = Set.of(names.filter(name => not shown.has(known.label(name))))
-  missing.keys().sorted().map(name => "--meeting: no row has the subject \"{name}\"")
-}
-
-pub fn run_on_warnings(file: Str, run_ons: [RunOn]) -> List<Text> {
-  run_ons.map(cell => {
-    "{file}:{cell.line}: a quoted cell that has a tab runs on to line {cell.last_line}."
-      + " Check that stray quotes haven't run lines together"
-  })
-}
-
-pub fn skip_warning(line: SkippedLine) -> Text {
-  "{line.citation}: skipped, as {line.problem.message}"
-}
-
-pub fn doubt_warning(doubt: Doubt) -> Text {
-  match doubt {
-    :covers_nothing(verdict) => "{verdict}: its verdict covers no pair that the lists give"
-    :skipped(line) => skip_warning(line)
-    :overruled(yes, no) => "{yes}: its yes is overruled by the no at {no}"
-  }
+  missing = Set.of(meeting_names.filter(name => not shown.has(known.label(name))))
+  glossary.warnings + missing.keys().sorted().map(name => Warning.no_row_in(name))
 }

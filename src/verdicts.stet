@@ -9,7 +9,8 @@ import ./links { Direction }
 import ./readings { Reading }
 import ./subjects { Subjects }
 import ./terms
-import ./tsv { Row, RunOn, Sheet }
+import ./tsv { Row, Sheet }
+import ./warnings { Warning }
 
 pub type Answer = yes | no
 
@@ -27,12 +28,7 @@ pub data Verdict {
   fallback: Fallback,
 }
 
-pub data VerdictFile {
-  file: Text,
-  verdicts: List<Verdict> = [],
-  skipped: List<SkippedLine> = [],
-  run_ons: List<RunOn>,
-}
+pub data VerdictFile { verdicts: List<Verdict> = [], warnings: List<Warning> }
 
 pub data NoHeader {}
 
@@ -54,7 +50,7 @@ pub fn read(take whole: Sheet, direction: Direction, known: Subjects) -> Verdict
   starts_with_term = columns.source == 0 or columns.target == 0
   Sheet { file, rows, run_ons } = whole.without_comments(except: _ => starts_with_term)
 
-  var found = VerdictFile { file, run_ons }
+  var found = VerdictFile { warnings: warnings.about_run_ons(file, run_ons) }
   for row in rows[1..] {
     citation = Citation { file, line: row.line }
     if row.is_comment() {
@@ -63,7 +59,7 @@ pub fn read(take whole: Sheet, direction: Direction, known: Subjects) -> Verdict
     }
 
     verdicts = columns.read_row(row, citation, known) catch problem {
-      found.skipped.push(SkippedLine { citation, problem })
+      found.warnings.push(:skipped(SkippedLine { citation, problem }))
       continue
     }
 

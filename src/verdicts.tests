@@ -13,7 +13,15 @@ fn shown(text: Str) -> Text {
       + verdict.subjects[0].map(name => " #{name}").join("")
   })
 
-  (lines + file.skipped.map(line => "{line.citation} {line.problem.name}")).join(" | ")
+  skipped = file.warnings.map(warning => {
+    if warning is :skipped(line) {
+      "{line.citation} {line.problem.name}"
+    } else {
+      warning.message()
+    }
+  })
+
+  (lines + skipped).join(" | ")
 }
 
 // The header
