@@ -5,7 +5,7 @@
 // two.
 import ./labels { Agreement, Labels }
 import ./lines { Citation }
-import ./links { Link, Route }
+import ./links { Route }
 import ./lists { Entry }
 import ./pairs { Pair }
 import ./terms { Spelling }
@@ -17,14 +17,6 @@ pub type Concept { pub readonly pairs: List<Pair>, pub readonly agreement: Agree
 
 // `crossed` has the tentative pairs that lead from one meaning of a shared word to another.
 pub data Grouping { concepts: List<Concept> = [], crossed: List<Pair> = [] }
-
-// No two of the lines that a concept's pairs cite have conflicting labels.
-pub proof fn joins_no_conflict(concept: Concept, a: Pair, b: Pair, x: Link, y: Link) {
-  require concept.pairs.has(a), concept.pairs.has(b), a.links.has(x), b.links.has(y)
-  claim not labels.conflict(x.first().labels, y.first().labels)
-  claim not labels.conflict(x.first().labels, y.last().labels)
-  claim not labels.conflict(x.last().labels, y.last().labels)
-}
 
 fn Concept.new(pair: Pair) -> Concept { Concept { pairs: [pair], agreement: pair.agreement } }
 

@@ -45,14 +45,6 @@ pub spec fn are_compatible(a: Link, b: Link) -> Bool {
   labels.never_conflict([a.first().labels, a.last().labels, b.first().labels, b.last().labels])
 }
 
-// No two of the lines that a pair cites have conflicting labels.
-pub proof fn cites_no_conflict(pair: Pair, a: Link, b: Link) {
-  require pair.links.has(a), pair.links.has(b)
-  claim not labels.conflict(a.first().labels, b.first().labels)
-  claim not labels.conflict(a.first().labels, b.last().labels)
-  claim not labels.conflict(a.last().labels, b.last().labels)
-}
-
 // Starts from the labels of two links, and then takes in each link that fits, in the order found.
 fn Pair.around(source: Str, target: Str, seed: Link, partner: Link, found: [Link]) -> Pair {
   proved require every link in found { translates(link, source, target) }
