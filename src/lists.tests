@@ -231,12 +231,12 @@ test "a line is skipped just if one of a synonym's several subject notes is amon
   if not pieces.has(:word) { return }
 
   notes = List.filled_by(pieces.size, at => at).filter(at => pieces[at] is :subject | :mixed)
-  is_run_on =
+  lacks_separator =
     notes.size >= 2 and notes.any(at => pieces[..at].has(:word) and pieces[at..].has(:word))
 
   synonym = pieces.map(piece => piece.text).join(" ")
   list = read_list("a.tsv", "en\tpt\nbank\t{synonym}\naa [law]; {synonym}; bb [tax]\tbanco")
-  expect list.skipped.size == if is_run_on { 2 } else { 0 }
+  expect list.skipped.size == if lacks_separator { 2 } else { 0 }
 }
 
 test "a line that has been commented out isn't an entry" {

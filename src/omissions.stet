@@ -83,7 +83,7 @@ fn gaps(term_lists: [TermList], direction: Direction, grouping: Grouping) -> Lis
     }
   }
 
-  translated = meanings_by_source(grouping)
+  translated = subjects_by_source(grouping)
   var found = List<Omission>()
   for at, list in term_lists {
     invariant every done in term_lists[..at] {
@@ -101,20 +101,20 @@ fn gaps(term_lists: [TermList], direction: Direction, grouping: Grouping) -> Lis
 }
 
 // The subjects in which each source term is translated.
-type Meanings = Map<Text, List<Agreement>>
+type SubjectsBySource = Map<Text, List<Agreement>>
 
-fn meanings_by_source(grouping: Grouping) -> Meanings {
-  claim every source, meanings in result {
-    every meaning in meanings {
+fn subjects_by_source(grouping: Grouping) -> SubjectsBySource {
+  claim every source, agreements in result {
+    every agreement in agreements {
       any pair: Pair {
         concepts.has_pair(grouping.concepts, pair)
           and pair.source == source
-          and pair.agreement == meaning
+          and pair.agreement == agreement
       }
     }
   }
 
-  var translated = Meanings()
+  var translated = SubjectsBySource()
   for concept in grouping.concepts {
     for pair in concept.pairs {
       translated.get_or_insert(pair.source, []).push(pair.agreement)
@@ -124,7 +124,7 @@ fn meanings_by_source(grouping: Grouping) -> Meanings {
   translated
 }
 
-fn untranslated(entries: [Entry], translated: Meanings) -> List<Omission> {
+fn untranslated(entries: [Entry], translated: SubjectsBySource) -> List<Omission> {
   claim every gap in result { gap is :no_translation(_, _) }
   claim every entry in entries {
     every term in entry.from.terms {
@@ -142,7 +142,7 @@ fn untranslated(entries: [Entry], translated: Meanings) -> List<Omission> {
   found
 }
 
-fn is_translated(term: Term, entry: Entry, translated: Meanings) -> Bool {
-  translated.get(term.name.key) is some(meanings)
-    and meanings.any(meaning => meaning.admits(entry.labels))
+fn is_translated(term: Term, entry: Entry, translated: SubjectsBySource) -> Bool {
+  translated.get(term.name.key) is some(agreements)
+    and agreements.any(agreement => agreement.admits(entry.labels))
 }

@@ -18,7 +18,7 @@ pub type Pair {
 }
   claim @links.size > 0
   claim every link in @links { translates(link, @source, @target) }
-  claim every link in @links { covers(@agreement, link) }
+  claim every link in @links { has_labels_of(@agreement, link) }
 
 // That a route's two entries share a word is Route's own claim.
 pub spec fn translates(link: Link, source: Str, target: Str) -> Bool {
@@ -36,7 +36,7 @@ spec fn pass_through_different_languages(a: Link, b: Link) -> Bool {
   a is :route(x) and b is :route(y) and x.first.to.language != y.first.to.language
 }
 
-pub spec fn covers(agreement: Agreement, link: Link) -> Bool {
+pub spec fn has_labels_of(agreement: Agreement, link: Link) -> Bool {
   agreement.members.has(link.first().labels) and agreement.members.has(link.last().labels)
 }
 
@@ -51,13 +51,13 @@ fn Pair.around(source: Str, target: Str, seed: Link, partner: Link, found: [Link
   proved require found.has(seed), agree(seed, partner)
   claim result.source == source and result.target == target and result.checked_by is none
   claim cites_only(result, found) and cites_all_that_fit(result, found)
-  claim covers(result.agreement, seed) and covers(result.agreement, partner)
+  claim has_labels_of(result.agreement, seed) and has_labels_of(result.agreement, partner)
 
   var agreement = Agreement.new(), cited = List<Link>()
   add_labels(edit agreement, seed)
   add_labels(edit agreement, partner)
   for at, link in found {
-    invariant covers(agreement, seed) and covers(agreement, partner)
+    invariant has_labels_of(agreement, seed) and has_labels_of(agreement, partner)
     invariant every earlier in found[..at] {
       if fits(agreement, earlier) { cited.has(earlier) }
     }
