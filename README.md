@@ -149,7 +149,11 @@ it's beside `World Trade Organization (WTO)`. Otherwise they're a subject, and a
 An abbreviation with no label that spells the term just before it goes with that term, and takes its
 label. So in `European Commission [politics]; EC; commission [trade]`, EC is in politics.
 
-### Limits
+## Limits
+
+Most of these slips get no warning, so each comes with what to do instead.
+
+### In a cell
 
 Round brackets can't always be told apart, and the rule errs both ways:
 
@@ -160,21 +164,47 @@ Round brackets can't always be told apart, and the rule errs both ways:
 | `Nações Unidas (ONU)` | a subject | kept from its translation | `Nações Unidas (abbr. ONU)` or `Nações Unidas; ONU` |
 | `arvonlisävero (alv)` | a subject | kept from its translation | `arvonlisävero (abbr. alv)` |
 
-There are other limits too:
-- A quoted note can't hold a tab if it has nothing but spaces, hyphens or dashes before its first tab
-  or line break, because its opening quote then passes for a ditto mark. A pasted list with `-` for
-  its bullets is such a note. It's taken apart, perhaps with no warning, so a subject or a verdict
-  after it may be lost, and its lines may be read as pairs. Start the note with a word or a number.
+- A subject in round brackets is missed unless it's at the very start or end of its term. So *finance*
+  is missed in `banco (finance).` and in `banco (finance) margem (river)`. Leave out the full stop, and
+  put a semicolon between meanings.
+- The ditto mark in `bank (law, ")` is missed, so the subject is just *law*. Write the subjects out.
+- Numbered meanings keep their numbers, so `1. banco; 2. margem` has the term *1. banco*. Leave the
+  numbers out.
+- A line break separates synonyms, so a term that you wrap in its cell gives two. Keep it on one line.
+- A short term with capitals loses its dots, so `1.5°C` meets `15°C`. Write `1.5 °C`.
+- Romanian `ş` isn't `ș`, so `ştiinţă` doesn't meet `știință`. Use the same letters in every list.
+- Grammar marks keep no words apart, so French `livre (m)` meets `livre (f)`, and a book is
+  tentatively a pound. Give the two lines subjects.
+- Other placeholders, such as `TBD`, count as words, so they can link two lines and confirm a pair. So
+  does one that's beside a term, as in `not applicable; n/a`. Leave the cell empty instead.
+
+### In a file
+
 - If a quote opens a line's last cell, and the next line's first cell ends with one, as `„Fit für 55"`
   does, they can't be told from a spreadsheet's two-line cell. That's so whether or not the first quote
   is a ditto mark. The two lines are read as one row, with no warning. Write the ditto mark out, close
   the quote, or use curly quotes.
-- Other placeholders, such as `TBD`, count as words, so they can link two lines and confirm a pair. So
-  does one that's beside a term, as in `not applicable; n/a`. Leave the cell empty instead.
+- A quoted note can't hold a tab if it has nothing but spaces, hyphens or dashes before its first tab
+  or line break, because its opening quote then passes for a ditto mark. A pasted list with `-` for
+  its bullets is such a note. It's taken apart, perhaps with no warning, so a subject or a verdict
+  after it may be lost, and its lines may be read as pairs. Start the note with a word or a number.
 - A subject column under an unknown heading, such as `aihe`, gets only a warning, and exit code 0.
   Its labels aren't read, so different meanings may be joined. Head it `subject`.
-- Grammar marks keep no words apart, so French `livre (m)` meets `livre (f)`, and a book is
-  tentatively a pound. Give the two lines subjects.
+- Any code passes for a language, so `sv` and `SE` are two, and routes through them confirm each other.
+  Head every Swedish column `sv`.
+- Two lists in one file are read as one, in the first list's languages. Give each its own file.
+- A glossary that has lost its `evidence` column is read as a list, so its pairs come back as direct.
+  So is one that cites no route, once you change its columns. Keep such a copy away from the lists.
+- Lists whose names aren't UTF-8 can be cited alike, and then share concepts. Rename them.
+
+### In the options and verdicts
+
+- `--subjects` given twice uses only the last file. Put all the subjects in one file.
+- `--subjects *.tsv` takes the first list for the subjects file. Name that file before the lists, as
+  in `--subjects subjects.tsv *.tsv`.
+- A verdict on `korko (%)` also covers `korko`. Write `korko %` in the lists and in the verdict.
+- A `no` beside a refused join in a `--left-out` table also rejects that pair's row with no subject.
+  Leave the verdict blank beside "conflicting subjects", since that join is refused already.
 - `--out` replaces a glossary whose cells you've corrected, or to which you've added rows. Keep your
   corrections in a list of your own, or in a copy of the glossary under another name.
 
