@@ -1,16 +1,33 @@
 # Interpreter Glossary Bridge
 
-Makes a meeting glossary for a language pair out of colleagues' term lists that only pass through
-other languages, such as Finnish to Portuguese by way of English and French. It keeps the meanings
-of a shared word apart, marks how sure each pair is, and cites the lines behind it.
+This command makes a meeting glossary for an interpreter out of colleagues' term lists. You may need
+Finnish to Portuguese, and only have lists that go through English or French. It joins their lines
+where they share a word, and keeps that word's different meanings apart. Each pair that it writes is
+marked by how sure it is, and cites the lines behind it.
 
-## Running it
+## Making a glossary
+
+A list is a text file with a tab between its columns, and its first line names its two languages. This
+is `examples/fi-en.tsv`, with its columns lined up for reading:
+
+    # Aino, ECON and ENVI
+    fi                           en                           subject
+    Euroopan keskuspankki (EKP)  European Central Bank (ECB)  finance
+    pankki                       bank
+    ranta                        bank; shore
+    lakiesitys                   bill                         law
+    lasku                        bill; invoice                trade
+    esittelijä                   rapporteur
+    varjoesittelijä              shadow rapporteur
+
+That folder has four more short lists, which lead on to Portuguese. From the top of the project, build
+the program and run it on all five:
 
     stet build -o tmp/glossary-bridge
     cd examples
     ../tmp/glossary-bridge --from fi --to pt --aligned *.tsv
 
-prints
+It prints the glossary, and then a summary line on standard error:
 
     fi                           pt                          status     subject  concept  evidence
     esittelijä                   relator                     direct              1        fi-pt.tsv:2
@@ -20,22 +37,64 @@ prints
     lasku                        fatura                      tentative  trade    5        fi-en.tsv:7 + pt-en.tsv:5 via en: bill
     pankki                       banco (m)                   confirmed           6        fi-en.tsv:4 + pt-en.tsv:3 via en: bank | fi-fr.tsv:2 + fr-pt.tsv:2 via fr: banque
     ranta                        margem (f)                  confirmed           7        fi-en.tsv:5 + pt-en.tsv:4 via en: bank | fi-fr.tsv:3 + fr-pt.tsv:3 via fr: rive
+    glossary-bridge: 7 pairs: 1 direct, 2 confirmed, 4 tentative; 5 left out (see --left-out)
 
-English "bank" alone would also lead from *pankki* to *margem*. The route through French shows that
-those are different meanings, so that pair is left out.
+The evidence for *lasku* says that line 7 of one list and line 5 of another share the English word
+"bill". Two such lines are a *route*. Rows that have the same concept number are one meaning, and the
+status says how sure a row is:
 
 | Status | Meaning |
 |-|-|
 | direct | One line of a list gives the pair. |
-| checked | It's inferred, and you've said `yes` to it. |
+| checked | The pair is inferred from a route, and you've said `yes` to it. |
 | confirmed | Routes through two different languages agree on it. |
 | tentative | It has routes through only one language. Check it before you use it. |
 
-Rows that have the same concept number are one meaning.
+English "bank" alone would also lead from *pankki* to *margem*. The route through French shows that
+those are different meanings, so that pair is left out. Add `--left-out` to see what was left out and
+why, or `--out glossary.tsv` to save the result.
+
+## Writing a list
+
+A list is a tab-separated file in UTF-8 or UTF-16. Its first line names the languages of the first
+two columns, in either order. A `subject` column may follow, and a `note` column, which is ignored.
+Blank lines and comments that start with `#` are fine. Subjects keep a word's meanings apart, so `bill`
+in law is never joined to `bill` in trade.
+
+| A cell may have | Written as |
+|-|-|
+| synonyms | `bank; lender`, `bank / lender` or `bank \| lender` |
+| an abbreviation | `European Central Bank (ECB)`, `ECB (European Central Bank)`, `European Central Bank; ECB` or `arvonlisävero (abbr. alv)` |
+| subject notes | `bank [finance]`, `bank (finance)` or `duty [tax, law]` |
+| several meanings | `banco [finance]; margem [geography]` |
+| a grammar mark | `banco (m)` |
+
+Capitals in round brackets are an abbreviation if they spell their own term. They're also one if the
+line's other cell has them as the abbreviation of a term that they spell, and that term has three
+words or more (a hyphen parts words too). So `Maailman kauppajärjestö (WTO)` has an abbreviation when
+it's beside `World Trade Organization (WTO)`. Otherwise they're a subject, and a name in the
+`--subjects` file always is.
+
+An abbreviation with no label that spells the term just before it goes with that term, and takes its
+label. So in `European Commission [politics]; EC; commission [trade]`, EC is in politics.
+
+A line that can't be used is skipped, and a warning names it. That happens if it has a ditto mark (`"`,
+`”`, `“`, `„`, `«`, `»` or `〃`, perhaps as `-"-`) for a term, or for any one of its subjects in square
+brackets or a subject column, so write those out. Other signs, such as `-`, mean no subject.
+
+A line is also skipped if a term cell has only a placeholder, with or without a label. The placeholders
+are `n/a`, `#N/A` and `#N/D` in any case, and anything without spaces that starts with `#` and ends
+with `!` or `?`, such as `#REF!`.
+
+A cell in quotes may hold line breaks and tabs, as a spreadsheet saves them. One that holds both gets a
+warning that names its last line, since two stray quotes could have run lines together. That doesn't
+change the exit code. A tab in a term or a subject skips its row. A quote that's never closed is text.
+
+## Options and exit codes
 
 | Option | What it does |
 |-|-|
-| `--from`, `--to` | The two languages. Use a code such as `fi`, or an EU language's name. |
+| `--from`, `--to` | Name the two languages. Use a code such as `fi`, or an EU language's name. |
 | `--out FILE` | Saves the result. It replaces an earlier glossary, but no other file. |
 | `--aligned` | Lines the columns up for reading. Otherwise they're separated by tabs. |
 | `--left-out` | Lists the terms with no translation, the joins that were refused and the pairs that you rejected, with reasons. |
@@ -51,29 +110,9 @@ list is refused.
 It exits with 0 if all went well, 1 if it wrote the glossary but had to skip lines (it names each),
 2 if it can't use the request or a file, and 3 if it couldn't write.
 
-## Putting the meeting's subject first
-
-With `--meeting fisheries`, each term's rows in that subject come first, then those with no subject,
-and then the rest. Each group keeps its usual order. A row in `fisheries, law` counts.
-
-    fi     pt                    status     subject    concept
-    kanta  unidade populacional  tentative  fisheries  1
-    kanta  base                  tentative             2
-    kanta  posição               confirmed  politics   3
-
-**A direct translation still ranks above an inferred one,** whatever their subjects. So a term's
-direct rows come first, in those three groups, and then its inferred ones. If *posição* were direct,
-it would stay on top. To put *unidade populacional* above it, give that pair a line in a list of your
-own, with its subject. A `yes` isn't enough.
-
-For a joint meeting, repeat the option or write `--meeting "fisheries, trade"`. The subjects count
-alike. Names are compared as labels are, and `--subjects` applies. One that no row has gets a
-warning, and the groups still apply. A `--meeting` with no name in it exits with 2.
-
-Only the order of the rows and the concepts' numbers change. The `--left-out` table and the summary
-stay the same.
-
 ## Checking pairs by hand
+
+A *verdict* is your `yes` or `no` on a pair, which later runs obey. These steps run in `examples`.
 
 1. **Save** the glossary.
 
@@ -93,8 +132,8 @@ stay the same.
 
        ../tmp/glossary-bridge --from fi --to pt --verdicts checked.tsv --out glossary.tsv *.tsv
 
-   The summary now says `6 pairs: 1 direct, 1 checked, 2 confirmed, 2 tentative`. *Responsável pelo
-   relatório* is gone, and *lasku* has this row:
+   The summary now starts with `6 pairs: 1 direct, 1 checked, 2 confirmed, 2 tentative`. *Responsável
+   pelo relatório* is gone, and *lasku* has this row:
 
        lasku  fatura  checked  trade  4  fi-en.tsv:7 + pt-en.tsv:5 via en: bill | checked checked.tsv:6
 
@@ -116,42 +155,38 @@ its bare abbreviation are two terms. A verdict never makes a pair that the lists
 that covers nothing gets a warning. A line is skipped if it has any other word for a verdict, a verdict
 that lacks a term, or a verdict and a ditto mark that would skip a list's line.
 
-## The lists
+## Putting the meeting's subject first
 
-A list is a tab-separated file in UTF-8 or UTF-16. Its first line names the languages of the first
-two columns, in either order. A `subject` column may follow, and a `note` column, which is ignored.
-Blank lines and comments that start with `#` are fine. A line is skipped if it has a ditto mark (`"`,
-`”`, `“`, `„`, `«`, `»` or `〃`, perhaps as `-"-`) for a term, or for any one of its subjects in square
-brackets or a subject column, so write those out. Other signs, such as `-`, mean no subject.
+With `--meeting fisheries`, each term's rows in that subject come first, then those with no subject,
+and then the rest. Each group keeps its usual order. A row in `fisheries, law` counts. The lists in
+`examples/meeting` give *kanta* three translations. Run this from `examples`:
 
-A line is also skipped if a term cell has only a placeholder, with or without a label. The placeholders
-are `n/a`, `#N/A` and `#N/D` in any case, and anything without spaces that starts with `#` and ends
-with `!` or `?`, such as `#REF!`.
+    cd meeting
+    ../../tmp/glossary-bridge --from fi --to pt --meeting fisheries --aligned *.tsv
 
-A cell in quotes may hold line breaks and tabs, as a spreadsheet saves them. One that holds both gets a
-warning that names its last line, since two stray quotes could have run lines together. That doesn't
-change the exit code. A tab in a term or a subject skips its row. A quote that's never closed is text.
+Without `--meeting`, the confirmed *posição* would come first. With it, the program prints this:
 
-| A cell may have | Written as |
-|-|-|
-| synonyms | `bank; lender`, `bank / lender` or `bank \| lender` |
-| an abbreviation | `European Central Bank (ECB)`, `ECB (European Central Bank)`, `European Central Bank; ECB` or `arvonlisävero (abbr. alv)` |
-| subject notes | `bank [finance]`, `bank (finance)` or `duty [tax, law]` |
-| several meanings | `banco [finance]; margem [geography]` |
-| a grammar mark | `banco (m)` |
+    fi     pt                    status     subject    concept  evidence
+    kanta  unidade populacional  tentative  fisheries  1        fi-en.tsv:3 + en-pt.tsv:3 via en: stock
+    kanta  base                  tentative             2        fi-en.tsv:4 + en-pt.tsv:4 via en: base
+    kanta  posição               confirmed  politics   3        fi-en.tsv:2 + en-pt.tsv:2 via en: position | fi-fr.tsv:2 + fr-pt.tsv:2 via fr: position
+    glossary-bridge: 3 pairs: 0 direct, 1 confirmed, 2 tentative
 
-Capitals in round brackets are an abbreviation if they spell their own term. They're also one if the
-line's other cell has them as the abbreviation of a term that they spell, and that term has three
-words or more (a hyphen parts words too). So `Maailman kauppajärjestö (WTO)` has an abbreviation when
-it's beside `World Trade Organization (WTO)`. Otherwise they're a subject, and a name in the
-`--subjects` file always is.
+**A direct translation still ranks above an inferred one,** whatever their subjects. So a term's
+direct rows come first, in those three groups, and then its inferred ones. If *posição* were direct,
+it would stay on top. To put *unidade populacional* above it, give that pair a line in a list of your
+own, with its subject. A `yes` isn't enough.
 
-An abbreviation with no label that spells the term just before it goes with that term, and takes its
-label. So in `European Commission [politics]; EC; commission [trade]`, EC is in politics.
+For a joint meeting, repeat the option or write `--meeting "fisheries, trade"`. The subjects count
+alike. Names are compared as labels are, and `--subjects` applies. One that no row has gets a
+warning, and the groups still apply. A `--meeting` with no name in it exits with 2.
+
+Only the order of the rows and the concepts' numbers change. The `--left-out` table and the summary
+stay the same.
 
 ## Limits
 
-Most of these slips get no warning, so each comes with what to do instead.
+The program misreads some input, mostly with no warning. Each limit here says what to do instead.
 
 ### In a cell
 
@@ -212,6 +247,9 @@ NOTES.md has the finer rules.
 
 ## What's proved, and what's tested
 
+A rule that's *proved* holds for every input, and `stet prove` checks the proofs. One that's *tested*
+has only been tried on some inputs, which `stet test --scripts` runs.
+
 An *entry* is one meaning on one line of a list, and a *route* is two entries that share a word. Two
 sets of subjects *conflict* if each has one that the other lacks. So `law` conflicts with `tax`, but
 not with `law, tax` or with no subject. A verdict *covers* a row if it names the row's two terms, and
@@ -253,25 +291,26 @@ The proofs stop at both ends:
 - They end at the glossary's table, which is proved to keep the rows' order, marks and concept
   numbers. The text of its other columns, and all of the `--left-out` table's, is only tested.
 
-These are only tested:
-- Reading the options, decoding files, counting lines, unpacking cells, which lines are skipped, and
-  which subjects an entry gets.
-- Which spellings, language codes and names of subjects count as the same, including a meeting's.
-- Splitting a file into rows and cells, and telling ditto marks from a spreadsheet's quotes. That a tab
-  in a note changes nothing, and that lines which stray quotes run together get a warning.
-- Which cells are placeholders or ditto marks, and which subjects files are refused.
-- Reading a file of verdicts: that none is overlooked, which terms and subjects each names, and that
-  a line copied from a glossary matches its row. Also that the first verdict is the one cited.
-- That a row shows no subject beyond those of the entries that it cites.
-- The order of the source terms, of equally sure rows and of the rejected pairs, with a meeting or
-  without.
-- Which names are one file, which files are passed over, and that a second run gives the same
-  glossary.
-- Which rows share a concept, exactly which tentative pairs are "another meaning", that nothing is
-  listed as a gap or a conflict without cause, and which lists count as used.
-- The warnings, the exit codes, and laying the tables out as text.
-- That a crash or a full disk leaves the old glossary or the new one, by simulation.
-- Size. Four lists of 50,000 lines each take about two seconds and 600 MB. A verdict on each
+The rest is only tested:
+- **Reading a file.** Tests check how a file is decoded and split into rows and cells, how its lines
+  are counted, and how ditto marks are told from a spreadsheet's quotes. They check that a tab in a
+  note changes nothing, and that lines with tabs which stray quotes run together get a warning.
+- **Reading a line.** They check how cells are unpacked, which subjects an entry gets, which cells are
+  placeholders or ditto marks, which lines are skipped, and which subjects files are refused.
+- **Comparing names.** They check which spellings, language codes and names of subjects count as the
+  same, including a meeting's.
+- **Reading verdicts.** They check that none is overlooked, which terms and subjects each names, that
+  a line copied from a glossary matches its row, and that the first verdict is the one cited.
+- **The finer points of the glossary.** They check which rows share a concept, exactly which tentative
+  pairs are "another meaning", and which lists count as used. They check that a row shows no subject
+  beyond those of the entries that it cites, and that nothing is listed as a gap or a conflict without
+  cause.
+- **The rest of the order.** They check the order of the source terms, of equally sure rows and of the
+  rejected pairs, with a meeting or without.
+- **The command.** They check the options, the warnings, the exit codes and the tables' layout. They
+  check which names are one file, which files are passed over, and that a second run gives the same
+  glossary. A simulation checks that a crash or a full disk leaves the old glossary or the new one.
+- **Size.** Four lists of 50,000 lines each take about two seconds and 600 MB. A verdict on each
   of 150,000 rows adds about two seconds and 300 MB. It adds much more if checked pairs take one word
   into thousands of different subjects: 30 seconds for 15,000. `--meeting` adds under a second to
   200,000 rows.

@@ -1,0 +1,4 @@
+en	pt
+position	posição
+stock	unidade populacional
+base	base

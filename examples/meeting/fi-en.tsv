@@ -1,0 +1,4 @@
+fi	en	subject
+kanta	position	politics
+kanta	stock	fisheries
+kanta	base

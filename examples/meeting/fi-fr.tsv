@@ -1,0 +1,2 @@
+fi	fr
+kanta	position

@@ -1,0 +1,2 @@
+fr	pt
+position	posição
