@@ -96,7 +96,7 @@ data Outcome {
   rejected: List<Written>,
   left_out: List<List<Text>>,
   warnings: List<Text>,
-  doubts: List<Text>,
+  verdict_warnings: List<Text>,
 }
 
 fn run(seed: u32, has_verdicts: Bool, meeting: [Text] = []) -> Outcome {
@@ -117,7 +117,7 @@ fn run(seed: u32, has_verdicts: Bool, meeting: [Text] = []) -> Outcome {
     rejected: rejected.map(cells => read_back(cells, ways)),
     left_out,
     warnings: warnings.about_lists(term_lists, samples.fi_to_pt()).map(one => one.message()),
-    doubts: built.warnings.map(one => one.message()),
+    verdict_warnings: built.warnings.map(one => one.message()),
   }
 }
 
@@ -146,13 +146,13 @@ fn Outcome.rank(self, row: Written) -> Int {
 // A no rejects just what it covers, and a yes checks the rest of what it covers unless that's
 // direct.
 fn Outcome.check_verdicts(self) {
-  var doubts = Set<Text>()
+  var verdict_warnings = Set<Text>()
   for pair in @all_pairs() {
     yes = @first_line(pair, is_yes: true)
     if @first_line(pair, is_yes: false) is some(no) {
       expect pair.mark() == "rejected" and pair.verdict == "rejected v:{no}"
       if yes is some(line) {
-        doubts.add("v:{line}: its yes is overruled by the no at v:{no}")
+        verdict_warnings.add("v:{line}: its yes is overruled by the no at v:{no}")
       }
     } else if yes is some(line) and best_rank(pair.cited) > 0 {
       expect pair.mark() == "checked" and pair.verdict == "checked v:{line}"
@@ -162,10 +162,10 @@ fn Outcome.check_verdicts(self) {
   }
 
   for ruling in @sample.rulings.filter(one => not @all_pairs().any(pair => one.covers(pair))) {
-    doubts.add("v:{ruling.line}: its verdict covers no pair that the lists give")
+    verdict_warnings.add("v:{ruling.line}: its verdict covers no pair that the lists give")
   }
 
-  expect @doubts.sorted() == doubts.keys().sorted()
+  expect @verdict_warnings.sorted() == verdict_warnings.keys().sorted()
   expect @left_out.last_items(@rejected.size) == @rejected.map(pair => pair.cells)
   expect @rejected.map(pair => (pair.source.lower_ascii(), pair.target)).is_sorted()
 }
@@ -440,7 +440,7 @@ test "a meeting only moves each term's rows into their groups" (seed: u32, has_v
     plain = run(sample_seed, has_verdicts)
     moved = run(sample_seed, has_verdicts, meeting)
     expect moved.rows.map(row => row.cells) == plain.rows_for(meeting)
-    expect moved.left_out == plain.left_out and moved.doubts == plain.doubts
+    expect moved.left_out == plain.left_out and moved.verdict_warnings == plain.verdict_warnings
   }
 }
 
@@ -463,7 +463,7 @@ test "the samples reach every kind of row" {
   }))
 
   expect outcomes.any(outcome => outcome.sample.skipped.size > 0)
-  expect outcomes.any(outcome => outcome.doubts.any(text => text.contains("overruled")))
+  expect outcomes.any(outcome => outcome.verdict_warnings.any(text => text.contains("overruled")))
 
   // A meeting moves some rows, and would lift some above a direct one if it could.
   expect outcomes.any(outcome => outcome.rows_for(["law"]) != outcome.rows.map(row => row.cells))

@@ -15,8 +15,8 @@ const abbreviation_mark = "abbr. "
 // What parts the things in one pair of round brackets.
 pub const item_breaks = ascii_set(",;|[]")
 
-// One pair of brackets may hold several. A comma doesn't part them here, as a full form may have
-// one.
+// Returns the notes that one pair of brackets holds. A comma doesn't part them here, as a full form
+// may have one.
 pub fn separate(text: Str) -> List<Text> {
   split_note(text, c => c != ',').map(note => terms.tidy(note))
 }

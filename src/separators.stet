@@ -1,5 +1,4 @@
-// Splits a cell at the separators between its synonyms, and takes the notes out of each one's
-// words.
+// Splits a cell into its synonyms, and takes the notes out of each one's words.
 import unicode
 import ./brackets
 import ./lines { LineProblem }
